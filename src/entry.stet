@@ -1,0 +1,12 @@
+// What the coach wrote down for one swimmer or relay team. Nothing here is ever an estimate.
+import ./stopwatch { Time }
+
+// `line` is where the leg's times are on the sheet.
+pub data Leg { swimmer: Text, line: Int }
+
+// `times` has the stopwatch's reading at each wall, or none where it was missed.
+pub data Entry { name: Text, heat: Text, legs: List<Leg>, times: List<Time?> }
+  where legs.size > 0 and times.size > 0
+
+// Why a sheet can't be replayed. It has no line if it's about the whole sheet.
+pub data Mistake { line: Int?, message: Text }

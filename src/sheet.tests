@@ -1,0 +1,55 @@
+// Returns the line and the message of a sheet's mistake.
+fn refusal(text: Str) -> (Int?, Text) {
+  _ = parse(text) catch mistake { return (mistake.line, mistake.message) }
+  panic("the sheet was accepted")
+}
+
+const fifty = "pool 25m\nlengths 2\n"
+
+test "reads swimmers from several heats" {
+  sheet = parse("""
+    # Tuesday's gala
+    title Sprint night: final
+    Pool 33.33 M
+    lengths 2
+    stroke Butterfly
+
+    swimmer Ada  King: 29.5 1:02.50
+    heat 2
+    swimmer Bo #2: ? 61
+    """)
+
+  expect sheet.title == "Sprint night: final"
+  expect sheet.event.name() == "67 m butterfly"
+  expect sheet.entries.map(one => "{one.name}/{one.heat}/{one.legs[0].line}")
+    == ["Ada King//7", "Bo #2/2/9"]
+  expect sheet.entries[0].times == [2950, 6250]
+  expect sheet.entries[1].times == [none, 6100]
+}
+
+test "reads a sheet that was pasted from a spreadsheet on Windows" {
+  sheet = parse("\u{FEFF}pool\t25yd\r\nlengths\t2\r\nswimmer\tAda:\t14\u{A0}30\r\n")
+  expect sheet.entries[0].times == [1400, 3000]
+}
+
+test "says what's wrong with the event" {
+  expect refusal("") == (none, "the sheet needs a line such as 'pool 25m'")
+  expect refusal("pool 25m") == (none, "the sheet needs a line such as 'lengths 4'")
+  expect refusal(fifty) == (none, "the sheet has no swimmers")
+  expect refusal("pool {each("25", "0m", "1001m", "-25m")}").0 == 1
+  expect refusal("pool 25m\nlengths 0") == (2, "'lengths' needs a whole number, 1 or more")
+  expect refusal("{fifty}pool 50m") == (3, "there's already a 'pool' line")
+  expect refusal("{fifty}stroke medley") == (3, "a medley needs a multiple of 4 lengths")
+  expect refusal("{fifty}stroke paddle").0 == 3
+  expect refusal("{fifty}heat") == (3, "nothing follows 'heat'")
+}
+
+test "says what's wrong with a swimmer" {
+  expect refusal("{fifty}Ada: 14 30").1.starts_with("'Ada:' can't begin a line")
+  expect refusal("{fifty}swimmer {each("Ada 1:02.5 2:10", ": 14 30")}").1
+    .starts_with("expected a name")
+  expect refusal("{fifty}swimmer Ada: 30")
+    == (3, "expected 2 times but found 1. Write ? for a missed wall")
+  expect refusal("{fifty}swimmer Ada: 14 3o")
+    == (3, "'3o' isn't a time under 24 hours, such as 31.20 or 1:02.50")
+}
