@@ -8,5 +8,11 @@ pub data Leg { swimmer: Text, line: Int }
 pub data Entry { name: Text, heat: Text, legs: List<Leg>, times: List<Time?> }
   where legs.size > 0 and times.size > 0
 
+pub fn Entry.finish(self) -> Time? {
+  claim @times.last() is some(last) and result == last
+
+  @times[@times.size - 1]
+}
+
 // Why a sheet can't be replayed. It has no line if it's about the whole sheet.
 pub data Mistake { line: Int?, message: Text }

@@ -1,0 +1,38 @@
+// Decides the result. This module sees only entries, so no estimate can reach it.
+import ./entry { Entry }
+
+// Equal times share a place, and the next place is skipped, as in 1, 2, 2, 4.
+pub fn place(field: [Entry], entrant: Entry) -> Int? {
+  // Everyone with a recorded finish is placed, and nobody else.
+  claim (result is none) == (entrant.finish() is none)
+
+  time = try entrant.finish()
+  1 + field.count(rival => rival.finish() is some(theirs) and theirs < time)
+}
+
+pub proof fn equal_times_share_a_place(field: [Entry], a: Entry, b: Entry) {
+  require a.finish() == b.finish()
+
+  claim place(field, a) == place(field, b)
+}
+
+pub proof fn faster_beats_slower(field: [Entry], faster: Size, slower: Entry) {
+  require faster < field.size
+  require field[faster].finish() is some(a) and slower.finish() is some(b) and a < b
+
+  claim place(field, field[faster]) is some(a) and place(field, slower) is some(b) and a < b
+}
+
+pub proof fn a_missed_finish_costs_nobody_a_place(
+  above: [Entry],
+  untimed: Entry,
+  below: [Entry],
+  entrant: Entry,
+  with_them: [Entry],
+  without_them: [Entry],
+) {
+  require untimed.finish() is none
+  require with_them == above + [untimed] + below, without_them == above + below
+
+  claim place(with_them, entrant) == place(without_them, entrant)
+}

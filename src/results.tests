@@ -1,0 +1,12 @@
+import ./samples { swimmer }
+
+test "a tie shares a place and skips the next, and a missed finish has none" {
+  field = [
+    swimmer([1400, 3100]),
+    swimmer([1600, 3001]),
+    swimmer([1200, none]),
+    swimmer([none, 3001]),
+    swimmer([1500, 3000]),
+  ]
+  expect field.map(one => place(field, one)) == [4, 2, none, 2, 1]
+}
