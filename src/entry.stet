@@ -1,4 +1,5 @@
 // What the coach wrote down for one swimmer or relay team. Nothing here is ever an estimate.
+import ./event { Event }
 import ./stopwatch { Time }
 
 // `line` is where the leg's times are on the sheet.
@@ -14,5 +15,11 @@ pub fn Entry.finish(self) -> Time? {
   @times[@times.size - 1]
 }
 
+pub fn Entry.leg_at(self, event: Event, length: Int) -> Leg { @legs[event.leg_of(length)] }
+
 // Why a sheet can't be replayed. It has no line if it's about the whole sheet.
 pub data Mistake { line: Int?, message: Text }
+
+pub fn Entry.mistake(self, event: Event, wall: Int, message: Str) -> Mistake {
+  Mistake { line: @leg_at(event, wall).line, message }
+}

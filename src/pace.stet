@@ -1,0 +1,71 @@
+// Works out how long a length should take, going by the swimmer's other lengths.
+import ./event { Event, Start }
+import ./stopwatch { Time }
+
+// Only this many stretches on each side are consulted, since a swimmer fades over a long race.
+const neighbors = 3
+
+// The lengths `first` to `last`, which lie between two recorded times. That's one length, unless
+// walls were missed. `pace` is their time for each unit of effort.
+pub data Stretch { first: Int, last: Int, start: Time, end: Time, pace: F64 }
+
+pub fn Stretch.duration(self) -> Int { @end - @start }
+pub fn Stretch.lengths(self) -> Int { @last - @first + 1 }
+
+// What a start gains over a push from the wall.
+table free_meters(start: Start) -> F64 {
+  :dive        => 3.0
+  :water_start => 1.5
+  :turn        => 0.0
+}
+
+// How long a length takes, as a multiple of a freestyle length that begins with a turn.
+fn effort(event: Event, length: Int) -> F64 {
+  meters = event.pool.meters()
+  event.stroke_of(length).slowness * meters / (meters + free_meters(event.start_of(length)))
+}
+
+// Lengths after the last recorded time belong to no stretch.
+pub fn stretches(event: Event, times: [Time?]) -> List<Stretch> {
+  var found = List<Stretch>(), first = 0, start: Time = 0, total_effort = 0.0
+  for wall, time in times {
+    total_effort += effort(event, wall)
+    end = time else continue
+    found.push(Stretch { first, last: wall, start, end, pace: F64(end - start) / total_effort })
+    first = wall + 1
+    start = end
+    total_effort = 0.0
+  }
+
+  found
+}
+
+// `is_like_for_like` is false if the time had to come from teammates or from other strokes.
+pub data Usual { time: F64, is_like_for_like: Bool }
+
+// `at` is the stretch that holds the length, or `all.size` if it's after the last recorded time.
+pub fn usual(event: Event, all: [Stretch], at: Int, length: Int) -> Usual {
+  var nearby = List<Stretch>()
+  for other in max(at - neighbors, 0)..min(at + neighbors + 1, all.size) {
+    if other != at { nearby.push(all[other]) }
+  }
+
+  alike = nearby.filter(
+    other => is_alike(event, other.first, length) and is_alike(event, other.last, length)
+  )
+  var paces = (if alike.is_empty() { nearby } else { alike }).map(other => other.pace)
+
+  // A median keeps one wrong entry from spreading. The stretch's own pace only chooses between
+  // the two middle ones, or stands in when there are no others.
+  if paces.size % 2 == 0 and all.get(at) is some(own) { paces.push(own.pace) }
+  paces.sort_by(pace => pace)
+  Usual {
+    time: paces[paces.size / 2] * effort(event, length),
+    is_like_for_like: not alike.is_empty(),
+  }
+}
+
+// Whether the same swimmer swims both lengths, in the same stroke.
+fn is_alike(event: Event, a: Int, b: Int) -> Bool {
+  event.leg_of(a) == event.leg_of(b) and event.stroke_of(a) == event.stroke_of(b)
+}
