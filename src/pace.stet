@@ -65,6 +65,11 @@ pub fn usual(event: Event, all: [Stretch], at: Int, length: Int) -> Usual {
   }
 }
 
+// Returns the usual time for each length of one stretch.
+pub fn usual_lengths(event: Event, all: [Stretch], at: Int) -> List<Usual> {
+  List.filled_by(all[at].lengths(), n => usual(event, all, at, all[at].first + n))
+}
+
 // Whether the same swimmer swims both lengths, in the same stroke.
 fn is_alike(event: Event, a: Int, b: Int) -> Bool {
   event.leg_of(a) == event.leg_of(b) and event.stroke_of(a) == event.stroke_of(b)

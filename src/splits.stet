@@ -67,8 +67,7 @@ fn check_order(event: Event, entry: Entry, stretch: Stretch) {
 // Divides a stretch's time among its lengths, in proportion to what each usually takes.
 fn share_out(event: Event, stretches: [Stretch], at: Int, edit estimates: Map<Int, Time>) {
   stretch = stretches[at]
-  shares =
-    List.filled_by(stretch.lengths(), n => pace.usual(event, stretches, at, stretch.first + n).time)
+  shares = pace.usual_lengths(event, stretches, at).map(length => length.time)
   total = shares.sum()
 
   // Each length gets a hundredth first, so that rounding can't give two walls the same time.
