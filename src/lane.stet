@@ -1,0 +1,60 @@
+// One entry's whole swim, rebuilt from its times.
+import ./doubts { Doubt }
+import ./entry { Entry }
+import ./event { Event }
+import ./motion { Crossing, whole }
+import ./splits { Split, is_faithful }
+import ./stopwatch { Time }
+
+pub type Lane {
+  pub readonly entry: Entry,
+  pub readonly splits: List<Split>,
+  pub readonly crossings: List<Crossing>,
+  pub readonly doubts: List<Doubt>,
+}
+  claim is_faithful(@splits, @entry.times)
+  claim @crossings.size == @splits.size
+  claim every wall in 0..@splits.size { @crossings[wall].touches() == @splits[wall].time }
+  // Nobody leaves a wall before it has been touched.
+  claim every wall in 1..@splits.size { @crossings[wall].leaves() >= @splits[wall - 1].time }
+
+pub fn Lane.new(event: Event, entry: Entry) -> Lane {
+  claim if succeeds { result.entry == entry }
+
+  completed = splits.complete(event, entry)
+  var crossings = List<Crossing>()
+  for length, split in completed {
+    leaves = if length == 0 { 0 } else { completed[length - 1].time }
+    crossings.push(motion.fit(event.pool, event.start_of(length), leaves, split.time))
+  }
+
+  Lane { entry, splits: completed, crossings, doubts: doubts.find(event, entry) }
+}
+
+pub proof fn touches_at_the_recorded_time(lane: Lane, wall: Size, recorded: Time, time: Time) {
+  require wall < lane.entry.times.size and lane.entry.times[wall] == recorded
+
+  claim (lane.crossings[wall].progress(time) == whole) == (time >= recorded)
+}
+
+pub fn Lane.last_wall(self) -> Int { @splits.size - 1 }
+pub fn Lane.finish(self) -> Split { @splits[@last_wall()] }
+pub fn Lane.is_doubted(self, wall: Int) -> Bool { @doubts.any(doubt => doubt.wall == wall) }
+
+// A wall's time as it's always shown, with ~ before an estimate and ! after a doubtful time.
+pub fn Lane.label(self, wall: Size) -> Text {
+  claim if @entry.times[wall] is none { result.starts_with("~") }
+
+  @splits[wall].label() + if @is_doubted(wall) { "!" } else { "" }
+}
+
+pub fn Lane.walls_touched(self, time: Time) -> Int {
+  @splits.partition_point(split => split.time <= time)
+}
+
+// The distance swum since the start, where each length counts as `whole`.
+pub fn Lane.distance(self, time: Time) -> Int {
+  done = @walls_touched(time)
+  current = @crossings.get(done) else return done * whole
+  done * whole + current.progress(time)
+}
