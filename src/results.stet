@@ -1,5 +1,23 @@
 // Decides the result. This module sees only entries, so no estimate can reach it.
 import ./entry { Entry }
+import ./stopwatch { Time }
+
+// `behind` is the gap to the winner.
+pub data Outcome { place: Int, behind: Time }
+
+pub fn Outcome.gap_label(self) -> Text {
+  if @behind == 0 { "" } else { "+{stopwatch.format(@behind)}" }
+}
+
+// Returns none if the finish wasn't recorded. The entrant is one of the field.
+pub fn outcome(field: [Entry], entrant: Entry) -> Outcome? {
+  claim result?.place == place(field, entrant)
+
+  time = try entrant.finish()
+  best =
+    field.filter_map(rival => rival.finish()).min() else panic("the entrant isn't in the field")
+  Outcome { place: try place(field, entrant), behind: time - best }
+}
 
 // Equal times share a place, and the next place is skipped, as in 1, 2, 2, 4.
 pub fn place(field: [Entry], entrant: Entry) -> Int? {

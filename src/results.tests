@@ -9,4 +9,5 @@ test "a tie shares a place and skips the next, and a missed finish has none" {
     swimmer([1500, 3000]),
   ]
   expect field.map(one => place(field, one)) == [4, 2, none, 2, 1]
+  expect field.map(one => outcome(field, one)?.behind) == [100, 1, none, 1, 0]
 }
