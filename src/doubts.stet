@@ -1,5 +1,5 @@
 // Spots recorded times that are possible but hard to believe. They're reported and never changed.
-import ./entry { Entry }
+import ./entry { Entry, Takeover }
 import ./event { Event }
 import ./pace { Stretch }
 import ./stopwatch
@@ -13,7 +13,13 @@ const slowest_speed = 0.15
 const like_for_like_tolerance = 1.2
 const loose_tolerance = 1.6
 
-pub data Doubt { wall: Int, message: Text }
+// In hundredths. Officials allow a takeover to read 0.03 s early.
+const earliest_takeover = 3
+const slowest_takeover = 200
+
+// A doubt is about the takeover that begins a length, or the touch that ends it.
+pub type Subject = takeover | touch
+pub data Doubt { length: Int, subject: Subject, message: Text }
 
 // A stretch's time beside its usual time, both in hundredths.
 type Comparison { actual: F64, usual: F64, tolerance: F64 }
@@ -25,6 +31,31 @@ fn Comparison.is_odd(self) -> Bool {
 }
 
 pub fn find(event: Event, entry: Entry) -> List<Doubt> {
+  (about_takeovers(event, entry) + about_touches(event, entry)).sorted_by(doubt => doubt.length)
+}
+
+fn about_takeovers(event: Event, entry: Entry) -> List<Doubt> {
+  var doubts = List<Doubt>()
+  for number, leg in entry.legs {
+    if leg.takeover is some(takeover) and takeover_objection(takeover) is some(message) {
+      doubts.push(Doubt { length: number * event.lengths_per_leg(), subject: :takeover, message })
+    }
+  }
+
+  doubts
+}
+
+fn takeover_objection(takeover: Takeover) -> Text? {
+  match takeover {
+    :before_touch(lead) if lead > earliest_takeover =>
+      "left {stopwatch.format(lead)} before the touch"
+    :after_touch(delay) if delay > slowest_takeover =>
+      "waited {stopwatch.format(delay)} on the block"
+    else => none
+  }
+}
+
+fn about_touches(event: Event, entry: Entry) -> List<Doubt> {
   stretches = pace.stretches(event, entry.times)
   comparisons = List.filled_by(stretches.size, at => compare(event, stretches, at))
   var doubts = List<Doubt>(), at = 0
@@ -73,5 +104,5 @@ fn seconds(hundredths: F64) -> F64 { hundredths / F64(stopwatch.second) }
 
 fn about(event: Event, stretch: Stretch, reason: Str) -> Doubt {
   reading = "{stopwatch.format(stretch.end)} at {event.wall_name(stretch.last)}"
-  Doubt { wall: stretch.last, message: "{reading} {reason}" }
+  Doubt { length: stretch.last, subject: :touch, message: "{reading} {reason}" }
 }

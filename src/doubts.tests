@@ -35,5 +35,5 @@ test "an inhuman speed is noticed with no other length to go by" {
 
 test "only recorded times are doubted" (laps: Laps) {
   doubts = find(freestyle(laps.size), swimmer(readings(laps)))
-  expect doubts.all(doubt => not laps[doubt.wall].is_missed)
+  expect doubts.all(doubt => not laps[doubt.length].is_missed)
 }

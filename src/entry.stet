@@ -2,8 +2,11 @@
 import ./event { Event }
 import ./stopwatch { Time }
 
+// How long after a teammate's touch a relay swimmer left the block, or how long before it.
+pub type Takeover = after_touch(Time) | before_touch(Time)
+
 // `line` is where the leg's times are on the sheet.
-pub data Leg { swimmer: Text, line: Int }
+pub data Leg { swimmer: Text, line: Int, takeover: Takeover? = none }
 
 // `times` has the stopwatch's reading at each wall, or none where it was missed.
 pub data Entry { name: Text, heat: Text, legs: List<Leg>, times: List<Time?> }

@@ -1,4 +1,5 @@
 import ./samples { Laps, freestyle, readings, swimmer }
+import ./sheet
 
 test "a doubtful time is flagged, and still swum as it was recorded" {
   lane = Lane(freestyle(5), swimmer([1400, 3600, 4600, 6200, none]))
@@ -17,4 +18,30 @@ test "a whole swim moves forward, and reaches each recorded wall on time" (laps:
     expect lane.distance(recorded - 1) < (wall + 1) * whole
     expect lane.distance(recorded) == (wall + 1) * whole
   }
+}
+
+fn relay_team(first: Str, second: Str) -> Lane {
+  relay =
+    sheet.parse("pool 25m\nlengths 4\nlegs 2\nteam T\nswimmer A: {first}\nswimmer B: {second}")
+  Lane(relay.event, relay.entries[0])
+}
+
+test "a relay swimmer stays on the block for the takeover" {
+  lane = relay_team("14 30", "+0.5 44 60")
+  expect lane.distance(each(3000, 3050)) == 2 * whole
+  expect lane.distance(3055) > 2 * whole
+  expect relay_team("14 30", "+14 44 60") fails entry.Mistake { line: some(6), .. }
+}
+
+test "a relay swimmer's missed time comes from their own length, and not a teammate's" {
+  expect relay_team("12.5 26.5", "51.5 ?").label(3) == "~1:19.50"
+  expect relay_team("12.5 ?", "51.5 79.5").label(1) == "~26.50"
+}
+
+test "an early or sleepy takeover is doubted, and a slower teammate isn't" {
+  expect relay_team("14 30", "{each("-0.03", "+2")} 55 83").doubts.is_empty()
+  expect relay_team("14 30", "+2.01 45 61").doubts[0].message == "waited 2.01 on the block"
+  early = relay_team("14 30", "-0.04 44 60")
+  expect early.doubts[0].message == "left 0.04 before the touch"
+  expect early.label(2) == "44.00"
 }

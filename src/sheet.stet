@@ -1,12 +1,12 @@
 // Reads the coach's time sheet. README.md describes the format.
 import unicode
-import ./entry { Entry, Leg, Mistake }
+import ./entry { Entry, Leg, Mistake, Takeover }
 import ./event { Count, Event, Pool, PoolSize, Stroke, Style, Unit }
 import ./stopwatch { Time }
 
 pub data Sheet { title: Text?, event: Event, entries: List<Entry> }
 
-type Keyword = title | pool | lengths | stroke | heat | swimmer
+type Keyword = title | pool | lengths | legs | stroke | heat | team | swimmer
 
 // A line of the sheet, split after its first word.
 type Line { number: Int, keyword: Keyword, rest: Text }
@@ -64,13 +64,27 @@ fn required_line(lines: [Line], keyword: Keyword, example: Str) -> Line {
 fn read_event(lines: [Line]) -> Event {
   pool = read_pool(required_line(lines, :pool, "25m"))
   lengths = read_count(required_line(lines, :lengths, "4"))
-  stroke_line = only_line(lines, :stroke) else return Event { pool, lengths }
+  legs = if only_line(lines, :legs) is some(line) { read_legs(line, lengths) } else { 1 }
+  stroke_line = only_line(lines, :stroke) else return Event { pool, lengths, legs }
   style = read_style(stroke_line)
-  if style is :medley and lengths % 4 != 0 {
-    fail stroke_line.mistake("a medley needs a multiple of 4 lengths")
+  if style is :medley {
+    if lengths % 4 != 0 {
+      fail stroke_line.mistake("a medley needs a multiple of 4 lengths")
+    }
+
+    if legs is not 1 | 4 { fail stroke_line.mistake("a medley relay needs 4 legs") }
   }
 
-  Event { pool, lengths, style }
+  Event { pool, lengths, legs, style }
+}
+
+fn read_legs(line: Line, lengths: Count) -> Count {
+  legs = read_count(line)
+  if lengths % legs != 0 {
+    fail line.mistake("the lengths don't divide into {legs} equal legs")
+  }
+
+  legs
 }
 
 fn read_pool(line: Line) -> Pool {
@@ -99,22 +113,58 @@ fn read_style(line: Line) -> Style {
 }
 
 fn read_entries(lines: [Line], race: Event) -> List<Entry> {
-  var entries = List<Entry>(), heat = ""
-  for line in lines {
+  var entries = List<Entry>(), heat = "", next = 0
+  while next < lines.size {
+    line = lines[next]
+    next += 1
     match line.keyword {
       :heat => heat = line.rest
-      :swimmer => entries.push(read_swimmer(line, heat, race))
-      :title | :pool | :lengths | :stroke => {}
+      :swimmer if race.is_relay() => fail line.mistake("a relay swimmer goes below a 'team' line")
+      :swimmer => entries.push(read_entry(split_name(line).0, heat, [line], race))
+      :team => {
+        entries.push(read_team(line, lines[next..], heat, race))
+        next += race.legs
+      }
+      :title | :pool | :lengths | :legs | :stroke => {}
     }
   }
 
   entries
 }
 
-fn read_swimmer(line: Line, heat: Str, race: Event) -> Entry {
-  (name, words) = split_name(line)
-  times = read_times(line, words, race.lengths)
-  Entry { name, heat, legs: [Leg { swimmer: name, line: line.number }], times }
+fn read_team(team: Line, below: [Line], heat: Str, race: Event) -> Entry {
+  if not race.is_relay() { fail team.mistake("a relay needs a line such as 'legs 4'") }
+  members = below.find_where(line => line.keyword != :swimmer) else below.size
+  if members != race.legs {
+    fail team.mistake("{team.rest} needs {race.legs} swimmers but has {members}")
+  }
+
+  read_entry(team.rest, heat, below[..members], race)
+}
+
+// Reads a line for each leg.
+fn read_entry(name: Str, heat: Str, lines: [Line], race: Event) -> Entry {
+  var legs = List<Leg>(), times = List<Time?>()
+  for line in lines {
+    (swimmer, words) = split_name(line)
+    takeover = read_takeover(line, words[0])
+    if takeover is not none and legs.is_empty() {
+      fail line.mistake("only a relay's later swimmers have a takeover time")
+    }
+
+    legs.push(Leg { swimmer, line: line.number, takeover })
+    first_time = if takeover is none { 0 } else { 1 }
+    times.append(read_times(line, words[first_time..], race.lengths_per_leg()))
+  }
+
+  Entry { name, heat, legs, times }
+}
+
+// A takeover is told from a wall's time by its sign.
+fn read_takeover(line: Line, word: Str) -> Takeover? {
+  if word.strip_prefix("+") is some(delay) { return :after_touch(read_time(line, delay)) }
+  if word.strip_prefix("-") is some(lead) { return :before_touch(read_time(line, lead)) }
+  none
 }
 
 // The space after the colon is what tells it from the colon in a time.
@@ -128,7 +178,10 @@ fn split_name(line: Line) -> (Str, List<Str>) {
 
 fn read_times(line: Line, words: [Str], walls: Int) -> List<Time?> {
   var times = List<Time?>()
-  for word in words { times.push(read_time(line, word)) }
+  for word in words {
+    times.push(if word == "?" { none } else { read_time(line, word) })
+  }
+
   if times.size != walls {
     expected = walls.with_noun("time", "times")
     fail line.mistake("expected {expected} but found {times.size}. Write ? for a missed wall")
@@ -137,8 +190,7 @@ fn read_times(line: Line, words: [Str], walls: Int) -> List<Time?> {
   times
 }
 
-fn read_time(line: Line, word: Str) -> Time? {
-  if word == "?" { return none }
+fn read_time(line: Line, word: Str) -> Time {
   if stopwatch.parse(word) is some(time) { return time }
   fail line.mistake("'{word}' isn't a time under 24 hours, such as 31.20 or 1:02.50")
 }

@@ -53,3 +53,36 @@ test "says what's wrong with a swimmer" {
   expect refusal("{fifty}swimmer Ada: 14 3o")
     == (3, "'3o' isn't a time under 24 hours, such as 31.20 or 1:02.50")
 }
+
+const relay = "pool 25m\nlengths 4\nlegs 2\n"
+
+test "reads relay teams, whose takeovers may be late, early or untimed" {
+  sheet = parse(
+    relay + """
+      team Sharks
+      swimmer Ada: 14 ?
+      swimmer Bo: +0.3 44 60
+      team Rays
+      swimmer Cy: 15 31
+      swimmer Di: -0.02 45 61
+      team Eels
+      swimmer Ed: 15 31
+      swimmer Flo: 45 61
+      """
+  )
+
+  expect sheet.entries.map(team => team.name) == ["Sharks", "Rays", "Eels"]
+  expect sheet.entries[0].times == [1400, none, 4400, 6000]
+  expect sheet.entries[0].legs[1] == Leg { swimmer: "Bo", line: 6, takeover: :after_touch(30) }
+  expect sheet.entries[1].legs[1].takeover == :before_touch(2)
+  expect sheet.entries[2].legs[1].takeover is none
+}
+
+test "says what's wrong with a relay" {
+  expect refusal("{fifty}legs 3") == (3, "the lengths don't divide into 3 equal legs")
+  expect refusal("{fifty}team Rays") == (3, "a relay needs a line such as 'legs 4'")
+  expect refusal("{fifty}swimmer Ada: +0.3 14 30").1.starts_with("only a relay's later swimmers")
+  expect refusal("{relay}stroke medley") == (4, "a medley relay needs 4 legs")
+  expect refusal("{relay}swimmer Ada: 14 30") == (4, "a relay swimmer goes below a 'team' line")
+  expect refusal("{relay}team Rays\nswimmer Ada: 14 30") == (4, "Rays needs 2 swimmers but has 1")
+}
