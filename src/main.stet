@@ -43,7 +43,7 @@ fn main() -> u8 {
 }
 
 fn warn_of_doubts(race: Race) {
-  for lane in race.lanes {
+  for lane in race.all_swims() {
     for doubt in lane.doubts {
       leg = lane.entry.leg_at(race.event, doubt.length)
       io.print_error("race-replay: line {leg.line}: check {leg.swimmer}: {doubt.message}")

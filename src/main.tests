@@ -45,6 +45,15 @@ test "prints the result, in which the fastest time is an estimate and has no pla
   })
 }
 
+test "names the record and who broke it" with scenarios {
+  with_sheet("{heats}\nrecord Ida, 2019: 1:03", () => {
+    lines = run_command("sheet").stdout.lines().map(line => line.words().list().join(" "))
+    expect lines[2] == "Club record 1:03.00, Ida, 2019"
+    expect lines[5] == "1 Cy 2 1:02.00 new club record"
+    expect lines[8] == "- Bo 1 ~58.00 finish not timed"
+  })
+}
+
 test "lap times are refused with advice, and the earlier output is kept" with scenarios {
   stderr = "race-replay: line 3: 15.50 at 75 m can't follow 16.00. Times run from the start. "
     + "Correct the wrong one, or write ? for it\n"

@@ -10,6 +10,7 @@ pub type Race {
   pub readonly event: Event,
   pub readonly lanes: List<Lane>,
   pub readonly outcomes: List<Outcome?>,
+  pub readonly record: Lane?,
 }
 
 pub fn Race.new(sheet: Sheet) -> Race {
@@ -20,12 +21,26 @@ pub fn Race.new(sheet: Sheet) -> Race {
     event: sheet.event,
     lanes,
     outcomes: sheet.entries.map(entry => results.outcome(sheet.entries, entry)),
+    record: if sheet.record is some(record) { Lane(sheet.event, record) } else { none },
   }
 }
 
 pub fn Race.subtitle(self) -> Text { "{@event.name()}, {@event.pool.distance(1)} pool" }
 
+pub fn Race.record_caption(self) -> Text? {
+  record = try @record
+  "Club record {record.label(record.last_wall())}, {record.entry.name}"
+}
+
+// The lanes, and then the record if there is one.
+pub fn Race.all_swims(self) -> List<Lane> {
+  if @record is some(record) { @lanes + [record] } else { @lanes }
+}
+
 // What to say beside a lane's result, if anything.
 pub fn Race.remark(self, lane: Int) -> Text {
-  if @outcomes[lane] is none { "finish not timed" } else { "" }
+  if @outcomes[lane] is none { return "finish not timed" }
+  record = @record else return ""
+  field = @lanes.map(rival => rival.entry)
+  results.feat(field, field[lane], record.entry)?.text else ""
 }

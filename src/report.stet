@@ -5,8 +5,13 @@ import ./race { Race }
 
 pub fn render(race: Race) -> Text {
   legend = "~ estimated, and never counted   ! doubtful, but used as recorded\n"
-  heading = "{printf.replace_control_chars(race.title)}\n{race.subtitle()}\n"
-  [heading, results_table(race), splits_table(race), legend].join("\n")
+  [heading(race), results_table(race), splits_table(race), legend].join("\n")
+}
+
+fn heading(race: Race) -> Text {
+  var lines: List<Text> = [race.title, race.subtitle()]
+  if race.record_caption() is some(caption) { lines.push(caption) }
+  lines.map(line => "{printf.replace_control_chars(line)}\n").join("")
 }
 
 fn results_table(race: Race) -> Text {

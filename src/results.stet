@@ -28,6 +28,27 @@ pub fn place(field: [Entry], entrant: Entry) -> Int? {
   1 + field.count(rival => rival.finish() is some(theirs) and theirs < time)
 }
 
+pub table Feat  | text: Str {
+  breaks_record | "new club record"
+  equals_record | "equals the record"
+  inside_record | "inside the old record"
+}
+
+// Only the winners hold a new record, however many others were inside the old one.
+pub fn feat(field: [Entry], entrant: Entry, record: Entry) -> Feat? {
+  // An estimated finish never breaks or equals the record, and nor does a slower one.
+  claim (result is not none)
+    == (entrant.finish() is some(time) and record.finish() is some(best) and time <= best)
+  claim if result == :breaks_record {
+    place(field, entrant) == 1 and entrant.finish() != record.finish()
+  }
+
+  margin = (try record.finish()) - (try entrant.finish())
+  if margin < 0 { return none }
+  if margin == 0 { return :equals_record }
+  if place(field, entrant) == 1 { :breaks_record } else { :inside_record }
+}
+
 pub proof fn equal_times_share_a_place(field: [Entry], a: Entry, b: Entry) {
   require a.finish() == b.finish()
 

@@ -4,9 +4,9 @@ import ./entry { Entry, Leg, Mistake, Takeover }
 import ./event { Count, Event, Pool, PoolSize, Stroke, Style, Unit }
 import ./stopwatch { Time }
 
-pub data Sheet { title: Text?, event: Event, entries: List<Entry> }
+pub data Sheet { title: Text?, event: Event, entries: List<Entry>, record: Entry? }
 
-type Keyword = title | pool | lengths | legs | stroke | heat | team | swimmer
+type Keyword = title | pool | lengths | legs | stroke | record | heat | team | swimmer
 
 // A line of the sheet, split after its first word.
 type Line { number: Int, keyword: Keyword, rest: Text }
@@ -21,7 +21,13 @@ pub fn parse(text: Str) -> Sheet {
     fail Mistake { line: none, message: "the sheet has no swimmers" }
   }
 
-  Sheet { title: only_line(lines, :title)?.rest, event: race, entries }
+  record = if only_line(lines, :record) is some(line) {
+    some(read_record(line, race))
+  } else {
+    none
+  }
+
+  Sheet { title: only_line(lines, :title)?.rest, event: race, entries, record }
 }
 
 fn read_lines(text: Str) -> List<Line> {
@@ -125,7 +131,7 @@ fn read_entries(lines: [Line], race: Event) -> List<Entry> {
         entries.push(read_team(line, lines[next..], heat, race))
         next += race.legs
       }
-      :title | :pool | :lengths | :legs | :stroke => {}
+      :title | :pool | :lengths | :legs | :stroke | :record => {}
     }
   }
 
@@ -158,6 +164,17 @@ fn read_entry(name: Str, heat: Str, lines: [Line], race: Event) -> Entry {
   }
 
   Entry { name, heat, legs, times }
+}
+
+// A record has just its finishing time, or a time for each wall.
+fn read_record(line: Line, race: Event) -> Entry {
+  (name, words) = split_name(line)
+  unknown = List.filled(if words.size == 1 { race.lengths - 1 } else { 0 }, "?"[..])
+  times = read_times(line, unknown + words, race.lengths)
+  legs = List.filled(race.legs, Leg { swimmer: name, line: line.number })
+  record = Entry { name, heat: "", legs, times }
+  if record.finish() is none { fail line.mistake("the record needs its finishing time") }
+  record
 }
 
 // A takeover is told from a wall's time by its sign.

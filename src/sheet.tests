@@ -86,3 +86,10 @@ test "says what's wrong with a relay" {
   expect refusal("{relay}swimmer Ada: 14 30") == (4, "a relay swimmer goes below a 'team' line")
   expect refusal("{relay}team Rays\nswimmer Ada: 14 30") == (4, "Rays needs 2 swimmers but has 1")
 }
+
+test "a record has its finishing time, with or without splits" {
+  race = "{fifty}swimmer Ada: 14 30\nrecord Ida, 2019:"
+  expect parse("{race} 28.5").record?.times == [none, 2850]
+  expect parse("{race} 13 28.5").record?.times == [1300, 2850]
+  expect refusal("{race} {each("?", "13 ?")}") == (4, "the record needs its finishing time")
+}
