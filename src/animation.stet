@@ -1,0 +1,120 @@
+// Animates parts of an SVG with its own <animate> elements, which play even where scripts can't.
+import markup
+import ./motion { Haste, full_haste }
+import ./stopwatch { Time }
+
+// How many times faster than life the replay runs.
+pub type Speed = F64 where 0.1 <= it <= 100.0, "must be from 0.1 to 100"
+
+// In seconds on screen. The replay pauses before the start, holds the result, and then repeats.
+const pause_before = 1.5
+const pause_after = 8.0
+
+// All times here are on the race's clock.
+pub data Playback { finish: Time, speed: Speed }
+
+// How much of the race passes in this many seconds on screen.
+pub fn Playback.race_time(self, seconds: F64) -> Int {
+  (seconds * @speed * F64(stopwatch.second)).round().to_int() else panic("the speed is finite")
+}
+
+fn Playback.first(self) -> Int { -@race_time(pause_before) }
+fn Playback.last(self) -> Int { @finish + @race_time(pause_after) }
+
+// A value to reach at a time. `haste` shapes the way there from the key before.
+pub data Key { time: Int, value: F64, haste: Haste = full_haste / 2 }
+
+pub table Transform | function: Str {
+  x                 | "translate"
+  y                 | "translate"
+  facing            | "scale"
+}
+
+fn Transform.arguments(self, value: F64) -> Text {
+  number = decimal(value, 3)
+  match self {
+    :x => "{number} 0"
+    :y => "0 {number}"
+    :facing => "{number} 1"
+  }
+}
+
+// Moves `content` through the keys, which are in order. It rests before the first and after the
+// last.
+pub fn Playback.move(self, transform: Transform, keys: [Key], content: Html) -> Html {
+  require keys.size > 0
+
+  var all: List<Key> = [Key { time: @first(), value: keys[0].value }]
+  all.extend(keys)
+  all.push(Key { time: @last(), value: keys[keys.size - 1].value })
+  values = all.map(key => transform.arguments(key.value))
+  splines = all[1..].map(key => spline(key.haste)).join(";")
+  opening = "animateTransform attributeName='transform' type='{transform.function}'"
+    + " calcMode='spline' keySplines='{splines}'"
+  animation = @element(opening, all.map(key => key.time), values)
+  "<g transform='{transform.function}({values[0]})'>{animation}{content}</g>\n"
+}
+
+// The cubic Bézier that traces a phase's quadratic, so that a browser draws the fitted motion.
+fn spline(haste: Haste) -> Text {
+  handle = F64(haste) / F64(full_haste) * 2.0 / 3.0
+  third = 1.0 / 3.0
+  [third, handle, 2.0 * third, handle + third].map(number => decimal(number, 4)).join(" ")
+}
+
+// A text that changes during the race.
+pub type Captions { initial: Text, changes: List<(Int, Text)> }
+
+pub fn Captions.new(initial: Str = "") -> Captions { Captions { initial, changes: [] } }
+
+pub fn Captions.set(edit self, time: Int, text: Str) {
+  current = if @changes.last() is some((_, latest)) { latest } else { @initial }
+  if text != current { @changes.push((time, text)) }
+}
+
+// Draws each caption once, and shows it whenever it's the current one. A blank one shows nothing.
+pub fn Playback.show(self, captions: Captions, draw: fn(Str) -> Html) -> Html {
+  var toggles = Map<Text, List<Int>>(), previous = captions.initial[..]
+  toggles[captions.initial] = []
+  for (time, text) in captions.changes {
+    toggles.get_or_insert(previous, []).push(time)
+    toggles.get_or_insert(text, []).push(time)
+    previous = text
+  }
+
+  var shown: Html = ""
+  for text, times in toggles {
+    if not text.is_blank() {
+      shown.add(@toggle(text == captions.initial, times, draw(text)))
+    }
+  }
+
+  shown
+}
+
+// Shows or hides `content` at each of the times.
+pub fn Playback.toggle(self, begins_visible: Bool, times: [Int], content: Html) -> Html {
+  values =
+    List.filled_by(times.size + 1, n => "{if (n % 2 == 0) == begins_visible { 1 } else { 0 }}")
+  animation =
+    @element("animate attributeName='opacity' calcMode='discrete'", [@first()] + times, values)
+  "<g opacity='{values[0]}'>{animation}{content}</g>\n"
+}
+
+// Html's templates take no data in these attributes, hence `any_html`. Only numbers and this
+// module's own words get here, and never text from the sheet.
+fn Playback.element(self, opening: Str, times: [Int], values: [Text]) -> Html {
+  // A browser silently ignores an animation that breaks these rules.
+  require times.size == values.size and times.is_sorted()
+  require times[0] == @first() and times[times.size - 1] <= @last()
+
+  period = F64(@last() - @first())
+  seconds = decimal(period / F64(stopwatch.second) / @speed, 6)
+  key_times = times.map(time => decimal(F64(time - @first()) / period, 8)).join(";")
+  markup.any_html(
+    "<{opening} dur='{seconds}s' repeatCount='indefinite'"
+      + " keyTimes='{key_times}' values='{values.join(";")}'/>"
+  )
+}
+
+fn decimal(number: F64, places: Int) -> Text { number.to_fixed(places).without_trailing_zeros() }
