@@ -22,7 +22,7 @@ fn Playback.first(self) -> Int { -@race_time(pause_before) }
 fn Playback.last(self) -> Int { @finish + @race_time(pause_after) }
 
 // A value to reach at a time. `haste` shapes the way there from the key before.
-pub data Key { time: Int, value: F64, haste: Haste = full_haste / 2 }
+pub data Keyframe { time: Int, value: F64, haste: Haste = full_haste / 2 }
 
 pub table Transform | function: Str {
   x                 | "translate"
@@ -41,12 +41,12 @@ fn Transform.arguments(self, value: F64) -> Text {
 
 // Moves `content` through the keys, which are in order. It rests before the first and after the
 // last.
-pub fn Playback.move(self, transform: Transform, keys: [Key], content: Html) -> Html {
+pub fn Playback.move(self, transform: Transform, keys: [Keyframe], content: Html) -> Html {
   require keys.size > 0
 
-  var all: List<Key> = [Key { time: @first(), value: keys[0].value }]
+  var all: List<Keyframe> = [Keyframe { time: @first(), value: keys[0].value }]
   all.extend(keys)
-  all.push(Key { time: @last(), value: keys[keys.size - 1].value })
+  all.push(Keyframe { time: @last(), value: keys[keys.size - 1].value })
   values = all.map(key => transform.arguments(key.value))
   splines = all[1..].map(key => spline(key.haste)).join(";")
   opening = "animateTransform attributeName='transform' type='{transform.function}'"
@@ -62,34 +62,33 @@ fn spline(haste: Haste) -> Text {
   [third, handle, 2.0 * third, handle + third].map(number => decimal(number, 4)).join(" ")
 }
 
-// A text that changes during the race.
-pub type Captions { initial: Text, changes: List<(Int, Text)> }
+// A value that changes during the race.
+pub type Timeline<T: Copy + Equal> { initial: T, changes: List<(Int, T)> }
 
-pub fn Captions.new(initial: Str = "") -> Captions { Captions { initial, changes: [] } }
-
-pub fn Captions.set(edit self, time: Int, text: Str) {
-  current = if @changes.last() is some((_, latest)) { latest } else { @initial }
-  if text != current { @changes.push((time, text)) }
+pub fn timeline<T: Copy + Equal>(take initial: T) -> Timeline<T> {
+  Timeline { initial, changes: [] }
 }
 
-// Draws each caption once, and shows it whenever it's the current one. A blank one shows nothing.
-pub fn Playback.show(self, captions: Captions, draw: fn(Str) -> Html) -> Html {
-  var toggles = Map<Text, List<Int>>(), previous = captions.initial[..]
-  toggles[captions.initial] = []
-  for (time, text) in captions.changes {
+pub fn Timeline.set(edit self, time: Int, take value: T) {
+  current = if @changes.last() is some((_, latest)) { latest } else { @initial }
+  if value != current { @changes.push((time, value)) }
+}
+
+// Draws each of a timeline's values once, and shows it whenever it's the current one.
+pub fn Playback.show<T: Copy + Equal + Key>(
+  self,
+  values: Timeline<T>,
+  draw: fn(T) -> Html,
+) -> Html {
+  var toggles = Map<T, List<Int>>(), previous = values.initial
+  toggles[values.initial] = []
+  for (time, value) in values.changes {
     toggles.get_or_insert(previous, []).push(time)
-    toggles.get_or_insert(text, []).push(time)
-    previous = text
+    toggles.get_or_insert(value, []).push(time)
+    previous = value
   }
 
-  var shown: Html = ""
-  for text, times in toggles {
-    if not text.is_blank() {
-      shown.add(@toggle(text == captions.initial, times, draw(text)))
-    }
-  }
-
-  shown
+  Html.join(toggles.map((value, times) => @toggle(value == values.initial, times, draw(value))))
 }
 
 // Shows or hides `content` at each of the times.

@@ -4,7 +4,7 @@ const playback = Playback { finish: 1050, speed: 1.0 }
 test "a move rests through both pauses" {
   svg = playback.move(
     :x,
-    [Key { time: 0, value: 10.0 }, Key { time: 1050, value: 20.5, haste: 0 }],
+    [Keyframe { time: 0, value: 10.0 }, Keyframe { time: 1050, value: 20.5, haste: 0 }],
     "",
   ).xml()
   expect svg.starts_with("<g transform='translate(10 0)'>")
@@ -18,11 +18,11 @@ test "speed shortens the race and not the pauses" {
 }
 
 test "a caption that comes back is drawn once" {
-  var captions = Captions("a")
+  var captions = timeline<Text>("a")
   captions.set(50, "a")
-  captions.set(350, "")
+  captions.set(350, "b")
   captions.set(850, "a")
   svg = playback.show(captions, text => "<text>{text}</text>").xml()
-  expect svg.count("<text>") == 1
+  expect svg.count("<text>a") == 1
   expect svg.contains("keyTimes='0;0.25;0.5' values='1;0;1'")
 }

@@ -18,6 +18,11 @@ pub fn Entry.finish(self) -> Time? {
   @times[@times.size - 1]
 }
 
+// A heat that's only a number gets a word before it, so that it isn't taken for a lane or a place.
+pub fn Entry.heat_label(self) -> Text {
+  if @heat.to_u64() is none { @heat } else { "Heat {@heat}" }
+}
+
 pub fn Entry.leg_at(self, event: Event, length: Int) -> Leg { @legs[event.leg_of(length)] }
 
 // Why a sheet can't be replayed. It has no line if it's about the whole sheet.

@@ -66,6 +66,11 @@ pub fn Lane.label(self, wall: Size) -> Text {
   @splits[wall].label() + if @is_doubted(wall) { "!" } else { "" }
 }
 
+// The time at this wall, and at the next if there is one.
+pub fn Lane.touch_and_next(self, wall: Int) -> List<Int> {
+  @splits[wall..].first_items(2).map(split => Int(split.time))
+}
+
 pub fn Lane.walls_touched(self, time: Time) -> Int {
   @splits.partition_point(split => split.time <= time)
 }

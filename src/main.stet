@@ -2,7 +2,9 @@
 import cli
 import io
 import system
+import ./animation { Speed }
 import ./entry { Mistake }
+import ./picture
 import ./race { Race }
 import ./report
 import ./sheet
@@ -11,13 +13,17 @@ const bad_sheet = 1
 const bad_command = 2
 const lost_output = 3
 
-// Rebuilds a swimming race from the stopwatch times at each wall.
+// Rebuilds a swimming race from the stopwatch times at each wall, as an animated SVG.
 data Options {
-  sheet: cli.File,  // the time sheet
-  out: cli.File?,   // save to this file (default: standard output)
+  sheet: cli.File,     // the time sheet
+  out: cli.File?,      // save to this file (default: standard output)
+  speed: Speed = 1.0,  // play N times faster than life
+  results: Bool,       // write the result and the splits as text instead
 }
 
-Options is cli.Cli { sheet as "SHEET", out as "-o --out FILE" }
+Options is cli.Cli {
+  sheet as "SHEET", out as "-o --out FILE", speed as "--speed N"
+}
 
 fn main() -> u8 {
   options = cli.read<Options>("race-replay") catch e { return cli.report(e) }
@@ -34,7 +40,7 @@ fn main() -> u8 {
   race = Race(sheet.parse(text)) catch mistake { return stop(bad_sheet, describe(mistake)) }
   warn_of_doubts(race)
 
-  output = report.render(race)
+  output = if options.results { report.render(race) } else { picture.render(race, options.speed) }
   io.save_or_print(options.out?.path(), add => add(output)) catch e {
     return stop(lost_output, "{e}")
   }

@@ -41,16 +41,24 @@ test "prints the result, in which the fastest time is an estimate and has no pla
 
     """
   with_sheet(heats, () => {
-    expect run_command("sheet") == CommandResult { stdout, stderr: warning }
+    expect run_command("sheet --results") == CommandResult { stdout, stderr: warning }
   })
 }
 
 test "names the record and who broke it" with scenarios {
   with_sheet("{heats}\nrecord Ida, 2019: 1:03", () => {
-    lines = run_command("sheet").stdout.lines().map(line => line.words().list().join(" "))
+    lines = run_command("sheet --results").stdout.lines().map(line => line.words().list().join(" "))
     expect lines[2] == "Club record 1:03.00, Ida, 2019"
     expect lines[5] == "1 Cy 2 1:02.00 new club record"
     expect lines[8] == "- Bo 1 ~58.00 finish not timed"
+  })
+}
+
+test "draws the race at the chosen speed" with scenarios {
+  with_sheet(heats, () => {
+    expect run_command("sheet").stdout.contains("dur='73.5s'")
+    expect run_command("sheet --speed 4").stdout.contains("dur='25.5s'")
+    for speed in ["0", "101", "nan"] { expect run_command("sheet --speed {speed}").exit_code == 2 }
   })
 }
 

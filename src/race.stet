@@ -3,6 +3,7 @@ import ./event { Event }
 import ./lane { Lane }
 import ./results { Outcome }
 import ./sheet { Sheet }
+import ./stopwatch { Time }
 
 // Lanes are in the sheet's order, and so are their outcomes.
 pub type Race {
@@ -23,6 +24,10 @@ pub fn Race.new(sheet: Sheet) -> Race {
     outcomes: sheet.entries.map(entry => results.outcome(sheet.entries, entry)),
     record: if sheet.record is some(record) { Lane(sheet.event, record) } else { none },
   }
+}
+
+pub fn Race.last_touch(self) -> Time {
+  @lanes.map(lane => lane.finish().time).max() else panic("a sheet has at least one entry")
 }
 
 pub fn Race.subtitle(self) -> Text { "{@event.name()}, {@event.pool.distance(1)} pool" }

@@ -1,6 +1,8 @@
 // Builds the values that several modules' tests need.
 import ./entry { Entry, Leg }
 import ./event { Count, Event, Pool }
+import ./race { Race }
+import ./sheet
 import ./stopwatch { Time }
 
 pub fn swimmer(times: [Time?]) -> Entry {
@@ -10,6 +12,8 @@ pub fn swimmer(times: [Time?]) -> Entry {
 pub fn freestyle(lengths: Count) -> Event {
   Event { pool: Pool { size: 2500, unit: :meter }, lengths }
 }
+
+pub fn fifty(lines: Str) -> Race { Race(sheet.parse("pool 25m\nlengths 2\n{lines}")) }
 
 // A generated length, which takes from a hundredth to two minutes.
 pub type LapTime = Int where 1 <= it <= 12_000

@@ -1,0 +1,80 @@
+<style>
+text { font-family: Helvetica, Arial, sans-serif; font-size: 15px; fill: #eef6fb }
+.title { font-size: 26px; font-weight: bold }
+.strong { font-weight: bold }
+.quiet { fill: #9db6c8 }
+.small { font-size: 12px; fill: #9db6c8 }
+.estimate { fill: #ffc53d; font-style: italic }
+.doubtful { fill: #ff8a70; font-weight: bold }
+.record { fill: #ff8fd0 }
+.badge { font-size: 12px; font-weight: bold; fill: #0c1c2b }
+.cap0 { color: #ff6b6b }
+.cap1 { color: #ffffff }
+.cap2 { color: #7be07b }
+.cap3 { color: #c3a0ff }
+.cap4 { color: #5ff0e0 }
+.cap5 { color: #ff9448 }
+.cap6 { color: #d6f55a }
+.cap7 { color: #9cc4ff }
+</style>
+<defs>
+  <linearGradient id="water" x2="0" y2="1">
+    <stop offset="0" stop-color="#1483b8"/>
+    <stop offset="1" stop-color="#0c6399"/>
+  </linearGradient>
+  <pattern id="tiles" width="12" height="12" patternUnits="userSpaceOnUse">
+    <path d="M0 0H12M0 0V12" stroke="#fff" stroke-opacity="0.09"/>
+  </pattern>
+  <g id="body" stroke="none">
+    <ellipse cx="-1" rx="10" ry="5.5" fill="#efc6a2"/>
+    <rect x="-13" y="-4.5" width="11" height="9" rx="3" fill="currentColor"/>
+    <circle cx="12" r="4.5" fill="currentColor" stroke="#0c1c2b" stroke-width="0.6"/>
+  </g>
+  <g id="wake" stroke="none" fill="#fff">
+    <path d="M18 0Q4 -12 -28 -14Q-16 0 -28 14Q4 12 18 0" opacity="0.16"/>
+    <ellipse cx="-25" rx="6" ry="6" opacity="0.5">
+      <animate attributeName="ry" values="4;8;4" dur="0.35s" repeatCount="indefinite"/>
+    </ellipse>
+  </g>
+  <g id="streamline">
+    <path d="M5 -5L15 -4L27 0M5 5L15 4L27 0M-12 -2L-27 -1M-12 2L-27 1"/>
+    <use href="#body"/>
+  </g>
+  <use id="underwater" href="#streamline" opacity="0.65"/>
+  <g id="freestyle">
+    <use href="#wake"/>
+    <path d="M-12 -2L-27 -3M-12 2L-27 3"/>
+    <path>
+      <animate attributeName="d" dur="1.2s" repeatCount="indefinite" values="
+        M5 -5L16 -5L27 -3M5 5L-2 8L-11 7; M5 -5L9 -8L10 -5M5 5L4 14L11 10;
+        M5 -5L-2 -8L-11 -7M5 5L16 5L27 3; M5 -5L4 -14L11 -10M5 5L9 8L10 5;
+        M5 -5L16 -5L27 -3M5 5L-2 8L-11 7"/>
+    </path>
+    <use href="#body"/>
+  </g>
+  <g id="backstroke">
+    <use href="#freestyle"/>
+    <circle cx="10.5" r="3" fill="#efc6a2" stroke="none"/>
+  </g>
+  <g id="breaststroke">
+    <use href="#wake" opacity="0.5"/>
+    <path>
+      <animate attributeName="d" dur="1.5s" repeatCount="indefinite" values="
+        M5 -5L15 -4L27 0M5 5L15 4L27 0M-12 -2L-19 -2L-27 -1M-12 2L-19 2L-27 1;
+        M5 -5L12 -11L20 -15M5 5L12 11L20 15M-12 -2L-19 -2L-27 -1M-12 2L-19 2L-27 1;
+        M5 -5L8 -9L16 -2M5 5L8 9L16 2M-12 -2L-16 -8L-21 -11M-12 2L-16 8L-21 11;
+        M5 -5L15 -4L27 0M5 5L15 4L27 0M-12 -2L-19 -2L-27 -1M-12 2L-19 2L-27 1"/>
+    </path>
+    <use href="#body"/>
+  </g>
+  <g id="butterfly">
+    <use href="#wake"/>
+    <path d="M-12 -2L-27 -1M-12 2L-27 1"/>
+    <path>
+      <animate attributeName="d" dur="1.3s" repeatCount="indefinite" values="
+        M5 -5L16 -6L27 -5M5 5L16 6L27 5; M5 -5L-2 -7L-11 -7M5 5L-2 7L-11 7;
+        M5 -5L6 -13L9 -20M5 5L6 13L9 20; M5 -5L16 -6L27 -5M5 5L16 6L27 5"/>
+    </path>
+    <use href="#body"/>
+  </g>
+</defs>

@@ -1,0 +1,48 @@
+// Lays out the whole animated SVG.
+import markup
+import ./animation { Playback, Speed }
+import ./drawing { margin, width }
+import ./pool_view
+import ./race { Race }
+
+const artwork: Html = embed "artwork.svg"
+const pool_top = 116
+
+pub fn render(race: Race, speed: Speed) -> Text {
+  playback = Playback { finish: race.last_touch(), speed }
+  legend_top = pool_top + pool_view.height(race) + 36
+  height = legend_top + 22
+  svg: Html = """
+    <svg xmlns='http://www.w3.org/2000/svg' viewBox='0 0 {width} {height}' style='background: #0c1c2b'>
+    <title>{race.title}: {race.subtitle()}</title>
+    {artwork}
+    <rect width='{width}' height='{height}' fill='#0c1c2b'/>
+    {heading(race)}
+    <g transform='translate(0 {pool_top})'>{pool_view.render(race, playback)}</g>
+    {legend(legend_top)}
+    </svg>
+
+    """
+  svg.xml()
+}
+
+fn heading(race: Race) -> Html {
+  Html.join([
+    drawing.name(margin, 46, race.title, 64, :title),
+    drawing.text(margin, 72, race.subtitle(), :quiet),
+  ])
+}
+
+fn legend(y: Int) -> Html {
+  Html.join([
+    drawing.text(margin, y, "~ or dashed outline: estimated, and never counted", :estimate),
+    drawing.text(410, y, "! doubtful, but used as recorded", :doubtful),
+    drawing.text(
+      width - margin,
+      y,
+      "Everything between the walls is a reconstruction.",
+      :quiet,
+      :end,
+    ),
+  ])
+}

@@ -1,0 +1,18 @@
+import ./samples { fifty }
+
+test "an estimate is never drawn without its mark" {
+  svg = render(fifty("swimmer Ada: ? 53"), 1.0)
+  expect svg.contains("~25.00<") and not svg.contains("~53.00")
+  expect svg.count("25.00<") == svg.count("~25.00<")
+}
+
+test "names can't break the picture" {
+  svg = render(fifty("title </title>\nheat <i>\nswimmer <script>&\u{1}: 14 30"), 1.0)
+  expect not svg.contains(each("<script>", "<i>", "\u{1}"))
+  expect svg.count("</title>") == 1
+  expect svg.contains("&lt;script&gt;&amp;")
+}
+
+test "the shortest race can be drawn at any speed" {
+  expect render(fifty("swimmer Ada: 0.01 0.02"), each(0.1, 100.0)).ends_with("</svg>\n")
+}

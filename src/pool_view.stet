@@ -1,0 +1,173 @@
+// Draws the pool from above, with its top edge at y = 0. The race starts at the left.
+import markup
+import ./animation { Keyframe, Playback, Timeline, timeline }
+import ./drawing { margin }
+import ./event { Event, Pool, Stroke }
+import ./lane { Lane }
+import ./motion { whole }
+import ./race { Race }
+
+const left_wall = 310
+const right_wall = 1170
+const span = right_wall - left_wall
+const lane_height = 48
+
+// From the middle of a swimmer in artwork.svg to their fingertips.
+const reach = 29
+
+pub fn height(race: Race) -> Int { race.lanes.size * lane_height }
+
+pub fn render(race: Race, playback: Playback) -> Html {
+  var view = water(race.event.pool, race.lanes.size)
+  for index, lane in race.lanes {
+    parts: List<Html> = [
+      nameplate(race.event, lane, index, playback),
+      wall_times(lane, playback),
+      swimmer(race.event, lane, index, playback),
+    ]
+    view.add("<g class='lane' transform='translate(0 {middle_of(index)})'>{parts}</g>\n")
+  }
+
+  view
+}
+
+fn middle_of(lane: Int) -> Int { lane * lane_height + lane_height / 2 }
+
+fn water(pool: Pool, lanes: Int) -> Html {
+  depth = lanes * lane_height
+  var view: Html = """
+    <rect x='{left_wall - 6}' y='-6' width='{span + 12}' height='{depth + 12}' rx='4' fill='#cfe0ea'/>
+    <rect x='{left_wall}' width='{span}' height='{depth}' fill='url(#water)' id='pool'/>
+    <rect x='{left_wall}' width='{span}' height='{depth}' fill='url(#tiles)'/>
+    """
+  for lane in 0..lanes {
+    floor_line = "M{left_wall + 60} {middle_of(lane) - 10}v20m0 -10H{right_wall - 60}m0 -10v20"
+    view.add("<path d='{floor_line}' fill='none' stroke='#083f68' stroke-width='5' opacity='0.5'/>")
+    if lane > 0 { view.add(rope(pool, lane * lane_height)) }
+  }
+
+  view
+}
+
+// A rope is red for the 5 m next to each wall, which in a tiny pool is all of it.
+fn rope(pool: Pool, y: Int) -> Html {
+  red = (F64(span) * 5.0 / pool.meters()).to_int_clamped(0, span / 2)
+  """
+    <g stroke-width='3' stroke-dasharray='5 2'>
+    <path d='M{left_wall + red} {y}H{right_wall - red}' stroke='#d9ecf7'/>
+    <path d='M{left_wall} {y}h{red}M{right_wall} {y}h{-red}' stroke='#e8504f'/></g>
+    """
+}
+
+// A relay's nameplate also says who is in the water.
+fn nameplate(event: Event, lane: Lane, index: Int, playback: Playback) -> Html {
+  x = margin + 32
+  var detail = timeline<Text>(
+    if event.is_relay() { lane.entry.legs[0].swimmer } else { lane.entry.heat_label() }
+  )
+  for leg in 1..event.legs {
+    detail.set(lane.splits[leg * event.lengths_per_leg() - 1].time, lane.entry.legs[leg].swimmer)
+  }
+
+  has_detail = event.is_relay() or not lane.entry.heat.is_empty()
+  Html.join([
+    drawing.badge(margin + 11, 0, index),
+    drawing.name(x, if has_detail { -2 } else { 5 }, lane.entry.name, 19, :strong),
+    playback.show(detail, words => drawing.name(x, 14, words, 25, :small)),
+  ])
+}
+
+// Each time appears beside its wall at the touch, and stays until the next touch.
+fn wall_times(lane: Lane, playback: Playback) -> Html {
+  var view: Html = ""
+  for wall in 0..lane.splits.size {
+    label = if heads_right(wall) {
+      drawing.split(right_wall + 14, 5, lane, wall, :start)
+    } else {
+      drawing.split(left_wall - 14, 5, lane, wall, :end)
+    }
+
+    view.add(playback.toggle(false, lane.touch_and_next(wall), label))
+  }
+
+  view
+}
+
+fn swimmer(event: Event, lane: Lane, index: Int, playback: Playback) -> Html {
+  pose = playback.show(poses(event, lane), current => current.draw())
+  outline: Html = """
+    <rect x='{-reach}' y='-17' width='{2 * reach}' height='34' rx='17' stroke='#ffc53d'
+      stroke-width='2' stroke-dasharray='4 5'/>
+    """
+  figure: Html = """
+    <g class='swimmer {drawing.cap_class(index)}' fill='none' stroke='#efc6a2' stroke-width='3.5'
+      stroke-linecap='round' stroke-linejoin='round'>{pose}{while_estimated(lane, playback, outline)}</g>
+    """
+  playback.move(:x, path(lane), playback.move(:facing, turns(lane), figure))
+}
+
+// Shows `mark` during each length that ends at an estimated time.
+fn while_estimated(lane: Lane, playback: Playback, mark: Html) -> Html {
+  var times = List<Int>()
+  for wall in 0..lane.last_wall() {
+    split = lane.splits[wall]
+    if split.is_estimate != lane.splits[wall + 1].is_estimate { times.push(split.time) }
+  }
+
+  playback.toggle(lane.splits[0].is_estimate, times, mark)
+}
+
+type Pose = at_wall | underwater | swimming(Stroke)
+
+// The drawings are in artwork.svg.
+fn Pose.draw(self) -> Html {
+  match self {
+    :at_wall => "<use href='#streamline'/>"
+    :underwater => "<use href='#underwater'/>"
+    :swimming(stroke) => "<use href='#{stroke}'/>"
+  }
+}
+
+fn poses(event: Event, lane: Lane) -> Timeline<Pose> {
+  var pose = timeline(Pose.at_wall)
+  for length, crossing in lane.crossings {
+    pose.set(crossing.glide.start, :underwater)
+    pose.set(crossing.swim.start, :swimming(event.stroke_of(length)))
+    pose.set(crossing.touches(), :at_wall)
+  }
+
+  pose
+}
+
+fn heads_right(length: Int) -> Bool { length % 2 == 0 }
+
+// Where the middle of a swimmer is. At the end of a length, their fingertips are on the wall.
+fn x_of(length: Int, progress: Int) -> F64 {
+  from_wall = F64(reach) + F64((span - 2 * reach) * progress) / F64(whole)
+  if heads_right(length) { F64(left_wall) + from_wall } else { F64(right_wall) - from_wall }
+}
+
+fn path(lane: Lane) -> List<Keyframe> {
+  var keys = List<Keyframe>()
+  for length, crossing in lane.crossings {
+    keys.push(Keyframe { time: crossing.leaves(), value: x_of(length, 0) })
+    for phase in crossing.phases() {
+      value = x_of(length, crossing.progress(phase.end))
+      keys.push(Keyframe { time: phase.end, value, haste: phase.haste })
+    }
+  }
+
+  keys
+}
+
+// Which way the swimmer faces, where 1 is right and -1 is left. They turn during the push.
+fn turns(lane: Lane) -> List<Keyframe> {
+  var keys = List<Keyframe>(), facing = 1.0
+  for length, crossing in lane.crossings {
+    keys.push(Keyframe { time: crossing.push.start, value: facing })
+    facing = if heads_right(length) { 1.0 } else { -1.0 }
+    keys.push(Keyframe { time: crossing.push.end, value: facing })
+  }
+
+  keys
+}
