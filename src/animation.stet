@@ -88,7 +88,13 @@ pub fn Playback.show<T: Copy + Equal + Key>(
     previous = value
   }
 
-  Html.join(toggles.map((value, times) => @toggle(value == values.initial, times, draw(value))))
+  var shown: Html = ""
+  for value, times in toggles {
+    content = draw(value)
+    if not content.text().is_empty() { shown.add(@toggle(value == values.initial, times, content)) }
+  }
+
+  shown
 }
 
 // Shows or hides `content` at each of the times.

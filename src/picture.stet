@@ -9,7 +9,9 @@ const artwork: Html = embed "artwork.svg"
 const pool_top = 116
 
 pub fn render(race: Race, speed: Speed) -> Text {
-  playback = Playback { finish: race.last_touch(), speed }
+  // If everyone beats the record, its line is the last thing to finish.
+  finish = max(race.last_touch(), race.record?.finish().time else 0)
+  playback = Playback { finish, speed }
   legend_top = pool_top + pool_view.height(race) + 36
   height = legend_top + 22
   svg: Html = """
@@ -30,6 +32,7 @@ fn heading(race: Race) -> Html {
   Html.join([
     drawing.name(margin, 46, race.title, 64, :title),
     drawing.text(margin, 72, race.subtitle(), :quiet),
+    drawing.name(440, 72, race.record_caption() else "", 70, :record),
   ])
 }
 

@@ -16,3 +16,14 @@ test "names can't break the picture" {
 test "the shortest race can be drawn at any speed" {
   expect render(fifty("swimmer Ada: 0.01 0.02"), each(0.1, 100.0)).ends_with("</svg>\n")
 }
+
+test "the record's line is marked where its splits are estimated" {
+  expect not render(fifty("swimmer Ada: 14 30"), 1.0).contains("RECORD")
+  expect render(fifty("swimmer Ada: 14 30\nrecord Ida: 29"), 1.0).contains("~RECORD")
+  with_splits = render(fifty("swimmer Ada: 14 30\nrecord Ida: 13 29"), 1.0)
+  expect with_splits.contains("RECORD") and not with_splits.contains("~RECORD")
+}
+
+test "the replay waits for a record that everyone beat" {
+  expect render(fifty("swimmer Ada: 14 30\nrecord Ida: 50"), 1.0).contains("dur='59.5s'")
+}

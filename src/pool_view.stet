@@ -28,6 +28,7 @@ pub fn render(race: Race, playback: Playback) -> Html {
     view.add("<g class='lane' transform='translate(0 {middle_of(index)})'>{parts}</g>\n")
   }
 
+  if race.record is some(record) { view.add(record_line(record, height(race), playback)) }
   view
 }
 
@@ -99,22 +100,38 @@ fn swimmer(event: Event, lane: Lane, index: Int, playback: Playback) -> Html {
     <rect x='{-reach}' y='-17' width='{2 * reach}' height='34' rx='17' stroke='#ffc53d'
       stroke-width='2' stroke-dasharray='4 5'/>
     """
+  mark =
+    playback.show(estimated_lengths(lane), is_estimate => if is_estimate { outline } else { "" })
   figure: Html = """
     <g class='swimmer {drawing.cap_class(index)}' fill='none' stroke='#efc6a2' stroke-width='3.5'
-      stroke-linecap='round' stroke-linejoin='round'>{pose}{while_estimated(lane, playback, outline)}</g>
+      stroke-linecap='round' stroke-linejoin='round'>{pose}{mark}</g>
     """
   playback.move(:x, path(lane), playback.move(:facing, turns(lane), figure))
 }
 
-// Shows `mark` during each length that ends at an estimated time.
-fn while_estimated(lane: Lane, playback: Playback, mark: Html) -> Html {
-  var times = List<Int>()
+// The line is where the record holder's fingertips would be, so a swimmer who's over it is ahead.
+fn record_line(record: Lane, depth: Int, playback: Playback) -> Html {
+  line = playback.show(estimated_lengths(record), is_estimate => {
+    tag = drawing.text(0, -12, if is_estimate { "~RECORD" } else { "RECORD" }, :badge, :middle)
+    """
+      <path class='record-line' d='M0 -8V{depth}' stroke='#ff8fd0' stroke-width='2.5'
+        stroke-dasharray='9 {if is_estimate { 5 } else { 0 }}'/>
+      <rect x='-36' y='-25' width='72' height='18' rx='4' fill='#ff8fd0'/>{tag}
+      """
+  })
+
+  fingertips = turns(record).map(key => Keyframe { ..key, value: key.value * F64(reach) })
+  playback.move(:x, path(record), playback.move(:x, fingertips, line))
+}
+
+// True during each length that ends at an estimated time.
+fn estimated_lengths(lane: Lane) -> Timeline<Bool> {
+  var is_estimate = timeline(lane.splits[0].is_estimate)
   for wall in 0..lane.last_wall() {
-    split = lane.splits[wall]
-    if split.is_estimate != lane.splits[wall + 1].is_estimate { times.push(split.time) }
+    is_estimate.set(lane.splits[wall].time, lane.splits[wall + 1].is_estimate)
   }
 
-  playback.toggle(lane.splits[0].is_estimate, times, mark)
+  is_estimate
 }
 
 type Pose = at_wall | underwater | swimming(Stroke)
