@@ -81,3 +81,24 @@ pub fn Lane.distance(self, time: Time) -> Int {
   current = @crossings.get(done) else return done * whole
   done * whole + current.progress(time)
 }
+
+// The first time at which the swimmer has gone this far.
+pub fn Lane.time_to_reach(self, distance: Int) -> Time {
+  var low: Time = 0, high = @finish().time
+  while low < high {
+    middle = (low + high) / 2
+    if @distance(middle) < distance { low = middle + 1 } else { high = middle }
+  }
+
+  low
+}
+
+// Whether the swimmer's position depends on an estimate, at the wall behind or the wall ahead.
+pub fn Lane.rests_on_estimate(self, time: Time) -> Bool {
+  done = @walls_touched(time)
+  if @splits.get(done - 1) is some(behind) {
+    if behind.is_estimate or behind.time == time { return behind.is_estimate }
+  }
+
+  @splits.get(done) is some(ahead) and ahead.is_estimate
+}

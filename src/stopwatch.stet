@@ -43,3 +43,9 @@ pub fn format(time: Time) -> Text {
   if time < hour { return "{minutes}:{seconds.zero_pad(2)}.{decimals}" }
   "{time / hour}:{minutes.zero_pad(2)}:{seconds.zero_pad(2)}.{decimals}"
 }
+
+// Drops the hundredths, as a running clock does.
+pub fn format_tenths(time: Time) -> Text {
+  written = format(time)
+  written[..written.size - 1]
+}

@@ -1,0 +1,55 @@
+import ./samples { Lap, fifty, freestyle, readings, swimmer }
+import ./sheet { Sheet }
+
+fn board(race: Race, time: Time) -> List<Text> {
+  at(race, time).map(
+    row => "{row.status.place_label()} {race.lanes[row.lane].entry.name}{row.status.gap_label()}"
+  )
+}
+
+test "the lead changes, and a gap at a wall is the difference of the splits" {
+  race = fifty("swimmer Ada: 14 32\nswimmer Bo: 15.5 31.25")
+  expect board(race, 1550) == ["1 Ada", "2 Bo+1.5"]
+  expect at(race, 3100)[0].lane == 1
+  expect board(race, 3200) == ["1 Bo", "2 Ada+0.75"]
+}
+
+test "swimmers who are level share a place" {
+  race = fifty("swimmer Cy: 15 31\nswimmer Ada: 14 30\nswimmer Bo: 14 30")
+  expect board(race, 1500) == ["1 Ada", "1 Bo", "3 Cy+1.0"]
+}
+
+test "a leader whose finish was missed is marked, and then drops out" {
+  race = fifty("swimmer Ada: 12.5 ?\nswimmer Bo: 15 31")
+  expect board(race, 1250)[0] == "1 Ada"
+  expect board(race, 1500) == ["~1 Ada", "2 Bo+2.5"]
+  expect board(race, 2000)[1].starts_with("2 Bo~+")
+  expect board(race, each(2650, 3100)) == ["1 Bo", "– Ada"]
+}
+
+test "updates come each tenth and at each touch" {
+  expect moments(fifty("swimmer Ada: 0.15 0.33")) == [0, 10, 15, 20, 30, 33]
+  expect moments(fifty("swimmer Ada: ? 23:59:59.99")).size <= most_ticks + 2
+}
+
+type ThreeLaps = [Lap; 3] where it.any(lap => not lap.is_missed)
+type Field = List<ThreeLaps> where it.size > 0
+
+test "the last standings follow from the recorded finishes alone" (field: Field, midway: u16) {
+  entries = field.map(laps => swimmer(readings(laps)))
+  race = Race(Sheet { title: none, event: freestyle(3), entries, record: none })
+  expect at(race, midway).map(row => row.lane).sorted() == List.filled_by(field.size, lane => lane)
+
+  recorded = entries.filter_map(entry => entry.times[2]).sorted()
+  for row in at(race, race.last_touch()) {
+    expected: Status = match entries[row.lane].times[2] {
+      some(time) => :placed(Outcome {
+        place: 1 + (recorded.find(time) else panic("it's there")),
+        behind: time - recorded[0],
+      })
+      none => :untimed
+    }
+
+    expect row.status == expected
+  }
+}
