@@ -1,6 +1,8 @@
 <style>
 text { font-family: Helvetica, Arial, sans-serif; font-size: 15px; fill: #eef6fb }
 .title { font-size: 26px; font-weight: bold }
+.clock { font: bold 36px Menlo, Consolas, monospace }
+.gap text { font-family: Menlo, Consolas, monospace }
 .strong { font-weight: bold }
 .quiet { fill: #9db6c8 }
 .small { font-size: 12px; fill: #9db6c8 }

@@ -6,7 +6,18 @@ import ./lane { Lane }
 pub const width = 1280
 pub const margin = 28
 
-pub type Style = plain | title | strong | quiet | small | estimate | doubtful | record | badge
+pub type Style =
+  | plain
+  | title
+  | clock
+  | strong
+  | quiet
+  | small
+  | estimate
+  | doubtful
+  | record
+  | badge
+
 pub type Anchor = start | middle | end
 
 pub fn text(x: Int, y: Int, words: Str, style: Style = :plain, anchor: Anchor = :start) -> Html {

@@ -1,9 +1,13 @@
 // Lays out the whole animated SVG.
 import markup
 import ./animation { Playback, Speed }
+import ./board_view
 import ./drawing { margin, width }
 import ./pool_view
 import ./race { Race }
+import ./readout { Readout }
+import ./standings
+import ./stopwatch
 
 const artwork: Html = embed "artwork.svg"
 const pool_top = 116
@@ -12,7 +16,8 @@ pub fn render(race: Race, speed: Speed) -> Text {
   // If everyone beats the record, its line is the last thing to finish.
   finish = max(race.last_touch(), race.record?.finish().time else 0)
   playback = Playback { finish, speed }
-  legend_top = pool_top + pool_view.height(race) + 36
+  board_top = pool_top + pool_view.height(race) + 26
+  legend_top = board_top + board_view.height(race) + 26
   height = legend_top + 22
   svg: Html = """
     <svg xmlns='http://www.w3.org/2000/svg' viewBox='0 0 {width} {height}' style='background: #0c1c2b'>
@@ -20,7 +25,9 @@ pub fn render(race: Race, speed: Speed) -> Text {
     {artwork}
     <rect width='{width}' height='{height}' fill='#0c1c2b'/>
     {heading(race)}
+    <g id='clock'>{clock(race, playback)}</g>
     <g transform='translate(0 {pool_top})'>{pool_view.render(race, playback)}</g>
+    <g transform='translate(0 {board_top})'>{board_view.render(race, playback)}</g>
     {legend(legend_top)}
     </svg>
 
@@ -33,6 +40,20 @@ fn heading(race: Race) -> Html {
     drawing.name(margin, 46, race.title, 64, :title),
     drawing.text(margin, 72, race.subtitle(), :quiet),
     drawing.name(440, 72, race.record_caption() else "", 70, :record),
+  ])
+}
+
+// The clock goes out at the last touch. If it stopped there, it could show an unmarked estimate.
+fn clock(race: Race, playback: Playback) -> Html {
+  end = race.last_touch()
+  var digits = Readout(:clock, stopwatch.format_tenths(0))
+  for time in standings.moments(race) {
+    digits.set(time, if time < end { stopwatch.format_tenths(time) } else { "" })
+  }
+
+  Html.join([
+    digits.render(width - margin, 54, 20, playback),
+    playback.toggle(false, [end], drawing.text(width - margin, 54, "FINAL", :clock, :end)),
   ])
 }
 
