@@ -122,4 +122,10 @@ fn Playback.element(self, opening: Str, times: [Int], values: [Text]) -> Html {
   )
 }
 
+// A path that keeps passing through `shapes`, which have semicolons between them.
+pub fn morph(shapes: Literal, cycle_ms: Int) -> Html {
+  timing = "dur='{cycle_ms}ms' repeatCount='indefinite'"
+  markup.any_html("<path><animate attributeName='d' {timing} values='{shapes}'/></path>")
+}
+
 fn decimal(number: F64, places: Int) -> Text { number.to_fixed(places).without_trailing_zeros() }

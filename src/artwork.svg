@@ -42,41 +42,5 @@ text { font-family: Helvetica, Arial, sans-serif; font-size: 15px; fill: #eef6fb
     <path d="M5 -5L15 -4L27 0M5 5L15 4L27 0M-12 -2L-27 -1M-12 2L-27 1"/>
     <use href="#body"/>
   </g>
-  <use id="underwater" href="#streamline" opacity="0.65"/>
-  <g id="freestyle">
-    <use href="#wake"/>
-    <path d="M-12 -2L-27 -3M-12 2L-27 3"/>
-    <path>
-      <animate attributeName="d" dur="1.2s" repeatCount="indefinite" values="
-        M5 -5L16 -5L27 -3M5 5L-2 8L-11 7; M5 -5L9 -8L10 -5M5 5L4 14L11 10;
-        M5 -5L-2 -8L-11 -7M5 5L16 5L27 3; M5 -5L4 -14L11 -10M5 5L9 8L10 5;
-        M5 -5L16 -5L27 -3M5 5L-2 8L-11 7"/>
-    </path>
-    <use href="#body"/>
-  </g>
-  <g id="backstroke">
-    <use href="#freestyle"/>
-    <circle cx="10.5" r="3" fill="#efc6a2" stroke="none"/>
-  </g>
-  <g id="breaststroke">
-    <use href="#wake" opacity="0.5"/>
-    <path>
-      <animate attributeName="d" dur="1.5s" repeatCount="indefinite" values="
-        M5 -5L15 -4L27 0M5 5L15 4L27 0M-12 -2L-19 -2L-27 -1M-12 2L-19 2L-27 1;
-        M5 -5L12 -11L20 -15M5 5L12 11L20 15M-12 -2L-19 -2L-27 -1M-12 2L-19 2L-27 1;
-        M5 -5L8 -9L16 -2M5 5L8 9L16 2M-12 -2L-16 -8L-21 -11M-12 2L-16 8L-21 11;
-        M5 -5L15 -4L27 0M5 5L15 4L27 0M-12 -2L-19 -2L-27 -1M-12 2L-19 2L-27 1"/>
-    </path>
-    <use href="#body"/>
-  </g>
-  <g id="butterfly">
-    <use href="#wake"/>
-    <path d="M-12 -2L-27 -1M-12 2L-27 1"/>
-    <path>
-      <animate attributeName="d" dur="1.3s" repeatCount="indefinite" values="
-        M5 -5L16 -6L27 -5M5 5L16 6L27 5; M5 -5L-2 -7L-11 -7M5 5L-2 7L-11 7;
-        M5 -5L6 -13L9 -20M5 5L6 13L9 20; M5 -5L16 -6L27 -5M5 5L16 6L27 5"/>
-    </path>
-    <use href="#body"/>
-  </g>
+  <circle id="face" cx="10.5" r="3" fill="#efc6a2" stroke="none"/>
 </defs>

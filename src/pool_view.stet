@@ -2,7 +2,8 @@
 import markup
 import ./animation { Keyframe, Playback, Timeline, timeline }
 import ./drawing { margin }
-import ./event { Event, Pool, Stroke }
+import ./event { Event, Pool }
+import ./figure { Pose, reach }
 import ./lane { Lane }
 import ./motion { whole }
 import ./race { Race }
@@ -11,9 +12,6 @@ const left_wall = 310
 const right_wall = 1170
 const span = right_wall - left_wall
 const lane_height = 48
-
-// From the middle of a swimmer in artwork.svg to their fingertips.
-const reach = 29
 
 pub fn height(race: Race) -> Int { race.lanes.size * lane_height }
 
@@ -95,18 +93,18 @@ fn wall_times(lane: Lane, playback: Playback) -> Html {
 }
 
 fn swimmer(event: Event, lane: Lane, index: Int, playback: Playback) -> Html {
-  pose = playback.show(poses(event, lane), current => current.draw())
+  pose = playback.show(poses(event, lane), current => figure.draw(current, index, playback.speed))
   outline: Html = """
     <rect x='{-reach}' y='-17' width='{2 * reach}' height='34' rx='17' stroke='#ffc53d'
       stroke-width='2' stroke-dasharray='4 5'/>
     """
   mark =
     playback.show(estimated_lengths(lane), is_estimate => if is_estimate { outline } else { "" })
-  figure: Html = """
+  body: Html = """
     <g class='swimmer {drawing.cap_class(index)}' fill='none' stroke='#efc6a2' stroke-width='3.5'
       stroke-linecap='round' stroke-linejoin='round'>{pose}{mark}</g>
     """
-  playback.move(:x, path(lane), playback.move(:facing, turns(lane), figure))
+  playback.move(:x, path(lane), playback.move(:facing, turns(lane), body))
 }
 
 // The line is where the record holder's fingertips would be, so a swimmer who's over it is ahead.
@@ -132,17 +130,6 @@ fn estimated_lengths(lane: Lane) -> Timeline<Bool> {
   }
 
   is_estimate
-}
-
-type Pose = at_wall | underwater | swimming(Stroke)
-
-// The drawings are in artwork.svg.
-fn Pose.draw(self) -> Html {
-  match self {
-    :at_wall => "<use href='#streamline'/>"
-    :underwater => "<use href='#underwater'/>"
-    :swimming(stroke) => "<use href='#{stroke}'/>"
-  }
 }
 
 fn poses(event: Event, lane: Lane) -> Timeline<Pose> {
