@@ -1,5 +1,5 @@
 // One entry's whole swim, rebuilt from its times.
-import ./doubts { Doubt }
+import ./doubts { Doubt, Subject }
 import ./entry { Entry }
 import ./event { Event }
 import ./motion { Crossing, whole }
@@ -55,8 +55,10 @@ pub proof fn touches_at_the_recorded_time(lane: Lane, wall: Size, recorded: Time
 pub fn Lane.last_wall(self) -> Int { @splits.size - 1 }
 pub fn Lane.finish(self) -> Split { @splits[@last_wall()] }
 
-pub fn Lane.is_doubted(self, wall: Int) -> Bool {
-  @doubts.any(doubt => doubt.length == wall and doubt.subject is :touch)
+pub fn Lane.is_doubted(self, wall: Int) -> Bool { @has_doubt(wall, :touch) }
+
+fn Lane.has_doubt(self, length: Int, subject: Subject) -> Bool {
+  @doubts.any(doubt => doubt.length == length and doubt.subject == subject)
 }
 
 // A wall's time as it's always shown, with ~ before an estimate and ! after a doubtful time.
@@ -64,6 +66,18 @@ pub fn Lane.label(self, wall: Size) -> Text {
   claim if @entry.times[wall] is none { result.starts_with("~") }
 
   @splits[wall].label() + if @is_doubted(wall) { "!" } else { "" }
+}
+
+// A relay swimmer's name, after their takeover if it was timed, since a long name gets cut.
+pub fn Lane.leg_label(self, event: Event, number: Int) -> Text {
+  leg = @entry.legs[number]
+  length = number * event.lengths_per_leg()
+  mark = if @has_doubt(length, :takeover) { "!" } else { "" }
+  match leg.takeover {
+    some(:after_touch(delay)) => "+{stopwatch.format(delay)}{mark} {leg.swimmer}"
+    some(:before_touch(lead)) => "-{stopwatch.format(lead)}{mark} {leg.swimmer}"
+    none => leg.swimmer
+  }
 }
 
 // The time at this wall, and at the next if there is one.

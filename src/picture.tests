@@ -27,3 +27,10 @@ test "the record's line is marked where its splits are estimated" {
 test "the replay waits for a record that everyone beat" {
   expect render(fifty("swimmer Ada: 14 30\nrecord Ida: 50"), 1.0).contains("dur='59.5s'")
 }
+
+test "a relay's takeover is shown, and marked if it's doubtful" {
+  team = "legs 2\nteam Rays\nswimmer Ada: 14\nswimmer Bo:"
+  expect render(fifty("{team} +0.3 29"), 1.0).contains(">+0.30 Bo<")
+  expect render(fifty("{team} -0.3 29"), 1.0).contains(">-0.30! Bo<")
+  expect render(fifty("{team} 29"), 1.0).contains(">Bo<")
+}

@@ -65,7 +65,7 @@ fn nameplate(event: Event, lane: Lane, index: Int, playback: Playback) -> Html {
     if event.is_relay() { lane.entry.legs[0].swimmer } else { lane.entry.heat_label() }
   )
   for leg in 1..event.legs {
-    detail.set(lane.splits[leg * event.lengths_per_leg() - 1].time, lane.entry.legs[leg].swimmer)
+    detail.set(lane.splits[leg * event.lengths_per_leg() - 1].time, lane.leg_label(event, leg))
   }
 
   has_detail = event.is_relay() or not lane.entry.heat.is_empty()
