@@ -1,0 +1,32 @@
+#!/usr/bin/env python3
+"""Runs very large races through the built program, and checks that each SVG is well-formed."""
+import os
+import random
+import subprocess
+from pathlib import Path
+from xml.etree import ElementTree
+
+
+def check(swimmers, lengths, seconds_per_length):
+    rng = random.Random(1)
+    lines = ["pool 25m", f"lengths {lengths}", f"record Ida: {lengths * seconds_per_length}"]
+    missed = 0
+    for swimmer in range(swimmers):
+        clock, times = 0, []
+        for wall in range(lengths):
+            clock += seconds_per_length * rng.uniform(0.95, 1)
+            times.append("?" if wall > 0 and rng.random() < 0.1 else f"{clock:.2f}")
+        missed += times.count("?")
+        lines.append(f"swimmer <S&{swimmer}>: {' '.join(times)}")
+    Path("sheet").write_text("\n".join(lines))
+
+    command = [os.environ["PROGRAM"], "sheet"]
+    subprocess.run([*command, "-o", "race.svg"], check=True)
+    assert len(ElementTree.parse("race.svg").findall(".//*[@class='lane']")) == swimmers
+    splits = subprocess.check_output([*command, "--results"], text=True).split("\n\n")[2]
+    assert splits.count("~") == missed
+
+
+check(swimmers=100, lengths=60, seconds_per_length=20)  # A whole club swims 1500 m.
+check(swimmers=4, lengths=4319, seconds_per_length=20)  # Nearly 24 hours.
+check(swimmers=1, lengths=1, seconds_per_length=15)
