@@ -63,7 +63,7 @@ fn Lane.has_doubt(self, length: Int, subject: Subject) -> Bool {
 
 // A wall's time as it's always shown, with ~ before an estimate and ! after a doubtful time.
 pub fn Lane.label(self, wall: Size) -> Text {
-  claim if @entry.times[wall] is none { result.starts_with("~") }
+  claim result.starts_with("~") == (@entry.times[wall] is none)
 
   @splits[wall].label() + if @is_doubted(wall) { "!" } else { "" }
 }

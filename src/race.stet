@@ -15,6 +15,16 @@ pub type Race {
 }
 
 pub fn Race.new(sheet: Sheet) -> Race {
+  // Each entry gets its own lane, and the place that the recorded times give it.
+  claim if succeeds {
+    result.lanes.size == sheet.entries.size
+      and result.outcomes.size == sheet.entries.size
+      and every at, entry in sheet.entries {
+        result.lanes[at].entry == entry
+          and result.outcomes[at]?.place == results.place(sheet.entries, entry)
+      }
+  }
+
   var lanes = List<Lane>()
   for entry in sheet.entries { lanes.push(Lane(sheet.event, entry)) }
   Race {

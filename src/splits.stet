@@ -7,7 +7,7 @@ import ./stopwatch { Time }
 pub data Split { time: Time, is_estimate: Bool }
 
 pub fn Split.label(self) -> Text {
-  claim if @is_estimate { result.starts_with("~") }
+  claim result.starts_with("~") == @is_estimate
 
   written = stopwatch.format(@time)
   if @is_estimate { "~{written}" } else { written }
