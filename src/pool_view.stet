@@ -71,7 +71,7 @@ fn nameplate(event: Event, lane: Lane, index: Int, playback: Playback) -> Html {
   has_detail = event.is_relay() or not lane.entry.heat.is_empty()
   Html.join([
     drawing.badge(margin + 11, 0, index),
-    drawing.name(x, if has_detail { -2 } else { 5 }, lane.entry.name, 19, :strong),
+    drawing.name(x, if has_detail { -2 } else { 5 }, lane.entry.name, 18, :strong),
     playback.show(detail, words => drawing.name(x, 14, words, 25, :small)),
   ])
 }
@@ -107,7 +107,8 @@ fn swimmer(event: Event, lane: Lane, index: Int, playback: Playback) -> Html {
   playback.move(:x, path(lane), playback.move(:facing, turns(lane), body))
 }
 
-// The line is where the record holder's fingertips would be, so a swimmer who's over it is ahead.
+// The line is where the record holder's fingertips would be. Its arrow shows which way it's going,
+// since it may be on another length than the swimmers.
 fn record_line(record: Lane, depth: Int, playback: Playback) -> Html {
   line = playback.show(estimated_lengths(record), is_estimate => {
     tag = drawing.text(0, -12, if is_estimate { "~RECORD" } else { "RECORD" }, :badge, :middle)
@@ -119,7 +120,8 @@ fn record_line(record: Lane, depth: Int, playback: Playback) -> Html {
   })
 
   fingertips = turns(record).map(key => Keyframe { ..key, value: key.value * F64(reach) })
-  playback.move(:x, path(record), playback.move(:x, fingertips, line))
+  arrow = playback.move(:facing, turns(record), "<path d='M39 -23l9 7l-9 7z' class='record'/>")
+  playback.move(:x, path(record), playback.move(:x, fingertips, "{arrow}{line}"))
 }
 
 // True during each length that ends at an estimated time.
