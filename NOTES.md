@@ -1,10 +1,6 @@
 # Notes
 
 ## Open questions about the spec
-- **Are the times running times or lap times?** The spec says both "lap times" and "stopwatch times at each wall". They're read as running times since the start, because one lost lap time would leave the finish unknown.
-- **Should an implausible time be replaced?** It's kept and flagged, since swimmers touch at exactly the recorded time. So a doubtful finish still takes its place. The coach can change it to `?` to have it estimated.
-- **What does a swimmer with no finishing time get?** An estimated time and no place. The others are placed as if that swimmer hadn't raced.
-- **What's entered for a relay change?** The next swimmer's name and, if it was timed, the takeover: how long after the touch they left the block.
 - **Disqualifications, swimmers who stop, and relay legs of different distances** aren't in the spec, and can't be entered.
 
 ## Rules that must always hold
@@ -21,6 +17,7 @@
 - Lanes are in the sheet's order. After a tie the next place is skipped, as in 1, 2, 2, 4.
 - An estimate follows the median pace of the three timed stretches on each side, allowing for the dive and the stroke. It prefers the same swimmer's lengths in the same stroke, and otherwise uses other strokes or teammates.
 - A time is doubtful if its stretch is over 1.2 times slower or faster than that pace (1.6 times against other strokes or teammates), or is swum at over 3 m/s or under 0.15 m/s. If two stretches' errors cancel, only the wall between them is blamed.
+- A doubtful finish still takes its place, and can set a record.
 - A takeover is doubtful if it's over 0.03 s early or 2 s late. An early one disqualifies nobody, and is drawn as leaving at the touch.
 - A live gap is how long ago the leader was at that spot, to a tenth. A final gap is exact. A live place has a `~` while the swimmer's position rests on an estimate, and a gap has one if the leader's does too.
 - A swimmer whose finish was missed is in the live standings until that finish, and then drops to the bottom.
