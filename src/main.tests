@@ -99,3 +99,48 @@ test "a damaged sheet is replayed or refused" (position: u16, new_byte: u8?) {
   race = Race(sheet.parse(bytes.utf8_lossy())) catch _ { return }
   expect report.render(race).contains("Place")
 }
+
+fn sharks(tom: Str = "45.50 1:02.00", leo: Str = "1:47.50 2:04.00") -> Text {
+  """
+    pool 25m
+    lengths 8
+    legs 4
+    record Otters: 2:00.00
+    team Sharks
+    swimmer Maya: 14.50 31.00
+    swimmer Tom: {tom}
+    swimmer Priya: 1:16.50 1:33.00
+    swimmer Leo: {leo}
+    """
+}
+
+// Expects just these times to be listed, marked in the splits and marked in the replay.
+fn expect_doubted(text: Str, times: [Str]) {
+  with_sheet(text, () => {
+    printed = run_command("sheet --results")
+    splits = printed.stdout.split_text("\n\n").list()[2]
+    expect splits.words().filter_map(word => word.strip_suffix("!")) == times
+
+    warnings = printed.stderr.lines()
+    expect warnings.size == times.size
+    for at, time in times { expect warnings[at].contains(": {time} at ") }
+
+    // Each time is drawn twice, beside the pool and in the standings.
+    svg = run_command("sheet").stdout
+    expect svg.count("!</text>") == 2 * times.size
+    for time in times { expect svg.count(">{time}!</text>") == 2 }
+  })
+}
+
+test "a mistyped relay change is pointed out, and its neighbors aren't" with scenarios {
+  expect_doubted(sharks(tom: "45.50 1:12.00"), ["1:12.00"])
+}
+
+test "a mistyped change of stroke is pointed out, and its neighbors aren't" with scenarios {
+  maya = "swimmer Maya: 16.00 34.50 54.00 1:13.50 1:35.50 1:48.00 2:15.50 2:33.00"
+  expect_doubted("pool 25m\nlengths 8\nstroke medley\n{maya}", ["1:48.00"])
+}
+
+test "a mistyped time in the middle of an earlier leg is pointed out alone" with scenarios {
+  expect_doubted(sharks(tom: "51.50 1:02.00"), ["51.50"])
+}
