@@ -1,3 +1,4 @@
+import ./event { Pool }
 import ./samples { Laps, freestyle, readings, swimmer }
 
 fn messages(times: [stopwatch.Time?]) -> List<Text> {
@@ -36,4 +37,66 @@ test "an inhuman speed is noticed with no other length to go by" {
 test "only recorded times are doubted" (laps: Laps) {
   doubts = find(freestyle(laps.size), swimmer(readings(laps)))
   expect doubts.all(doubt => not laps[doubt.length].is_missed)
+}
+
+fn doubted_walls(event: Event, times: [stopwatch.Time?]) -> List<Int> {
+  about_touches(event, swimmer(times)).map(doubt => doubt.length)
+}
+
+// A believable swim in four parts, each with its own swimmer or stroke. The parts' paces differ by
+// up to 35%, and the lengths within a part by up to 6%.
+type Swim { kind: Kind, is_long_course: Bool, part_size: PartSize, parts: [Part; 4] }
+type Kind = relay | medley | medley_relay
+type PartSize = Int where 2 <= it <= 4
+type Part { slowness: Slowness, wobbles: [Wobble; 4], is_missed: [Bool; 4] }
+type Slowness = Int where 100 <= it <= 135
+type Wobble = Int where 100 <= it <= 106
+
+fn Swim.event(self) -> Event {
+  Event {
+    pool: Pool { size: if @is_long_course { 5000 } else { 2500 }, unit: :meter },
+    lengths: 4 * @part_size,
+    legs: if @kind is :medley { 1 } else { 4 },
+    style: if @kind is :relay { :single(:freestyle) } else { :medley },
+  }
+}
+
+fn Swim.duration(self, length: Int) -> Int {
+  race = @event()
+  own = @parts[length / @part_size]
+  seconds_per_meter = 0.6 * race.stroke_of(length).slowness
+  meters = race.pool.meters() - if race.start_of(length) is :turn { 0.0 } else { 2.0 }
+  hundredths = (100.0 * seconds_per_meter * meters).to_int() else panic("it's about a minute")
+  hundredths * own.slowness * own.wobbles[length % @part_size] / 10_000
+}
+
+// The walls `first` to `last` are never missed.
+fn Swim.times(self, first: Int, last: Int) -> List<stopwatch.Time?> {
+  readings(List.filled_by(4 * @part_size, wall => samples.Lap {
+    duration: @duration(wall),
+    is_missed: @parts[wall / @part_size].is_missed[wall % @part_size] and not first <= wall <= last,
+  }))
+}
+
+// A mistake in one time, as a share of the range from just enough to doubt to nearly a length.
+type Typo { is_late: Bool, percent: Percent }
+type Percent = Int where 0 <= it <= 100
+
+// `a` and `b` are the durations of the lengths that the mistake has to make odd.
+fn Typo.apply(self, edit time: stopwatch.Time?, a: Int, b: Int) {
+  least = max(a, b) / 3
+  error = least + (min(a, b) - 1 - least) * @percent / 100
+  time = time.map(right => if @is_late { right + error } else { right - error })
+}
+
+test "a believable swim has no doubts" (swim: Swim) {
+  expect doubted_walls(swim.event(), swim.times(0, 0)).is_empty()
+}
+
+test "any one mistyped time before the last part is blamed alone" (swim: Swim, typo: Typo) {
+  for wall in 0..3 * swim.part_size {
+    var times = swim.times(wall - 2, wall + 2)
+    typo.apply(edit times[wall], swim.duration(wall), swim.duration(wall + 1))
+    expect doubted_walls(swim.event(), times) == [wall]
+  }
 }
