@@ -22,13 +22,27 @@ pub type Subject = takeover | touch
 pub data Doubt { length: Int, subject: Subject, message: Text }
 
 // A stretch's time beside its usual time, both in hundredths.
-type Comparison { actual: F64, usual: F64, tolerance: F64 }
+type Comparison {
+  stretch: Stretch,
+  actual: F64,
+  usual: F64,
+  is_like_for_like: Bool,
+  is_one_of_two: Bool,
+}
 
 fn Comparison.excess(self) -> F64 { @actual - @usual }
+fn Comparison.usual_pace(self) -> F64 { @stretch.pace * @usual / @actual }
+
+fn Comparison.tolerance(self) -> F64 {
+  if @is_like_for_like { like_for_like_tolerance } else { loose_tolerance }
+}
 
 fn Comparison.is_odd(self) -> Bool {
-  @actual > @usual * @tolerance or @usual > @actual * @tolerance
+  @actual > @usual * @tolerance() or @usual > @actual * @tolerance()
 }
+
+// When two stretches are judged by each other, a mistake in either makes both look odd.
+fn Comparison.is_disputed(self) -> Bool { @is_one_of_two and @is_odd() }
 
 pub fn find(event: Event, entry: Entry) -> List<Doubt> {
   (about_takeovers(event, entry) + about_touches(event, entry)).sorted_by(doubt => doubt.length)
@@ -56,48 +70,117 @@ fn takeover_objection(takeover: Takeover) -> Text? {
 }
 
 fn about_touches(event: Event, entry: Entry) -> List<Doubt> {
-  stretches = pace.stretches(event, entry.times)
-  comparisons = List.filled_by(stretches.size, at => compare(event, stretches, at))
-  var doubts = List<Doubt>(), at = 0
-  while at < stretches.size {
-    stretch = stretches[at]
-    if comparisons.get(at + 1) is some(next) and cancel_out(comparisons[at], next) {
-      side = if next.excess() < 0.0 { "late" } else { "early" }
-      doubts.push(about(event, stretch, "looks too {side} for the walls on either side"))
-      at += 1  // That explains the next stretch too.
-    } else if objection(event, stretch, comparisons[at]) is some(reason) {
+  var stretches = pace.stretches(event, entry.times)
+  var doubts = List<Doubt>(), explained = Set<Int>()
+  for at in walls_by_suspicion(event, stretches) {
+    if explained.has(at) or explained.has(at + 1) { continue }
+    (before, after) = compare_sides(event, stretches, at)
+    if not wall_explains(event, before, after) { continue }
+
+    side = if after.excess() < 0.0 { "late" } else { "early" }
+    doubts.push(about(event, before.stretch, "looks too {side} for the walls on either side"))
+    explained.extend([at, at + 1])
+
+    // Otherwise the wrong time would make the stretches that are judged by these look odd too.
+    stretches[at].pace = before.usual_pace()
+    stretches[at + 1].pace = after.usual_pace()
+  }
+
+  for at, stretch in stretches {
+    if not explained.has(at) and objection(event, compare(event, stretches, at)) is some(reason) {
       doubts.push(about(event, stretch, reason))
     }
-
-    at += 1
   }
 
   doubts
 }
 
+// Lists the walls between stretches, each as the stretch that it ends. A wrong time casts suspicion
+// on the walls next to it, so the clearest case goes first. Two stretches that are judged by each
+// other go last, since their errors seem to cancel whichever time is wrong.
+fn walls_by_suspicion(event: Event, stretches: [Stretch]) -> List<Int> {
+  List.filled_by(stretches.size - 1, at => at).sorted_by(at => {
+    (before, after) = compare_sides(event, stretches, at)
+    if before.is_one_of_two and not ends_at_change(event, before.stretch) { return (2, 0.0) }
+    if before.is_odd() and after.is_odd() { (0, 0.0) } else { (1, leftover(before, after)) }
+  })
+}
+
+// Whether the swimmer or the stroke changes after a stretch, which mustn't end at the finish.
+fn ends_at_change(event: Event, stretch: Stretch) -> Bool {
+  not pace.is_alike(event, stretch.last, stretch.last + 1)
+}
+
+// Whether two stretches look as if the time at the wall between them is wrong.
+fn wall_explains(event: Event, before: Comparison, after: Comparison) -> Bool {
+  if not ends_at_change(event, before.stretch) { return cancel_out(before, after) }
+
+  is_correctable = can_both_be_believable(event, before, after)
+  if is_correctable and before.is_odd() and after.is_odd() { return true }
+  if not cancel_out(before, after) { return false }
+  if not before.is_disputed() and not after.is_disputed() { return true }
+
+  // Another of the odd side's times could explain it too, so the change has to explain it better.
+  is_correctable and evens_out(before, after) and not could_be_chance(before, after)
+}
+
+// Whether some time at the wall between two stretches would leave neither of them odd.
+fn can_both_be_believable(event: Event, a: Comparison, b: Comparison) -> Bool {
+  least = a.usual / a.tolerance() + b.usual / b.tolerance()
+  most = a.usual * a.tolerance() + b.usual * b.tolerance()
+  least <= a.actual + b.actual <= most
+    and [a, b].all(
+      side => slowest_speed <= speed_of(event, side.stretch, side.usual) <= fastest_speed
+    )
+}
+
+// Whether correcting a change would bring the paces on its two sides closer together.
+fn evens_out(a: Comparison, b: Comparison) -> Bool {
+  corrected = a.usual_pace() / b.usual_pace()
+  as_recorded = (a.usual_pace() + a.stretch.pace) / (b.usual_pace() + b.stretch.pace)
+  corrected.ln().abs() < as_recorded.ln().abs()
+}
+
+// A teammate or a stroke may just be slower, which cancels a mistake roughly but seldom closely.
+fn could_be_chance(a: Comparison, b: Comparison) -> Bool {
+  not (a.is_like_for_like and b.is_like_for_like) and leftover(a, b) > larger_error(a, b) / 4.0
+}
+
+fn compare_sides(event: Event, stretches: [Stretch], at: Int) -> (Comparison, Comparison) {
+  (compare(event, stretches, at), compare(event, stretches, at + 1))
+}
+
 fn compare(event: Event, stretches: [Stretch], at: Int) -> Comparison {
   usual = pace.usual_lengths(event, stretches, at)
-  is_like_for_like = usual.all(length => length.is_like_for_like)
   Comparison {
+    stretch: stretches[at],
     actual: F64(stretches[at].duration()),
     usual: usual.sum(length => length.time),
-    tolerance: if is_like_for_like { like_for_like_tolerance } else { loose_tolerance },
+    is_like_for_like: usual.all(length => length.is_like_for_like),
+    is_one_of_two: pace.is_one_of_two(event, stretches, at),
   }
 }
 
 // One wrong time makes a stretch too long and its neighbor too short, by about as much.
 fn cancel_out(a: Comparison, b: Comparison) -> Bool {
-  larger = max(a.excess().abs(), b.excess().abs())
-  (a.is_odd() or b.is_odd()) and (a.excess() + b.excess()).abs() < larger / 2.0
+  (a.is_odd() or b.is_odd()) and leftover(a, b) < larger_error(a, b) / 2.0
 }
 
-fn objection(event: Event, stretch: Stretch, comparison: Comparison) -> Text? {
-  speed = event.pool.meters() * F64(stretch.lengths()) / seconds(comparison.actual)
+fn larger_error(a: Comparison, b: Comparison) -> F64 { max(a.excess().abs(), b.excess().abs()) }
+fn leftover(a: Comparison, b: Comparison) -> F64 { (a.excess() + b.excess()).abs() }
+
+fn objection(event: Event, comparison: Comparison) -> Text? {
+  stretch = comparison.stretch
+  speed = speed_of(event, stretch, comparison.actual)
   swim = "means {event.pool.distance(stretch.lengths())} in {stopwatch.format(stretch.duration())}"
   if speed > fastest_speed { return "{swim}, which is faster than anyone swims" }
   if speed < slowest_speed { return "{swim}, which is hardly moving" }
   if not comparison.is_odd() { return none }
   "{swim}, where the other lengths suggest about {seconds(comparison.usual).to_fixed(0)} s"
+}
+
+fn speed_of(event: Event, stretch: Stretch, hundredths: F64) -> F64 {
+  event.pool.meters() * F64(stretch.lengths()) / seconds(hundredths)
 }
 
 fn seconds(hundredths: F64) -> F64 { hundredths / F64(stopwatch.second) }

@@ -23,6 +23,11 @@ test "one mistyped wall is blamed, and its neighbors aren't" {
     == ["41.00 at 75 m looks too early for the walls on either side"]
 }
 
+test "a quick length before a mistyped wall doesn't draw the blame" {
+  expect messages([1430, 3030, 4410, 6400, 7610, 9210, 10_810])
+    == ["1:04.00 at 100 m looks too late for the walls on either side"]
+}
+
 test "a watch that was stopped late is noticed" {
   expect messages([1400, 3000, 4600, 7200])
     == ["1:12.00 at 100 m means 25 m in 26.00, where the other lengths suggest about 16 s"]
@@ -40,7 +45,66 @@ test "only recorded times are doubted" (laps: Laps) {
 }
 
 fn doubted_walls(event: Event, times: [stopwatch.Time?]) -> List<Int> {
-  about_touches(event, swimmer(times)).map(doubt => doubt.length)
+  find(event, swimmer(times)).map(doubt => doubt.length)
+}
+
+fn doubted_in_relay(times: [stopwatch.Time?]) -> List<Int> {
+  doubted_walls(Event { ..freestyle(times.size), legs: 4 }, times)
+}
+
+test "a wrong change is said to be late or early" {
+  relay = Event { ..freestyle(4), legs: 2 }
+  expect find(relay, swimmer([1450, 4100, 4550, 6200])).map(doubt => doubt.message)
+    == ["41.00 at 50 m looks too late for the walls on either side"]
+  expect find(relay, swimmer([1450, 2100, 4550, 6200])).map(doubt => doubt.message)
+    == ["21.00 at 50 m looks too early for the walls on either side"]
+}
+
+test "a wrong change is found when only one side of it is odd" {
+  expect doubted_in_relay([1450, 3100, 4550, each(5900, 6470), 7650, 9300, 10_750, 12_400]) == [3]
+  expect doubted_in_relay([1450, 3100, none, 7200, 7650, 9300, 10_750, 12_400]) == [3]
+  expect doubted_in_relay([1450, 3100, 4550, 7200, none, 9300, 10_750, 12_400]) == [3]
+}
+
+test "a wrong change is found between two swimmers who fade" {
+  expect doubted_in_relay([1450, 3100, 4500, 6900, 7700, 9500, 10_950, 12_600]) == [3]
+}
+
+test "a wrong change is found beside a slower swimmer, when each swims one length" {
+  expect doubted_in_relay([1550, 3600, 4550, 6700]) == [2]
+}
+
+test "a slower teammate doesn't move the blame from the middle of a leg to a change" {
+  medley = Event { ..freestyle(8), legs: 4, style: :medley }
+  expect doubted_walls(medley, [1559, none, 5567, 8131, 9081, 11_241, 12_648, 14_178]) == [4]
+  expect doubted_in_relay([1450, 3100, 5150, 6200, each(8120, none), 10_300, 11_750, 13_400]) == [2]
+}
+
+test "one odd length isn't put down to the walls at both of its ends" {
+  times: List<stopwatch.Time?> = [
+    1490,
+    3110,
+    4730,
+    6425,
+    8685,
+    9815,
+    12_253,
+    none,
+    none,
+    18_629,
+    20_129,
+    21_629,
+  ]
+  expect doubted_walls(Event { ..freestyle(12), style: :medley }, times) == [4]
+}
+
+test "a wrong change hides no other mistake" {
+  expect doubted_in_relay([1450, 4100, 4550, 6200, 7650, 8300, 10_750, 12_400]) == [1, 5]
+  expect doubted_in_relay([2050, 3100, 4550, 7200, 7650, 9300, 10_750, 12_400]) == [0, 3]
+}
+
+test "a change isn't blamed if correcting it would leave the swim unbelievable" {
+  expect doubted_in_relay([1450, 3100, 5550, 6200, 8650, 9300, 10_750, 12_400]) == [2, 4]
 }
 
 // A believable swim in four parts, each with its own swimmer or stroke. The parts' paces differ by

@@ -70,7 +70,16 @@ pub fn usual_lengths(event: Event, all: [Stretch], at: Int) -> List<Usual> {
   List.filled_by(all[at].lengths(), n => usual(event, all, at, all[at].first + n))
 }
 
+// Whether a stretch is one of just two that its swimmer has in its stroke. They can only be judged
+// by each other. One that began before a missed change counts only if it's needed to make two.
+pub fn is_one_of_two(event: Event, all: [Stretch], at: Int) -> Bool {
+  own = all[max(at - neighbors, 0)..min(at + neighbors + 1, all.size)].filter(
+    other => is_alike(event, other.last, all[at].last)
+  )
+  own.size >= 2 and own.count(other => is_alike(event, other.first, other.last)) <= 2
+}
+
 // Whether the same swimmer swims both lengths, in the same stroke.
-fn is_alike(event: Event, a: Int, b: Int) -> Bool {
+pub fn is_alike(event: Event, a: Int, b: Int) -> Bool {
   event.leg_of(a) == event.leg_of(b) and event.stroke_of(a) == event.stroke_of(b)
 }
