@@ -144,3 +144,22 @@ test "a mistyped change of stroke is pointed out, and its neighbors aren't" with
 test "a mistyped time in the middle of an earlier leg is pointed out alone" with scenarios {
   expect_doubted(sharks(tom: "51.50 1:02.00"), ["51.50"])
 }
+
+test "a mistyped finish is pointed out along with the only time before it" with scenarios {
+  expect_doubted(sharks(leo: "1:47.50 1:54.00"), ["1:47.50", "1:54.00"])
+}
+
+test "a swimmer's only two times are both pointed out if they disagree" with scenarios {
+  text = each(
+    "pool 50m\nlengths 2\nswimmer Maya: 31.00 55.00\nswimmer Priya: 31.00 1:05.00",
+    "pool 25m\nlengths 4\nswimmer Maya: ? 31.00 ? 55.00",
+  )
+  expect_doubted(text, ["31.00", "55.00"])
+}
+
+test "a doubtful finish is marked in the result, and still sets a record" with scenarios {
+  with_sheet(sharks(leo: "1:47.50 1:54.00"), () => {
+    lines = run_command("sheet --results").stdout.lines().map(line => line.words().list().join(" "))
+    expect lines[5] == "1 Sharks 1:54.00! new club record"
+  })
+}
