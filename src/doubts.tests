@@ -164,3 +164,32 @@ test "any one mistyped time before the last part is blamed alone" (swim: Swim, t
     expect doubted_walls(swim.event(), times) == [wall]
   }
 }
+
+test "a mistyped finish is marked, whichever earlier walls were missed" (swim: Swim, typo: Typo) {
+  finish = 4 * swim.part_size - 1
+  var times = swim.times(finish - 2, finish)
+  typo.apply(edit times[finish], swim.duration(finish), swim.duration(finish))
+  expect doubted_walls(swim.event(), times).has(finish)
+}
+
+test "if the last part has two times and either is wrong, both are marked" (
+  swim: Swim,
+  typo: Typo,
+) {
+  change = 3 * swim.part_size - 1
+  finish = change + swim.part_size
+  for other in change + 1..finish {
+    var right = swim.times(change - 2, finish), before = 0, after = 0
+    for wall in change + 1..=finish {
+      if wall <= other { before += swim.duration(wall) } else { after += swim.duration(wall) }
+      if wall != other and wall != finish { right[wall] = none }
+    }
+
+    for wrong in [other, finish] {
+      var times = copy right
+      shorter = if wrong == finish { after } else { min(before, after) }
+      typo.apply(edit times[wrong], shorter, shorter)
+      expect doubted_walls(swim.event(), times) == [other, finish]
+    }
+  }
+}
