@@ -1,6 +1,8 @@
 # Notes
 
 ## Open questions about the spec
+- **Should both last times be marked in two more cases?** The owner's rule is for a last swimmer with two recorded times in the stroke. The sheet can't tell either when the whole entry has just two times, as in a relay of two single lengths, or when that swimmer has three and the change before them was missed. Rule 8 applies, so both are marked, even if the earlier one is at a change.
+- **Should the last change clear the finish when the swimmer before it has only one stretch?** It does, if their errors cancel closely and correcting it evens out the team. So a finish that's late by just as much as that swimmer is slow can be put down to the change.
 - **Disqualifications, swimmers who stop, and relay legs of different distances** aren't in the spec, and can't be entered.
 
 ## Rules that must always hold
@@ -11,6 +13,7 @@
 5. An estimate never wins a place, costs anyone a place or breaks the record.
 6. A time that can't be right is pointed out to me, and never silently changed.
 7. When one wrong time at a change of swimmer or stroke explains the odd lengths on both sides of it, that time is pointed out, and its neighbors aren't.
+8. When either the finish or the time before it is wrong, and the sheet can't tell which, the finish is marked, in the text and in the replay.
 
 ## Other rules
 - Times have at most two decimals and are under 24 hours. A pool is 1 to 1000 m or yd long, and `--speed` is 0.1 to 100.

@@ -39,6 +39,10 @@ A relay has `legs`, and each team lists its swimmers in order. The watch keeps r
 
 In the output, `~46.75` is an estimate, and `37.20!` is doubtful but was used as recorded. A swimmer whose finish was missed is shown, but gets no place and no record.
 
+One wrong time makes the lengths on both sides of it look odd, and is marked alone, even at a relay change or a change of stroke. But the sheet can't always tell which time is wrong. When the finish and the recorded time before it are that swimmer's only two recorded times in that stroke, and they disagree enough to be doubted, both are marked and listed. The exception is where one wrong time at the change before them explains it, and then only the change is marked.
+
+A small mistake at a change, which makes only one side odd, may get the time next to it marked instead.
+
 ## What's proved, and what's tested
 
 Proved, of the times once they've been read from the sheet:

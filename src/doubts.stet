@@ -75,15 +75,26 @@ fn about_touches(event: Event, entry: Entry) -> List<Doubt> {
   for at in walls_by_suspicion(event, stretches) {
     if explained.has(at) or explained.has(at + 1) { continue }
     (before, after) = compare_sides(event, stretches, at)
-    if not wall_explains(event, before, after) { continue }
+    if is_confusable_with_finish(event, stretches, at)
+        and (after.is_odd() or cancel_out(before, after)) {
+      doubts.push(about_either(event, before.stretch, after.stretch))
+      doubts.push(about_either(event, after.stretch, before.stretch))
+    } else if wall_explains(event, before, after) {
+      side = if after.excess() < 0.0 { "late" } else { "early" }
+      doubts.push(about(event, before.stretch, "looks too {side} for the walls on either side"))
+    } else {
+      continue
+    }
 
-    side = if after.excess() < 0.0 { "late" } else { "early" }
-    doubts.push(about(event, before.stretch, "looks too {side} for the walls on either side"))
     explained.extend([at, at + 1])
 
-    // Otherwise the wrong time would make the stretches that are judged by these look odd too.
-    stretches[at].pace = before.usual_pace()
-    stretches[at + 1].pace = after.usual_pace()
+    // The stretches that are judged by these two shouldn't look odd on their account. But only a
+    // wrong change may clear the finish in that way.
+    if ends_at_change(event, before.stretch)
+        or not is_confusable_with_finish(event, stretches, at + 1) {
+      stretches[at].pace = before.usual_pace()
+      stretches[at + 1].pace = after.usual_pace()
+    }
   }
 
   for at, stretch in stretches {
@@ -101,7 +112,7 @@ fn about_touches(event: Event, entry: Entry) -> List<Doubt> {
 fn walls_by_suspicion(event: Event, stretches: [Stretch]) -> List<Int> {
   List.filled_by(stretches.size - 1, at => at).sorted_by(at => {
     (before, after) = compare_sides(event, stretches, at)
-    if before.is_one_of_two and not ends_at_change(event, before.stretch) { return (2, 0.0) }
+    if are_judged_by_each_other(event, before, after) { return (2, 0.0) }
     if before.is_odd() and after.is_odd() { (0, 0.0) } else { (1, leftover(before, after)) }
   })
 }
@@ -111,16 +122,29 @@ fn ends_at_change(event: Event, stretch: Stretch) -> Bool {
   not pace.is_alike(event, stretch.last, stretch.last + 1)
 }
 
+fn are_judged_by_each_other(event: Event, a: Comparison, b: Comparison) -> Bool {
+  a.is_one_of_two and b.stretch.is_like(event, a.stretch.last)
+}
+
+// Whether a stretch ends at the last time before the finish, with no third stretch to show which of
+// the two is wrong. If both times are one swimmer's in one stroke, the third has to be too.
+fn is_confusable_with_finish(event: Event, stretches: [Stretch], at: Int) -> Bool {
+  finish = event.lengths - 1
+  if stretches.get(at + 1)?.last != finish { return false }
+  third = stretches.get(at - 1) else return true
+  pace.is_alike(event, stretches[at].last, finish) and not third.is_like(event, finish)
+}
+
 // Whether two stretches look as if the time at the wall between them is wrong.
 fn wall_explains(event: Event, before: Comparison, after: Comparison) -> Bool {
-  if not ends_at_change(event, before.stretch) { return cancel_out(before, after) }
+  if are_judged_by_each_other(event, before, after) { return cancel_out(before, after) }
 
   is_correctable = can_both_be_believable(event, before, after)
   if is_correctable and before.is_odd() and after.is_odd() { return true }
   if not cancel_out(before, after) { return false }
   if not before.is_disputed() and not after.is_disputed() { return true }
 
-  // Another of the odd side's times could explain it too, so the change has to explain it better.
+  // Another of the odd side's times could explain it too, so this wall has to explain it better.
   is_correctable and evens_out(before, after) and not could_be_chance(before, after)
 }
 
@@ -134,7 +158,7 @@ fn can_both_be_believable(event: Event, a: Comparison, b: Comparison) -> Bool {
     )
 }
 
-// Whether correcting a change would bring the paces on its two sides closer together.
+// Whether correcting the time between two stretches would bring their swimmers' paces closer.
 fn evens_out(a: Comparison, b: Comparison) -> Bool {
   corrected = a.usual_pace() / b.usual_pace()
   as_recorded = (a.usual_pace() + a.stretch.pace) / (b.usual_pace() + b.stretch.pace)
@@ -185,7 +209,14 @@ fn speed_of(event: Event, stretch: Stretch, hundredths: F64) -> F64 {
 
 fn seconds(hundredths: F64) -> F64 { hundredths / F64(stopwatch.second) }
 
+fn reading(event: Event, stretch: Stretch) -> Text {
+  "{stopwatch.format(stretch.end)} at {event.wall_name(stretch.last)}"
+}
+
 fn about(event: Event, stretch: Stretch, reason: Str) -> Doubt {
-  reading = "{stopwatch.format(stretch.end)} at {event.wall_name(stretch.last)}"
-  Doubt { length: stretch.last, subject: :touch, message: "{reading} {reason}" }
+  Doubt { length: stretch.last, subject: :touch, message: "{reading(event, stretch)} {reason}" }
+}
+
+fn about_either(event: Event, stretch: Stretch, other: Stretch) -> Doubt {
+  about(event, stretch, "doesn't fit with {reading(event, other)}, and either could be wrong")
 }

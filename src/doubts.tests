@@ -107,6 +107,45 @@ test "a change isn't blamed if correcting it would leave the swim unbelievable" 
   expect doubted_in_relay([1450, 3100, 5550, 6200, 8650, 9300, 10_750, 12_400]) == [2, 4]
 }
 
+test "when the finish or the time before it could be wrong, each message names both" {
+  expect messages([1450, 2400]) == [
+    "14.50 at 25 m doesn't fit with 24.00 at 50 m, and either could be wrong",
+    "24.00 at 50 m doesn't fit with 14.50 at 25 m, and either could be wrong",
+  ]
+}
+
+test "a wrong last change clears the finish" {
+  expect doubted_in_relay([1450, 3100, 4550, 6200, none, 10_300, 10_750, 12_400]) == [5]
+  expect doubted_in_relay([1450, 3100, 4550, 6200, 7650, each(8300, 9570, 10_300), 10_750, 12_400])
+    == [5]
+}
+
+test "a teammate who fades or is slower doesn't clear the finish" {
+  expect doubted_in_relay([1450, 3100, 4550, 6200, 7650, 9550, 11_000, 13_150]) == [6, 7]
+  expect doubted_in_relay([1450, 3100, 4550, 6200, none, 10_300, 11_750, 14_400]) == [6, 7]
+}
+
+test "an earlier wrong change doesn't clear the finish" {
+  expect doubted_in_relay([1450, 3100, 4550, 7200, 7650, 9300, 10_750, each(11_400, 13_400)])
+    == [3, 6, 7]
+}
+
+test "a length after a missed change doesn't show which of the last two times is wrong" {
+  expect doubted_in_relay([1450, 3100, 4550, 6200, 7650, none, 10_750, 11_400]) == [6, 7]
+  relay = Event { ..freestyle(6), legs: 2 }
+  expect doubted_walls(relay, [1450, 3100, none, 6200, 7850, 8900]) == [4, 5]
+  expect doubted_walls(relay, [1450, 3100, none, 6800, 7850, 9500]) == [3, 5]
+}
+
+test "only other teammates can single out a finish that's its swimmer's one time" {
+  expect doubted_in_relay([1450, 2900, 4350, 7000]) == [3]
+  expect doubted_walls(Event { ..freestyle(2), legs: 2 }, [1450, 4100]) == [0, 1]
+}
+
+test "two times before a missed finish aren't both blamed" {
+  expect doubted_walls(freestyle(3), [2050, 3100, none]) == [0]
+}
+
 // A believable swim in four parts, each with its own swimmer or stroke. The parts' paces differ by
 // up to 35%, and the lengths within a part by up to 6%.
 type Swim { kind: Kind, is_long_course: Bool, part_size: PartSize, parts: [Part; 4] }
@@ -165,11 +204,16 @@ test "any one mistyped time before the last part is blamed alone" (swim: Swim, t
   }
 }
 
-test "a mistyped finish is marked, whichever earlier walls were missed" (swim: Swim, typo: Typo) {
+test "a mistyped finish is marked, unless the last change explains it" (swim: Swim, typo: Typo) {
   finish = 4 * swim.part_size - 1
   var times = swim.times(finish - 2, finish)
   typo.apply(edit times[finish], swim.duration(finish), swim.duration(finish))
-  expect doubted_walls(swim.event(), times).has(finish)
+  doubted = doubted_walls(swim.event(), times)
+
+  // README.md's exception. With too few times to show that the third part was swum evenly, being
+  // slower or faster by just the typo's amount is the same sheet as a wrong last change.
+  could_be_change = swim.part_size == 2 and (times[3] is none or times[4] is none)
+  expect doubted.has(finish) or (could_be_change and doubted == [5])
 }
 
 test "if the last part has two times and either is wrong, both are marked" (

@@ -50,9 +50,7 @@ pub fn usual(event: Event, all: [Stretch], at: Int, length: Int) -> Usual {
     if other != at { nearby.push(all[other]) }
   }
 
-  alike = nearby.filter(
-    other => is_alike(event, other.first, length) and is_alike(event, other.last, length)
-  )
+  alike = nearby.filter(other => other.is_like(event, length))
   var paces = (if alike.is_empty() { nearby } else { alike }).map(other => other.pace)
 
   // A median keeps one wrong entry from spreading. The stretch's own pace only chooses between
@@ -70,13 +68,16 @@ pub fn usual_lengths(event: Event, all: [Stretch], at: Int) -> List<Usual> {
   List.filled_by(all[at].lengths(), n => usual(event, all, at, all[at].first + n))
 }
 
-// Whether a stretch is one of just two that its swimmer has in its stroke. They can only be judged
-// by each other. One that began before a missed change counts only if it's needed to make two.
+// Whether a stretch is one of just two that its swimmer has in its stroke, so that each takes its
+// usual pace from the other. A stretch that spans a missed change is nobody's.
 pub fn is_one_of_two(event: Event, all: [Stretch], at: Int) -> Bool {
-  own = all[max(at - neighbors, 0)..min(at + neighbors + 1, all.size)].filter(
-    other => is_alike(event, other.last, all[at].last)
-  )
-  own.size >= 2 and own.count(other => is_alike(event, other.first, other.last)) <= 2
+  length = all[at].last
+  nearby = all[max(at - neighbors, 0)..min(at + neighbors + 1, all.size)]
+  all[at].is_like(event, length) and nearby.count(other => other.is_like(event, length)) == 2
+}
+
+pub fn Stretch.is_like(self, event: Event, length: Int) -> Bool {
+  is_alike(event, @first, length) and is_alike(event, @last, length)
 }
 
 // Whether the same swimmer swims both lengths, in the same stroke.
