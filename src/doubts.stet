@@ -112,8 +112,9 @@ fn about_touches(event: Event, entry: Entry) -> List<Doubt> {
 fn walls_by_suspicion(event: Event, stretches: [Stretch]) -> List<Int> {
   List.filled_by(stretches.size - 1, at => at).sorted_by(at => {
     (before, after) = compare_sides(event, stretches, at)
-    if are_judged_by_each_other(event, before, after) { return (2, 0.0) }
-    if before.is_odd() and after.is_odd() { (0, 0.0) } else { (1, leftover(before, after)) }
+    if are_judged_by_each_other(event, before, after) { return (3, 0.0) }
+    if not (before.is_odd() and after.is_odd()) { return (2, leftover(before, after)) }
+    if ends_at_change(event, before.stretch) { (0, 0.0) } else { (1, 0.0) }
   })
 }
 

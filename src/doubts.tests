@@ -98,6 +98,10 @@ test "one odd length isn't put down to the walls at both of its ends" {
   expect doubted_walls(Event { ..freestyle(12), style: :medley }, times) == [4]
 }
 
+test "a wrong change is found when the change before it was missed" {
+  expect doubted_in_relay([2064, 4353, 5827, none, 8920, 9762, 12_227, 13_920]) == [5]
+}
+
 test "a wrong change hides no other mistake" {
   expect doubted_in_relay([1450, 4100, 4550, 6200, 7650, 8300, 10_750, 12_400]) == [1, 5]
   expect doubted_in_relay([2050, 3100, 4550, 7200, 7650, 9300, 10_750, 12_400]) == [0, 3]
