@@ -75,8 +75,7 @@ fn about_touches(event: Event, entry: Entry) -> List<Doubt> {
   for at in walls_by_suspicion(event, stretches) {
     if explained.has(at) or explained.has(at + 1) { continue }
     (before, after) = compare_sides(event, stretches, at)
-    if is_confusable_with_finish(event, stretches, at)
-        and (after.is_odd() or cancel_out(before, after)) {
+    if is_confusable_with_finish(event, stretches, at) and (before.is_odd() or after.is_odd()) {
       doubts.push(about_either(event, before.stretch, after.stretch))
       doubts.push(about_either(event, after.stretch, before.stretch))
     } else if wall_explains(event, before, after) {

@@ -136,6 +136,8 @@ test "an earlier wrong change doesn't clear the finish" {
 
 test "a length after a missed change doesn't show which of the last two times is wrong" {
   expect doubted_in_relay([1450, 3100, 4550, 6200, 7650, none, 10_750, 11_400]) == [6, 7]
+  expect doubted_walls(Event { ..freestyle(4), legs: 2 }, [1364, none, 5021, 6272]) == [2, 3]
+
   relay = Event { ..freestyle(6), legs: 2 }
   expect doubted_walls(relay, [1450, 3100, none, 6200, 7850, 8900]) == [4, 5]
   expect doubted_walls(relay, [1450, 3100, none, 6800, 7850, 9500]) == [3, 5]
