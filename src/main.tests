@@ -163,3 +163,14 @@ test "a doubtful finish is marked in the result, and still sets a record" with s
     expect lines[5] == "1 Sharks 1:54.00! new club record"
   })
 }
+
+test "a slower swimmer who swims evenly gets no mark" with scenarios {
+  team = """
+    team Sharks
+    swimmer Maya: 14.50 31.00
+    swimmer Tom: 50.20 1:12.00
+    swimmer Priya: 1:26.50 1:43.00
+    swimmer Leo: 1:57.50 2:14.00
+    """
+  expect_doubted("pool 25m\nlengths 8\nlegs 4\n{team}", [])
+}
