@@ -1,7 +1,7 @@
 # Notes
 
 ## Open questions about the spec
-- **Should both last times be marked in two more cases?** The owner's rule is for a last swimmer with two recorded times in the stroke. The sheet can't tell either when the whole entry has just two times, as in a relay of two single lengths, or when that swimmer has three and the change before them was missed. Rule 8 applies, so both are marked, even if the earlier one is at a change.
+- **Should both last times be marked in two more cases?** The owner's rule is for a last swimmer with two recorded times in the stroke. The sheet can't tell either when the whole entry has just two times, as in a relay of two single lengths, or when that swimmer has three and the change before them was missed. Rule 8 applies, so both are marked, even if the earlier one is at a change. If the first of the three looks wrong, that one is marked with the finish.
 - **Should the last change clear the finish when the swimmer before it has only one stretch?** It does, if their errors cancel closely and correcting it evens out the team. So a finish that's late by just as much as that swimmer is slow can be put down to the change.
 - **Disqualifications, swimmers who stop, and relay legs of different distances** aren't in the spec, and can't be entered.
 

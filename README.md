@@ -39,9 +39,9 @@ A relay has `legs`, and each team lists its swimmers in order. The watch keeps r
 
 In the output, `~46.75` is an estimate, and `37.20!` is doubtful but was used as recorded. A swimmer whose finish was missed is shown, but gets no place and no record.
 
-One wrong time makes the lengths on both sides of it look odd, and is marked alone, even at a relay change or a change of stroke. But the sheet can't always tell which time is wrong. When the finish and the recorded time before it are that swimmer's only two recorded times in that stroke, and they disagree enough to be doubted, both are marked and listed. The exception is where one wrong time at the change before them explains it, and then only the change is marked.
+When one wrong time explains the odd lengths on both sides of it, it's marked alone, even at a relay change or a change of stroke. But the sheet can't always tell which time is wrong. When the finish and the recorded time before it are that swimmer's only two recorded times in that stroke, and they disagree enough to be doubted, both are marked and listed. The exception is where one wrong time at the change before them explains it, and then only the change is marked.
 
-A small mistake at a change, which makes only one side odd, may get the time next to it marked instead.
+A mistake at a change that makes only one side odd, because it's small or a nearby wall was missed, may get the time next to it marked instead.
 
 ## What's proved, and what's tested
 
