@@ -25,6 +25,17 @@ pub fn Entry.heat_label(self) -> Text {
 
 pub fn Entry.leg_at(self, event: Event, length: Int) -> Leg { @legs[event.leg_of(length)] }
 
+// How long the swimmer stays on the block before each length. One who left early is drawn leaving
+// at the touch, since a lane shows one swimmer at a time.
+pub fn Entry.waits(self, event: Event) -> List<Time> {
+  List.filled_by(@times.size, length => @wait_before(event, length))
+}
+
+fn Entry.wait_before(self, event: Event, length: Int) -> Time {
+  if length == 0 or not event.begins_leg(length) { return 0 }
+  if @leg_at(event, length).takeover is some(:after_touch(delay)) { delay } else { 0 }
+}
+
 // Why a sheet can't be replayed. It has no line if it's about the whole sheet.
 pub data Mistake { line: Int?, message: Text }
 

@@ -22,28 +22,14 @@ pub fn Lane.new(event: Event, entry: Entry) -> Lane {
   claim if succeeds { result.entry == entry }
 
   completed = splits.complete(event, entry)
+  waits = entry.waits(event)
   var crossings = List<Crossing>()
   for length, split in completed {
-    leaves = if length == 0 {
-      0
-    } else {
-      completed[length - 1].time + wait_on_block(event, entry, length)
-    }
-
-    if leaves >= split.time and event.begins_leg(length) {
-      fail entry.mistake(event, length, "the takeover leaves no time to swim the length")
-    }
-
+    leaves = splits.time_before(completed, length) + waits[length]
     crossings.push(motion.fit(event.pool, event.start_of(length), leaves, split.time))
   }
 
   Lane { entry, splits: completed, crossings, doubts: doubts.find(event, entry) }
-}
-
-// A swimmer who left early is drawn leaving at the touch, since a lane shows one swimmer at a time.
-fn wait_on_block(event: Event, entry: Entry, length: Int) -> Time {
-  if not event.begins_leg(length) { return 0 }
-  if entry.leg_at(event, length).takeover is some(:after_touch(delay)) { delay } else { 0 }
 }
 
 pub proof fn touches_at_the_recorded_time(lane: Lane, wall: Size, recorded: Time, time: Time) {

@@ -33,6 +33,23 @@ test "a relay swimmer stays on the block for the takeover" {
   expect relay_team("14 30", "+14 44 60") fails entry.Mistake { line: some(6), .. }
 }
 
+test "an estimate makes room for a long takeover" {
+  expect relay_team("14.00 30.00", "+20.00 ? 1:05").label(2) == "~57.08"
+  expect relay_team("14.00 ?", "+20.00 50 1:05").label(1) == "~22.63"
+  expect relay_team("14.00 30.00", "+20.00 ? ?").label(2) == "~1:04.29"
+}
+
+test "a takeover is only refused if the recorded times leave no room for it" {
+  expect relay_team("14 30", "+34.98 ? 65").label(2) == "~1:04.99"
+  expect relay_team("14 30", "+34.99 ? 65") fails entry.Mistake { line: some(6), .. }
+  expect relay_team("14 ?", "+35.98 50 65").label(1) == "~14.01"
+  expect relay_team("14 ?", "+35.99 50 65") fails entry.Mistake { line: some(6), .. }
+}
+
+test "an ordinary takeover doesn't move an estimate" {
+  expect relay_team("14 30", "+0.5 ? 60").splits == relay_team("14 30", "? 60").splits
+}
+
 test "a relay swimmer's missed time comes from their own length, and not a teammate's" {
   expect relay_team("12.5 26.5", "51.5 ?").label(3) == "~1:19.50"
   expect relay_team("12.5 ?", "51.5 79.5").label(1) == "~26.50"

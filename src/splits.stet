@@ -21,38 +21,40 @@ pub spec fn is_faithful(splits: [Split], times: [Time?]) -> Bool {
   }
 }
 
+// The time at the wall where a length begins.
+pub fn time_before(splits: [Split], length: Int) -> Time {
+  if length == 0 { 0 } else { splits[length - 1].time }
+}
+
 pub fn complete(event: Event, entry: Entry) -> List<Split> {
   claim if succeeds { is_faithful(result, entry.times) }
 
-  estimates = estimate_missed(event, entry)
+  stretches = pace.stretches(event, entry.times)
+  if stretches.is_empty() {
+    fail entry.mistake(event, 0, "{entry.name} has no recorded time to estimate from")
+  }
+
+  for stretch in stretches { check_order(event, entry, stretch) }
+
+  waits = entry.waits(event)
   var splits = List<Split>()
-  for wall, recorded in entry.times {
-    splits.push(Split { time: recorded else estimates[wall], is_estimate: recorded is none })
+  for at, stretch in stretches {
+    own_waits = waits[stretch.first..stretch.last + 1]
+    check_takeovers(event, entry, stretch, own_waits)
+    shares = pace.usual_lengths(event, stretches, at).map(length => length.time)
+    splits.append(fill_in(stretch, shares, own_waits))
+  }
+
+  // After the last recorded time, the swimmer carries on at their usual pace.
+  for wall in splits.size..entry.times.size {
+    usual = max(rounded(pace.usual(event, stretches, stretches.size, wall).time), 1)
+    duration = if usual > waits[wall] { usual } else { waits[wall] + usual }
+    time = Time.of(time_before(splits, wall) + duration)
+      else fail entry.mistake(event, wall, "{entry.name} wouldn't finish within 24 hours")
+    splits.push(Split { time, is_estimate: true })
   }
 
   splits
-}
-
-// Returns a time for each missed wall, at least a hundredth from the walls on either side.
-fn estimate_missed(event: Event, entry: Entry) -> Map<Int, Time> {
-  stretches = pace.stretches(event, entry.times)
-  latest = stretches.last()
-    else fail entry.mistake(event, 0, "{entry.name} has no recorded time to estimate from")
-  for stretch in stretches { check_order(event, entry, stretch) }
-
-  var estimates = Map<Int, Time>()
-  for at in 0..stretches.size { share_out(event, stretches, at, edit estimates) }
-
-  // After the last recorded time, the swimmer carries on at their usual pace.
-  var time = latest.end
-  for wall in latest.last + 1..entry.times.size {
-    duration = max(rounded(pace.usual(event, stretches, stretches.size, wall).time), 1)
-    time = Time.of(time + duration)
-      else fail entry.mistake(event, wall, "{entry.name} wouldn't finish within 24 hours")
-    estimates[wall] = time
-  }
-
-  estimates
 }
 
 fn check_order(event: Event, entry: Entry, stretch: Stretch) {
@@ -64,19 +66,41 @@ fn check_order(event: Event, entry: Entry, stretch: Stretch) {
   fail entry.mistake(event, stretch.last, "{late} can't follow {early}. {advice}")
 }
 
-// Divides a stretch's time among its lengths, in proportion to what each usually takes.
-fn share_out(event: Event, stretches: [Stretch], at: Int, edit estimates: Map<Int, Time>) {
-  stretch = stretches[at]
-  shares = pace.usual_lengths(event, stretches, at).map(length => length.time)
-  total = shares.sum()
+fn check_takeovers(event: Event, entry: Entry, stretch: Stretch, waits: [Time]) {
+  if stretch.duration() >= stretch.lengths() + waits.sum(wait => Int(wait)) { return }
 
-  // Each length gets a hundredth first, so that rounding can't give two walls the same time.
-  spare = F64(stretch.duration() - stretch.lengths())
-  var done = 0.0
-  for n, share in shares[..shares.size - 1] {
-    done += share
-    estimates[stretch.first + n] = stretch.start + n + 1 + rounded(spare * done / total)
+  longest = waits.find_max_by(wait => wait) else panic("a stretch has at least one length")
+  message = "the takeover leaves no time to swim the length"
+  fail entry.mistake(event, stretch.first + longest, message)
+}
+
+// Gives each wall of a stretch a time. A length's share already allows for an ordinary takeover, so
+// the waits are only set aside if one of them would use up its whole length.
+fn fill_in(stretch: Stretch, shares: [F64], waits: [Time]) -> List<Split> {
+  by_pace = share_out(stretch, shares, List.filled(waits.size, 0))
+  var previous = stretch.start
+  for n, split in by_pace {
+    if split.time <= previous + waits[n] { return share_out(stretch, shares, waits) }
+    previous = split.time
   }
+
+  by_pace
+}
+
+// Divides what the waits leave of a stretch's time among its lengths, in proportion to `shares`.
+fn share_out(stretch: Stretch, shares: [F64], waits: [Time]) -> List<Split> {
+  // Each length gets a hundredth first, so that rounding can't give two walls the same time.
+  spare = stretch.duration() - waits.size - waits.sum(wait => Int(wait))
+  total = shares.sum()
+  var splits = List<Split>(), earliest = Int(stretch.start), done = 0.0
+  for n in 0..waits.size - 1 {
+    earliest += waits[n] + 1
+    done += shares[n]
+    splits.push(Split { time: earliest + rounded(F64(spare) * done / total), is_estimate: true })
+  }
+
+  splits.push(Split { time: stretch.end, is_estimate: false })
+  splits
 }
 
 fn rounded(hundredths: F64) -> Int {
