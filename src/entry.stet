@@ -28,6 +28,12 @@ pub fn Entry.leg_at(self, event: Event, length: Int) -> Leg { @legs[event.leg_of
 // How long the swimmer stays on the block before each length. One who left early is drawn leaving
 // at the touch, since a lane shows one swimmer at a time.
 pub fn Entry.waits(self, event: Event) -> List<Time> {
+  claim result.size == @times.size
+  claim every length, wait in result {
+    wait == 0
+      or (event.begins_leg(length) and @leg_at(event, length).takeover == :after_touch(wait))
+  }
+
   List.filled_by(@times.size, length => @wait_before(event, length))
 }
 

@@ -1,6 +1,6 @@
 // One entry's whole swim, rebuilt from its times.
 import ./doubts { Doubt, Subject }
-import ./entry { Entry }
+import ./entry { Entry, Mistake }
 import ./event { Event }
 import ./motion { Crossing, whole }
 import ./splits { Split, is_faithful }
@@ -20,6 +20,9 @@ pub type Lane {
 
 pub fn Lane.new(event: Event, entry: Entry) -> Lane {
   claim if succeeds { result.entry == entry }
+  claim if splits.is_sound(entry.times, entry.waits(event)) {
+    succeeds or (entry.finish() is none and fails Mistake(why) and splits.runs_off_the_clock(why))
+  }
 
   completed = splits.complete(event, entry)
   waits = entry.waits(event)

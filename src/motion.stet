@@ -99,6 +99,7 @@ const glide_size = 450
 
 pub fn fit(pool: Pool, start: Start, leaves: Time, touches: Time) -> Crossing {
   require leaves < touches
+  proved require leaves < touches
   claim result.leaves() == leaves and result.touches() == touches
 
   duration = touches - leaves

@@ -25,10 +25,37 @@ fn effort(event: Event, length: Int) -> F64 {
   event.stroke_of(length).slowness * meters / (meters + free_meters(event.start_of(length)))
 }
 
+// A stretch runs from the start or a recorded time to the next recorded time.
+pub spec fn Stretch.is_from(self, times: [Time?]) -> Bool {
+  0 <= @first <= @last < times.size
+    and (if @first == 0 { @start == 0 } else { times[@first - 1] == @start })
+    and times[@last] == @end
+    and every wall in @first..@last { times[wall] is none }
+}
+
+// How many lengths come before the stretch at `at`.
+pub spec fn lengths_before(all: [Stretch], at: Int) -> Int {
+  if 0 < at <= all.size { all[at - 1].last + 1 } else { 0 }
+}
+
 // Lengths after the last recorded time belong to no stretch.
 pub fn stretches(event: Event, times: [Time?]) -> List<Stretch> {
+  claim every at, stretch in result {
+    stretch.is_from(times) and stretch.first == lengths_before(result, at)
+  }
+
+  claim every wall in lengths_before(result, result.size)..times.size { times[wall] is none }
+
   var found = List<Stretch>(), first = 0, start: Time = 0, total_effort = 0.0
   for wall, time in times {
+    invariant every at, stretch in found {
+      stretch.is_from(times) and stretch.first == lengths_before(found, at)
+    }
+
+    invariant first == lengths_before(found, found.size), 0 <= first <= wall
+    invariant if first == 0 { start == 0 } else { times[first - 1] == start }
+    invariant every missed in first..wall { times[missed] is none }
+
     total_effort += effort(event, wall)
     end = time else continue
     found.push(Stretch { first, last: wall, start, end, pace: F64(end - start) / total_effort })

@@ -1,8 +1,10 @@
 // Everyone on a sheet, side by side as if they had swum in one heat.
+import ./entry { Mistake }
 import ./event { Event }
 import ./lane { Lane }
 import ./results { Outcome }
 import ./sheet { Sheet }
+import ./splits { is_sound, runs_off_the_clock }
 import ./stopwatch { Time }
 
 // Lanes are in the sheet's order, and so are their outcomes.
@@ -23,6 +25,12 @@ pub fn Race.new(sheet: Sheet) -> Race {
         result.lanes[at].entry == entry
           and result.outcomes[at]?.place == results.place(sheet.entries, entry)
       }
+  }
+
+  // Sound times are only refused if a missed finish would be estimated at 24 hours or more.
+  claim if (every entry in sheet.entries { is_sound(entry.times, entry.waits(sheet.event)) })
+      and (if sheet.record is some(record) { is_sound(record.times, record.waits(sheet.event)) }) {
+    succeeds or (fails Mistake(why) and runs_off_the_clock(why))
   }
 
   var lanes = List<Lane>()

@@ -21,6 +21,54 @@ pub spec fn is_faithful(splits: [Split], times: [Time?]) -> Bool {
   }
 }
 
+// Each length takes some time, on top of the wait on the block before it.
+pub spec fn is_swimmable(splits: [Split], waits: [Time], start: Int) -> Bool {
+  splits.size <= waits.size and every wall in 0..splits.size {
+    splits[wall].time > waits[wall] + if wall == 0 { start } else { splits[wall - 1].time }
+  }
+}
+
+// Whether the coach would write this entry for a real swim, given which walls were missed.
+pub spec fn could_be_timed_as(swim: [Split], times: [Time?], waits: [Time]) -> Bool {
+  is_faithful(swim, times) and is_swimmable(swim, waits, 0)
+}
+
+// An entry is sound if it has a recorded time, and some swim fits everything that was recorded.
+pub spec fn is_sound(times: [Time?], waits: [Time]) -> Bool {
+  (any time in times { time is not none })
+    and any swim: List<Split> { could_be_timed_as(swim, times, waits) }
+}
+
+pub spec fn runs_off_the_clock(why: Mistake) -> Bool { why.message.ends_with("within 24 hours") }
+
+spec fn has_room(stretch: Stretch, waits: [Time]) -> Bool {
+  stretch.end - stretch.start >= waits.size + waits.sum(wait => Int(wait))
+}
+
+proof fn lengths_add_up(swim: [Split], waits: [Time], first: Int, last: Int) {
+  require is_swimmable(swim, waits, 0), 0 <= first <= last < swim.size
+  decreases last
+
+  claim swim[last].time - (if first == 0 { 0 } else { swim[first - 1].time })
+    >= last + 1 - first + waits[first..last + 1].sum(wait => Int(wait))
+
+  if first < last { lengths_add_up(swim, waits, first, last - 1) }
+}
+
+proof fn a_sound_stretch_has_room(stretch: Stretch, times: [Time?], waits: [Time]) {
+  require stretch.is_from(times), waits.size == times.size
+
+  claim if is_sound(times, waits) { has_room(stretch, waits[stretch.first..stretch.last + 1]) }
+
+  prove every swim: List<Split> {
+    if could_be_timed_as(swim, times, waits) {
+      has_room(stretch, waits[stretch.first..stretch.last + 1])
+    }
+  } by {
+    lengths_add_up(swim, waits, stretch.first, stretch.last)
+  }
+}
+
 // The time at the wall where a length begins.
 pub fn time_before(splits: [Split], length: Int) -> Time {
   if length == 0 { 0 } else { splits[length - 1].time }
@@ -28,17 +76,32 @@ pub fn time_before(splits: [Split], length: Int) -> Time {
 
 pub fn complete(event: Event, entry: Entry) -> List<Split> {
   claim if succeeds { is_faithful(result, entry.times) }
+  claim if succeeds { is_swimmable(result, entry.waits(event), 0) }
+
+  // A sound entry is only refused if its finish was missed, and the estimate runs off the clock.
+  claim if is_sound(entry.times, entry.waits(event)) {
+    succeeds or (entry.finish() is none and fails Mistake(why) and runs_off_the_clock(why))
+  }
 
   stretches = pace.stretches(event, entry.times)
   if stretches.is_empty() {
     fail entry.mistake(event, 0, "{entry.name} has no recorded time to estimate from")
   }
 
+  waits = entry.waits(event)
+  prove every stretch in stretches {
+    if is_sound(entry.times, waits) { has_room(stretch, waits[stretch.first..stretch.last + 1]) }
+  } by {
+    a_sound_stretch_has_room(stretch, entry.times, waits)
+  }
+
   for stretch in stretches { check_order(event, entry, stretch) }
 
-  waits = entry.waits(event)
   var splits = List<Split>()
   for at, stretch in stretches {
+    invariant splits.size == pace.lengths_before(stretches, at), splits.size <= entry.times.size
+    invariant is_faithful(splits, entry.times[..splits.size]), is_swimmable(splits, waits, 0)
+
     own_waits = waits[stretch.first..stretch.last + 1]
     check_takeovers(event, entry, stretch, own_waits)
     shares = pace.usual_lengths(event, stretches, at).map(length => length.time)
@@ -47,6 +110,9 @@ pub fn complete(event: Event, entry: Entry) -> List<Split> {
 
   // After the last recorded time, the swimmer carries on at their usual pace.
   for wall in splits.size..entry.times.size {
+    invariant splits.size == wall
+    invariant is_faithful(splits, entry.times[..wall]), is_swimmable(splits, waits, 0)
+
     usual = max(rounded(pace.usual(event, stretches, stretches.size, wall).time), 1)
     duration = if usual > waits[wall] { usual } else { waits[wall] + usual }
     time = Time.of(time_before(splits, wall) + duration)
@@ -74,9 +140,21 @@ fn check_takeovers(event: Event, entry: Entry, stretch: Stretch, waits: [Time]) 
   fail entry.mistake(event, stretch.first + longest, message)
 }
 
+// Estimates lead up to the stretch's own recorded time.
+spec fn fills(splits: [Split], stretch: Stretch) -> Bool {
+  splits.size == stretch.last + 1 - stretch.first and every n, split in splits {
+    split.is_estimate == (n < splits.size - 1) and (split.is_estimate or split.time == stretch.end)
+  }
+}
+
 // Gives each wall of a stretch a time. A length's share already allows for an ordinary takeover, so
 // the waits are only set aside if one of them would use up its whole length.
 fn fill_in(stretch: Stretch, shares: [F64], waits: [Time]) -> List<Split> {
+  proved require waits.size == stretch.last + 1 - stretch.first,
+    waits.size > 0,
+    has_room(stretch, waits)
+  claim fills(result, stretch), is_swimmable(result, waits, stretch.start)
+
   by_pace = share_out(stretch, shares, List.filled(waits.size, 0))
   var previous = stretch.start
   for n, split in by_pace {
@@ -89,14 +167,27 @@ fn fill_in(stretch: Stretch, shares: [F64], waits: [Time]) -> List<Split> {
 
 // Divides what the waits leave of a stretch's time among its lengths, in proportion to `shares`.
 fn share_out(stretch: Stretch, shares: [F64], waits: [Time]) -> List<Split> {
+  proved require waits.size == stretch.last + 1 - stretch.first,
+    waits.size > 0,
+    has_room(stretch, waits)
+  claim fills(result, stretch), is_swimmable(result, waits, stretch.start)
+
   // Each length gets a hundredth first, so that rounding can't give two walls the same time.
   spare = stretch.duration() - waits.size - waits.sum(wait => Int(wait))
   total = shares.sum()
-  var splits = List<Split>(), earliest = Int(stretch.start), done = 0.0
+  var splits = List<Split>(), earliest = Int(stretch.start), done = 0.0, given = 0
   for n in 0..waits.size - 1 {
+    invariant splits.size == n, 0 <= given <= spare, every split in splits { split.is_estimate }
+    invariant earliest == stretch.start + n + waits[..n].sum(wait => Int(wait))
+    invariant earliest + given == if n == 0 { stretch.start } else { splits[n - 1].time }
+    invariant is_swimmable(splits, waits, stretch.start)
+
     earliest += waits[n] + 1
     done += shares[n]
-    splits.push(Split { time: earliest + rounded(F64(spare) * done / total), is_estimate: true })
+
+    // The clamp keeps the walls in order whatever the shares are.
+    given = rounded(F64(spare) * done / total).clamp(given, spare)
+    splits.push(Split { time: earliest + given, is_estimate: true })
   }
 
   splits.push(Split { time: stretch.end, is_estimate: false })
