@@ -1,5 +1,7 @@
 // These tests run the real main on a simulated machine.
 import server/scenarios { CommandResult, read_file, run_command }
+import ./samples { Meet }
+import ./stopwatch
 
 const heats = """
   title Sprint night
@@ -89,6 +91,25 @@ test "reports files that can't be read or written" with scenarios {
     expect run_command("x")
       == CommandResult { exit_code: 2, stderr: "race-replay: \"x\": no such file or folder\n" }
     expect run_command("sheet -o nowhere/race").exit_code == 3
+  })
+}
+
+test "any sound sheet is accepted, and its recorded times are printed unchanged" (meet: Meet) {
+  rows = report.render(meet.race()).split_text("\n\n").list()[2].lines()[1..]
+  for lane, team in meet.teams {
+    cells = rows.map(row => row.words().list()[2 + lane])
+    for wall, time in team.times(meet.event()) {
+      expect cells[wall].starts_with("~") == (time is none)
+      expect stopwatch.parse(cells[wall].trim_suffix("!")) == time
+    }
+  }
+}
+
+test "a long takeover before a missed wall is doubted, and not refused" with scenarios {
+  team = "team Rays\nswimmer Ada: 14.00 30.00\nswimmer Bo: +20.00 ? 1:05"
+  with_sheet("pool 25m\nlengths 4\nlegs 2\n{team}", () => {
+    expect run_command("sheet -o saved")
+      == CommandResult { stderr: "race-replay: line 6: check Bo: waited 20.00 on the block\n" }
   })
 }
 

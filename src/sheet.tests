@@ -1,3 +1,5 @@
+import ./samples { Meet }
+
 // Returns the line and the message of a sheet's mistake.
 fn refusal(text: Str) -> (Int?, Text) {
   _ = parse(text) catch mistake { return (mistake.line, mistake.message) }
@@ -92,4 +94,15 @@ test "a record has its finishing time, with or without splits" {
   expect parse("{race} 28.5").record?.times == [none, 2850]
   expect parse("{race} 13 28.5").record?.times == [1300, 2850]
   expect refusal("{race} {each("?", "13 ?")}") == (4, "the record needs its finishing time")
+}
+
+test "any sheet reads back as it was written" (meet: Meet) {
+  sheet = parse(meet.text())
+  expect sheet.event == meet.event()
+  expect sheet.entries.map(entry => entry.times) == meet.teams.map(team => team.times(sheet.event))
+  expect sheet.record?.times == meet.record.map(team => team.times(sheet.event, is_record: true))
+  for lane, entry in sheet.entries {
+    expect entry.legs.map(leg => leg.takeover)
+      == List.filled_by(sheet.event.legs, leg => meet.teams[lane].takeover(leg))
+  }
 }
