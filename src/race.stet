@@ -1,5 +1,5 @@
 // Everyone on a sheet, side by side as if they had swum in one heat.
-import ./entry { Mistake }
+import ./entry { Entry, Mistake }
 import ./event { Event }
 import ./lane { Lane }
 import ./results { Outcome }
@@ -15,6 +15,12 @@ pub type Race {
   pub readonly outcomes: List<Outcome?>,
   pub readonly record: Lane?,
 }
+  claim @outcomes.size == @lanes.size
+  claim every at, lane in @lanes {
+    results.is_earned(@outcomes[at], entries_of(@lanes), lane.entry)
+  }
+
+pub spec fn entries_of(lanes: [Lane]) -> [Entry] { lanes.map(lane => lane.entry) }
 
 pub fn Race.new(sheet: Sheet) -> Race {
   // Each entry gets its own lane, and the place that the recorded times give it.
@@ -35,6 +41,7 @@ pub fn Race.new(sheet: Sheet) -> Race {
 
   var lanes = List<Lane>()
   for entry in sheet.entries { lanes.push(Lane(sheet.event, entry)) }
+  prove entries_of(lanes) == sheet.entries
   Race {
     title: sheet.title else "Race replay",
     event: sheet.event,
@@ -42,6 +49,12 @@ pub fn Race.new(sheet: Sheet) -> Race {
     outcomes: sheet.entries.map(entry => results.outcome(sheet.entries, entry)),
     record: if sheet.record is some(record) { Lane(sheet.event, record) } else { none },
   }
+}
+
+pub proof fn only_winners_have_no_gap(race: Race, lane: Size) {
+  require lane < race.lanes.size
+
+  claim if race.outcomes[lane] is some(outcome) { (outcome.place == 1) == (outcome.behind == 0) }
 }
 
 pub fn Race.last_touch(self) -> Time {
@@ -60,8 +73,18 @@ pub fn Race.all_swims(self) -> List<Lane> {
   if @record is some(record) { @lanes + [record] } else { @lanes }
 }
 
+// How far a recorded finish is inside the record.
+pub spec fn Race.inside_record(self, lane: Int) -> Int? {
+  (try (try @record).entry.finish()) - (try (try @lanes.get(lane)).entry.finish())
+}
+
 // What to say beside a lane's result, if anything.
-pub fn Race.remark(self, lane: Int) -> Text {
+pub fn Race.remark(self, lane: Size) -> Text {
+  claim (result == "finish not timed") == (@lanes[lane].entry.finish() is none)
+  claim (result == "new club record")
+    == (@inside_record(lane) is some(margin) and margin > 0 and @outcomes[lane]?.place == 1)
+  claim (result == "equals the record") == (@inside_record(lane) == 0)
+
   if @outcomes[lane] is none { return "finish not timed" }
   record = @record else return ""
   field = @lanes.map(rival => rival.entry)

@@ -1,7 +1,7 @@
 // The result and the splits as plain text.
 import printf
 import unicode { Align }
-import ./race { Race }
+import ./race { Race, only_winners_have_no_gap }
 
 pub fn render(race: Race) -> Text {
   legend = "~ estimated, and never counted   ! doubtful, but used as recorded\n"
@@ -15,30 +15,68 @@ fn heading(race: Race) -> Text {
 }
 
 fn results_table(race: Race) -> Text {
-  var order = List.filled_by(race.lanes.size, lane => lane)
-  order.sort_by(lane => (race.outcomes[lane]?.place else Int.max_value()))
+  headings: List<Text> = ["Place", "Name", "Heat", "Time", "Gap"]
+  unicode.format_table([headings] + result_rows(race), [:right, :left, :left, :right, :right])
+}
 
-  var rows: List<List<Text>> = [["Place", "Name", "Heat", "Time", "Gap"]]
-  for index in order {
-    lane = race.lanes[index]
-    (place, gap): (Text, Text) = match race.outcomes[index] {
-      some(outcome) => ("{outcome.place}", outcome.gap_label())
-      none => ("-", "")
+fn result_rows(race: Race) -> List<List<Text>> {
+  claim result.size == race.lanes.size
+  claim every position, lane in finishing_order(race) { shows_result(result[position], race, lane) }
+
+  finishing_order(race).map(lane => result_row(race, lane))
+}
+
+fn finishing_order(race: Race) -> List<Int> {
+  claim is_permutation(result, range_list(0, race.lanes.size))
+
+  // Nobody with a place is listed below a worse place, or below a missed finish.
+  claim every position in 1..result.size {
+    if race.outcomes[result[position]] is some(below) {
+      race.outcomes[result[position - 1]] is some(above) and above.place <= below.place
     }
-
-    time = lane.label(lane.last_wall())
-    rows.push([place, lane.entry.name, lane.entry.heat, time, gap, race.remark(index)])
   }
 
-  unicode.format_table(rows, [:right, :left, :left, :right, :right])
+  var order = List.filled_by(race.lanes.size, lane => lane)
+  prove order == range_list(0, race.lanes.size)
+  order.sort_by(lane => (race.outcomes[lane]?.place else Int.max_value()))
+  order
+}
+
+spec fn shows_result(row: [Text], race: Race, index: Int) -> Bool {
+  lane = race.lanes.get(index) else return false
+  [place, name, _, time, gap, remark] = row else return false
+  name == lane.entry.name
+    and time == lane.label(lane.entry.times.size - 1)
+    and remark == race.remark(index)
+    and match race.outcomes[index] {
+      some(outcome) => outcome.is_shown_as(place, gap)
+      none => place == "-" and gap == ""
+    }
+}
+
+fn result_row(race: Race, index: Size) -> List<Text> {
+  claim shows_result(result, race, index)
+
+  lane = race.lanes[index]
+  proof only_winners_have_no_gap(race, index)
+  (place, gap): (Text, Text) = match race.outcomes[index] {
+    some(outcome) => ("{outcome.place}", outcome.gap_label())
+    none => ("-", "")
+  }
+
+  [place, lane.entry.name, lane.entry.heat, lane.label(lane.last_wall()), gap, race.remark(index)]
 }
 
 fn splits_table(race: Race) -> Text {
   var rows: List<List<Text>> = [["Wall"]]
   for lane in race.lanes { rows[0].push(lane.entry.name) }
-  for wall in 0..race.event.lengths {
-    rows.push([race.event.wall_name(wall)] + race.lanes.map(lane => lane.label(wall)))
-  }
+  for wall in 0..race.event.lengths { rows.push(split_row(race, wall)) }
 
   unicode.format_table(rows, List.filled(race.lanes.size + 1, Align.right))
+}
+
+fn split_row(race: Race, wall: Size) -> List<Text> {
+  claim every at, lane in race.lanes { result.get(at + 1) == lane.label(wall) }
+
+  [race.event.wall_name(wall)] + race.lanes.map(lane => lane.label(wall))
 }

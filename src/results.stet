@@ -9,9 +9,26 @@ pub fn Outcome.gap_label(self) -> Text {
   if @behind == 0 { "" } else { "+{stopwatch.format(@behind)}" }
 }
 
+// A recorded finish has its place, and is `behind` the fastest recorded finish by just that much.
+pub spec fn is_earned(outcome: Outcome?, field: [Entry], entrant: Entry) -> Bool {
+  time = entrant.finish() else return outcome is none
+  outcome is some(own)
+    and own.place == 1 + field.count(rival => rival.finish() is some(theirs) and theirs < time)
+    and (any rival in field { rival.finish() is some(best) and best == time - own.behind })
+    and every rival in field {
+      if rival.finish() is some(theirs) { theirs >= time - own.behind }
+    }
+}
+
+// How an outcome reads wherever it's shown. Only a winner has no gap.
+pub spec fn Outcome.is_shown_as(self, place: Str, gap: Str) -> Bool {
+  place == "{@place}" and gap == if @place == 1 { "" } else { "+{stopwatch.format(@behind)}" }
+}
+
 // Returns none if the finish wasn't recorded. The entrant is one of the field.
 pub fn outcome(field: [Entry], entrant: Entry) -> Outcome? {
   claim result?.place == place(field, entrant)
+  claim is_earned(result, field, entrant)
 
   time = try entrant.finish()
   best =
