@@ -18,6 +18,15 @@ pub type Lane {
   // Nobody leaves a wall before it has been touched.
   claim every wall in 1..@splits.size { @crossings[wall].leaves() >= @splits[wall - 1].time }
 
+proof fn walls_are_in_order(lane: Lane) {
+  claim every wall in 0..lane.splits.size { wall < lane.splits[wall].time }
+  claim every b in 0..lane.splits.size {
+    every a in 0..b { lane.splits[a].time < lane.splits[b].time }
+  }
+
+  prove every wall in 1..lane.splits.size { lane.splits[wall - 1].time < lane.splits[wall].time }
+}
+
 pub fn Lane.new(event: Event, entry: Entry) -> Lane {
   claim if succeeds { result.entry == entry }
   claim if splits.is_sound(entry.times, entry.waits(event)) {
@@ -75,6 +84,10 @@ pub fn Lane.touch_and_next(self, wall: Int) -> List<Int> {
 }
 
 pub fn Lane.walls_touched(self, time: Time) -> Int {
+  claim 0 <= result <= min(@splits.size, time)
+  claim every wall, split in @splits { (wall < result) == (split.time <= time) }
+
+  proof walls_are_in_order(self)
   @splits.partition_point(split => split.time <= time)
 }
 
@@ -85,10 +98,33 @@ pub fn Lane.distance(self, time: Time) -> Int {
   done * whole + current.progress(time)
 }
 
+pub proof fn never_loses_ground(lane: Lane, earlier: Time, later: Time) {
+  require earlier <= later
+
+  claim lane.distance(earlier) <= lane.distance(later)
+
+  if lane.crossings.get(lane.walls_touched(earlier)) is some(crossing) {
+    motion.never_drifts_backward(crossing, earlier, later)
+  }
+}
+
+pub proof fn reaches_each_wall_on_time(lane: Lane, wall: Size, recorded: Time, time: Time) {
+  require wall < lane.entry.times.size and lane.entry.times[wall] == recorded
+
+  claim (lane.distance(time) >= (wall + 1) * whole) == (time >= recorded)
+}
+
 // The first time at which the swimmer has gone this far.
 pub fn Lane.time_to_reach(self, distance: Int) -> Time {
+  claim if distance <= @splits.size * whole { @distance(result) >= distance }
+  claim if result > 0 { @distance(result - 1) < distance }
+
   var low: Time = 0, high = @finish().time
   while low < high {
+    invariant low <= high
+    invariant if distance <= @splits.size * whole { @distance(high) >= distance }
+    invariant if low > 0 { @distance(low - 1) < distance }
+
     middle = (low + high) / 2
     if @distance(middle) < distance { low = middle + 1 } else { high = middle }
   }
@@ -96,8 +132,19 @@ pub fn Lane.time_to_reach(self, distance: Int) -> Time {
   low
 }
 
+// A missed wall leaves the swimmer's position unknown from the touch before it to the touch after.
+pub spec fn Lane.is_near_missed_wall(self, time: Int) -> Bool {
+  any wall in 0..@entry.times.size {
+    @entry.times[wall] is none
+      and (if @splits.get(wall - 1) is some(before) { before.time < time })
+      and (if @splits.get(wall + 1) is some(after) { time < after.time })
+  }
+}
+
 // Whether the swimmer's position depends on an estimate, at the wall behind or the wall ahead.
 pub fn Lane.rests_on_estimate(self, time: Time) -> Bool {
+  claim result == @is_near_missed_wall(time)
+
   done = @walls_touched(time)
   if @splits.get(done - 1) is some(behind) {
     if behind.is_estimate or behind.time == time { return behind.is_estimate }
