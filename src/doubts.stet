@@ -1,12 +1,14 @@
 // Spots recorded times that are possible but hard to believe. They're reported and never changed.
 import ./entry { Entry, Takeover }
-import ./event { Event }
+import ./event { Event, Pool }
 import ./pace { Stretch }
 import ./stopwatch
 
-// In meters a second. World records are set at about 2.5.
-const fastest_speed = 3.0
-const slowest_speed = 0.15
+// Speeds are in micrometers a hundredth, so that they compare exactly. World records are set at
+// about 2.5 m/s.
+const meter_a_second = 10_000
+const fastest_speed = 3 * meter_a_second
+const slowest_speed = 15 * meter_a_second / 100
 
 // How many times slower or faster than usual a stretch may be. Teammates and strokes differ far
 // more than one swimmer's lengths of one stroke do.
@@ -44,7 +46,40 @@ fn Comparison.is_odd(self) -> Bool {
 // When two stretches are judged by each other, a mistake in either makes both look odd.
 fn Comparison.is_disputed(self) -> Bool { @is_one_of_two and @is_odd() }
 
+pub spec fn blames(doubts: [Doubt], wall: Int) -> Bool {
+  any doubt in doubts { doubt.length == wall and doubt.subject is :touch }
+}
+
+pub spec fn blames_no_estimate(doubts: [Doubt], entry: Entry) -> Bool {
+  every doubt in doubts {
+    if doubt.subject is :touch { entry.times.get(doubt.length) is some(some(_)) }
+  }
+}
+
+// Over 3 m/s or under 0.15 m/s, worked out exactly and without the code's own limits.
+pub spec fn is_impossible(stretch: Stretch, pool: Pool) -> Bool {
+  micrometers = (stretch.last + 1 - stretch.first) * pool.size
+    * if pool.unit is :yard { 9144 } else { 10_000 }
+  hundredths = stretch.end - stretch.start
+  micrometers > 30_000 * hundredths or micrometers < 1500 * hundredths
+}
+
+pub spec fn blames_an_end(doubts: [Doubt], stretch: Stretch) -> Bool {
+  blames(doubts, stretch.first - 1) or blames(doubts, stretch.last)
+}
+
+pub spec fn catches_impossible_speeds(doubts: [Doubt], entry: Entry, pool: Pool) -> Bool {
+  every stretch: Stretch {
+    if stretch.is_from(entry.times) and is_impossible(stretch, pool) {
+      blames_an_end(doubts, stretch)
+    }
+  }
+}
+
 pub fn find(event: Event, entry: Entry) -> List<Doubt> {
+  claim blames_no_estimate(result, entry)
+  claim catches_impossible_speeds(result, entry, event.pool)
+
   (about_takeovers(event, entry) + about_touches(event, entry)).sorted_by(doubt => doubt.length)
 }
 
@@ -70,9 +105,18 @@ fn takeover_objection(takeover: Takeover) -> Text? {
 }
 
 fn about_touches(event: Event, entry: Entry) -> List<Doubt> {
+  claim blames_no_estimate(result, entry)
+  claim catches_impossible_speeds(result, entry, event.pool)
+
   var stretches = pace.stretches(event, entry.times)
+  spec recorded = stretches
   var doubts = List<Doubt>(), explained = Set<Int>()
   for at in walls_by_suspicion(event, stretches) {
+    invariant only_paces_differ(stretches, recorded), blames_no_estimate(doubts, entry)
+    invariant every n, stretch in recorded {
+      if explained.has(n) { blames_an_end(doubts, stretch) }
+    }
+
     if explained.has(at) or explained.has(at + 1) { continue }
     (before, after) = compare_sides(event, stretches, at)
     if is_confusable_with_finish(event, stretches, at) and (before.is_odd() or after.is_odd()) {
@@ -97,12 +141,23 @@ fn about_touches(event: Event, entry: Entry) -> List<Doubt> {
   }
 
   for at, stretch in stretches {
+    invariant blames_no_estimate(doubts, entry)
+    invariant every n, one in recorded {
+      if explained.has(n) or (n < at and is_impossible(one, event.pool)) {
+        blames_an_end(doubts, one)
+      }
+    }
+
     if not explained.has(at) and objection(event, compare(event, stretches, at)) is some(reason) {
       doubts.push(about(event, stretch, reason))
     }
   }
 
   doubts
+}
+
+spec fn only_paces_differ(a: [Stretch], b: [Stretch]) -> Bool {
+  a.size == b.size and every n in 0..a.size { identical(a[n], Stretch { ..b[n], pace: a[n].pace }) }
 }
 
 // Lists the walls between stretches, each as the stretch that it ends. A wrong time casts suspicion
@@ -154,7 +209,7 @@ fn can_both_be_believable(event: Event, a: Comparison, b: Comparison) -> Bool {
   most = a.usual * a.tolerance() + b.usual * b.tolerance()
   least <= a.actual + b.actual <= most
     and [a, b].all(
-      side => slowest_speed <= speed_of(event, side.stretch, side.usual) <= fastest_speed
+      side => F64(slowest_speed) <= speed_of(event, side.stretch, side.usual) <= F64(fastest_speed)
     )
 }
 
@@ -194,17 +249,22 @@ fn larger_error(a: Comparison, b: Comparison) -> F64 { max(a.excess().abs(), b.e
 fn leftover(a: Comparison, b: Comparison) -> F64 { (a.excess() + b.excess()).abs() }
 
 fn objection(event: Event, comparison: Comparison) -> Text? {
+  claim if is_impossible(comparison.stretch, event.pool) { result is not none }
+
   stretch = comparison.stretch
-  speed = speed_of(event, stretch, comparison.actual)
+  distance = stretch.lengths() * event.pool.micrometers()
   swim = "means {event.pool.distance(stretch.lengths())} in {stopwatch.format(stretch.duration())}"
-  if speed > fastest_speed { return "{swim}, which is faster than anyone swims" }
-  if speed < slowest_speed { return "{swim}, which is hardly moving" }
+  if distance > fastest_speed * stretch.duration() {
+    return "{swim}, which is faster than anyone swims"
+  }
+
+  if distance < slowest_speed * stretch.duration() { return "{swim}, which is hardly moving" }
   if not comparison.is_odd() { return none }
   "{swim}, where the other lengths suggest about {seconds(comparison.usual).to_fixed(0)} s"
 }
 
 fn speed_of(event: Event, stretch: Stretch, hundredths: F64) -> F64 {
-  event.pool.meters() * F64(stretch.lengths()) / seconds(hundredths)
+  F64(stretch.lengths() * event.pool.micrometers()) / hundredths
 }
 
 fn seconds(hundredths: F64) -> F64 { hundredths / F64(stopwatch.second) }

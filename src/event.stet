@@ -1,15 +1,16 @@
 // What is being swum: the pool, the distance, and the stroke and start of each length.
 
-pub table Unit | symbol: Str | meters: F64 {
-  meter        | "m"         | 1.0
-  yard         | "yd"        | 0.9144
+pub table Unit | symbol: Str | micrometers: Int {
+  meter        | "m"         | 1_000_000
+  yard         | "yd"        | 914_400
 }
 
 // A pool's length is in hundredths of its unit, since some are 33.33 m.
 pub type PoolSize = Int where 100 <= it <= 100_000
 pub data Pool { size: PoolSize, unit: Unit }
 
-pub fn Pool.meters(self) -> F64 { F64(@size) / 100.0 * @unit.meters }
+pub fn Pool.micrometers(self) -> Int { @size * (@unit.micrometers / 100) }
+pub fn Pool.meters(self) -> F64 { F64(@size) / 100.0 * (F64(@unit.micrometers) / 1e6) }
 
 // Names a distance to the nearest whole unit, as in "100 m".
 pub fn Pool.distance(self, lengths: Int) -> Text { "{(@size * lengths + 50) / 100} {@unit.symbol}" }

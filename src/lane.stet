@@ -1,5 +1,5 @@
 // One entry's whole swim, rebuilt from its times.
-import ./doubts { Doubt, Subject }
+import ./doubts { Doubt, Subject, blames, blames_no_estimate, catches_impossible_speeds }
 import ./entry { Entry, Mistake }
 import ./event { Event }
 import ./motion { Crossing, whole }
@@ -13,6 +13,7 @@ pub type Lane {
   pub readonly doubts: List<Doubt>,
 }
   claim is_faithful(@splits, @entry.times)
+  claim blames_no_estimate(@doubts, @entry)
   claim @crossings.size == @splits.size
   claim every wall in 0..@splits.size { @crossings[wall].touches() == @splits[wall].time }
   // Nobody leaves a wall before it has been touched.
@@ -29,6 +30,7 @@ proof fn walls_are_in_order(lane: Lane) {
 
 pub fn Lane.new(event: Event, entry: Entry) -> Lane {
   claim if succeeds { result.entry == entry }
+  claim if succeeds { catches_impossible_speeds(result.doubts, entry, event.pool) }
   claim if splits.is_sound(entry.times, entry.waits(event)) {
     succeeds or (entry.finish() is none and fails Mistake(why) and splits.runs_off_the_clock(why))
   }
@@ -62,6 +64,10 @@ fn Lane.has_doubt(self, length: Int, subject: Subject) -> Bool {
 // A wall's time as it's always shown, with ~ before an estimate and ! after a doubtful time.
 pub fn Lane.label(self, wall: Size) -> Text {
   claim result.starts_with("~") == (@entry.times[wall] is none)
+  claim result.ends_with("!") == blames(@doubts, wall)
+  claim if @entry.times[wall] is some(recorded) {
+    result == stopwatch.format(recorded) or result == stopwatch.format(recorded) + "!"
+  }
 
   @splits[wall].label() + if @is_doubted(wall) { "!" } else { "" }
 }

@@ -45,6 +45,9 @@ pub fn stretches(event: Event, times: [Time?]) -> List<Stretch> {
   }
 
   claim every wall in lengths_before(result, result.size)..times.size { times[wall] is none }
+  claim every wall, time in times {
+    time is none or any stretch in result { stretch.last == wall }
+  }
 
   var found = List<Stretch>(), first = 0, start: Time = 0, total_effort = 0.0
   for wall, time in times {

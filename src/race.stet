@@ -1,4 +1,5 @@
 // Everyone on a sheet, side by side as if they had swum in one heat.
+import ./doubts { catches_impossible_speeds }
 import ./entry { Entry, Mistake }
 import ./event { Event }
 import ./lane { Lane }
@@ -15,6 +16,13 @@ pub type Race {
   pub readonly outcomes: List<Outcome?>,
   pub readonly record: Lane?,
 }
+  claim every lane in @lanes { lane.splits.size == @event.lengths }
+  claim every lane in @lanes {
+    catches_impossible_speeds(lane.doubts, lane.entry, @event.pool)
+  }
+  claim if @record is some(lane) {
+    catches_impossible_speeds(lane.doubts, lane.entry, @event.pool)
+  }
   claim @outcomes.size == @lanes.size
   claim every at, lane in @lanes {
     results.is_earned(@outcomes[at], entries_of(@lanes), lane.entry)

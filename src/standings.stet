@@ -1,6 +1,6 @@
 // Who is where at a moment of the race. A finisher's standing is their result, and nothing else.
 import ./lane { Lane }
-import ./race { Race }
+import ./race { Race, only_winners_have_no_gap }
 import ./results { Outcome }
 import ./stopwatch { Time }
 
@@ -12,6 +12,8 @@ pub type Status = swimming(Live) | placed(Outcome) | untimed
 pub data Standing { lane: Int, status: Status }
 
 pub fn Status.place_label(self) -> Text {
+  claim result.starts_with("~") == (self is :swimming(live) and live.is_place_a_guess)
+
   match self {
     :swimming(live) => "{mark(live.is_place_a_guess)}{live.place}"
     :placed(outcome) => "{outcome.place}"
@@ -21,6 +23,9 @@ pub fn Status.place_label(self) -> Text {
 
 // A live gap comes from the fitted motion, so it's only given to a tenth.
 pub fn Status.gap_label(self) -> Text {
+  claim result.starts_with("~")
+    == (self is :swimming(live) and live.place != 1 and live.is_gap_a_guess)
+
   match self {
     :swimming(live) if live.place == 1 => ""
     :swimming(live) => "{mark(live.is_gap_a_guess)}+{stopwatch.format_tenths(live.behind)}"
@@ -33,23 +38,68 @@ fn mark(is_guess: Bool) -> Str {
   if is_guess { "~" } else { "" }
 }
 
+// A lane is swimming until its finish, and then has just the outcome that its recorded time earned.
+spec fn Standing.is_true_to(self, race: Race, leading_lane: Int, time: Time) -> Bool {
+  lane = race.lanes.get(@lane) else return false
+  match @status {
+    :swimming(live) => time < lane.finish().time
+      and race.lanes.get(leading_lane) is some(leader)
+      and live.is_true_to(lane, leader, time)
+    :placed(outcome) => time >= lane.finish().time and race.outcomes[@lane] == outcome
+    :untimed => time >= lane.finish().time and race.outcomes[@lane] is none
+  }
+}
+
+// The gap is how long ago the leader first got this far, and it's a guess if either position is.
+spec fn Live.is_true_to(self, lane: Lane, leader: Lane, time: Time) -> Bool {
+  then = time - @behind
+  then >= 0
+    and leader.distance(then) >= lane.distance(time)
+    and (if then > 0 { leader.distance(then - 1) < lane.distance(time) })
+    and @is_place_a_guess == lane.is_near_missed_wall(time)
+    and @is_gap_a_guess == (lane.is_near_missed_wall(time) or leader.is_near_missed_wall(then))
+}
+
+// Nobody is below a row that they're beating. A live place is the row's number, unless it's a tie.
+spec fn Standing.belongs_below(self, above: Standing, number: Int, race: Race, time: Time) -> Bool {
+  lane = race.lanes.get(@lane) else return false
+  rival = race.lanes.get(above.lane) else return false
+  match (above.status, @status) {
+    (_, :untimed) => true
+    (:placed(theirs), :placed(own)) => theirs.place <= own.place
+    (:placed(_), :swimming(own)) => own.place == number
+    (:swimming(theirs), :swimming(own)) => rival.distance(time) >= lane.distance(time)
+      and own.place
+        == if rival.distance(time) == lane.distance(time) { theirs.place } else { number }
+    else => false
+  }
+}
+
 // Returns those who have finished, then those still swimming, then those whose finish was missed.
 pub fn at(race: Race, time: Time) -> List<Standing> {
-  var placed = List<(Int, Outcome)>(), swimming = List<(Int, Int)>(), untimed = List<Standing>()
-  for index, lane in race.lanes {
-    if time < lane.finish().time {
-      swimming.push((index, lane.distance(time)))
-    } else if race.outcomes[index] is some(outcome) {
-      placed.push((index, outcome))
-    } else {
-      untimed.push(Standing { lane: index, status: :untimed })
-    }
+  claim result.size == race.lanes.size
+  claim every lane in 0..race.lanes.size {
+    any row in result { row.lane == lane }
   }
 
-  placed.sort_by(((_, outcome)) => outcome.place)
-  swimming.sort_by(((_, distance)) => -distance)
+  claim every row in result { row.is_true_to(race, result[0].lane, time) }
+  claim if result.first()?.status is some(:swimming(live)) { live.place == 1 }
+  claim every n in 1..result.size { result[n].belongs_below(result[n - 1], n + 1, race, time) }
+
+  Groups { placed, swimming, untimed } = sorted_groups(race, time)
   var rows = placed.map(((lane, outcome)) => Standing { lane, status: :placed(outcome) }), place = 0
   for rank, (lane, distance) in swimming {
+    invariant rows.size == placed.size + rank
+    invariant every n, one in placed { rows[n].lane == one.0 and rows[n].status is :placed(_) }
+    invariant every n in 0..rank { rows[placed.size + n].lane == swimming[n].0 }
+    invariant if rank > 0 {
+      rows[rows.size - 1].status is :swimming(live) and live.place == place
+    }
+
+    invariant every row in rows { row.is_true_to(race, rows[0].lane, time) }
+    invariant if rows.first()?.status is some(:swimming(live)) { live.place == 1 }
+    invariant every n in 1..rows.size { rows[n].belongs_below(rows[n - 1], n + 1, race, time) }
+
     if rank == 0 or distance < swimming[rank - 1].1 { place = rows.size + 1 }
     leader = rows.first()?.lane else lane
     rows.push(Standing {
@@ -58,10 +108,64 @@ pub fn at(race: Race, time: Time) -> List<Standing> {
     })
   }
 
-  rows + untimed
+  rows + untimed.map(lane => Standing { lane, status: :untimed })
+}
+
+// The lanes at one moment. Those that are placed have their outcomes, and swimmers their distances.
+type Groups { placed: List<(Size, Outcome)>, swimming: List<(Size, Int)>, untimed: List<Size> }
+
+// Each of the first `count` lanes is in its own group, and no others are there.
+spec fn Groups.holds(self, race: Race, count: Int, time: Time) -> Bool {
+  count <= race.lanes.size
+    and @placed.size + @swimming.size + @untimed.size == count
+    and (every lane in 0..count {
+      (any one in @placed { one.0 == lane })
+        or (any one in @swimming { one.0 == lane })
+        or (any one in @untimed { one == lane })
+    })
+    and (every (lane, outcome) in @placed {
+      lane < count and time >= race.lanes[lane].finish().time and race.outcomes[lane] == outcome
+    })
+    and (every (lane, distance) in @swimming {
+      lane < count
+        and time < race.lanes[lane].finish().time
+        and distance == race.lanes[lane].distance(time)
+    })
+    and (every lane in @untimed {
+      lane < count and time >= race.lanes[lane].finish().time and race.outcomes[lane] is none
+    })
+}
+
+fn sorted_groups(race: Race, time: Time) -> Groups {
+  claim result.holds(race, race.lanes.size, time)
+  claim every n in 1..result.placed.size {
+    result.placed[n - 1].1.place <= result.placed[n].1.place
+  }
+
+  claim every n in 1..result.swimming.size { result.swimming[n - 1].1 >= result.swimming[n].1 }
+
+  var groups = Groups { placed: [], swimming: [], untimed: [] }
+  for index, lane in race.lanes {
+    invariant groups.holds(race, index, time)
+
+    if time < lane.finish().time {
+      groups.swimming.push((index, lane.distance(time)))
+    } else if race.outcomes[index] is some(outcome) {
+      groups.placed.push((index, outcome))
+    } else {
+      groups.untimed.push(index)
+    }
+  }
+
+  groups.placed.sort_by(((_, outcome)) => outcome.place)
+  groups.swimming.sort_by(((_, distance)) => -distance)
+  groups
 }
 
 fn chase(lane: Lane, leader: Lane, place: Int, time: Time) -> Live {
+  proved require lane.splits.size == leader.splits.size
+  claim result.place == place, result.is_true_to(lane, leader, time)
+
   leader_was_here = leader.time_to_reach(lane.distance(time))
   is_place_a_guess = lane.rests_on_estimate(time)
   Live {
@@ -70,6 +174,20 @@ fn chase(lane: Lane, leader: Lane, place: Int, time: Time) -> Live {
     is_place_a_guess,
     is_gap_a_guess: is_place_a_guess or leader.rests_on_estimate(leader_was_here),
   }
+}
+
+// From a lane's finish on, its row reads as its line in the printed result does.
+pub proof fn a_finisher_is_shown_their_result(race: Race, time: Time, row: Standing) {
+  require at(race, time).has(row), 0 <= row.lane < race.lanes.size
+
+  claim if time >= race.lanes[row.lane].finish().time {
+    match race.outcomes[row.lane] {
+      some(outcome) => outcome.is_shown_as(row.status.place_label(), row.status.gap_label())
+      none => row.status.place_label() == "–" and row.status.gap_label() == ""
+    }
+  }
+
+  only_winners_have_no_gap(race, row.lane)
 }
 
 // A race of over 20 minutes is updated less often, to keep its file small.
