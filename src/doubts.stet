@@ -1,4 +1,6 @@
 // Spots recorded times that are possible but hard to believe. They're reported and never changed.
+part doubt_rules, proofs/doubts
+
 import ./entry { Entry, Takeover }
 import ./event { Event, Pool }
 import ./pace { Stretch }
@@ -46,39 +48,11 @@ fn Comparison.is_odd(self) -> Bool {
 // When two stretches are judged by each other, a mistake in either makes both look odd.
 fn Comparison.is_disputed(self) -> Bool { @is_one_of_two and @is_odd() }
 
-pub spec fn blames(doubts: [Doubt], wall: Int) -> Bool {
-  any doubt in doubts { doubt.length == wall and doubt.subject is :touch }
-}
-
-pub spec fn blames_no_estimate(doubts: [Doubt], entry: Entry) -> Bool {
-  every doubt in doubts {
-    if doubt.subject is :touch { entry.times.get(doubt.length) is some(some(_)) }
-  }
-}
-
-// Over 3 m/s or under 0.15 m/s, worked out exactly and without the code's own limits.
-pub spec fn is_impossible(stretch: Stretch, pool: Pool) -> Bool {
-  micrometers = (stretch.last + 1 - stretch.first) * pool.size
-    * if pool.unit is :yard { 9144 } else { 10_000 }
-  hundredths = stretch.end - stretch.start
-  micrometers > 30_000 * hundredths or micrometers < 1500 * hundredths
-}
-
-pub spec fn blames_an_end(doubts: [Doubt], stretch: Stretch) -> Bool {
-  blames(doubts, stretch.first - 1) or blames(doubts, stretch.last)
-}
-
-pub spec fn catches_impossible_speeds(doubts: [Doubt], entry: Entry, pool: Pool) -> Bool {
-  every stretch: Stretch {
-    if stretch.is_from(entry.times) and is_impossible(stretch, pool) {
-      blames_an_end(doubts, stretch)
-    }
-  }
-}
-
 pub fn find(event: Event, entry: Entry) -> List<Doubt> {
   claim blames_no_estimate(result, entry)
   claim catches_impossible_speeds(result, entry, event.pool)
+  claim catches_a_wrong_change(result, event, pace.stretches(event, entry.times))
+  claim catches_a_disputed_finish(result, event, pace.stretches(event, entry.times))
 
   (about_takeovers(event, entry) + about_touches(event, entry)).sorted_by(doubt => doubt.length)
 }
@@ -104,72 +78,157 @@ fn takeover_objection(takeover: Takeover) -> Text? {
   }
 }
 
+// What looking at both sides of each wall showed about the time that ends a stretch.
+type Finding =
+  | unexplained
+  | too_late
+  | too_early
+  | either(other: Int)  // this time is wrong, or the one that ends the other stretch
+  | cleared             // a wrong time at the start of the stretch explains it
+
 fn about_touches(event: Event, entry: Entry) -> List<Doubt> {
   claim blames_no_estimate(result, entry)
   claim catches_impossible_speeds(result, entry, event.pool)
+  claim catches_a_wrong_change(result, event, pace.stretches(event, entry.times))
+  claim catches_a_disputed_finish(result, event, pace.stretches(event, entry.times))
 
   var stretches = pace.stretches(event, entry.times)
   spec recorded = stretches
-  var doubts = List<Doubt>(), explained = Set<Int>()
-  for at in walls_by_suspicion(event, stretches) {
-    invariant only_paces_differ(stretches, recorded), blames_no_estimate(doubts, entry)
-    invariant every n, stretch in recorded {
-      if explained.has(n) { blames_an_end(doubts, stretch) }
+  findings = examine_walls(event, edit stretches)
+  doubts = about_findings(event, stretches, findings)
+  proof findings_reach_the_doubts(doubts, findings, event, recorded)
+  doubts
+}
+
+// Returns a finding for each stretch, and corrects the paces on both sides of a wrong time.
+fn examine_walls(event: Event, edit stretches: List<Stretch>) -> List<Finding> {
+  proved require are_joined(stretches)
+  claim result.size == stretches.size, only_paces_differ(stretches, old stretches)
+  claim clears_only_after_blame(result)
+  claim settles_a_wrong_change(result, event, old stretches)
+  claim settles_a_disputed_finish(result, event, old stretches)
+
+  var findings = List.filled(stretches.size, Finding.unexplained)
+  walls = walls_by_suspicion(event, stretches)
+  for tried, at in walls {
+    invariant findings.size == stretches.size, only_paces_differ(stretches, old stretches)
+    invariant clears_only_after_blame(findings)
+    invariant (identical(stretches, old stretches)
+        and every one in findings { one is :unexplained })
+      or (tried > 0 and settles_a_disputed_finish(findings, event, old stretches))
+    invariant if walls[..tried].has(stretches.size - 2) {
+      settles_a_disputed_finish(findings, event, old stretches)
     }
 
-    if explained.has(at) or explained.has(at + 1) { continue }
-    (before, after) = compare_sides(event, stretches, at)
-    if is_confusable_with_finish(event, stretches, at) and (before.is_odd() or after.is_odd()) {
-      doubts.push(about_either(event, before.stretch, after.stretch))
-      doubts.push(about_either(event, after.stretch, before.stretch))
-    } else if wall_explains(event, before, after) {
-      side = if after.excess() < 0.0 { "late" } else { "early" }
-      doubts.push(about(event, before.stretch, "looks too {side} for the walls on either side"))
-    } else {
-      continue
-    }
+    invariant if tried > 0 { settles_a_wrong_change(findings, event, old stretches) }
 
-    explained.extend([at, at + 1])
-
-    // The stretches that are judged by these two shouldn't look odd on their account. But only a
-    // wrong change may clear the finish in that way.
-    if ends_at_change(event, before.stretch)
-        or not is_confusable_with_finish(event, stretches, at + 1) {
-      stretches[at].pace = before.usual_pace()
-      stretches[at + 1].pace = after.usual_pace()
-    }
+    if findings[at] is not :unexplained or findings[at + 1] is not :unexplained { continue }
+    finding = examine_wall(event, stretches, at)
+    if finding is :unexplained { continue }
+    findings[at] = finding
+    findings[at + 1] = if finding is :either(_) { :either(at) } else { :cleared }
+    correct_paces(event, edit stretches, at)
   }
 
+  findings
+}
+
+fn examine_wall(event: Event, stretches: List<Stretch>, at: Int) -> Finding {
+  proved require are_joined(stretches)
+  claim result is not :cleared
+  claim if is_wrong_change(event, stretches, at) { result is :too_late | :too_early }
+  claim if at == stretches.size - 2 and is_finish_in_dispute(event, stretches) {
+    result is :either(_)
+  }
+
+  (before, after) = compare_sides(event, stretches, at)
+  if is_confusable_with_finish(event, stretches, at) and (before.is_odd() or after.is_odd()) {
+    return :either(at + 1)
+  }
+
+  if not wall_explains(event, before, after) { return :unexplained }
+  if after.excess() < 0.0 { :too_late } else { :too_early }
+}
+
+// The stretches that are judged by these two shouldn't look odd on their account. But only a wrong
+// change may clear the finish in that way.
+fn correct_paces(event: Event, edit stretches: List<Stretch>, at: Int) {
+  claim only_paces_differ(stretches, old stretches)
+
+  if ends_at_change(event, stretches[at])
+      or not is_confusable_with_finish(event, stretches, at + 1) {
+    (before, after) = compare_sides(event, stretches, at)
+    stretches[at].pace = before.usual_pace()
+    stretches[at + 1].pace = after.usual_pace()
+  }
+}
+
+fn about_findings(event: Event, stretches: [Stretch], findings: [Finding]) -> List<Doubt> {
+  proved require are_joined(stretches), findings.size == stretches.size
+  claim every doubt in result {
+    any stretch in stretches { doubt.length == stretch.last }
+  }
+
+  claim every n, stretch in stretches { reports(result, findings[n], stretch, event.pool) }
+
+  var doubts = List<Doubt>()
   for at, stretch in stretches {
-    invariant blames_no_estimate(doubts, entry)
-    invariant every n, one in recorded {
-      if explained.has(n) or (n < at and is_impossible(one, event.pool)) {
-        blames_an_end(doubts, one)
-      }
+    invariant every doubt in doubts {
+      any n in 0..at { doubt.length == stretches[n].last }
     }
 
-    if not explained.has(at) and objection(event, compare(event, stretches, at)) is some(reason) {
-      doubts.push(about(event, stretch, reason))
+    invariant every n in 0..at { stretches[n].last < pace.lengths_before(stretches, at) }
+    invariant every n in 0..at { reports(doubts, findings[n], stretches[n], event.pool) }
+
+    reason: Text = match findings[at] {
+      :too_late => "looks too late for the walls on either side"
+      :too_early => "looks too early for the walls on either side"
+      :either(other) =>
+        "doesn't fit with {reading(event, stretches[other])}, and either could be wrong"
+      :unexplained => objection(event, compare(event, stretches, at)) else continue
+      :cleared => continue
     }
+
+    doubts.push(about(event, stretch, reason))
   }
 
   doubts
 }
 
-spec fn only_paces_differ(a: [Stretch], b: [Stretch]) -> Bool {
-  a.size == b.size and every n in 0..a.size { identical(a[n], Stretch { ..b[n], pace: a[n].pace }) }
-}
-
 // Lists the walls between stretches, each as the stretch that it ends. A wrong time casts suspicion
 // on the walls next to it, so the clearest case goes first. Two stretches that are judged by each
 // other go last, since their errors seem to cancel whichever time is wrong.
-fn walls_by_suspicion(event: Event, stretches: [Stretch]) -> List<Int> {
-  List.filled_by(stretches.size - 1, at => at).sorted_by(at => {
-    (before, after) = compare_sides(event, stretches, at)
-    if are_judged_by_each_other(event, before, after) { return (3, 0.0) }
-    if not (before.is_odd() and after.is_odd()) { return (2, leftover(before, after)) }
-    if ends_at_change(event, before.stretch) { (0, 0.0) } else { (1, 0.0) }
-  })
+fn walls_by_suspicion(event: Event, stretches: List<Stretch>) -> List<Int> {
+  proved require are_joined(stretches)
+  claim every at in result { 0 <= at < stretches.size - 1 }
+  claim every at in 0..stretches.size - 1 { result.has(at) }
+  claim every at in 0..stretches.size - 1 {
+    if is_odd_change(event, stretches, at) { is_odd_change(event, stretches, result[0]) }
+  }
+
+  lowest_first(List.filled_by(stretches.size - 1, at => suspicion(event, stretches, at)))
+}
+
+// Returns the positions of the keys, in the keys' order.
+fn lowest_first(keys: [(Int, F64)]) -> List<Int> {
+  claim is_permutation(result, range_list(0, keys.size))
+  claim every key in keys {
+    if identical(key, (0, 0.0)) { keys[result[0]].0 <= 0 }
+  }
+
+  positions = List.filled_by(keys.size, at => at)
+  prove positions == range_list(0, keys.size)
+  positions.sorted_by(at => keys[at])
+}
+
+fn suspicion(event: Event, stretches: List<Stretch>, at: Int) -> (Int, F64) {
+  proved require 0 <= at < stretches.size - 1 and stretches[at + 1].first == stretches[at].last + 1
+  claim if is_odd_change(event, stretches, at) { identical(result, (0, 0.0)) } else { result.0 > 0 }
+
+  (before, after) = compare_sides(event, stretches, at)
+  if are_judged_by_each_other(event, before, after) { return (3, 0.0) }
+  if not (before.is_odd() and after.is_odd()) { return (2, leftover(before, after)) }
+  if ends_at_change(event, before.stretch) { (0, 0.0) } else { (1, 0.0) }
 }
 
 // Whether the swimmer or the stroke changes after a stretch, which mustn't end at the finish.
@@ -230,6 +289,8 @@ fn compare_sides(event: Event, stretches: [Stretch], at: Int) -> (Comparison, Co
 }
 
 fn compare(event: Event, stretches: [Stretch], at: Int) -> Comparison {
+  claim identical(result.stretch, stretches[at])
+
   usual = pace.usual_lengths(event, stretches, at)
   Comparison {
     stretch: stretches[at],
@@ -275,8 +336,4 @@ fn reading(event: Event, stretch: Stretch) -> Text {
 
 fn about(event: Event, stretch: Stretch, reason: Str) -> Doubt {
   Doubt { length: stretch.last, subject: :touch, message: "{reading(event, stretch)} {reason}" }
-}
-
-fn about_either(event: Event, stretch: Stretch, other: Stretch) -> Doubt {
-  about(event, stretch, "doesn't fit with {reading(event, other)}, and either could be wrong")
 }

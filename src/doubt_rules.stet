@@ -1,0 +1,90 @@
+// What `find` is proved to point out. These are the terms of its claims.
+part of doubts
+
+pub spec fn blames(doubts: [Doubt], wall: Int) -> Bool {
+  any doubt in doubts { doubt.length == wall and doubt.subject is :touch }
+}
+
+pub spec fn blames_no_estimate(doubts: [Doubt], entry: Entry) -> Bool {
+  every doubt in doubts {
+    if doubt.subject is :touch { entry.times.get(doubt.length) is some(some(_)) }
+  }
+}
+
+// Over 3 m/s or under 0.15 m/s, worked out exactly and without the code's own limits.
+pub spec fn is_impossible(stretch: Stretch, pool: Pool) -> Bool {
+  micrometers = (stretch.last + 1 - stretch.first) * pool.size
+    * if pool.unit is :yard { 9144 } else { 10_000 }
+  hundredths = stretch.end - stretch.start
+  micrometers > 30_000 * hundredths or micrometers < 1500 * hundredths
+}
+
+pub spec fn blames_an_end(doubts: [Doubt], stretch: Stretch) -> Bool {
+  blames(doubts, stretch.first - 1) or blames(doubts, stretch.last)
+}
+
+pub spec fn catches_impossible_speeds(doubts: [Doubt], entry: Entry, pool: Pool) -> Bool {
+  every stretch: Stretch {
+    if stretch.is_from(entry.times) and is_impossible(stretch, pool) {
+      blames_an_end(doubts, stretch)
+    }
+  }
+}
+
+// Whether the stretch at `at` ends at a change, and both it and the next look odd.
+spec fn is_odd_change(event: Event, stretches: List<Stretch>, at: Int) -> Bool {
+  opaque
+  0 <= at < stretches.size - 1
+    and compare(event, stretches, at).is_odd()
+    and compare(event, stretches, at + 1).is_odd()
+    and not pace.is_alike(event, stretches[at].last, stretches[at + 1].first)
+}
+
+// The only change that's odd on both sides, if another time there would make both believable.
+spec fn is_wrong_change(event: Event, stretches: List<Stretch>, at: Int) -> Bool {
+  is_odd_change(event, stretches, at)
+    and (every other in 0..stretches.size {
+      other == at or not is_odd_change(event, stretches, other)
+    })
+    and not is_confusable_with_finish(event, stretches, at)
+    and can_both_be_believable(
+      event,
+      compare(event, stretches, at),
+      compare(event, stretches, at + 1),
+    )
+}
+
+// A wrong change is blamed, and the next recorded time isn't.
+pub spec fn catches_a_wrong_change(
+  doubts: [Doubt],
+  event: Event,
+  stretches: List<Stretch>,
+) -> Bool {
+  every at in 0..stretches.size - 1 {
+    if is_wrong_change(event, stretches, at) {
+      blames(doubts, stretches[at].last) and not blames(doubts, stretches[at + 1].last)
+    }
+  }
+}
+
+// Whether the last two times disagree, with no third to show which is wrong.
+spec fn is_finish_in_dispute(event: Event, stretches: List<Stretch>) -> Bool {
+  opaque
+  at = stretches.size - 2
+  at >= 0
+    and is_confusable_with_finish(event, stretches, at)
+    and (compare(event, stretches, at).is_odd() or compare(event, stretches, at + 1).is_odd())
+}
+
+// Both of those times are blamed, unless an earlier one is.
+pub spec fn catches_a_disputed_finish(
+  doubts: [Doubt],
+  event: Event,
+  stretches: List<Stretch>,
+) -> Bool {
+  if stretches.size >= 2 and is_finish_in_dispute(event, stretches) {
+    other = stretches[stretches.size - 2].last
+    (blames(doubts, other) and blames(doubts, stretches[stretches.size - 1].last))
+      or any doubt in doubts { doubt.subject is :touch and doubt.length < other }
+  }
+}
