@@ -44,9 +44,7 @@ fn Transform.arguments(self, value: F64) -> Text {
 pub fn Playback.move(self, transform: Transform, keys: [Keyframe], content: Html) -> Html {
   require keys.size > 0
 
-  var all: List<Keyframe> = [Keyframe { time: @first(), value: keys[0].value }]
-  all.extend(keys)
-  all.push(Keyframe { time: @last(), value: keys[keys.size - 1].value })
+  all = @with_pauses(keys)
   values = all.map(key => transform.arguments(key.value))
   splines = all[1..].map(key => spline(key.haste)).join(";")
   opening = "animateTransform attributeName='transform' type='{transform.function}'"
@@ -55,11 +53,27 @@ pub fn Playback.move(self, transform: Transform, keys: [Keyframe], content: Html
   "<g transform='{transform.function}({values[0]})'>{animation}{content}</g>\n"
 }
 
-// The cubic Bézier that traces a phase's quadratic, so that a browser draws the fitted motion.
-fn spline(haste: Haste) -> Text {
-  handle = F64(haste) / F64(full_haste) * 2.0 / 3.0
-  third = 1.0 / 3.0
-  [third, handle, 2.0 * third, handle + third].map(number => decimal(number, 4)).join(" ")
+fn Playback.with_pauses(self, keys: [Keyframe]) -> List<Keyframe> {
+  claim result.size == keys.size + 2, every at, key in keys { identical(result[at + 1], key) }
+  claim identical(result[0].value, result[1].value)
+  claim identical(result[keys.size].value, result[keys.size + 1].value)
+
+  var all: List<Keyframe> = [Keyframe { time: @first(), value: keys[0].value }]
+  all.extend(keys)
+  all.push(Keyframe { time: @last(), value: keys[keys.size - 1].value })
+  all
+}
+
+fn spline(haste: Haste) -> Text { handles(haste).map(number => decimal(number, 4)).join(" ") }
+
+// The x and y of both handles of the cubic Bézier that traces a phase's quadratic, so that a
+// browser draws the fitted motion.
+fn handles(haste: Haste) -> [F64; 4] {
+  // A curve whose handles are in order between its ends never turns back or overshoots.
+  claim 0.0 <= result[0] <= result[2] <= 1.0, 0.0 <= result[1] <= result[3] <= 1.0
+
+  thirds = F64(3 * full_haste)
+  [1.0 / 3.0, F64(2 * haste) / thirds, 2.0 / 3.0, F64(2 * haste + full_haste) / thirds]
 }
 
 // A value that changes during the race.

@@ -5,7 +5,7 @@ import ./drawing { margin }
 import ./event { Event, Pool }
 import ./figure { Pose, reach }
 import ./lane { Lane }
-import ./motion { whole }
+import ./motion { Crossing, Phase, Progress, whole }
 import ./race { Race }
 
 const left_wall = 310
@@ -153,17 +153,80 @@ fn x_of(length: Int, progress: Int) -> F64 {
   if heads_right(length) { F64(left_wall) + from_wall } else { F64(right_wall) - from_wall }
 }
 
-fn path(lane: Lane) -> List<Keyframe> {
-  var keys = List<Keyframe>()
-  for length, crossing in lane.crossings {
-    keys.push(Keyframe { time: crossing.leaves(), value: x_of(length, 0) })
-    for phase in crossing.phases() {
-      value = x_of(length, crossing.progress(phase.end))
-      keys.push(Keyframe { time: phase.end, value, haste: phase.haste })
+// Whether going from `a` to `b` keeps still or heads for the wall that ends this length.
+spec fn is_onward(length: Int, a: F64, b: F64) -> Bool {
+  if length % 2 == 0 { a <= b } else { a >= b }
+}
+
+// Where the middle of a swimmer is when their fingertips are on a wall.
+spec fn touching(wall: Int) -> F64 {
+  if wall % 2 == 0 { F64(right_wall - reach) } else { F64(left_wall + reach) }
+}
+
+proof fn x_follows_progress(length: Size, a: Progress, b: Progress) {
+  claim if a <= b { is_onward(length, x_of(length, a), x_of(length, b)) }
+  claim (x_of(length, b) == touching(length)) == (b == whole)
+}
+
+// The keys go onward in time and space from one wall, and reach the other only at the touch.
+spec fn draws_length(keys: [Keyframe], lane: Lane, length: Int) -> Bool {
+  split = lane.splits.get(length) else return false
+  [first, .., last] = keys else return false
+  first.time >= (lane.splits.get(length - 1)?.time else 0)
+    and first.value == touching(length + 1)
+    and last.time == split.time
+    and last.value == touching(length)
+    and every at in 1..keys.size {
+      keys[at - 1].time <= keys[at].time
+        and is_onward(length, keys[at - 1].value, keys[at].value)
+        and keys[at - 1].value != touching(length)
     }
+}
+
+const keys_per_length = 4
+
+fn path(lane: Lane) -> List<Keyframe> {
+  claim result.size == keys_per_length * lane.splits.size
+  claim every length in 0..lane.splits.size {
+    draws_length(result[keys_per_length * length..keys_per_length * (length + 1)], lane, length)
+  }
+
+  var keys = List<Keyframe>()
+  for length in 0..lane.crossings.size {
+    invariant keys.size == keys_per_length * length
+    invariant every done in 0..length {
+      draws_length(keys[keys_per_length * done..keys_per_length * (done + 1)], lane, done)
+    }
+
+    keys.extend(path_along(lane, length))
   }
 
   keys
+}
+
+fn path_along(lane: Lane, length: Size) -> [Keyframe; keys_per_length] {
+  claim draws_length(result, lane, length)
+
+  crossing = lane.crossings[length]
+  [push, glide, swim] = crossing.phases()
+  proof motion.never_drifts_backward(crossing, push.end, glide.end)
+  proof x_follows_progress(length, 0, crossing.progress(push.end))
+  proof x_follows_progress(length, crossing.progress(push.end), crossing.progress(glide.end))
+  proof x_follows_progress(length, crossing.progress(glide.end), whole)
+  [
+    Keyframe { time: crossing.leaves(), value: x_of(length, 0) },
+    end_of(push, crossing, length),
+    end_of(glide, crossing, length),
+    end_of(swim, crossing, length),
+  ]
+}
+
+fn end_of(phase: Phase, crossing: Crossing, length: Int) -> Keyframe {
+  Keyframe {
+    time: phase.end,
+    value: x_of(length, crossing.progress(phase.end)),
+    haste: phase.haste,
+  }
 }
 
 // Which way the swimmer faces, where 1 is right and -1 is left. They turn during the push.
