@@ -1,4 +1,5 @@
-import ./samples { fifty }
+import ./player { Display, Tenths, Track }
+import ./samples { Meet, fifty }
 
 test "rows start in lane order, and end in the order of the result" {
   rows = follow(fifty("swimmer Ada: 12 ?\nswimmer Bo: 14 32\nswimmer Cy: 15 31"))
@@ -9,4 +10,38 @@ test "rows start in lane order, and end in the order of the result" {
 test "a slide ends before the next begins" {
   moves = [0, 100, 110].map(time => Keyframe { time, value: F64(time) })
   expect slides(moves, 30).map(key => key.time) == [0, 100, 110, 110, 140]
+}
+
+test "the board's SVG shows each lane's own standing and latest time" (meet: Meet, tenths: Tenths) {
+  // Short lengths keep the number of updates small.
+  var sprint = copy meet
+  for edit team in sprint.teams {
+    for edit lap in team.laps { lap.duration = lap.duration % 100 + 1 }
+  }
+
+  race = sprint.race()
+  speed = F64(tenths) / 10.0
+  end = race.last_touch()
+  svg = render(race, Playback { finish: end, speed }).xml()
+  rows = svg.split_text("<g transform=").list()[1..]
+  displays = rows.map(row => Display(row, speed))
+  for time in standings.moments(race) {
+    for standing in standings.at(race, time) {
+      lane = race.lanes[standing.lane]
+      var expected = standing.status.place_label()
+      if lane.splits.find_last_where(split => split.time <= time) is some(wall) {
+        expected += race.event.wall_name(wall) + lane.label(wall)
+      }
+
+      expected += standing.status.gap_label()
+      if time >= lane.finish().time { expected += race.remark(standing.lane) }
+      expect displays[standing.lane].at(time).join("") == expected
+    }
+  }
+
+  a_second_later = end + 10 * tenths
+  for position, standing in standings.at(race, end) {
+    expect rows[standing.lane].contains(">Lane{standing.lane}<")
+    expect Track(rows[standing.lane], speed).at(a_second_later, axis: 1) == top_of(position)
+  }
 }
