@@ -1,5 +1,5 @@
 #!/usr/bin/env python3
-"""Plays a replay in Chromium, and measures what a viewer sees at every hundredth of a second."""
+"""Plays replays in Chromium, and measures what a viewer sees at every hundredth of a second."""
 import json
 import os
 import re
@@ -8,7 +8,7 @@ import subprocess
 import sys
 from pathlib import Path
 
-SHEET = """
+HEATS = """
 pool 25m
 lengths 3
 record Ida: 13.50 29.00 45.10
@@ -19,7 +19,7 @@ swimmer Di: 14.40 30.85 46.48
 """
 
 # Each lane's walls and then the record's, in hundredths. Bo's 3010 and Cy's 4050 are estimates.
-WALLS = [
+HEATS_WALLS = [
     [1462, 3105, 4701],
     [1371, 3010, 4648],
     [1250, 2650, 4050],
@@ -27,19 +27,47 @@ WALLS = [
     [1350, 2900, 4510],
 ]
 
+RELAY = """
+pool 25m
+lengths 4
+legs 2
+record Otters: 53.00
+team Sharks
+swimmer Ada: 14.50 31.00
+swimmer Bo: +0.50 45.50 54.00
+team Rays
+swimmer Cy: 14.00 30.00
+swimmer Di: +20.00 ? 1:05
+team Eels
+swimmer Ed: 15.00 32.00
+swimmer Flo: -0.08 47.50 1:05
+"""
+
+# The Rays' 5708 is an estimate, and so are the record's first three.
+RELAY_WALLS = [
+    [1450, 3100, 4550, 5400],
+    [1400, 3000, 5708, 6500],
+    [1500, 3200, 4750, 6500],
+    [1250, 2650, 3900, 5300],
+]
+
+# The wait on the block, by lane and length.
+RELAY_WAITS = {(0, 2): 50, (1, 2): 2000}
+
 # In pixels. A swimmer covers about half a pixel in a hundredth.
 PRECISION = 0.02
 
 PROBE = """
 const svg = document.querySelector('svg');
 const all = (selector, root = svg) => [...root.querySelectorAll(selector)];
-const seek = hundredths => svg.setCurrentTime(1.5 + hundredths / 100);
+const seek = hundredths => svg.setCurrentTime(1.5 + hundredths / 100 / speed);
 const xOf = (element, x) => new DOMPoint(x, 0)
   .matrixTransform(svg.getScreenCTM().inverse().multiply(element.getScreenCTM())).x;
-const reading = root => all('text', root)
-  .filter(text => getComputedStyle(text.parentNode).opacity == 1)
+const isLit = element => getComputedStyle(element.parentNode).opacity == 1;
+const reading = (root, between = '') => all('text', root)
+  .filter(text => text.textContent && isLit(text))
   .sort((a, b) => a.getAttribute('x') - b.getAttribute('x'))
-  .map(text => text.textContent).join('');
+  .map(text => text.textContent).join(between);
 
 function board(hundredths) {
   seek(hundredths);
@@ -51,25 +79,37 @@ function board(hundredths) {
   return [reading(svg.querySelector('#clock')), ...rows];
 }
 
+// What's written along each lane, and whether its swimmer has the outline of an estimate.
+function poolside(hundredths) {
+  seek(hundredths);
+  return all('.lane').map(lane => reading(lane, ' ') + (
+    all('.swimmer rect', lane).some(isLit) ? ' (outlined)' : ''
+  ));
+}
+
 svg.pauseAnimations();
 const swimmers = all('.swimmer'), line = svg.querySelector('.record-line'), tips = [];
-for (let time = 0; time <= 4800; time++) {
+for (let time = 0; time <= end; time++) {
   seek(time);
   tips.push([...swimmers.map(swimmer => xOf(swimmer, 29)), xOf(line, 0)]);
 }
 const pool = svg.querySelector('#pool').getBBox();
 document.body.textContent = JSON.stringify({
-  tips, left: pool.x, right: pool.x + pool.width, live: board(3105.5), final: board(5000),
+  tips, left: pool.x, right: pool.x + pool.width,
+  live: board(3105.5), final: board(end + 100 * speed),
+  livePool: poolside(3105.5), finalPool: poolside(end + 100 * speed),
 });
 """
 
 
-def play(browser):
-    Path("sheet").write_text(SHEET)
-    svg = subprocess.check_output([os.environ["PROGRAM"], "sheet"], encoding="utf-8")
+def play(sheet, speed, end):
+    Path("sheet").write_text(sheet)
+    command = [os.environ["PROGRAM"], "sheet", "--speed", str(speed)]
+    svg = subprocess.check_output(command, encoding="utf-8")
     page = Path("page.html").resolve()
+    probe = f"const speed = {speed}, end = {end}; {PROBE}"
     # An SVG's timeline only begins after the load event.
-    script = f"<script>onload = () => setTimeout(() => {{ {PROBE} }}, 100)</script>"
+    script = f"<script>onload = () => setTimeout(() => {{ {probe} }}, 100)</script>"
     page.write_text(f"<meta charset='utf-8'>{svg}{script}", encoding="utf-8")
     flags = ["--headless", "--no-sandbox", "--disable-gpu", "--user-data-dir=profile"]
     flags += ["--virtual-time-budget=1000", "--dump-dom"]
@@ -79,21 +119,47 @@ def play(browser):
     return json.loads(re.search("<body>(.*)</body>", dom, re.S)[1])
 
 
+def check(sheet, speed, lanes, waits, **readings):
+    seen = play(sheet, speed, end=max(map(max, lanes)))
+    for lane, walls in enumerate(lanes):
+        for length, (left_at, touch) in enumerate(zip([0] + walls, walls)):
+            wall, direction = (seen["right"], 1) if length % 2 == 0 else (seen["left"], -1)
+            to_go = [(wall - tips[lane]) * direction for tips in seen["tips"][left_at : touch + 1]]
+            where = f"speed {speed}, lane {lane}, length {length}"
+            assert abs(to_go[-1]) < PRECISION, f"{where}: {to_go[-1]} from the wall at the touch"
+            assert to_go[-2] > PRECISION, f"{where}: touched early"
+            assert all(a >= b for a, b in zip(to_go, to_go[1:])), f"{where}: drifted backward"
+
+            swim = to_go[waits.get((lane, length), 0) :]
+            assert to_go[0] - swim[0] < PRECISION, f"{where}: left early"
+            assert swim[0] - swim[3] > PRECISION, f"{where}: left late"
+
+            # A length of under 10 s has its surge in half the time.
+            scale = 1 if len(swim) > 1000 else 2
+            a, b, c, d = (swim[time // scale] for time in [60, 110, 800, 850])
+            assert a - b > 1.5 * (c - d), f"{where}: no surge"
+
+    for name, expected in readings.items():
+        assert seen[name] == expected, f"speed {speed}, {name}: {seen[name]}"
+
+
 browser = shutil.which("chromium")
 if browser is None:
     Path(os.environ["SKIP_FILE"]).write_text("chromium isn't installed")
     sys.exit()
 
-seen = play(browser)
-for lane, walls in enumerate(WALLS):
-    for length, (left_at, touch) in enumerate(zip([0] + walls, walls)):
-        wall, direction = (seen["right"], 1) if length % 2 == 0 else (seen["left"], -1)
-        to_go = [(wall - tips[lane]) * direction for tips in seen["tips"][left_at : touch + 1]]
-        where = f"lane {lane}, length {length}"
-        assert abs(to_go[-1]) < PRECISION, f"{where}: {to_go[-1]} from the wall at the touch"
-        assert to_go[-2] > PRECISION, f"{where}: touched early"
-        assert all(a >= b for a, b in zip(to_go, to_go[1:])), f"{where}: drifted backward"
-        assert to_go[60] - to_go[110] > 1.5 * (to_go[800] - to_go[850]), f"{where}: no surge"
+for speed in [1, 100]:
+    check(
+        HEATS, speed, HEATS_WALLS, {},
+        live=["31.0", "~1 Cy", "~2 Bo ~+3.7", "3 Di ~+4.3", "4 Ada +4.5"],
+        final=["FINAL", "1 Bo", "1 Di", "3 Ada +0.53", "– Cy"],
+        finalPool=["1 Ada 47.01", "2 Bo 46.48", "3 Cy ~40.50 (outlined)", "4 Di 46.48"],
+    )
 
-assert seen["live"] == ["31.0", "~1 Cy", "~2 Bo ~+3.7", "3 Di ~+4.3", "4 Ada +4.5"], seen["live"]
-assert seen["final"] == ["FINAL", "1 Bo", "1 Di", "3 Ada +0.53", "– Cy"], seen["final"]
+for speed in [0.1, 4]:
+    check(
+        RELAY, speed, RELAY_WALLS, RELAY_WAITS,
+        livePool=["1 Sharks +0.50 Bo 31.00", "2 Rays +20.00! Di 30.00 (outlined)", "3 Eels Ed 15.00"],
+        final=["FINAL", "1 Sharks", "2 Rays +11.00", "2 Eels +11.00"],
+        finalPool=["1 Sharks +0.50 Bo 54.00!", "2 Rays +20.00! Di 1:05.00", "3 Eels -0.08! Flo 1:05.00"],
+    )
