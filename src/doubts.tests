@@ -39,6 +39,26 @@ test "an inhuman speed is noticed with no other length to go by" {
   expect messages([85_200]) == ["14:12.00 at 25 m means 25 m in 14:12.00, which is hardly moving"]
 }
 
+test "a speed is only impossible beyond 3 m/s or 0.15 m/s" {
+  (pool, quickest, slowest) = each(
+    (Pool { size: 3333, unit: :meter }, 1111, 22_220),
+    (Pool { size: 2500, unit: :yard }, 762, 15_240),
+  )
+  sprint = Event { pool, lengths: 1 }
+  for time in [quickest, slowest] { expect doubted_walls(sprint, [time]).is_empty() }
+  for time in [quickest - 1, slowest + 1] { expect doubted_walls(sprint, [time]) == [0] }
+}
+
+test "a length may be 1.2 times its swimmer's pace, or 1.6 times a teammate's" {
+  for (finish, is_doubted) in [(5930, true), (5935, false), (6519, false), (6521, true)] {
+    expect doubted_walls(freestyle(4), [1400, 3000, 4600, finish]).has(3) == is_doubted
+  }
+
+  for (finish, is_doubted) in [(5437, true), (5438, false), (6899, false), (6901, true)] {
+    expect doubted_in_relay([1500, 3000, 4500, finish]).has(3) == is_doubted
+  }
+}
+
 test "only recorded times are doubted" (laps: Laps) {
   doubts = find(freestyle(laps.size), swimmer(readings(laps)))
   expect doubts.all(doubt => not laps[doubt.length].is_missed)

@@ -1,6 +1,7 @@
 // What the parts of the picture have in common. Styles are classes in artwork.svg.
 import markup
 import unicode
+import ./doubts { blames }
 import ./lane { Lane }
 
 pub const width = 1280
@@ -39,7 +40,10 @@ pub fn badge(x: Int, y: Int, lane: Int) -> Html {
   "<circle cx='{x}' cy='{y}' r='11' class='{cap_class(lane)}' fill='currentColor'/>{number}"
 }
 
-pub fn split_style(lane: Lane, wall: Int) -> Style {
+pub fn split_style(lane: Lane, wall: Size) -> Style {
+  claim (result is :estimate) == (lane.entry.times[wall] is none)
+  claim (result is :doubtful) == blames(lane.doubts, wall)
+
   if lane.splits[wall].is_estimate { return :estimate }
   if lane.is_doubted(wall) { :doubtful } else { :plain }
 }

@@ -56,6 +56,16 @@ test "names the record and who broke it" with scenarios {
   })
 }
 
+test "a doubtful record is pointed out too" with scenarios {
+  with_sheet("{heats}\nrecord Ida: 10.3", () => {
+    expect run_command("sheet").stderr
+      == warning
+        + "race-replay: line 10: check Ida: 10.30 at 100 m means 100 m in 10.30, "
+        + "which is faster than anyone swims\n"
+    expect run_command("sheet").stdout.contains("Club record 10.30!, Ida")
+  })
+}
+
 test "draws the race at the chosen speed" with scenarios {
   with_sheet(heats, () => {
     expect run_command("sheet").stdout.contains("dur='73.5s'")

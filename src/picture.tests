@@ -1,3 +1,4 @@
+import ./player { Display }
 import ./samples { fifty }
 
 test "an estimate is never drawn without its mark" {
@@ -33,4 +34,11 @@ test "a relay's takeover is shown, and marked if it's doubtful" {
   expect render(fifty("{team} +0.3 29"), 1.0).contains(">+0.30 Bo<")
   expect render(fifty("{team} -0.3 29"), 1.0).contains(">-0.30! Bo<")
   expect render(fifty("{team} 29"), 1.0).contains(">Bo<")
+}
+
+test "the clock never stops on an estimated finish" {
+  race = fifty("swimmer Ada: 12.5 ?")
+  display = Display(clock(race, Playback { finish: 2650, speed: 1.0 }).xml(), 1.0)
+  expect [0, 1250, 2649, 2650].map(time => display.at(time).join(""))
+    == ["0.0", "12.5", "26.4", "FINAL"]
 }

@@ -73,3 +73,17 @@ test "each time appears beside the pool at its touch, with its mark" (meet: Meet
     }
   }
 }
+
+test "the record's line has a ~ just while it heads for a missed wall" (laps: Laps) {
+  record = Lane(freestyle(laps.size), samples.swimmer(readings(laps)))
+  playback = Playback { finish: record.finish().time, speed: 1.0 }
+  display = Display(record_line(record, lane_height, playback).xml(), 1.0)
+  var start = 0
+  for wall, split in record.splits {
+    for time in [start, split.time - 1] {
+      expect display.at(time).join("") == if laps[wall].is_missed { "~RECORD" } else { "RECORD" }
+    }
+
+    start = split.time
+  }
+}
