@@ -54,10 +54,18 @@ pub fn find(event: Event, entry: Entry) -> List<Doubt> {
   claim catches_a_wrong_change(result, event, pace.stretches(event, entry.times))
   claim catches_a_disputed_finish(result, event, pace.stretches(event, entry.times))
 
-  (about_takeovers(event, entry) + about_touches(event, entry)).sorted_by(doubt => doubt.length)
+  touches = about_touches(event, entry)
+  spec unsorted = touches
+  all = (about_takeovers(event, entry) + touches).sorted_by(doubt => doubt.length)
+
+  // Neither the takeovers nor the sort changes which walls are blamed.
+  prove every wall: Int { blames(all, wall) == blames(unsorted, wall) }
+  all
 }
 
 fn about_takeovers(event: Event, entry: Entry) -> List<Doubt> {
+  claim every doubt in result { doubt.subject is :takeover }
+
   var doubts = List<Doubt>()
   for number, leg in entry.legs {
     if leg.takeover is some(takeover) and takeover_objection(takeover) is some(message) {
@@ -111,8 +119,9 @@ fn examine_walls(event: Event, edit stretches: List<Stretch>) -> List<Finding> {
   var findings = List.filled(stretches.size, Finding.unexplained)
   walls = walls_by_suspicion(event, stretches)
   for tried, at in walls {
-    invariant findings.size == stretches.size, only_paces_differ(stretches, old stretches)
     invariant clears_only_after_blame(findings)
+
+    // Until a wall is blamed, each is judged by the paces as they were recorded.
     invariant (identical(stretches, old stretches)
         and every one in findings { one is :unexplained })
       or (tried > 0 and settles_a_disputed_finish(findings, event, old stretches))
@@ -178,7 +187,6 @@ fn about_findings(event: Event, stretches: [Stretch], findings: [Finding]) -> Li
     }
 
     invariant every n in 0..at { stretches[n].last < pace.lengths_before(stretches, at) }
-    invariant every n in 0..at { reports(doubts, findings[n], stretches[n], event.pool) }
 
     reason: Text = match findings[at] {
       :too_late => "looks too late for the walls on either side"
@@ -217,7 +225,6 @@ fn lowest_first(keys: [(Int, F64)]) -> List<Int> {
   }
 
   positions = List.filled_by(keys.size, at => at)
-  prove positions == range_list(0, keys.size)
   positions.sorted_by(at => keys[at])
 }
 

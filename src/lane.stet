@@ -128,8 +128,9 @@ pub fn Lane.time_to_reach(self, distance: Int) -> Time {
 
   var low: Time = 0, high = @finish().time
   while low < high {
-    invariant low <= high
     invariant if distance <= @splits.size * whole { @distance(high) >= distance }
+
+    // And the swimmer wasn't that far just before `low`.
     invariant if low > 0 { @distance(low - 1) < distance }
 
     middle = (low + high) / 2

@@ -51,10 +51,6 @@ pub fn stretches(event: Event, times: [Time?]) -> List<Stretch> {
 
   var found = List<Stretch>(), first = 0, start: Time = 0, total_effort = 0.0
   for wall, time in times {
-    invariant every at, stretch in found {
-      stretch.is_from(times) and stretch.first == lengths_before(found, at)
-    }
-
     invariant first == lengths_before(found, found.size), 0 <= first <= wall
     invariant if first == 0 { start == 0 } else { times[first - 1] == start }
     invariant every missed in first..wall { times[missed] is none }

@@ -192,14 +192,7 @@ fn path(lane: Lane) -> List<Keyframe> {
   }
 
   var keys = List<Keyframe>()
-  for length in 0..lane.crossings.size {
-    invariant keys.size == keys_per_length * length
-    invariant every done in 0..length {
-      draws_length(keys[keys_per_length * done..keys_per_length * (done + 1)], lane, done)
-    }
-
-    keys.extend(path_along(lane, length))
-  }
+  for length in 0..lane.crossings.size { keys.extend(path_along(lane, length)) }
 
   keys
 }
@@ -210,7 +203,6 @@ fn path_along(lane: Lane, length: Size) -> [Keyframe; keys_per_length] {
   crossing = lane.crossings[length]
   [push, glide, swim] = crossing.phases()
   proof motion.never_drifts_backward(crossing, push.end, glide.end)
-  proof x_follows_progress(length, 0, crossing.progress(push.end))
   proof x_follows_progress(length, crossing.progress(push.end), crossing.progress(glide.end))
   proof x_follows_progress(length, crossing.progress(glide.end), whole)
   [

@@ -37,7 +37,6 @@ fn finishing_order(race: Race) -> List<Int> {
   }
 
   var order = List.filled_by(race.lanes.size, lane => lane)
-  prove order == range_list(0, race.lanes.size)
   order.sort_by(lane => (race.outcomes[lane]?.place else Int.max_value()))
   order
 }

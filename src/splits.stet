@@ -180,7 +180,6 @@ fn share_out(stretch: Stretch, shares: [F64], waits: [Time]) -> List<Split> {
     invariant splits.size == n, 0 <= given <= spare, every split in splits { split.is_estimate }
     invariant earliest == stretch.start + n + waits[..n].sum(wait => Int(wait))
     invariant earliest + given == if n == 0 { stretch.start } else { splits[n - 1].time }
-    invariant is_swimmable(splits, waits, stretch.start)
 
     earliest += waits[n] + 1
     done += shares[n]

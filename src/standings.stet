@@ -97,7 +97,6 @@ pub fn at(race: Race, time: Time) -> List<Standing> {
     }
 
     invariant every row in rows { row.is_true_to(race, rows[0].lane, time) }
-    invariant if rows.first()?.status is some(:swimming(live)) { live.place == 1 }
     invariant every n in 1..rows.size { rows[n].belongs_below(rows[n - 1], n + 1, race, time) }
 
     if rank == 0 or distance < swimming[rank - 1].1 { place = rows.size + 1 }
@@ -186,8 +185,6 @@ pub proof fn a_finisher_is_shown_their_result(race: Race, time: Time, row: Stand
       none => row.status.place_label() == "–" and row.status.gap_label() == ""
     }
   }
-
-  only_winners_have_no_gap(race, row.lane)
 }
 
 // A race of over 20 minutes is updated less often, to keep its file small.

@@ -63,10 +63,6 @@ proof fn findings_reach_the_doubts(
     catches_a_disputed_finish(doubts, event, stretches)
   }
 
-  prove every n, finding in findings {
-    if finding.is_blamed() { blames(doubts, stretches[n].last) }
-  }
-
   joined_stretches_are_in_order(stretches)
 }
 
@@ -76,6 +72,4 @@ proof fn joined_stretches_are_in_order(stretches: [Stretch]) {
   claim every b in 0..stretches.size {
     every a in 0..b { stretches[a].last < stretches[b].last }
   }
-
-  prove every at in 1..stretches.size { stretches[at - 1].last < stretches[at].last }
 }
