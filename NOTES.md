@@ -3,6 +3,7 @@
 ## Open questions about the spec
 - **Should both last times be marked in two more cases?** The owner's rule is for a last swimmer with two recorded times in the stroke. The sheet can't tell either when the whole entry has just two times, as in a relay of two single lengths, or when that swimmer has three and the change before them was missed. Rule 8 applies, so both are marked, even if the earlier one is at a change. If the first of the three looks wrong, that one is marked with the finish.
 - **Should the last change clear the finish when the swimmer before it has only one stretch?** It does, if their errors cancel closely and correcting it evens out the team. So a finish that's late by just as much as that swimmer is slow can be put down to the change.
+- **Should a long takeover always come off the length?** It's only set aside when it would use up a whole estimated length, so that no other estimate moves. After a change at 30.00, `+20.00 ? 1:05` gives ~57.08, but `+16.00 ? 1:05` gives ~46.51, half a second after the dive. Either way the takeover is marked. Speeds are judged from touch to touch, so the hurried lengths get no mark of their own.
 - **Disqualifications, swimmers who stop, and relay legs of different distances** aren't in the spec, and can't be entered.
 
 ## Rules that must always hold

@@ -45,12 +45,30 @@ A mistake at a change that makes only one side odd, because it's small or a near
 
 ## What's proved, and what's tested
 
-Proved, of the times once they've been read from the sheet:
-- The fitted motion reaches each wall at exactly the recorded time and no sooner, and never goes backward within a length.
-- No recorded time is changed. A wall's label begins with `~` exactly when its time was missed.
-- Equal finishing times share a place, and a faster time gets a better place.
+The proofs begin once the sheet has been read, and are about runs that don't crash.
+
+**Accepting times.** Proved: an entry is accepted if it has a recorded time, and some swim fits its times and takeovers. Each wall, estimated or not, then comes after the one before and after any takeover. The exception is a missed finish, which can be refused for running past 24 hours. That it's only refused then is tested.
+
+**Motion.** Proved: the fitted motion reaches each wall at exactly the recorded time and no sooner, and never goes backward. The same holds of the keyframes of a swimmer's path, and each spline's handles are in order, which keeps it from turning back. Writing those numbers into the SVG is only tested, as are the surge, turning around and the record line's offset to the fingertips.
+
+**The result.** Proved:
+- Equal finishing times share a place, and a faster time gets a better place. A final gap is the exact difference from the fastest recorded finish.
 - A missed finish gets no place, costs nobody else one, and never breaks or equals the record.
+- The rows for `--results` have each lane once, in order of place, with its own place, time and gap.
 
-Only tested: reading the sheet, that a sound sheet is never refused, how good the estimates are, spotting doubtful times, the surge, the live standings and gaps, and turning all of this into SVG or text. One test plays a replay in Chromium, and measures the swimmers at every hundredth of a second.
+**The standings.** Proved, at any moment:
+- Each lane has one row. A finisher's place and gap read as they do in the result.
+- Those still swimming are placed by how far they've gone, and a gap is how long ago the leader got that far.
+- A live place begins with `~` exactly when that swimmer's position rests on a missed wall. A live gap does when theirs or the leader's does.
 
-Checked on every run: that each wall comes after the one before, and that each animation's times are in order.
+**Marks.** Proved:
+- No recorded time is changed. A wall's label begins with `~` exactly when its time was missed, and ends with `!` exactly when it's doubted. Only recorded times are doubted.
+- If the swim from one recorded time (or the start) to the next is at over 3 m/s or under 0.15 m/s, one of its ends is doubted. That speed is from touch to touch, and includes any takeover.
+- If just one change of swimmer or stroke looks odd on both sides, and another time there would make both believable, it's doubted and the next recorded time isn't. That leaves out a change that the sheet can't tell from a wrong finish.
+- If the last two times disagree and the sheet can't tell which is wrong, both are doubted, unless an earlier time is.
+
+Those last two take the program's word for what looks odd, what's believable and what the sheet can't tell. Those judgments are only tested. So are sparing the time before a wrong change, several wrong changes in one entry, and which earlier mistakes may clear a finish.
+
+**Also only tested:** reading the sheet, how good the estimates are, writing a time's digits, doubtful takeovers, the warnings on standard error, and laying the rows and labels out as text or SVG. Generated sheets of every kind are read, printed and played back from the SVG's text, at any speed in tenths. Chromium plays heats and a relay at two speeds each, and the swimmers are measured at every hundredth of a second.
+
+**Checked on every run:** that each entry has a time or `?` for each wall, and that each animation's times are in order.

@@ -30,8 +30,13 @@ pub fn Entry.leg_at(self, event: Event, length: Int) -> Leg { @legs[event.leg_of
 pub fn Entry.waits(self, event: Event) -> List<Time> {
   claim result.size == @times.size
   claim every length, wait in result {
-    wait == 0
-      or (event.begins_leg(length) and @leg_at(event, length).takeover == :after_touch(wait))
+    if length > 0
+        and event.begins_leg(length)
+        and @leg_at(event, length).takeover is some(:after_touch(delay)) {
+      wait == delay
+    } else {
+      wait == 0
+    }
   }
 
   List.filled_by(@times.size, length => @wait_before(event, length))
