@@ -71,4 +71,4 @@ Those last two take the program's word for what looks odd, what's believable and
 
 **Also only tested:** reading the sheet, how good the estimates are, writing a time's digits, doubtful takeovers, the warnings on standard error, and laying the rows and labels out as text or SVG. Generated sheets of every kind are read, printed and played back from the SVG's text, at any speed in tenths. Chromium plays heats and a relay at two speeds each, and the swimmers are measured at every hundredth of a second.
 
-**Checked on every run:** that each entry has a time or `?` for each wall, and that each animation's times are in order.
+**Checked on every run:** that each entry has a time or `?` for each wall and a swimmer for each leg, and that each animation's times are in order.

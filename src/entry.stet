@@ -23,6 +23,10 @@ pub fn Entry.heat_label(self) -> Text {
   if @heat.to_u64() is none { @heat } else { "Heat {@heat}" }
 }
 
+pub fn Entry.fits(self, event: Event) -> Bool {
+  @times.size == event.lengths and @legs.size == event.legs
+}
+
 pub fn Entry.leg_at(self, event: Event, length: Int) -> Leg { @legs[event.leg_of(length)] }
 
 // How long the swimmer stays on the block before each length. One who left early is drawn leaving
