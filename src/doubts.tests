@@ -168,6 +168,16 @@ test "only other teammates can single out a finish that's its swimmer's one time
   expect doubted_walls(Event { ..freestyle(2), legs: 2 }, [1450, 4100]) == [0, 1]
 }
 
+test "a slow but believable length before a mistyped finish doesn't clear it" {
+  // The finishes should be 1:04.50 and 1:06.50.
+  expect doubted_in_relay([1450, 2900, 4800, 5450]) == [2, 3]
+  expect doubted_walls(freestyle(4), [1400, 3000, 4850, 6050]) == [2, 3]
+}
+
+test "a swimmer's even lengths single out the time before the finish" {
+  expect doubted_walls(freestyle(4), [1400, 3000, 4870, 6200]) == [2]
+}
+
 test "two times before a missed finish aren't both blamed" {
   expect doubted_walls(freestyle(3), [2050, 3100, none]) == [0]
 }

@@ -180,6 +180,11 @@ test "a mistyped finish is pointed out along with the only time before it" with 
   expect_doubted(sharks(leo: "1:47.50 1:54.00"), ["1:47.50", "1:54.00"])
 }
 
+test "a mistyped finish is pointed out when each swimmer does one length" with scenarios {
+  team = "team Sharks\nswimmer A: 14.50\nswimmer B: 29.00\nswimmer C: 48.00\nswimmer D: 54.50"
+  expect_doubted("pool 25m\nlengths 4\nlegs 4\n{team}", ["48.00", "54.50"])
+}
+
 test "a swimmer's only two times are both pointed out if they disagree" with scenarios {
   text = each(
     "pool 50m\nlengths 2\nswimmer Maya: 31.00 55.00\nswimmer Priya: 31.00 1:05.00",
