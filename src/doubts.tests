@@ -185,8 +185,10 @@ test "two times before a missed finish aren't both blamed" {
 // A believable swim in four parts, each with its own swimmer or stroke. The parts' paces differ by
 // up to 35%, and the lengths within a part by up to 6%.
 type Swim { kind: Kind, is_long_course: Bool, part_size: PartSize, parts: [Part; 4] }
+type ShortSwim = Swim where it.part_size == 1
+type LongSwim = Swim where it.part_size >= 2
 type Kind = relay | medley | medley_relay
-type PartSize = Int where 2 <= it <= 4
+type PartSize = Int where 1 <= it <= 4
 type Part { slowness: Slowness, wobbles: [Wobble; 4], is_missed: [Bool; 4] }
 type Slowness = Int where 100 <= it <= 135
 type Wobble = Int where 100 <= it <= 106
@@ -232,7 +234,7 @@ test "a believable swim has no doubts" (swim: Swim) {
   expect doubted_walls(swim.event(), swim.times(0, 0)).is_empty()
 }
 
-test "any one mistyped time before the last part is blamed alone" (swim: Swim, typo: Typo) {
+test "any one mistyped time before the last part is blamed alone" (swim: LongSwim, typo: Typo) {
   for wall in 0..3 * swim.part_size {
     var times = swim.times(wall - 2, wall + 2)
     typo.apply(edit times[wall], swim.duration(wall), swim.duration(wall + 1))
@@ -240,7 +242,10 @@ test "any one mistyped time before the last part is blamed alone" (swim: Swim, t
   }
 }
 
-test "a mistyped finish is marked, unless the last change explains it" (swim: Swim, typo: Typo) {
+test "a mistyped finish is marked, unless the last change explains it" (
+  swim: LongSwim,
+  typo: Typo,
+) {
   finish = 4 * swim.part_size - 1
   var times = swim.times(finish - 2, finish)
   typo.apply(edit times[finish], swim.duration(finish), swim.duration(finish))
@@ -253,7 +258,7 @@ test "a mistyped finish is marked, unless the last change explains it" (swim: Sw
 }
 
 test "if the last part has two times and either is wrong, both are marked" (
-  swim: Swim,
+  swim: LongSwim,
   typo: Typo,
 ) {
   change = 3 * swim.part_size - 1
@@ -271,5 +276,15 @@ test "if the last part has two times and either is wrong, both are marked" (
       typo.apply(edit times[wrong], shorter, shorter)
       expect doubted_walls(swim.event(), times) == [other, finish]
     }
+  }
+}
+
+test "with one length to a part, a wrong finish is marked if anything is" (swim: ShortSwim) {
+  var times = swim.times(2, 3)
+  change = times[2] else panic("it's never missed")
+  for duration in 1..3 * swim.duration(3) by 50 {
+    times[3] = change + duration
+    doubted = doubted_walls(swim.event(), times)
+    expect doubted.is_empty() or doubted.has(3)
   }
 }
