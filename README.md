@@ -41,6 +41,8 @@ In the output, `~46.75` is an estimate, and `37.20!` is doubtful but was used as
 
 When one wrong time explains the odd lengths on both sides of it, it's marked alone, even at a relay change or a change of stroke. But the sheet can't always tell which time is wrong. When the finish and the recorded time before it are that swimmer's only two recorded times in that stroke, and they disagree enough to be doubted, both are marked and listed. The exception is where one wrong time at the change before them explains it, and then only the change is marked.
 
+Both are also marked if only the last length looks odd, and the one before it is off the other way but still believable, as when a slower teammate swam it.
+
 A mistake at a change that makes only one side odd, because it's small or a nearby wall was missed, may get the time next to it marked instead.
 
 ## What's proved, and what's tested

@@ -156,6 +156,7 @@ fn examine_wall(event: Event, stretches: List<Stretch>, at: Int) -> Finding {
   }
 
   if not wall_explains(event, before, after) { return :unexplained }
+  if could_be_the_finish(event, before, after) { return :either(at + 1) }
   if after.excess() < 0.0 { :too_late } else { :too_early }
 }
 
@@ -256,6 +257,14 @@ fn is_confusable_with_finish(event: Event, stretches: [Stretch], at: Int) -> Boo
   pace.is_alike(event, stretches[at].last, finish) and not third.is_like(event, finish)
 }
 
+// If only the last stretch is odd, a wrong finish explains that too. Only a swimmer's own lengths
+// can rule it out, by showing that the stretch before is off by nearly as much.
+fn could_be_the_finish(event: Event, before: Comparison, after: Comparison) -> Bool {
+  after.stretch.last == event.lengths - 1
+    and not before.is_odd()
+    and not (before.is_like_for_like and cancel_closely(before, after))
+}
+
 // Whether two stretches look as if the time at the wall between them is wrong.
 fn wall_explains(event: Event, before: Comparison, after: Comparison) -> Bool {
   if are_judged_by_each_other(event, before, after) { return cancel_out(before, after) }
@@ -288,7 +297,7 @@ fn evens_out(a: Comparison, b: Comparison) -> Bool {
 
 // A teammate or a stroke may just be slower, which cancels a mistake roughly but seldom closely.
 fn could_be_chance(a: Comparison, b: Comparison) -> Bool {
-  not (a.is_like_for_like and b.is_like_for_like) and leftover(a, b) > larger_error(a, b) / 4.0
+  not (a.is_like_for_like and b.is_like_for_like) and not cancel_closely(a, b)
 }
 
 fn compare_sides(event: Event, stretches: [Stretch], at: Int) -> (Comparison, Comparison) {
@@ -311,6 +320,10 @@ fn compare(event: Event, stretches: [Stretch], at: Int) -> Comparison {
 // One wrong time makes a stretch too long and its neighbor too short, by about as much.
 fn cancel_out(a: Comparison, b: Comparison) -> Bool {
   (a.is_odd() or b.is_odd()) and leftover(a, b) < larger_error(a, b) / 2.0
+}
+
+fn cancel_closely(a: Comparison, b: Comparison) -> Bool {
+  leftover(a, b) <= larger_error(a, b) / 4.0
 }
 
 fn larger_error(a: Comparison, b: Comparison) -> F64 { max(a.excess().abs(), b.excess().abs()) }
