@@ -23,9 +23,10 @@ pub spec fn blames_an_end(doubts: [Doubt], stretch: Stretch) -> Bool {
   blames(doubts, stretch.first - 1) or blames(doubts, stretch.last)
 }
 
+// The times that are left unmarked could all have been swum, however many marks are between them.
 pub spec fn catches_impossible_speeds(doubts: [Doubt], entry: Entry, pool: Pool) -> Bool {
   every stretch: Stretch {
-    if stretch.is_from(entry.times) and is_impossible(stretch, pool) {
+    if stretch.spans(entry.times) and is_impossible(stretch, pool) {
       blames_an_end(doubts, stretch)
     }
   }

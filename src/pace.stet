@@ -25,12 +25,16 @@ fn effort(event: Event, length: Int) -> F64 {
   event.stroke_of(length).slowness * meters / (meters + free_meters(event.start_of(length)))
 }
 
-// A stretch runs from the start or a recorded time to the next recorded time.
-pub spec fn Stretch.is_from(self, times: [Time?]) -> Bool {
+// Whether this runs from the start or a recorded time to any later recorded time.
+pub spec fn Stretch.spans(self, times: [Time?]) -> Bool {
   0 <= @first <= @last < times.size
     and (if @first == 0 { @start == 0 } else { times[@first - 1] == @start })
     and times[@last] == @end
-    and every wall in @first..@last { times[wall] is none }
+}
+
+// A stretch runs from the start or a recorded time to the next recorded time.
+pub spec fn Stretch.is_from(self, times: [Time?]) -> Bool {
+  @spans(times) and every wall in @first..@last { times[wall] is none }
 }
 
 // How many lengths come before the stretch at `at`.
