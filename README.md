@@ -65,8 +65,8 @@ The proofs begin once the sheet has been read, and are about runs that don't cra
 
 **Marks.** Proved:
 - No recorded time is changed. A wall's label begins with `~` exactly when its time was missed, and ends with `!` exactly when it's doubted. Only recorded times are doubted.
-- If the swim from one recorded time (or the start) to the next is at over 3 m/s or under 0.15 m/s, one of its ends is doubted. That speed is from touch to touch, and includes any takeover.
-- If just one change of swimmer or stroke looks odd on both sides, and another time there would make both believable, it's doubted and the next recorded time isn't. That leaves out a change that the sheet can't tell from a wrong finish.
+- If the swim from one recorded time (or the start) to any later one is at over 3 m/s or under 0.15 m/s, one of its ends is doubted. That speed is from touch to touch, and includes any takeover.
+- If just one change of swimmer or stroke looks odd on both sides, and another time there would make both believable, it's doubted and the next recorded time isn't. That leaves out a change that the sheet can't tell from a wrong finish, and a next time that's impossible anyway.
 - If the last two times disagree and the sheet can't tell which is wrong, both are doubted, unless an earlier time is.
 
 Those last two take the program's word for what looks odd, what's believable and what the sheet can't tell. Those judgments are only tested. So are sparing the time before a wrong change, several wrong changes in one entry, and which earlier mistakes may clear a finish.

@@ -19,6 +19,10 @@ pub spec fn is_impossible(stretch: Stretch, pool: Pool) -> Bool {
   micrometers > 30_000 * hundredths or micrometers < 1500 * hundredths
 }
 
+spec fn joined(from: Stretch, to: Stretch) -> Stretch {
+  Stretch { ..from, last: to.last, end: to.end }
+}
+
 pub spec fn blames_an_end(doubts: [Doubt], stretch: Stretch) -> Bool {
   blames(doubts, stretch.first - 1) or blames(doubts, stretch.last)
 }
@@ -55,7 +59,14 @@ spec fn is_wrong_change(event: Event, stretches: List<Stretch>, at: Int) -> Bool
     )
 }
 
-// A wrong change is blamed, and the next recorded time isn't.
+// Whether the time that ends a stretch is impossible from a time before the one that begins it.
+spec fn is_out_of_reach(stretches: [Stretch], at: Int, pool: Pool) -> Bool {
+  at < stretches.size and any earlier in 0..at {
+    is_impossible(joined(stretches[earlier], stretches[at]), pool)
+  }
+}
+
+// A wrong change is blamed, and the next recorded time isn't, unless it's impossible anyway.
 pub spec fn catches_a_wrong_change(
   doubts: [Doubt],
   event: Event,
@@ -63,7 +74,9 @@ pub spec fn catches_a_wrong_change(
 ) -> Bool {
   every at in 0..stretches.size - 1 {
     if is_wrong_change(event, stretches, at) {
-      blames(doubts, stretches[at].last) and not blames(doubts, stretches[at + 1].last)
+      blames(doubts, stretches[at].last)
+        and (not blames(doubts, stretches[at + 1].last)
+          or is_out_of_reach(stretches, at + 1, event.pool))
     }
   }
 }

@@ -104,6 +104,8 @@ fn about_touches(event: Event, entry: Entry) -> List<Doubt> {
   spec recorded = stretches
   findings = examine_walls(event, edit stretches)
   doubts = about_findings(event, stretches, findings)
+  proof paces_dont_affect_reach(stretches, recorded, event.pool)
+  proof runs_cover_every_span(doubts, stretches, entry, event.pool)
   proof findings_reach_the_doubts(doubts, findings, event, recorded)
   doubts
 }
@@ -179,29 +181,40 @@ fn about_findings(event: Event, stretches: [Stretch], findings: [Finding]) -> Li
     any stretch in stretches { doubt.length == stretch.last }
   }
 
-  claim every n, stretch in stretches { reports(result, findings[n], stretch, event.pool) }
+  claim every n in 0..stretches.size { reports(result, findings[n], stretches, n, event.pool) }
+  claim catches_impossible_runs(result, stretches, stretches.size, event.pool)
 
-  var doubts = List<Doubt>()
+  // `since` is the stretch that follows the latest time with no doubt.
+  var doubts = List<Doubt>(), since = 0
   for at, stretch in stretches {
     invariant every doubt in doubts {
       any n in 0..at { doubt.length == stretches[n].last }
     }
 
     invariant every n in 0..at { stretches[n].last < pace.lengths_before(stretches, at) }
+    invariant every n in 0..at { reports(doubts, findings[n], stretches, n, event.pool) }
+    invariant 0 <= since <= at, every n in since..at { blames(doubts, stretches[n].last) }
+    invariant since == 0 or not blames(doubts, stretches[since - 1].last)
+    invariant catches_impossible_runs(doubts, stretches, at, event.pool)
 
-    reason: Text = match findings[at] {
-      :too_late => "looks too late for the walls on either side"
-      :too_early => "looks too early for the walls on either side"
-      :either(other) =>
-        "doesn't fit with {reading(event, stretches[other])}, and either could be wrong"
-      :unexplained => objection(event, compare(event, stretches, at)) else continue
-      :cleared => continue
-    }
-
-    doubts.push(about(event, stretch, reason))
+    proof possible_runs_add_up(stretches, since, at, event.pool)
+    reason = reason_for(findings[at], event, stretches, at)
+      else impossibility(event.pool, stretches[since], stretch)
+    if reason is some(words) { doubts.push(about(event, stretch, words)) } else { since = at + 1 }
   }
 
   doubts
+}
+
+fn reason_for(finding: Finding, event: Event, stretches: [Stretch], at: Int) -> Text? {
+  match finding {
+    :too_late => "looks too late for the walls on either side"
+    :too_early => "looks too early for the walls on either side"
+    :either(other) =>
+      "doesn't fit with {reading(event, stretches[other])}, and either could be wrong"
+    :unexplained => objection(event, compare(event, stretches, at))
+    :cleared => none
+  }
 }
 
 // Lists the walls between stretches, each as the stretch that it ends. A wrong time casts suspicion
@@ -333,15 +346,29 @@ fn objection(event: Event, comparison: Comparison) -> Text? {
   claim if is_impossible(comparison.stretch, event.pool) { result is not none }
 
   stretch = comparison.stretch
-  distance = stretch.lengths() * event.pool.micrometers()
-  swim = "means {event.pool.distance(stretch.lengths())} in {stopwatch.format(stretch.duration())}"
-  if distance > fastest_speed * stretch.duration() {
-    return "{swim}, which is faster than anyone swims"
-  }
-
-  if distance < slowest_speed * stretch.duration() { return "{swim}, which is hardly moving" }
+  if impossibility(event.pool, stretch, stretch) is some(reason) { return reason }
   if not comparison.is_odd() { return none }
-  "{swim}, where the other lengths suggest about {seconds(comparison.usual).to_fixed(0)} s"
+  usual = seconds(comparison.usual).to_fixed(0)
+  "{meaning(event.pool, stretch, stretch)}, where the other lengths suggest about {usual} s"
+}
+
+// Why nobody could have swum from the start of one stretch to the end of another, if that's so.
+fn impossibility(pool: Pool, from: Stretch, to: Stretch) -> Text? {
+  claim (result is not none) == is_impossible(joined(from, to), pool)
+
+  distance = (to.last - from.first + 1) * pool.micrometers()
+  duration = to.end - from.start
+  if distance > fastest_speed * duration {
+    "{meaning(pool, from, to)}, which is faster than anyone swims"
+  } else if distance < slowest_speed * duration {
+    "{meaning(pool, from, to)}, which is hardly moving"
+  } else {
+    none
+  }
+}
+
+fn meaning(pool: Pool, from: Stretch, to: Stretch) -> Text {
+  "means {pool.distance(to.last - from.first + 1)} in {stopwatch.format(to.end - from.start)}"
 }
 
 fn speed_of(event: Event, stretch: Stretch, hundredths: F64) -> F64 {

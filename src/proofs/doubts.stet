@@ -3,9 +3,74 @@ part of doubts
 
 spec fn Finding.is_blamed(self) -> Bool { self is :too_late | :too_early | :either(_) }
 
-spec fn reports(doubts: [Doubt], finding: Finding, stretch: Stretch, pool: Pool) -> Bool {
-  if finding is not :unexplained { return blames(doubts, stretch.last) == finding.is_blamed() }
-  if is_impossible(stretch, pool) { blames(doubts, stretch.last) }
+spec fn reports(
+  doubts: [Doubt],
+  finding: Finding,
+  stretches: [Stretch],
+  at: Int,
+  pool: Pool,
+) -> Bool {
+  stretch = stretches.get(at) else return false
+  if finding.is_blamed() { return blames(doubts, stretch.last) }
+  if finding is :cleared
+      and at > 0
+      and blames(doubts, stretches[at - 1].last)
+      and blames(doubts, stretch.last) {
+    is_out_of_reach(stretches, at, pool)
+  }
+}
+
+// A run is any number of stretches in a row. This covers the runs within the first `count`.
+spec fn catches_impossible_runs(
+  doubts: [Doubt],
+  stretches: [Stretch],
+  count: Int,
+  pool: Pool,
+) -> Bool {
+  count <= stretches.size and every b in 0..count {
+    every a in 0..=b {
+      if is_impossible(joined(stretches[a], stretches[b]), pool) {
+        (a > 0 and blames(doubts, stretches[a - 1].last)) or blames(doubts, stretches[b].last)
+      }
+    }
+  }
+}
+
+proof fn possible_runs_add_up(stretches: [Stretch], b: Int, c: Int, pool: Pool) {
+  require are_joined(stretches), 0 <= b <= c < stretches.size
+
+  claim every a in 0..b {
+    if is_impossible(joined(stretches[a], stretches[c]), pool) {
+      is_impossible(joined(stretches[a], stretches[b - 1]), pool)
+        or is_impossible(joined(stretches[b], stretches[c]), pool)
+    }
+  }
+}
+
+proof fn runs_cover_every_span(doubts: [Doubt], stretches: [Stretch], entry: Entry, pool: Pool) {
+  require are_joined(stretches), catches_impossible_runs(doubts, stretches, stretches.size, pool)
+  require every stretch in stretches { stretch.spans(entry.times) }
+  require every wall, time in entry.times {
+    time is none or any stretch in stretches { stretch.last == wall }
+  }
+
+  claim catches_impossible_speeds(doubts, entry, pool)
+
+  joined_stretches_are_in_order(stretches)
+  prove every span: Stretch {
+    if span.spans(entry.times) and is_impossible(span, pool) { blames_an_end(doubts, span) }
+  } by {
+    spec a = 1 + (stretches.find_where(stretch => stretch.last == span.first - 1) else -1)
+    spec b = stretches.find_where(stretch => stretch.last == span.last) else -1
+    prove 0 <= a <= b
+    prove is_impossible(joined(stretches[a], stretches[b]), pool)
+  }
+}
+
+proof fn paces_dont_affect_reach(a: [Stretch], b: [Stretch], pool: Pool) {
+  require only_paces_differ(a, b)
+
+  claim every at in 0..a.size { is_out_of_reach(a, at, pool) == is_out_of_reach(b, at, pool) }
 }
 
 spec fn clears_only_after_blame(findings: [Finding]) -> Bool {
@@ -38,7 +103,9 @@ spec fn settles_a_disputed_finish(
 
 spec fn are_joined(stretches: [Stretch]) -> Bool {
   every at, stretch in stretches {
-    stretch.first == pace.lengths_before(stretches, at) and stretch.first <= stretch.last
+    stretch.first == pace.lengths_before(stretches, at)
+      and stretch.first <= stretch.last
+      and (at == 0 or stretch.start == stretches[at - 1].end)
   }
 }
 
@@ -53,7 +120,7 @@ proof fn findings_reach_the_doubts(
   stretches: List<Stretch>,
 ) {
   require are_joined(stretches), findings.size == stretches.size, clears_only_after_blame(findings)
-  require every n, stretch in stretches { reports(doubts, findings[n], stretch, event.pool) }
+  require every n in 0..stretches.size { reports(doubts, findings[n], stretches, n, event.pool) }
 
   claim if settles_a_wrong_change(findings, event, stretches) {
     catches_a_wrong_change(doubts, event, stretches)
