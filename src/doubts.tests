@@ -94,6 +94,11 @@ test "a wrong change is found when only one side of it is odd" {
   expect doubted_in_relay([1450, 3100, 4550, 7200, none, 9300, 10_750, 12_400]) == [3]
 }
 
+test "a wrong change is found when a slower teammate's first wall was missed" {
+  // 18.87 should be 28.87. No time at 25 m would make 50 m in 18.87 believable.
+  expect doubted_in_relay([1372, 1887, none, 6199, 7508, 8934, 10_498, 12_168]) == [1]
+}
+
 test "a wrong change is found between two swimmers who fade" {
   expect doubted_in_relay([1450, 3100, 4500, 6900, 7700, 9500, 10_950, 12_600]) == [3]
 }
