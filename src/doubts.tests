@@ -255,6 +255,43 @@ test "any one mistyped time before the last part is blamed alone" (swim: LongSwi
   }
 }
 
+// How many times slower one part beside a change is than the other, allowing for the strokes.
+fn Swim.imbalance(self, times: [stopwatch.Time?], change: Int) -> F64 {
+  start = if change < @part_size { 0 } else { recorded(times[change - @part_size]) }
+  (middle, end) = (recorded(times[change]), recorded(times[change + @part_size]))
+  strokes = @event().stroke_of(change).slowness / @event().stroke_of(change + 1).slowness
+  ratio = F64(middle - start) / F64(end - middle) / strokes
+  max(ratio, 1.0 / ratio)
+}
+
+fn recorded(time: stopwatch.Time?) -> Int { time else panic("this wall is never missed") }
+
+test "a wrong change that sets two parts far apart is found beside a missed wall" (swim: LongSwim) {
+  finish = 4 * swim.part_size - 1
+  for change in swim.part_size - 1..finish by swim.part_size {
+    for missed in [change - 1, change + 1] {
+      var times = swim.times(0, finish)
+      times[missed] = none
+      previous = times[..change].filter_map(time => time).last() else 0
+      next = times[change + 1..].filter_map(time => time)[0]
+      for wrong in previous + 2..next - 1 by 100 {
+        times[change] = wrong
+
+        // Beyond this, no time in the middle of either part could make the swim believable.
+        imbalance = swim.imbalance(times, change)
+        if imbalance < 1.8 { continue }
+        doubted = doubted_walls(swim.event(), times)
+
+        // Just past that, the other two parts' paces may still lie believably between these two.
+        if imbalance < 2.1 and doubted.is_empty() { continue }
+
+        // If the finish is the last part's only time, it may explain the sheet just as well.
+        expect doubted == [change] or (missed == finish - 1 and doubted.has(finish))
+      }
+    }
+  }
+}
+
 test "a mistyped finish is marked, unless the last change explains it" (
   swim: LongSwim,
   typo: Typo,
@@ -294,7 +331,7 @@ test "if the last part has two times and either is wrong, both are marked" (
 
 test "with one length to a part, a wrong finish is marked if anything is" (swim: ShortSwim) {
   var times = swim.times(2, 3)
-  change = times[2] else panic("it's never missed")
+  change = recorded(times[2])
   for duration in 1..3 * swim.duration(3) by 50 {
     times[3] = change + duration
     doubted = doubted_walls(swim.event(), times)
