@@ -43,7 +43,7 @@ When one wrong time explains the odd lengths on both sides of it, it's marked al
 
 Both are also marked if only the last length looks odd, and the one before it is off the other way but still believable, as when a slower teammate swam it.
 
-A mistake at a change that makes only one side odd, because it's small or a nearby wall was missed, may get the time next to it marked instead.
+A mistake at a change that makes only one side odd, because it's small or a nearby wall was missed, may get the time next to it marked instead. So may a mistake that's followed by a missed change or a missed finish. If a marked time turns out to be right, check the recorded times on either side of it.
 
 ## What's proved, and what's tested
 

@@ -37,6 +37,11 @@ type Comparison {
 fn Comparison.excess(self) -> F64 { @actual - @usual }
 fn Comparison.usual_pace(self) -> F64 { @stretch.pace * @usual / @actual }
 
+// For one of two stretches, this is about the pace of both, whatever the time between them is.
+fn Comparison.overall_pace(self) -> F64 {
+  if @is_one_of_two { (@stretch.pace + @usual_pace()) / 2.0 } else { @stretch.pace }
+}
+
 fn Comparison.tolerance(self) -> F64 {
   if @is_like_for_like { like_for_like_tolerance } else { loose_tolerance }
 }
@@ -159,7 +164,7 @@ fn examine_wall(event: Event, stretches: List<Stretch>, at: Int) -> Finding {
 
   if not wall_explains(event, before, after) { return :unexplained }
   if could_be_the_finish(event, before, after) { return :either(at + 1) }
-  if after.excess() < 0.0 { :too_late } else { :too_early }
+  if before.excess() > after.excess() { :too_late } else { :too_early }
 }
 
 // The stretches that are judged by these two shouldn't look odd on their account. But only a wrong
@@ -284,6 +289,10 @@ fn wall_explains(event: Event, before: Comparison, after: Comparison) -> Bool {
 
   is_correctable = can_both_be_believable(event, before, after)
   if is_correctable and before.is_odd() and after.is_odd() { return true }
+  if is_correctable and is_blurred_change(event, before, after) and are_set_apart(before, after) {
+    return true
+  }
+
   if not cancel_out(before, after) { return false }
   if not before.is_disputed() and not after.is_disputed() { return true }
 
@@ -307,6 +316,25 @@ fn evens_out(a: Comparison, b: Comparison) -> Bool {
   as_recorded = (a.usual_pace() + a.stretch.pace) / (b.usual_pace() + b.stretch.pace)
   corrected.ln().abs() < as_recorded.ln().abs()
 }
+
+// Whether a change looks wrong by one swimmer's own pace, and has a missed wall on its other side.
+// The error on that side is then too rough a guess to be expected to cancel.
+fn is_blurred_change(event: Event, before: Comparison, after: Comparison) -> Bool {
+  ends_at_change(event, before.stretch)
+    and [(before, after), (after, before)].any(
+      ((side, other)) => side.is_like_for_like and side.is_odd() and other.stretch.lengths() > 1
+    )
+}
+
+// Whether it's the time between two sides that leaves them further apart than teammates or strokes
+// can be. No other time moves both the stretches beside it and their swimmers' overall paces.
+fn are_set_apart(a: Comparison, b: Comparison) -> Bool {
+  are_far_apart(a.stretch.pace, b.stretch.pace)
+    and are_far_apart(a.overall_pace(), b.overall_pace())
+    and not are_far_apart(a.usual_pace(), b.usual_pace())
+}
+
+fn are_far_apart(a: F64, b: F64) -> Bool { max(a, b) > min(a, b) * loose_tolerance }
 
 // A teammate or a stroke may just be slower, which cancels a mistake roughly but seldom closely.
 fn could_be_chance(a: Comparison, b: Comparison) -> Bool {

@@ -99,6 +99,18 @@ test "a wrong change is found when a slower teammate's first wall was missed" {
   expect doubted_in_relay([1372, 1887, none, 6199, 7508, 8934, 10_498, 12_168]) == [1]
 }
 
+test "a wrong change is found when its other side happens to match the other strokes" {
+  times: List<stopwatch.Time?> = [1892, 3969, 5664, 6366, none, 11_226, 13_146, 15_066]
+  expect find(Event { ..freestyle(8), style: :medley }, swimmer(times)).map(doubt => doubt.message)
+    == ["1:03.66 at 100 m looks too early for the walls on either side"]
+}
+
+test "a wrong change is found when a missed wall and a slow dive hide half of its error" {
+  medley = Event { ..freestyle(12), legs: 4, style: :medley }
+  first_half: List<stopwatch.Time?> = [1559, 3254, 4949, 7400, none, 13_302]
+  expect doubted_walls(medley, first_half + [13_918, 15_538, 17_158, 18_538, 20_038, 21_538]) == [5]
+}
+
 test "a wrong change is found between two swimmers who fade" {
   expect doubted_in_relay([1450, 3100, 4500, 6900, 7700, 9500, 10_950, 12_600]) == [3]
 }
@@ -160,6 +172,11 @@ test "a wrong last change clears the finish" {
 test "a teammate who fades or is slower doesn't clear the finish" {
   expect doubted_in_relay([1450, 3100, 4550, 6200, 7650, 9550, 11_000, 13_150]) == [6, 7]
   expect doubted_in_relay([1450, 3100, 4550, 6200, none, 10_300, 11_750, 14_400]) == [6, 7]
+}
+
+test "a late finish isn't put down to the change because it makes its swimmer look slow" {
+  medley = Event { ..freestyle(8), legs: 4, style: :medley }
+  expect doubted_walls(medley, [none, none, 5006, none, none, 10_021, 11_856, 14_648]) == [6, 7]
 }
 
 test "an earlier wrong change doesn't clear the finish" {
@@ -269,24 +286,26 @@ fn recorded(time: stopwatch.Time?) -> Int { time else panic("this wall is never 
 test "a wrong change that sets two parts far apart is found beside a missed wall" (swim: LongSwim) {
   finish = 4 * swim.part_size - 1
   for change in swim.part_size - 1..finish by swim.part_size {
-    for missed in [change - 1, change + 1] {
+    for (missed, beyond, timed_length) in [
+      (change - 1, change - 2, change + 1),
+      (change + 1, change + 2, change),
+    ] {
       var times = swim.times(0, finish)
       times[missed] = none
+      right = recorded(times[change])
       previous = times[..change].filter_map(time => time).last() else 0
       next = times[change + 1..].filter_map(time => time)[0]
       for wrong in previous + 2..next - 1 by 100 {
         times[change] = wrong
 
         // Beyond this, no time in the middle of either part could make the swim believable.
-        imbalance = swim.imbalance(times, change)
-        if imbalance < 1.8 { continue }
+        if swim.imbalance(times, change) < 1.8 { continue }
         doubted = doubted_walls(swim.event(), times)
 
-        // Just past that, the other two parts' paces may still lie believably between these two.
-        if imbalance < 2.1 and doubted.is_empty() { continue }
-
-        // If the finish is the last part's only time, it may explain the sheet just as well.
-        expect doubted == [change] or (missed == finish - 1 and doubted.has(finish))
+        // If the timed length beside the change stays believable, the time beyond the missed wall
+        // explains the sheet just as well, or the other parts' paces make nothing look odd.
+        is_small = 3 * (wrong - right).abs() < swim.duration(timed_length)
+        expect doubted == [change] or (is_small and doubted.all(wall => wall == beyond))
       }
     }
   }
