@@ -39,6 +39,12 @@ test "an estimate makes room for a long takeover" {
   expect relay_team("14.00 30.00", "+20.00 ? ?").label(2) == "~1:04.29"
 }
 
+test "a long takeover doesn't leave an estimated length to be swum in a moment" {
+  expect relay_team("14.00 30.00", "+16.00 ? 1:05").label(2) == "~54.96"
+  expect relay_team("14.00 30.00", "+14.20 ? ?").label(2) == "~58.49"
+  expect relay_team("14.00 ?", "+10.00 54.29 1:10.29").label(1) == "~29.85"
+}
+
 test "a takeover is only refused if the recorded times leave no room for it" {
   expect relay_team("14 30", "+34.98 ? 65").label(2) == "~1:04.99"
   expect relay_team("14 30", "+34.99 ? 65") fails entry.Mistake { line: some(6), .. }
