@@ -45,6 +45,27 @@ test "a long takeover doesn't leave an estimated length to be swum in a moment" 
   expect relay_team("14.00 ?", "+10.00 54.29 1:10.29").label(1) == "~29.85"
 }
 
+type LongWait = Int where 200 < it <= 6000
+type Swum = Int where 1200 <= it <= 3000
+
+test "how long a slow takeover lasts doesn't change how fast anyone swims" (
+  lengths: [Swum; 4],
+  waits: [LongWait; 2],
+) {
+  missed: List<Int> = each([1], [2], [1, 2], [2, 3], [1, 2, 3])
+  swims = waits.map(wait => {
+    times = List.filled_by(4, wall => {
+      time = lengths[..wall + 1].sum(length => Int(length)) + if wall >= 2 { wait } else { 0 }
+      if missed.has(wall) { "?" } else { stopwatch.format(time) }
+    })
+
+    lane = relay_team(times[..2].join(" "), "+{stopwatch.format(wait)} {times[2..].join(" ")}")
+    lane.crossings.map(crossing => crossing.touches() - crossing.leaves())
+  })
+
+  expect swims[0] == swims[1]
+}
+
 test "a takeover is only refused if the recorded times leave no room for it" {
   expect relay_team("14 30", "+34.98 ? 65").label(2) == "~1:04.99"
   expect relay_team("14 30", "+34.99 ? 65") fails entry.Mistake { line: some(6), .. }
