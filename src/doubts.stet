@@ -19,7 +19,7 @@ const loose_tolerance = 1.6
 
 // In hundredths. Officials allow a takeover to read 0.03 s early.
 const earliest_takeover = 3
-const slowest_takeover = 200
+pub const slowest_takeover = 200
 
 // A doubt is about the takeover that begins a length, or the touch that ends it.
 pub type Subject = takeover | touch

@@ -1,4 +1,5 @@
 // Gives every wall a time, by estimating the ones that were missed.
+import ./doubts { slowest_takeover }
 import ./entry { Entry, Mistake }
 import ./event { Event }
 import ./pace { Stretch }
@@ -114,7 +115,8 @@ pub fn complete(event: Event, entry: Entry) -> List<Split> {
     invariant is_faithful(splits, entry.times[..wall]), is_swimmable(splits, waits, 0)
 
     usual = max(rounded(pace.usual(event, stretches, stretches.size, wall).time), 1)
-    duration = if usual > waits[wall] { usual } else { waits[wall] + usual }
+    wait = waits[wall]
+    duration = if wait > slowest_takeover or wait >= usual { wait + usual } else { usual }
     time = Time.of(time_before(splits, wall) + duration)
       else fail entry.mistake(event, wall, "{entry.name} wouldn't finish within 24 hours")
     splits.push(Split { time, is_estimate: true })
@@ -148,12 +150,14 @@ spec fn fills(splits: [Split], stretch: Stretch) -> Bool {
 }
 
 // Gives each wall of a stretch a time. A length's share already allows for an ordinary takeover, so
-// the waits are only set aside if one of them would use up its whole length.
+// the waits are only set aside if one of them is slow, or would use up its whole length.
 fn fill_in(stretch: Stretch, shares: [F64], waits: [Time]) -> List<Split> {
   proved require waits.size == stretch.last + 1 - stretch.first,
     waits.size > 0,
     has_room(stretch, waits)
   claim fills(result, stretch), is_swimmable(result, waits, stretch.start)
+
+  if waits.any(wait => wait > slowest_takeover) { return share_out(stretch, shares, waits) }
 
   by_pace = share_out(stretch, shares, List.filled(waits.size, 0))
   var previous = stretch.start
