@@ -82,6 +82,12 @@ test "a relay swimmer's missed time comes from their own length, and not a teamm
   expect relay_team("12.5 ?", "51.5 79.5").label(1) == "~26.50"
 }
 
+test "a mistyped change doesn't set the pace for a later estimate" {
+  // 41 should be 31, and makes the next length seem to take 4.50.
+  lane = relay_team("14.5 41", "45.5 ?")
+  expect [1, 3].map(wall => lane.label(wall)) == ["41.00!", "~1:01.74"]
+}
+
 test "an early or sleepy takeover is doubted, and a slower teammate isn't" {
   expect relay_team("14 30", "{each("-0.03", "+2")} 55 83").doubts.is_empty()
   expect relay_team("14 30", "+2.01 45 61").doubts[0].message == "waited 2.01 on the block"
