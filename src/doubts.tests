@@ -1,5 +1,6 @@
 import ./event { Pool }
 import ./samples { Laps, freestyle, readings, swimmer }
+import ./splits
 
 fn messages(times: [stopwatch.Time?]) -> List<Text> {
   find(freestyle(times.size), swimmer(times)).map(doubt => doubt.message)
@@ -269,6 +270,24 @@ test "any one mistyped time before the last part is blamed alone" (swim: LongSwi
     var times = swim.times(wall - 2, wall + 2)
     typo.apply(edit times[wall], swim.duration(wall), swim.duration(wall + 1))
     expect doubted_walls(swim.event(), times) == [wall]
+  }
+}
+
+test "a time that's singled out as wrong spoils no estimate" (swim: LongSwim, typo: Typo) {
+  for wall in 0..4 * swim.part_size - 1 {
+    var times = swim.times(wall - 1, wall + 1)
+    typo.apply(edit times[wall], swim.duration(wall), swim.duration(wall + 1))
+    if doubted_walls(swim.event(), times) != [wall] { continue }
+
+    legs = List.filled(swim.event().legs, swimmer(times).legs[0])
+    completed = splits.complete(swim.event(), Entry { ..swimmer(times), legs })
+    for length, split in completed {
+      if not split.is_estimate { continue }
+
+      // A teammate's pace can be out by up to half.
+      estimate = split.time - splits.time_before(completed, length)
+      expect 2 * estimate < 3 * swim.duration(length) and 2 * swim.duration(length) < 3 * estimate
+    }
   }
 }
 
