@@ -19,7 +19,9 @@ const loose_tolerance = 1.6
 
 // In hundredths. Officials allow a takeover to read 0.03 s early.
 const earliest_takeover = 3
-pub const slowest_takeover = 200
+const slowest_takeover = 200
+
+pub fn is_slow_takeover(wait: stopwatch.Time) -> Bool { wait > slowest_takeover }
 
 // A doubt is about the takeover that begins a length, or the touch that ends it.
 pub type Subject = takeover | touch
@@ -85,7 +87,7 @@ fn takeover_objection(takeover: Takeover) -> Text? {
   match takeover {
     :before_touch(lead) if lead > earliest_takeover =>
       "left {stopwatch.format(lead)} before the touch"
-    :after_touch(delay) if delay > slowest_takeover =>
+    :after_touch(delay) if is_slow_takeover(delay) =>
       "waited {stopwatch.format(delay)} on the block"
     else => none
   }
@@ -113,6 +115,24 @@ fn about_touches(event: Event, entry: Entry) -> List<Doubt> {
   proof runs_cover_every_span(doubts, stretches, entry, event.pool)
   proof findings_reach_the_doubts(doubts, findings, event, recorded)
   doubts
+}
+
+// An entry's stretches, for estimates to go by. If a time is singled out as wrong, the two beside
+// it get the pace of both together, which doesn't depend on that time.
+pub fn corrected_stretches(event: Event, entry: Entry) -> List<Stretch> {
+  waits = entry.waits(event)
+  var stretches = pace.stretches(event, entry.times), examined = copy stretches
+  for at, finding in examine_walls(event, edit examined) {
+    if finding is not :too_late | :too_early { continue }
+
+    // A slow takeover can make a good time look wrong, and is no part of anyone's pace.
+    if waits[stretches[at].first..stretches[at + 1].last + 1].any(is_slow_takeover) { continue }
+    together = stretches[at].pace_with(stretches[at + 1])
+    stretches[at].pace = together
+    stretches[at + 1].pace = together
+  }
+
+  stretches
 }
 
 // Returns a finding for each stretch, and corrects the paces on both sides of a wrong time.

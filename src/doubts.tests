@@ -279,6 +279,9 @@ test "a time that's singled out as wrong spoils no estimate" (swim: LongSwim, ty
     typo.apply(edit times[wall], swim.duration(wall), swim.duration(wall + 1))
     if doubted_walls(swim.event(), times) != [wall] { continue }
 
+    // If just one length is said to be odd, it may have been swum that way, so its time stands.
+    if not find(swim.event(), swimmer(times))[0].message.ends_with("on either side") { continue }
+
     legs = List.filled(swim.event().legs, swimmer(times).legs[0])
     completed = splits.complete(swim.event(), Entry { ..swimmer(times), legs })
     for length, split in completed {

@@ -85,7 +85,12 @@ test "a relay swimmer's missed time comes from their own length, and not a teamm
 test "a mistyped change doesn't set the pace for a later estimate" {
   // 41 should be 31, and makes the next length seem to take 4.50.
   lane = relay_team("14.5 41", "45.5 ?")
-  expect [1, 3].map(wall => lane.label(wall)) == ["41.00!", "~1:01.74"]
+  expect [1, 3].map(wall => lane.label(wall)) == ["41.00!", "~1:01.88"]
+}
+
+test "a slow takeover that gets a good time doubted doesn't spread to its pace" {
+  expect relay_team("12 ?", "+2.03 47.18 64.44").splits[1]
+    == relay_team("12 ?", "+4.03 49.18 66.44").splits[1]
 }
 
 test "an early or sleepy takeover is doubted, and a slower teammate isn't" {

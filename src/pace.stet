@@ -12,6 +12,12 @@ pub data Stretch { first: Int, last: Int, start: Time, end: Time, pace: F64 }
 pub fn Stretch.duration(self) -> Int { @end - @start }
 pub fn Stretch.lengths(self) -> Int { @last - @first + 1 }
 
+// The pace of two stretches taken together.
+pub fn Stretch.pace_with(self, other: Stretch) -> F64 {
+  (a, b) = (F64(@duration()), F64(other.duration()))
+  (a + b) / (a / @pace + b / other.pace)
+}
+
 // What a start gains over a push from the wall.
 table free_meters(start: Start) -> F64 {
   :dive        => 3.0

@@ -1,5 +1,5 @@
 // Gives every wall a time, by estimating the ones that were missed.
-import ./doubts { slowest_takeover }
+import ./doubts { is_slow_takeover }
 import ./entry { Entry, Mistake }
 import ./event { Event }
 import ./pace { Stretch }
@@ -98,6 +98,7 @@ pub fn complete(event: Event, entry: Entry) -> List<Split> {
 
   for stretch in stretches { check_order(event, entry, stretch) }
 
+  corrected = doubts.corrected_stretches(event, entry)
   var splits = List<Split>()
   for at, stretch in stretches {
     invariant splits.size == pace.lengths_before(stretches, at), splits.size <= entry.times.size
@@ -105,7 +106,7 @@ pub fn complete(event: Event, entry: Entry) -> List<Split> {
 
     own_waits = waits[stretch.first..stretch.last + 1]
     check_takeovers(event, entry, stretch, own_waits)
-    shares = pace.usual_lengths(event, stretches, at).map(length => length.time)
+    shares = pace.usual_lengths(event, corrected, at).map(length => length.time)
     splits.append(fill_in(stretch, shares, own_waits))
   }
 
@@ -114,9 +115,9 @@ pub fn complete(event: Event, entry: Entry) -> List<Split> {
     invariant splits.size == wall
     invariant is_faithful(splits, entry.times[..wall]), is_swimmable(splits, waits, 0)
 
-    usual = max(rounded(pace.usual(event, stretches, stretches.size, wall).time), 1)
+    usual = max(rounded(pace.usual(event, corrected, corrected.size, wall).time), 1)
     wait = waits[wall]
-    duration = if wait > slowest_takeover or wait >= usual { wait + usual } else { usual }
+    duration = if is_slow_takeover(wait) or wait >= usual { wait + usual } else { usual }
     time = Time.of(time_before(splits, wall) + duration)
       else fail entry.mistake(event, wall, "{entry.name} wouldn't finish within 24 hours")
     splits.push(Split { time, is_estimate: true })
@@ -157,7 +158,7 @@ fn fill_in(stretch: Stretch, shares: [F64], waits: [Time]) -> List<Split> {
     has_room(stretch, waits)
   claim fills(result, stretch), is_swimmable(result, waits, stretch.start)
 
-  if waits.any(wait => wait > slowest_takeover) { return share_out(stretch, shares, waits) }
+  if waits.any(is_slow_takeover) { return share_out(stretch, shares, waits) }
 
   by_pace = share_out(stretch, shares, List.filled(waits.size, 0))
   var previous = stretch.start

@@ -18,6 +18,10 @@ test "a missed finish follows the recent lengths, and ignores one wild one" {
   expect labels([1300, 2800, 4300, 5800, 7300, 9300, 11_300, none])[7] == "~2:13.00"
 }
 
+test "a wrong time between a swimmer's only two lengths doesn't move a missed finish" {
+  expect labels([each(600, 1250, 2000), 2650, none])[2] == "~40.50"
+}
+
 test "a missed change of stroke goes by the swimmer's own pace in each stroke" {
   // This swimmer takes 20 s for backstroke and 30 s for breaststroke.
   medley = Event { ..freestyle(8), style: :medley }
