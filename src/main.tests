@@ -56,6 +56,12 @@ test "names the record and who broke it" with scenarios {
   })
 }
 
+test "the heading gives the pool's size as it was entered" with scenarios {
+  with_sheet("pool 12.5m\nlengths 2\nswimmer Ada: 7 15", () => {
+    expect run_command("sheet --results").stdout.lines()[1] == "25 m freestyle, 12.5 m pool"
+  })
+}
+
 test "a doubtful record is pointed out too" with scenarios {
   with_sheet("{heats}\nrecord Ida: 10.3", () => {
     expect run_command("sheet").stderr
