@@ -62,6 +62,11 @@ test "the heading gives the pool's size as it was entered" with scenarios {
   })
 }
 
+test "any pool's size can be read back from the heading" (meet: Meet) {
+  named = meet.race().subtitle().split_text(", ").list()[1].trim_suffix(" pool")
+  expect sheet.parse("pool {named}\nlengths 1\nswimmer Ada: 15").event.pool == meet.pool
+}
+
 test "a doubtful record is pointed out too" with scenarios {
   with_sheet("{heats}\nrecord Ida: 10.3", () => {
     expect run_command("sheet").stderr
