@@ -19,6 +19,7 @@
 ## Other rules
 - Times have at most two decimals and are under 24 hours. A pool is 1 to 1000 m or yd long, and `--speed` is 0.1 to 100.
 - A sheet is refused if a swimmer's times don't increase, an entry has no recorded time, the recorded times leave no room for a takeover, or a missed finish would be estimated at 24 hours or more. Each length needs at least a hundredth. `--out` can't be the sheet.
+- The heading gives the pool's exact size. The event and the walls are named to the nearest whole meter or yard, so three lengths of 33.33 m are 100 m.
 - Lanes are in the sheet's order. After a tie the next place is skipped, as in 1, 2, 2, 4.
 - An estimate follows the median pace of the three timed stretches on each side, allowing for the dive and the stroke. It prefers the same swimmer's lengths in the same stroke, and otherwise uses other strokes or teammates. The two stretches beside a time that looks too late or too early count at the pace of both together, unless one has a takeover of over 2 s. If a takeover is over 2 s, or would use up the whole of an estimated length, it's set aside first, and only the swimming is estimated.
 - A time is doubtful if its stretch is over 1.2 times slower or faster than that pace (1.6 times against other strokes or teammates), or is swum at over 3 m/s or under 0.15 m/s. It's also doubtful if the swim from the latest unmarked time (or the start) is beyond those speeds. If two stretches' errors cancel, only the wall between them is blamed. If either end of a stretch could be, a change with an odd stretch on both sides goes first, then any other such wall, and then the one where the errors cancel more closely.

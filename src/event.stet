@@ -12,6 +12,12 @@ pub data Pool { size: PoolSize, unit: Unit }
 pub fn Pool.micrometers(self) -> Int { @size * (@unit.micrometers / 100) }
 pub fn Pool.meters(self) -> F64 { F64(@size) / 100.0 * (F64(@unit.micrometers) / 1e6) }
 
+// Gives the exact size, as in "12.5 m pool".
+pub fn Pool.name(self) -> Text {
+  size = "{@size / 100}.{(@size % 100).zero_pad(2)}"
+  "{size.without_trailing_zeros()} {@unit.symbol} pool"
+}
+
 // Names a distance to the nearest whole unit, as in "100 m".
 pub fn Pool.distance(self, lengths: Int) -> Text { "{(@size * lengths + 50) / 100} {@unit.symbol}" }
 

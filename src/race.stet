@@ -69,7 +69,7 @@ pub fn Race.last_touch(self) -> Time {
   @lanes.map(lane => lane.finish().time).max() else panic("a sheet has at least one entry")
 }
 
-pub fn Race.subtitle(self) -> Text { "{@event.name()}, {@event.pool.distance(1)} pool" }
+pub fn Race.subtitle(self) -> Text { "{@event.name()}, {@event.pool.name()}" }
 
 pub fn Race.record_caption(self) -> Text? {
   record = try @record
