@@ -77,6 +77,16 @@ test "a doubtful record is pointed out too" with scenarios {
   })
 }
 
+test "a name can't send codes to the terminal" with scenarios {
+  name = "Ada\u{1B}[8m"
+  times = each("14 50", "? ?")  // One is doubted, and the other is refused.
+  with_sheet("title {name}\npool 25m\nlengths 2\nheat {name}\nswimmer {name}: {times}", () => {
+    printed = run_command("sheet --results")
+    expect printed.stderr.contains("Ada")
+    expect not (printed.stdout + printed.stderr).contains("\u{1B}")
+  })
+}
+
 test "draws the race at the chosen speed" with scenarios {
   with_sheet(heats, () => {
     expect run_command("sheet").stdout.contains("dur='73.5s'")
