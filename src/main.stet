@@ -1,6 +1,7 @@
 // The command. Only this module reads or writes anything.
 import cli
 import io
+import printf
 import system
 import ./animation { Speed }
 import ./entry { Mistake }
@@ -52,7 +53,8 @@ fn warn_of_doubts(race: Race) {
   for lane in race.all_swims() {
     for doubt in lane.doubts {
       leg = lane.entry.leg_at(race.event, doubt.length)
-      io.print_error("race-replay: line {leg.line}: check {leg.swimmer}: {doubt.message}")
+      swimmer = printf.replace_control_chars(leg.swimmer)
+      io.print_error("race-replay: line {leg.line}: check {swimmer}: {doubt.message}")
     }
   }
 }
