@@ -30,6 +30,12 @@ proof fn walls_are_in_order(lane: Lane) {
 
 pub fn Lane.new(event: Event, entry: Entry) -> Lane {
   claim if succeeds { result.entry == entry }
+  claim if succeeds {
+    every length, wait in entry.waits(event) {
+      result.crossings[length].leaves() == splits.time_before(result.splits, length) + wait
+    }
+  }
+
   claim if succeeds { result.doubts == doubts.find(event, entry) }
   claim if succeeds { catches_impossible_speeds(result.doubts, entry, event.pool) }
   claim if splits.is_sound(entry.times, entry.waits(event)) {

@@ -41,6 +41,10 @@ pub fn Race.new(sheet: Sheet) -> Race {
       }
   }
 
+  claim if succeeds {
+    result.event == sheet.event and result.record?.entry == sheet.record
+  }
+
   // Sound times are only refused if a missed finish would be estimated at 24 hours or more.
   claim if (every entry in sheet.entries { is_sound(entry.times, entry.waits(sheet.event)) })
       and (if sheet.record is some(record) { is_sound(record.times, record.waits(sheet.event)) }) {

@@ -13,6 +13,7 @@ pub data Standing { lane: Int, status: Status }
 
 pub fn Status.place_label(self) -> Text {
   claim result.starts_with("~") == (self is :swimming(live) and live.is_place_a_guess)
+  claim if self is :swimming(live) { result == "{live.place}" or result == "~{live.place}" }
 
   match self {
     :swimming(live) => "{mark(live.is_place_a_guess)}{live.place}"
