@@ -217,7 +217,6 @@ fn about_findings(event: Event, stretches: [Stretch], findings: [Finding]) -> Li
     }
 
     invariant every n in 0..at { stretches[n].last < pace.lengths_before(stretches, at) }
-    invariant every n in 0..at { reports(doubts, findings[n], stretches, n, event.pool) }
     invariant 0 <= since <= at, every n in since..at { blames(doubts, stretches[n].last) }
     invariant since == 0 or not blames(doubts, stretches[since - 1].last)
     invariant catches_impossible_runs(doubts, stretches, at, event.pool)

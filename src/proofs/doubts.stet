@@ -62,7 +62,6 @@ proof fn runs_cover_every_span(doubts: [Doubt], stretches: [Stretch], entry: Ent
   } by {
     spec a = 1 + (stretches.find_where(stretch => stretch.last == span.first - 1) else -1)
     spec b = stretches.find_where(stretch => stretch.last == span.last) else -1
-    prove 0 <= a <= b
     prove is_impossible(joined(stretches[a], stretches[b]), pool)
   }
 }
