@@ -3,6 +3,9 @@
 ## Open questions about the spec
 - **Should both last times be marked in two more cases?** The owner's rule is for a last swimmer with two recorded times in the stroke. The sheet can't tell either when the whole entry has just two times, as in a relay of two single lengths, or when that swimmer has three and the change before them was missed. Rule 8 applies, so both are marked, even if the earlier one is at a change. If the first of the three looks wrong, that one is marked with the finish.
 - **Should the last change clear the finish when the swimmer before it has only one stretch?** It does, if their errors cancel closely and correcting it evens out the team. So a finish that's late by just as much as that swimmer is slow can be put down to the change.
+- **Should every time that could be the wrong one be marked?** Only the finish and the time before it are treated so. Elsewhere one is chosen, and it can be the good one. `14.50 1:31.00 ?` marks just 14.50. In a relay of two, `24.81 ?` and `49.68 1:10.36` marks the last two, when 24.81 was typed for 14.81. Marking them all would catch more mistakes, and mark more good times.
+- **Should a live place have a `~` when a rival's position is an estimate?** It only has one for the swimmer's own. So a swimmer can be shown a plain 2 behind a ~1, and end up first.
+- **Should one entry that can't be estimated stop the whole sheet?** It does, if it has no recorded time or would finish after 24 hours. In a race of one length, that's any missed finish. It could instead be listed with no place, and not drawn.
 - **Should a slow takeover also come off a recorded length?** Paces are taken from touch to touch, so a mistyped takeover gets no good time marked. But after a change at 30.00, a real `+5.00 49.30 1:05.30` has both times marked as well as the takeover, and `+20.00 1:04.30 ?` is given a last length of 38 s.
 - **Disqualifications, swimmers who stop, and relay legs of different distances** aren't in the spec, and can't be entered.
 
@@ -28,7 +31,7 @@
 - If only the last stretch is odd, the time before the finish is blamed alone only when its swimmer's own lengths show that the errors cancel to within a quarter. If they cancel less closely, or it's judged by teammates or other strokes, both times are marked.
 - A doubtful finish still takes its place, and can set a record.
 - A takeover is doubtful if it's over 0.03 s early or 2 s late. An early one disqualifies nobody, and is drawn as leaving at the touch.
-- A live gap is how long ago the leader was at that spot, to a tenth. A final gap is exact. A live place has a `~` while the swimmer's position rests on an estimate, and a gap has one if the leader's does too.
+- A live gap is how long ago the leader was at that spot, to a tenth. A final gap is exact. A live place has a `~` while the swimmer's position rests on an estimate, and a gap also has one if the leader's did at that spot.
 - A swimmer whose finish was missed is in the live standings until that finish, and then drops to the bottom.
 - Only a winner is said to set a new record. The record's line is dashed while it heads for an estimated wall.
 - The replay waits 1.5 s, holds the result for 8 s and repeats. The clock and standings change at each touch and each tenth of a second, or less often in a race of over 20 minutes.

@@ -58,10 +58,10 @@ The proofs begin once the sheet has been read, and are about runs that don't cra
 - A missed finish gets no place, costs nobody else one, and never breaks or equals the record.
 - The rows for `--results` have each lane once, in order of place, with its own place, time and gap.
 
-**The standings.** Proved, at any moment:
+**The standings.** Proved, whenever the board is updated:
 - Each lane has one row. A finisher's place and gap read as they do in the result.
 - Those still swimming are placed by how far they've gone, and a gap is how long ago the leader got that far.
-- A live place begins with `~` exactly when that swimmer's position rests on a missed wall. A live gap does when theirs or the leader's does.
+- A live place begins with `~` exactly when that swimmer's position rests on a missed wall. A live gap does when theirs does, or the leader's did at that spot.
 
 **Marks.** Proved:
 - No recorded time is changed. A wall's label begins with `~` exactly when its time was missed, and ends with `!` exactly when it's doubted. Only recorded times are doubted.
@@ -69,7 +69,7 @@ The proofs begin once the sheet has been read, and are about runs that don't cra
 - If just one change of swimmer or stroke looks odd on both sides, and another time there would make both believable, it's doubted and the next recorded time isn't. That leaves out a change that the sheet can't tell from a wrong finish, and a next time that's impossible anyway.
 - If the last two times disagree and the sheet can't tell which is wrong, both are doubted, unless an earlier time is.
 
-Those last two take the program's word for what looks odd, what's believable and what the sheet can't tell. Those judgments are only tested. So are sparing the time before a wrong change, several wrong changes in one entry, and which earlier mistakes may clear a finish.
+Those last two take the program's word for what looks odd, what's believable and what the sheet can't tell. Those judgments are only tested. So are leaving a believable swim unmarked, sparing the time before a wrong change, several wrong changes in one entry, and which earlier mistakes may clear a finish.
 
 **Also only tested:** reading the sheet, how good the estimates are, writing a time's digits, doubtful takeovers, the warnings on standard error, and laying the rows and labels out as text or SVG. Generated sheets of every kind are read, printed and played back from the SVG's text, at any speed in tenths. Chromium plays heats and a relay at two speeds each, and the swimmers are measured at every hundredth of a second.
 
