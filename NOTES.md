@@ -1,13 +1,7 @@
 # Notes
 
 ## Open questions about the spec
-- **Should both last times be marked in two more cases?** The owner's rule is for a last swimmer with two recorded times in the stroke. The sheet can't tell either when the whole entry has just two times, as in a relay of two single lengths, or when that swimmer has three and the change before them was missed. Rule 8 applies, so both are marked, even if the earlier one is at a change. If the first of the three looks wrong, that one is marked with the finish.
-- **Should the last change clear the finish when the swimmer before it has only one stretch?** It does, if their errors cancel closely and correcting it evens out the team. So a finish that's late by just as much as that swimmer is slow can be put down to the change.
-- **Should every time that could be the wrong one be marked?** Only the finish and the time before it are treated so. Elsewhere one is chosen, and it can be the good one. `14.50 1:31.00 ?` marks just 14.50. In a relay of two, `24.81 ?` and `49.68 1:10.36` marks the last two, when 24.81 was typed for 14.81. Marking them all would catch more mistakes, and mark more good times.
-- **Should a live place have a `~` when a rival's position is an estimate?** It only has one for the swimmer's own. So a swimmer can be shown a plain 2 behind a ~1, and end up first.
-- **Should one entry that can't be estimated stop the whole sheet?** It does, if it has no recorded time or would finish after 24 hours. In a race of one length, that's any missed finish. It could instead be listed with no place, and not drawn.
-- **Should a slow takeover also come off a recorded length?** Paces are taken from touch to touch, so a mistyped takeover gets no good time marked. But after a change at 30.00, a real `+5.00 49.30 1:05.30` has both times marked as well as the takeover, and `+20.00 1:04.30 ?` is given a last length of 38 s.
-- **Disqualifications, swimmers who stop, and relay legs of different distances** aren't in the spec, and can't be entered.
+None.
 
 ## Rules that must always hold
 1. A swimmer touches each wall at exactly the time that I recorded.
@@ -22,6 +16,7 @@
 ## Other rules
 - Times have at most two decimals and are under 24 hours. A pool is 1 to 1000 m or yd long, and `--speed` is 0.1 to 100.
 - A sheet is refused if a swimmer's times don't increase, an entry has no recorded time, the recorded times leave no room for a takeover, or a missed finish would be estimated at 24 hours or more. Each length needs at least a hundredth. `--out` can't be the sheet.
+- Disqualifications, swimmers who stop, and relay legs of different distances can't be entered.
 - The heading gives the pool's exact size. The event and the walls are named to the nearest whole meter or yard, so three lengths of 33.33 m are 100 m.
 - Lanes are in the sheet's order. After a tie the next place is skipped, as in 1, 2, 2, 4.
 - An estimate follows the median pace of the three timed stretches on each side, allowing for the dive and the stroke. It prefers the same swimmer's lengths in the same stroke, and otherwise uses other strokes or teammates. The two stretches beside a time that looks too late or too early count at the pace of both together, unless one has a takeover of over 2 s. If a takeover is over 2 s, or would use up the whole of an estimated length, it's set aside first, and only the swimming is estimated.
@@ -29,9 +24,11 @@
 - A change is also blamed if only one side of it is odd, and the two errors cancel. But if the odd side has just two stretches to go by, correcting the change has to make both sides believable and bring their paces closer, and against teammates or other strokes the errors have to cancel to within a quarter. Otherwise the wall between those two stretches is blamed.
 - If a change is odd on one side by that swimmer's own pace, and has a missed wall on the other, the errors needn't cancel. It's enough that correcting it makes both sides believable, and brings paces that were over 1.6 times apart within that.
 - If only the last stretch is odd, the time before the finish is blamed alone only when its swimmer's own lengths show that the errors cancel to within a quarter. If they cancel less closely, or it's judged by teammates or other strokes, both times are marked.
+- Rule 8 also applies when the whole entry has just two times, or when the last swimmer has three and the change before them was missed. Both last times are then marked, even if the earlier is at a change. If the first of the three looks wrong, that one is marked with the finish.
+- The last change can clear the finish even when the swimmer before it has only one stretch, if their errors cancel closely and correcting it evens out the team.
 - A doubtful finish still takes its place, and can set a record.
 - A takeover is doubtful if it's over 0.03 s early or 2 s late. An early one disqualifies nobody, and is drawn as leaving at the touch.
-- A live gap is how long ago the leader was at that spot, to a tenth. A final gap is exact. A live place has a `~` while the swimmer's position rests on an estimate, and a gap also has one if the leader's did at that spot.
+- A live gap is how long ago the leader was at that spot, to a tenth. A final gap is exact. A live place has a `~` while the swimmer's own position rests on an estimate, and a gap also has one if the leader's did at that spot.
 - A swimmer whose finish was missed is in the live standings until that finish, and then drops to the bottom.
 - Only a winner is said to set a new record. The record's line is dashed while it heads for an estimated wall.
 - The replay waits 1.5 s, holds the result for 8 s and repeats. The clock and standings change at each touch and each tenth of a second, or less often in a race of over 20 minutes.

@@ -45,6 +45,8 @@ Both are also marked if only the last length looks odd, and the one before it is
 
 A mistake at a change that makes only one side odd, because it's small or a nearby wall was missed, may get the time next to it marked instead. So may a mistake that's followed by a missed change or a missed finish. If a marked time turns out to be right, check the recorded times on either side of it.
 
+A recorded length runs from touch to touch, and includes any takeover. So a slow takeover can get the times after it marked, even if they're right.
+
 ## What's proved, and what's tested
 
 The proofs begin once the sheet has been read, and are about runs that don't crash.
