@@ -18,6 +18,8 @@ pub fn Entry.finish(self) -> Time? {
   @times[@times.size - 1]
 }
 
+pub fn Entry.is_timed(self) -> Bool { @times.any(time => time is not none) }
+
 // A heat that's only a number gets a word before it, so that it isn't taken for a lane or a place.
 pub fn Entry.heat_label(self) -> Text {
   if @heat.to_u64() is none { @heat } else { "Heat {@heat}" }

@@ -1,6 +1,7 @@
 // These tests run the real main on a simulated machine.
 import server/scenarios { CommandResult, read_file, run_command }
 import ./samples { Meet }
+import ./standings { Standing }
 import ./stopwatch
 
 const heats = """
@@ -130,7 +131,8 @@ test "any sound sheet is accepted, and its recorded times are printed unchanged"
   for lane, team in meet.teams {
     cells = rows.map(row => row.words().list()[2 + lane])
     for wall, time in team.times(meet.event()) {
-      expect cells[wall].starts_with("~") == (time is none)
+      expect (cells[wall] == "?") == team.is_untimed
+      expect cells[wall].starts_with("~") == (time is none and not team.is_untimed)
       expect stopwatch.parse(cells[wall].trim_suffix("!")) == time
     }
   }
@@ -344,4 +346,44 @@ test "a missing ? or a finish past 24 hours refuses the whole sheet" with scenar
     expect run_command("sheet --results")
       == CommandResult { exit_code: 1, stderr: "race-replay: line 4: {message}\n" }
   })
+}
+
+// The words in each row of the printed result, and in each lane's column of splits.
+fn printed_tables(race: Race) -> (List<Text>, List<List<Text>>) {
+  printed = report.render(race)
+  tables = printed.split_text("\n\n").list()
+  rows = tables[1].lines()[1..].map(row => row.words().list().join(" "))
+  columns = List.filled_by(race.lanes.size, lane => {
+    tables[2].lines()[1..].map(row => "{row.words().list()[2 + lane]}")
+  })
+
+  (rows, columns)
+}
+
+test "untimed entries get nothing, and change nothing for anyone else" (meet: Meet, midway: u16) {
+  everyone = sheet.parse(meet.text())
+  timed =
+    List.filled_by(meet.teams.size, lane => lane).filter(lane => not meet.teams[lane].is_untimed)
+  race = Race(everyone)
+  without = Race(sheet.Sheet { ..everyone, entries: timed.map(lane => everyone.entries[lane]) })
+
+  (rows, columns) = printed_tables(race)
+  expect (rows[..timed.size], timed.map(lane => columns[lane])) == printed_tables(without)
+  for lane, team in meet.teams {
+    expect rows.has("- Lane{lane} ? not timed") == team.is_untimed
+  }
+
+  moments = standings.moments(race)
+  expect moments == standings.moments(without)
+  for time in [0, moments[Int(midway) % moments.size], race.last_touch() / 2, race.last_touch()] {
+    var others = List<Standing>()
+    for row in standings.at(race, time) {
+      match timed.find(row.lane) {
+        some(lane) => others.push(Standing { ..row, lane })
+        none => expect row.status is :untimed
+      }
+    }
+
+    expect others == standings.at(without, time)
+  }
 }

@@ -45,8 +45,12 @@ pub fn Race.new(sheet: Sheet) -> Race {
     result.event == sheet.event and result.record?.entry == sheet.record
   }
 
-  // Sound times are only refused if a missed finish would be estimated at 24 hours or more.
-  claim if (every entry in sheet.entries { is_sound(entry.times, entry.waits(sheet.event)) })
+  // Sound times are only refused if a missed finish would be estimated at 24 hours or more. An entry
+  // with no times stops nobody else's race.
+  claim if (any entry in sheet.entries { entry.is_timed() })
+      and (every entry in sheet.entries {
+        if entry.is_timed() { is_sound(entry.times, entry.waits(sheet.event)) }
+      })
       and (if sheet.record is some(record) { is_sound(record.times, record.waits(sheet.event)) }) {
     succeeds or (fails Mistake(why) and runs_off_the_clock(why))
   }

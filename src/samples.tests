@@ -40,8 +40,8 @@ pub data Meet {
   record: Team?,
 }
 
-pub data Team { laps: [Lap; 12], takeovers: [Offset?; 4] }
-pub type Teams = List<Team> where 1 <= it.size <= 4
+pub data Team { laps: [Lap; 12], takeovers: [Offset?; 4], is_untimed: Bool }
+pub type Teams = List<Team> where 1 <= it.size <= 6, it.any(team => not team.is_untimed)
 pub type LegCount = Int where 1 <= it <= 4
 pub type LegSize = Int where 1 <= it <= 3
 pub type Offset = Int where -100 <= it <= 3000
@@ -58,8 +58,10 @@ pub fn Team.takeover(self, leg: Int) -> Takeover? {
   if offset < 0 { :before_touch(-offset) } else { :after_touch(offset) }
 }
 
-// The finish is always recorded for a record, or if nothing else was.
+// The finish is always recorded for a record, or if a timed team missed every other wall.
 pub fn Team.times(self, event: Event, is_record: Bool = false) -> List<Time?> {
+  if @is_untimed and not is_record { return List.filled(event.lengths, none) }
+
   var laps = copy @laps[..event.lengths]
   for leg in 1..event.legs {
     if @takeover(leg) is some(:after_touch(delay)) {
