@@ -12,10 +12,11 @@ None.
 6. A time that can't be right is pointed out to me, and never silently changed.
 7. When one wrong time at a change of swimmer or stroke explains the odd lengths on both sides of it, that time is pointed out, and its neighbors aren't.
 8. When either the finish or the time before it is wrong, and the sheet can't tell which, the finish is marked, in the text and in the replay.
+9. An entry with no recorded time is never given a time, a place or a record, and changes nobody else's times, marks, place or gap, live or final.
 
 ## Other rules
 - Times have at most two decimals and are under 24 hours. A pool is 1 to 1000 m or yd long, and `--speed` is 0.1 to 100.
-- A sheet is refused if a swimmer's times don't increase, an entry has no recorded time, the recorded times leave no room for a takeover, or a missed finish would be estimated at 24 hours or more. Each length needs at least a hundredth. `--out` can't be the sheet.
+- A sheet is refused if a swimmer's times don't increase, nobody has a recorded time (the record doesn't count), the recorded times leave no room for a takeover, or a missed finish would be estimated at 24 hours or more. Each length needs at least a hundredth. `--out` can't be the sheet.
 - Disqualifications, swimmers who stop, and relay legs of different distances can't be entered.
 - The heading gives the pool's exact size. The event and the walls are named to the nearest whole meter or yard, so three lengths of 33.33 m are 100 m.
 - Lanes are in the sheet's order. After a tie the next place is skipped, as in 1, 2, 2, 4.
@@ -30,5 +31,6 @@ None.
 - A takeover is doubtful if it's over 0.03 s early or 2 s late. An early one disqualifies nobody, and is drawn as leaving at the touch.
 - A live gap is how long ago the leader was at that spot, to a tenth. A final gap is exact. A live place has a `~` while the swimmer's own position rests on an estimate, and a gap also has one if the leader's did at that spot.
 - A swimmer whose finish was missed is in the live standings until that finish, and then drops to the bottom.
+- An untimed team has its heat below its name beside the pool, where others have who is in the water. Its warning gives the `team` line. Warnings of untimed entries come before those of doubtful times.
 - Only a winner is said to set a new record. The record's line is dashed while it heads for an estimated wall.
 - The replay waits 1.5 s, holds the result for 8 s and repeats. The clock and standings change at each touch and each tenth of a second, or less often in a race of over 20 minutes.

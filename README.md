@@ -7,7 +7,7 @@ Rebuilds a swimming race from the stopwatch times at each wall, so that swimmers
     tmp/race-replay examples/relay.txt --speed 4 > tmp/relay.svg
     tmp/race-replay examples/heats.txt --results           # the result and splits as text
 
-Doubtful times are listed on standard error. The exit code is 1 for a mistake in the sheet, 2 for a wrong command or an unreadable file, and 3 if the output couldn't be written.
+Untimed entries and doubtful times are listed on standard error. The exit code is 1 for a mistake in the sheet, 2 for a wrong command or an unreadable file, and 3 if the output couldn't be written.
 
 ## The time sheet
 
@@ -38,6 +38,8 @@ A relay has `legs`, and each team lists its swimmers in order. The watch keeps r
       swimmer Tom: +0.34 45.10 1:01.25
 
 In the output, `~46.75` is an estimate, and `37.20!` is doubtful but was used as recorded. A swimmer whose finish was missed is shown, but gets no place and no record.
+
+A swimmer or team with `?` at every wall is listed as `not timed`, among those whose finish was missed and in the sheet's order. Nothing is estimated for it, its takeovers are ignored, and its lane stays empty. Somebody on the sheet has to have a recorded time.
 
 When one wrong time explains the odd lengths on both sides of it, it's marked alone, even at a relay change or a change of stroke. But the sheet can't always tell which time is wrong. When the finish and the recorded time before it are that swimmer's only two recorded times in that stroke, and they disagree enough to be doubted, both are marked and listed. The exception is where one wrong time at the change before them explains it, and then only the change is marked.
 

@@ -77,7 +77,7 @@ fn handles(haste: Haste) -> [F64; 4] {
 }
 
 // A value that changes during the race.
-pub type Timeline<T: Copy + Equal> { initial: T, changes: List<(Int, T)> }
+pub type Timeline<T: Copy + Equal> { pub readonly initial: T, changes: List<(Int, T)> }
 
 pub fn timeline<T: Copy + Equal>(take initial: T) -> Timeline<T> {
   Timeline { initial, changes: [] }

@@ -55,12 +55,8 @@ fn top_of(position: Int) -> F64 { F64(heading_height + position * row_height) }
 
 // Runs through the race, and returns each lane's row.
 fn follow(race: Race) -> List<Row> {
-  var rows = List.filled_by(race.lanes.size, lane => Row {
-    moves: [Keyframe { time: 0, value: top_of(lane) }],
-    place: Readout(:strong),
-    gap: Readout(:plain),
-  })
-
+  blank = Row { moves: [], place: Readout(:strong), gap: Readout(:plain) }
+  var rows = List.filled(race.lanes.size, blank)
   for time in standings.moments(race) {
     for position, standing in standings.at(race, time) {
       edit row = rows[standing.lane]
@@ -89,25 +85,28 @@ fn slides(moves: [Keyframe], duration: Int) -> List<Keyframe> {
 }
 
 fn draw_row(race: Race, index: Int, row: Row, playback: Playback) -> Html {
-  lane = race.lanes[index]
-  remark = drawing.text(
-    remark_left,
-    baseline,
-    race.remark(index),
-    if lane.finish().is_estimate { :estimate } else { :record },
-  )
+  entry = race.entries[index]
+  times: Html = if race.lanes[index] is some(lane) { walls(race.event, lane, playback) } else { "" }
   """
     <g class='row'>
     <rect x='{margin}' width='{width - 2 * margin}' height='{row_height - 3}' rx='5' fill='#16304a'/>
     <g class='place'>{row.place.render(place_right, baseline, 9, playback)}</g>
     {drawing.badge(name_left - 22, baseline - 5, index)}
-    {drawing.name(name_left, baseline, lane.entry.name, 28, :strong)}
-    {drawing.name(heat_left, baseline, lane.entry.heat_label(), 16, :small)}
-    {walls(race.event, lane, playback)}
+    {drawing.name(name_left, baseline, entry.name, 28, :strong)}
+    {drawing.name(heat_left, baseline, entry.heat_label(), 16, :small)}
+    {times}
     <g class='gap'>{row.gap.render(gap_right, baseline, 9, playback)}</g>
-    {playback.toggle(false, [lane.finish().time], remark)}
+    {remark(race, index, playback)}
     </g>
     """
+}
+
+// A remark appears at the finish, or is always there if the entry wasn't timed.
+fn remark(race: Race, index: Int, playback: Playback) -> Html {
+  words = race.remark(index)
+  lane = race.lanes[index] else return drawing.text(remark_left, baseline, words, :quiet)
+  style: drawing.Style = if lane.finish().is_estimate { :estimate } else { :record }
+  playback.toggle(false, [lane.finish().time], drawing.text(remark_left, baseline, words, style))
 }
 
 // A strip that gains a block at each wall, and the latest wall's distance and time.

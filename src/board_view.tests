@@ -7,6 +7,12 @@ test "rows start in lane order, and end in the order of the result" {
   expect rows.map(row => row.moves.last()?.value) == [top_of(2), top_of(1), top_of(0)]
 }
 
+test "an untimed entry's row starts below the others" {
+  rows = follow(fifty("swimmer Ada: ? ?\nswimmer Bo: 12 ?\nswimmer Cy: 15 31"))
+  expect rows.map(row => row.moves[0].value) == [top_of(2), top_of(0), top_of(1)]
+  expect rows.map(row => row.moves.last()?.value) == [top_of(1), top_of(2), top_of(0)]
+}
+
 test "a slide ends before the next begins" {
   moves = [0, 100, 110].map(time => Keyframe { time, value: F64(time) })
   expect slides(moves, 30).map(key => key.time) == [0, 100, 110, 110, 140]
@@ -27,7 +33,12 @@ test "the board's SVG shows each lane's own standing and latest time" (meet: Mee
   displays = rows.map(row => Display(row, speed))
   for time in standings.moments(race) {
     for standing in standings.at(race, time) {
-      lane = race.lanes[standing.lane]
+      shown = displays[standing.lane].at(time).join("")
+      lane = race.lanes[standing.lane] else {
+        expect shown == "–"
+        continue
+      }
+
       var expected = standing.status.place_label()
       if lane.splits.find_last_where(split => split.time <= time) is some(wall) {
         expected += race.event.wall_name(wall) + lane.label(wall)
@@ -35,7 +46,7 @@ test "the board's SVG shows each lane's own standing and latest time" (meet: Mee
 
       expected += standing.status.gap_label()
       if time >= lane.finish().time { expected += race.remark(standing.lane) }
-      expect displays[standing.lane].at(time).join("") == expected
+      expect shown == expected
     }
   }
 

@@ -8,8 +8,9 @@ pub type Takeover = after_touch(Time) | before_touch(Time)
 // `line` is where the leg's times are on the sheet.
 pub data Leg { swimmer: Text, line: Int, takeover: Takeover? = none }
 
-// `times` has the stopwatch's reading at each wall, or none where it was missed.
-pub data Entry { name: Text, heat: Text, legs: List<Leg>, times: List<Time?> }
+// `times` has the stopwatch's reading at each wall, or none where it was missed. `line` is where
+// the name is on the sheet.
+pub data Entry { name: Text, line: Int, heat: Text, legs: List<Leg>, times: List<Time?> }
   where legs.size > 0 and times.size > 0
 
 pub fn Entry.finish(self) -> Time? {

@@ -39,6 +39,7 @@ fn main() -> u8 {
   }
 
   race = Race(sheet.parse(text)) catch mistake { return stop(bad_sheet, describe(mistake)) }
+  warn_of_untimed_entries(race)
   warn_of_doubts(race)
 
   output = if options.results { report.render(race) } else { picture.render(race, options.speed) }
@@ -49,14 +50,23 @@ fn main() -> u8 {
   0
 }
 
+fn warn_of_untimed_entries(race: Race) {
+  for entry in race.entries {
+    if not entry.is_timed() { warn(entry.line, entry.name, "no time was recorded") }
+  }
+}
+
 fn warn_of_doubts(race: Race) {
   for lane in race.all_swims() {
     for doubt in lane.doubts {
       leg = lane.entry.leg_at(race.event, doubt.length)
-      swimmer = printf.replace_control_chars(leg.swimmer)
-      io.print_error("race-replay: line {leg.line}: check {swimmer}: {doubt.message}")
+      warn(leg.line, leg.swimmer, doubt.message)
     }
   }
+}
+
+fn warn(line: Int, name: Str, message: Str) {
+  io.print_error("race-replay: line {line}: check {printf.replace_control_chars(name)}: {message}")
 }
 
 fn describe(mistake: Mistake) -> Text {

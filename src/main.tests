@@ -80,7 +80,7 @@ test "a doubtful record is pointed out too" with scenarios {
 
 test "a name can't send codes to the terminal" with scenarios {
   name = "Ada\u{1B}[8m"
-  times = each("14 50", "? ?")  // One is doubted, and the other is refused.
+  times = each("14 50", "? ?", "? ?\nswimmer Bo: 14 30")  // Doubted, refused and not timed.
   with_sheet("title {name}\npool 25m\nlengths 2\nheat {name}\nswimmer {name}: {times}", () => {
     printed = run_command("sheet --results")
     expect printed.stderr.contains("Ada")
@@ -368,7 +368,8 @@ test "untimed entries get nothing, and change nothing for anyone else" (meet: Me
   without = Race(sheet.Sheet { ..everyone, entries: timed.map(lane => everyone.entries[lane]) })
 
   (rows, columns) = printed_tables(race)
-  expect (rows[..timed.size], timed.map(lane => columns[lane])) == printed_tables(without)
+  timed_rows = rows.filter(row => not row.ends_with("? not timed"))
+  expect (timed_rows, timed.map(lane => columns[lane])) == printed_tables(without)
   for lane, team in meet.teams {
     expect rows.has("- Lane{lane} ? not timed") == team.is_untimed
   }
@@ -386,4 +387,10 @@ test "untimed entries get nothing, and change nothing for anyone else" (meet: Me
 
     expect others == standings.at(without, time)
   }
+}
+
+test "the final board is in the order of the printed result" (meet: Meet) {
+  race = meet.race()
+  expect standings.at(race, race.last_touch()).map(row => race.entries[row.lane].name)
+    == printed_tables(race).0.map(row => "{row.words().list()[1]}")
 }

@@ -17,12 +17,13 @@ pub fn height(race: Race) -> Int { race.lanes.size * lane_height }
 
 pub fn render(race: Race, playback: Playback) -> Html {
   var view = water(race.event.pool, race.lanes.size)
-  for index, lane in race.lanes {
-    parts: List<Html> = [
-      nameplate(race.event, lane, index, playback),
-      wall_times(lane, playback),
-      swimmer(race.event, lane, index, playback),
-    ]
+  for index, swim in race.lanes {
+    var parts = nameplate(race, index, playback)
+    if swim is some(lane) {
+      parts.add(wall_times(lane, playback))
+      parts.add(swimmer(race.event, lane, index, playback))
+    }
+
     view.add("<g class='lane' transform='translate(0 {middle_of(index)})'>{parts}</g>\n")
   }
 
@@ -58,22 +59,30 @@ fn rope(pool: Pool, y: Int) -> Html {
     """
 }
 
-// A relay's nameplate also says who is in the water.
-fn nameplate(event: Event, lane: Lane, index: Int, playback: Playback) -> Html {
+// Below the name is its heat, or in a relay that was timed, who is in the water.
+fn nameplate(race: Race, index: Int, playback: Playback) -> Html {
   x = margin + 32
-  var detail = timeline<Text>(
-    if event.is_relay() { lane.entry.legs[0].swimmer } else { lane.entry.heat_label() }
-  )
-  for leg in 1..event.legs {
-    detail.set(lane.splits[leg * event.lengths_per_leg() - 1].time, lane.leg_label(event, leg))
+  entry = race.entries[index]
+  detail = if race.event.is_relay() and race.lanes[index] is some(lane) {
+    leg_labels(race.event, lane)
+  } else {
+    timeline(entry.heat_label())
   }
 
-  has_detail = event.is_relay() or not lane.entry.heat.is_empty()
   Html.join([
     drawing.badge(margin + 11, 0, index),
-    drawing.name(x, if has_detail { -2 } else { 5 }, lane.entry.name, 18, :strong),
+    drawing.name(x, if detail.initial.is_empty() { 5 } else { -2 }, entry.name, 18, :strong),
     playback.show(detail, words => drawing.name(x, 14, words, 25, :small)),
   ])
+}
+
+fn leg_labels(event: Event, lane: Lane) -> Timeline<Text> {
+  var labels = timeline<Text>(lane.entry.legs[0].swimmer)
+  for leg in 1..event.legs {
+    labels.set(lane.splits[leg * event.lengths_per_leg() - 1].time, lane.leg_label(event, leg))
+  }
+
+  labels
 }
 
 // Each time appears beside its wall at the touch, and stays until the next touch.

@@ -63,7 +63,7 @@ test "the SVG keeps the hundredths of the longest race" {
 
 test "each time appears beside the pool at its touch, with its mark" (meet: Meet, tenths: Tenths) {
   speed = F64(tenths) / 10.0
-  for lane in meet.race().lanes {
+  for lane in meet.race().all_swims() {
     display = Display(wall_times(lane, Playback { finish: lane.finish().time, speed }).xml(), speed)
     var shown = List<Text>()
     for wall, split in lane.splits {

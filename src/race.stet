@@ -8,45 +8,45 @@ import ./sheet { Sheet }
 import ./splits { is_sound, runs_off_the_clock }
 import ./stopwatch { Time }
 
-// Lanes are in the sheet's order, and so are their outcomes.
+// Entries are in the sheet's order, and so are their lanes and outcomes.
 pub type Race {
   pub readonly title: Text,
   pub readonly event: Event,
-  pub readonly lanes: List<Lane>,
+  pub readonly entries: List<Entry>,
+  pub readonly lanes: List<Lane?>,
   pub readonly outcomes: List<Outcome?>,
   pub readonly record: Lane?,
 }
-  claim every lane in @lanes { lane.splits.size == @event.lengths }
-  claim every lane in @lanes {
-    catches_impossible_speeds(lane.doubts, lane.entry, @event.pool)
+  claim @lanes.size == @entries.size and @outcomes.size == @entries.size
+  // A swim is rebuilt for each entry that has a recorded time, and for no other.
+  claim every at, entry in @entries {
+    if entry.is_timed() { @lanes[at]?.entry == entry } else { @lanes[at] is none }
+  }
+  claim every swim in @lanes {
+    if swim is some(lane) {
+      lane.splits.size == @event.lengths
+        and catches_impossible_speeds(lane.doubts, lane.entry, @event.pool)
+    }
   }
   claim if @record is some(lane) {
     catches_impossible_speeds(lane.doubts, lane.entry, @event.pool)
   }
-  claim @outcomes.size == @lanes.size
-  claim every at, lane in @lanes {
-    results.is_earned(@outcomes[at], entries_of(@lanes), lane.entry)
-  }
-
-pub spec fn entries_of(lanes: [Lane]) -> [Entry] { lanes.map(lane => lane.entry) }
+  claim every at, entry in @entries { results.is_earned(@outcomes[at], @entries, entry) }
 
 pub fn Race.new(sheet: Sheet) -> Race {
-  // Each entry gets its own lane, and the place that the recorded times give it.
+  // Each entry is kept, and gets the place that the recorded times give it.
   claim if succeeds {
-    result.lanes.size == sheet.entries.size
-      and result.outcomes.size == sheet.entries.size
-      and every at, entry in sheet.entries {
-        result.lanes[at].entry == entry
-          and result.outcomes[at]?.place == results.place(sheet.entries, entry)
-      }
+    result.entries == sheet.entries and every at, entry in sheet.entries {
+      result.outcomes[at]?.place == results.place(sheet.entries, entry)
+    }
   }
 
   claim if succeeds {
     result.event == sheet.event and result.record?.entry == sheet.record
   }
 
-  // Sound times are only refused if a missed finish would be estimated at 24 hours or more. An entry
-  // with no times stops nobody else's race.
+  // Sound times are only refused if a missed finish would be estimated at 24 hours or more. An
+  // entry with no times stops nobody else's race.
   claim if (any entry in sheet.entries { entry.is_timed() })
       and (every entry in sheet.entries {
         if entry.is_timed() { is_sound(entry.times, entry.waits(sheet.event)) }
@@ -55,12 +55,19 @@ pub fn Race.new(sheet: Sheet) -> Race {
     succeeds or (fails Mistake(why) and runs_off_the_clock(why))
   }
 
-  var lanes = List<Lane>()
-  for entry in sheet.entries { lanes.push(Lane(sheet.event, entry)) }
-  prove entries_of(lanes) == sheet.entries
+  if not sheet.entries.any(entry => entry.is_timed()) {
+    fail splits.no_recorded_time(sheet.event, sheet.entries[0])
+  }
+
+  var lanes = List<Lane?>()
+  for entry in sheet.entries {
+    lanes.push(if entry.is_timed() { Lane(sheet.event, entry) } else { none })
+  }
+
   Race {
     title: sheet.title else "Race replay",
     event: sheet.event,
+    entries: sheet.entries,
     lanes,
     outcomes: sheet.entries.map(entry => results.outcome(sheet.entries, entry)),
     record: if sheet.record is some(record) { Lane(sheet.event, record) } else { none },
@@ -74,7 +81,7 @@ pub proof fn only_winners_have_no_gap(race: Race, lane: Size) {
 }
 
 pub fn Race.last_touch(self) -> Time {
-  @lanes.map(lane => lane.finish().time).max() else panic("a sheet has at least one entry")
+  @lanes.filter_map(lane => lane?.finish().time).max() else panic("somebody was timed")
 }
 
 pub fn Race.subtitle(self) -> Text { "{@event.name()}, {@event.pool.name()}" }
@@ -84,25 +91,25 @@ pub fn Race.record_caption(self) -> Text? {
   "Club record {record.label(record.last_wall())}, {record.entry.name}"
 }
 
-// The lanes, and then the record if there is one.
-pub fn Race.all_swims(self) -> List<Lane> {
-  if @record is some(record) { @lanes + [record] } else { @lanes }
-}
+// The lanes that were timed, and then the record if there is one.
+pub fn Race.all_swims(self) -> List<Lane> { (@lanes + [@record]).filter_map(swim => swim) }
 
 // How far a recorded finish is inside the record.
 pub spec fn Race.inside_record(self, lane: Int) -> Int? {
-  (try (try @record).entry.finish()) - (try (try @lanes.get(lane)).entry.finish())
+  (try (try @record).entry.finish()) - (try (try @entries.get(lane)).finish())
 }
 
 // What to say beside a lane's result, if anything.
 pub fn Race.remark(self, lane: Size) -> Text {
-  claim (result == "finish not timed") == (@lanes[lane].entry.finish() is none)
+  claim (result == "not timed") == not @entries[lane].is_timed()
+  claim (result == "finish not timed")
+    == (@entries[lane].is_timed() and @entries[lane].finish() is none)
   claim (result == "new club record")
     == (@inside_record(lane) is some(margin) and margin > 0 and @outcomes[lane]?.place == 1)
   claim (result == "equals the record") == (@inside_record(lane) == 0)
 
+  if @lanes[lane] is none { return "not timed" }
   if @outcomes[lane] is none { return "finish not timed" }
   record = @record else return ""
-  field = @lanes.map(rival => rival.entry)
-  results.feat(field, field[lane], record.entry)?.text else ""
+  results.feat(@entries, @entries[lane], record.entry)?.text else ""
 }

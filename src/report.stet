@@ -1,6 +1,7 @@
 // The result and the splits as plain text.
 import printf
 import unicode { Align }
+import ./lane { Lane }
 import ./race { Race, only_winners_have_no_gap }
 
 pub fn render(race: Race) -> Text {
@@ -42,10 +43,10 @@ fn finishing_order(race: Race) -> List<Int> {
 }
 
 spec fn shows_result(row: [Text], race: Race, index: Int) -> Bool {
-  lane = race.lanes.get(index) else return false
+  entry = race.entries.get(index) else return false
   [place, name, _, time, gap, remark] = row else return false
-  name == lane.entry.name
-    and time == lane.label(lane.entry.times.size - 1)
+  name == entry.name
+    and time == (race.lanes[index]?.label(entry.times.size - 1) else "?")
     and remark == race.remark(index)
     and match race.outcomes[index] {
       some(outcome) => outcome.is_shown_as(place, gap)
@@ -56,26 +57,29 @@ spec fn shows_result(row: [Text], race: Race, index: Int) -> Bool {
 fn result_row(race: Race, index: Size) -> List<Text> {
   claim shows_result(result, race, index)
 
-  lane = race.lanes[index]
+  entry = race.entries[index]
+  time = wall_label(race.lanes[index], race.event.lengths - 1)
   proof only_winners_have_no_gap(race, index)
   (place, gap): (Text, Text) = match race.outcomes[index] {
     some(outcome) => ("{outcome.place}", outcome.gap_label())
     none => ("-", "")
   }
 
-  [place, lane.entry.name, lane.entry.heat, lane.label(lane.last_wall()), gap, race.remark(index)]
+  [place, entry.name, entry.heat, time, gap, race.remark(index)]
 }
 
 fn splits_table(race: Race) -> Text {
   var rows: List<List<Text>> = [["Wall"]]
-  for lane in race.lanes { rows[0].push(lane.entry.name) }
+  for entry in race.entries { rows[0].push(entry.name) }
   for wall in 0..race.event.lengths { rows.push(split_row(race, wall)) }
 
   unicode.format_table(rows, List.filled(race.lanes.size + 1, Align.right))
 }
 
 fn split_row(race: Race, wall: Size) -> List<Text> {
-  claim every at, lane in race.lanes { result.get(at + 1) == lane.label(wall) }
+  claim every at, lane in race.lanes { result.get(at + 1) == (lane?.label(wall) else "?") }
 
-  [race.event.wall_name(wall)] + race.lanes.map(lane => lane.label(wall))
+  [race.event.wall_name(wall)] + race.lanes.map(lane => wall_label(lane, wall))
 }
+
+fn wall_label(lane: Lane?, wall: Size) -> Text { lane?.label(wall) else "?" }

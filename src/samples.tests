@@ -6,7 +6,7 @@ import ./sheet
 import ./stopwatch { Time }
 
 pub fn swimmer(times: [Time?]) -> Entry {
-  Entry { name: "Ada", heat: "", legs: [Leg { swimmer: "Ada", line: 3 }], times }
+  Entry { name: "Ada", line: 3, heat: "", legs: [Leg { swimmer: "Ada", line: 3 }], times }
 }
 
 pub fn freestyle(lengths: Count) -> Event {

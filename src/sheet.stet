@@ -127,7 +127,7 @@ fn read_entries(lines: [Line], race: Event) -> List<Entry> {
     match line.keyword {
       :heat => heat = line.rest
       :swimmer if race.is_relay() => fail line.mistake("a relay swimmer goes below a 'team' line")
-      :swimmer => entries.push(read_entry(split_name(line).0, heat, [line], race))
+      :swimmer => entries.push(read_entry(split_name(line).0, line.number, heat, [line], race))
       :team => {
         entries.push(read_team(line, lines[next..], heat, race))
         next += race.legs
@@ -146,11 +146,11 @@ fn read_team(team: Line, below: [Line], heat: Str, race: Event) -> Entry {
     fail team.mistake("{team.rest} needs {race.legs} swimmers but has {members}")
   }
 
-  read_entry(team.rest, heat, below[..members], race)
+  read_entry(team.rest, team.number, heat, below[..members], race)
 }
 
 // Reads a line for each leg.
-fn read_entry(name: Str, heat: Str, lines: [Line], race: Event) -> Entry {
+fn read_entry(name: Str, name_line: Int, heat: Str, lines: [Line], race: Event) -> Entry {
   var legs = List<Leg>(), times = List<Time?>()
   for line in lines {
     (swimmer, words) = split_name(line)
@@ -164,7 +164,7 @@ fn read_entry(name: Str, heat: Str, lines: [Line], race: Event) -> Entry {
     times.append(read_times(line, words[first_time..], race.lengths_per_leg()))
   }
 
-  Entry { name, heat, legs, times }
+  Entry { name, line: name_line, heat, legs, times }
 }
 
 // A record has just its finishing time, or a time for each wall.
@@ -173,7 +173,7 @@ fn read_record(line: Line, race: Event) -> Entry {
   unknown = List.filled(if words.size == 1 { race.lengths - 1 } else { 0 }, "?"[..])
   times = read_times(line, unknown + words, race.lengths)
   legs = List.filled(race.legs, Leg { swimmer: name, line: line.number })
-  record = Entry { name, heat: "", legs, times }
+  record = Entry { name, line: line.number, heat: "", legs, times }
   if record.finish() is none { fail line.mistake("the record needs its finishing time") }
   record
 }

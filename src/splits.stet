@@ -85,9 +85,7 @@ pub fn complete(event: Event, entry: Entry) -> List<Split> {
   }
 
   stretches = pace.stretches(event, entry.times)
-  if stretches.is_empty() {
-    fail entry.mistake(event, 0, "{entry.name} has no recorded time to estimate from")
-  }
+  if stretches.is_empty() { fail no_recorded_time(event, entry) }
 
   waits = entry.waits(event)
   prove every stretch in stretches {
@@ -124,6 +122,10 @@ pub fn complete(event: Event, entry: Entry) -> List<Split> {
   }
 
   splits
+}
+
+pub fn no_recorded_time(event: Event, entry: Entry) -> Mistake {
+  entry.mistake(event, 0, "{entry.name} has no recorded time to estimate from")
 }
 
 fn check_order(event: Event, entry: Entry, stretch: Stretch) {

@@ -40,11 +40,13 @@ fn mark(is_guess: Bool) -> Str {
 }
 
 // A lane is swimming until its finish, and then has just the outcome that its recorded time earned.
+// An entry with no recorded time never has a place or a gap.
 spec fn Standing.is_true_to(self, race: Race, leading_lane: Int, time: Time) -> Bool {
-  lane = race.lanes.get(@lane) else return false
+  swim = race.lanes.get(@lane) else return false
+  lane = swim else return @status is :untimed
   match @status {
     :swimming(live) => time < lane.finish().time
-      and race.lanes.get(leading_lane) is some(leader)
+      and race.lanes.get(leading_lane) is some(some(leader))
       and live.is_true_to(lane, leader, time)
     :placed(outcome) => time >= lane.finish().time and race.outcomes[@lane] == outcome
     :untimed => time >= lane.finish().time and race.outcomes[@lane] is none
@@ -63,10 +65,11 @@ spec fn Live.is_true_to(self, lane: Lane, leader: Lane, time: Time) -> Bool {
 
 // Nobody is below a row that they're beating. A live place is the row's number, unless it's a tie.
 spec fn Standing.belongs_below(self, above: Standing, number: Int, race: Race, time: Time) -> Bool {
-  lane = race.lanes.get(@lane) else return false
-  rival = race.lanes.get(above.lane) else return false
+  if @status is :untimed { return true }
+
+  some(some(lane)) = race.lanes.get(@lane) else return false
+  some(some(rival)) = race.lanes.get(above.lane) else return false
   match (above.status, @status) {
-    (_, :untimed) => true
     (:placed(theirs), :placed(own)) => theirs.place <= own.place
     (:placed(_), :swimming(own)) => own.place == number
     (:swimming(theirs), :swimming(own)) => rival.distance(time) >= lane.distance(time)
@@ -76,7 +79,8 @@ spec fn Standing.belongs_below(self, above: Standing, number: Int, race: Race, t
   }
 }
 
-// Returns those who have finished, then those still swimming, then those whose finish was missed.
+// Returns those who have finished, then those still swimming, then those whose finish was missed
+// or who weren't timed at all.
 pub fn at(race: Race, time: Time) -> List<Standing> {
   claim result.size == race.lanes.size
   claim every lane in 0..race.lanes.size {
@@ -101,11 +105,9 @@ pub fn at(race: Race, time: Time) -> List<Standing> {
     invariant every n in 1..rows.size { rows[n].belongs_below(rows[n - 1], n + 1, race, time) }
 
     if rank == 0 or distance < swimming[rank - 1].1 { place = rows.size + 1 }
-    leader = rows.first()?.lane else lane
-    rows.push(Standing {
-      lane,
-      status: :swimming(chase(race.lanes[lane], race.lanes[leader], place, time)),
-    })
+    swimmer = race.lanes[lane] else panic("whoever is swimming was timed")
+    leader = race.lanes[rows.first()?.lane else lane] else panic("the leader was timed")
+    rows.push(Standing { lane, status: :swimming(chase(swimmer, leader, place, time)) })
   }
 
   rows + untimed.map(lane => Standing { lane, status: :untimed })
@@ -124,15 +126,21 @@ spec fn Groups.holds(self, race: Race, count: Int, time: Time) -> Bool {
         or (any one in @untimed { one == lane })
     })
     and (every (lane, outcome) in @placed {
-      lane < count and time >= race.lanes[lane].finish().time and race.outcomes[lane] == outcome
+      lane < count
+        and race.lanes[lane] is some(swim)
+        and time >= swim.finish().time
+        and race.outcomes[lane] == outcome
     })
     and (every (lane, distance) in @swimming {
       lane < count
-        and time < race.lanes[lane].finish().time
-        and distance == race.lanes[lane].distance(time)
+        and race.lanes[lane] is some(swim)
+        and time < swim.finish().time
+        and distance == swim.distance(time)
     })
     and (every lane in @untimed {
-      lane < count and time >= race.lanes[lane].finish().time and race.outcomes[lane] is none
+      lane < count
+        and (if race.lanes[lane] is some(swim) { time >= swim.finish().time })
+        and race.outcomes[lane] is none
     })
 }
 
@@ -145,10 +153,10 @@ fn sorted_groups(race: Race, time: Time) -> Groups {
   claim every n in 1..result.swimming.size { result.swimming[n - 1].1 >= result.swimming[n].1 }
 
   var groups = Groups { placed: [], swimming: [], untimed: [] }
-  for index, lane in race.lanes {
+  for index, swim in race.lanes {
     invariant groups.holds(race, index, time)
 
-    if time < lane.finish().time {
+    if swim is some(lane) and time < lane.finish().time {
       groups.swimming.push((index, lane.distance(time)))
     } else if race.outcomes[index] is some(outcome) {
       groups.placed.push((index, outcome))
@@ -176,11 +184,12 @@ fn chase(lane: Lane, leader: Lane, place: Int, time: Time) -> Live {
   }
 }
 
-// From a lane's finish on, its row reads as its line in the printed result does.
+// From a lane's finish on, its row reads as its line in the printed result does. An untimed
+// entry's row does from the start.
 pub proof fn a_finisher_is_shown_their_result(race: Race, time: Time, row: Standing) {
   require at(race, time).has(row), 0 <= row.lane < race.lanes.size
 
-  claim if time >= race.lanes[row.lane].finish().time {
+  claim if time >= (race.lanes[row.lane]?.finish().time else 0) {
     match race.outcomes[row.lane] {
       some(outcome) => outcome.is_shown_as(row.status.place_label(), row.status.gap_label())
       none => row.status.place_label() == "–" and row.status.gap_label() == ""
@@ -198,7 +207,10 @@ pub fn moments(race: Race) -> List<Time> {
   tick = tenth * end.ceil_div(tenth * most_ticks)
   var times = List<Time>()
   for n in 0..end.ceil_div(tick) { times.push(n * tick) }
-  for lane in race.lanes { times.extend(lane.splits.map(split => split.time)) }
+  for swim in race.lanes {
+    if swim is some(lane) { times.extend(lane.splits.map(split => split.time)) }
+  }
+
   times.sort()
   times.dedup()
   times

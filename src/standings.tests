@@ -2,9 +2,8 @@ import ./samples { Lap, fifty, freestyle, readings, swimmer }
 import ./sheet { Sheet }
 
 fn board(race: Race, time: Time) -> List<Text> {
-  at(race, time).map(
-    row => "{row.status.place_label()} {race.lanes[row.lane].entry.name}{row.status.gap_label()}"
-  )
+  at(race, time)
+    .map(row => "{row.status.place_label()} {race.entries[row.lane].name}{row.status.gap_label()}")
 }
 
 test "the lead changes, and a gap at a wall is the difference of the splits" {

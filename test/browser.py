@@ -13,6 +13,7 @@ pool 25m
 lengths 3
 record Ida: 13.50 29.00 45.10
 swimmer Ada: 14.62 31.05 47.01
+swimmer Zoe: ? ? ?
 swimmer Bo: 13.71 ? 46.48
 swimmer Cy: 12.50 26.50 ?
 swimmer Di: 14.40 30.85 46.48
@@ -41,6 +42,10 @@ swimmer Di: +20.00 ? 1:05
 team Eels
 swimmer Ed: 15.00 32.00
 swimmer Flo: -0.08 47.50 1:05
+heat 2
+team Cods
+swimmer Gus: ? ?
+swimmer Hal: +9.00 ? ?
 """
 
 # The Rays' 5708 is an estimate, and so are the record's first three.
@@ -69,9 +74,13 @@ const reading = (root, between = '') => all('text', root)
   .sort((a, b) => a.getAttribute('x') - b.getAttribute('x'))
   .map(text => text.textContent).join(between);
 
-function board(hundredths) {
+function rowsAt(hundredths) {
   seek(hundredths);
-  const rows = all('.row').sort((a, b) => a.getScreenCTM().f - b.getScreenCTM().f).map(row => [
+  return all('.row').sort((a, b) => a.getScreenCTM().f - b.getScreenCTM().f);
+}
+
+function board(hundredths) {
+  const rows = rowsAt(hundredths).map(row => [
     reading(row.querySelector('.place')),
     row.querySelector(':scope > .strong').textContent,
     reading(row.querySelector('.gap')),
@@ -96,6 +105,7 @@ for (let time = 0; time <= end; time++) {
 const pool = svg.querySelector('#pool').getBBox();
 document.body.textContent = JSON.stringify({
   tips, left: pool.x, right: pool.x + pool.width,
+  waiting: rowsAt(-100 * speed).map(row => reading(row, ' ')),
   live: board(3105.5), final: board(end + 100 * speed),
   livePool: poolside(3105.5), finalPool: poolside(end + 100 * speed),
 });
@@ -151,15 +161,22 @@ if browser is None:
 for speed in [1, 100]:
     check(
         HEATS, speed, HEATS_WALLS, {},
-        live=["31.0", "~1 Cy", "~2 Bo ~+3.7", "3 Di ~+4.3", "4 Ada +4.5"],
-        final=["FINAL", "1 Bo", "1 Di", "3 Ada +0.53", "– Cy"],
-        finalPool=["1 Ada 47.01", "2 Bo 46.48", "3 Cy ~40.50 (outlined)", "4 Di 46.48"],
+        waiting=["1 Ada", "3 Bo", "4 Cy", "5 Di", "2 Zoe not timed"],
+        live=["31.0", "~1 Cy", "~2 Bo ~+3.7", "3 Di ~+4.3", "4 Ada +4.5", "– Zoe"],
+        final=["FINAL", "1 Bo", "1 Di", "3 Ada +0.53", "– Zoe", "– Cy"],
+        finalPool=["1 Ada 47.01", "2 Zoe", "3 Bo 46.48", "4 Cy ~40.50 (outlined)", "5 Di 46.48"],
     )
 
 for speed in [0.1, 4]:
     check(
         RELAY, speed, RELAY_WALLS, RELAY_WAITS,
-        livePool=["1 Sharks +0.50 Bo 31.00", "2 Rays +20.00! Di 30.00 (outlined)", "3 Eels Ed 15.00"],
-        final=["FINAL", "1 Sharks", "2 Rays +11.00", "2 Eels +11.00"],
-        finalPool=["1 Sharks +0.50 Bo 54.00!", "2 Rays +20.00! Di 1:05.00", "3 Eels -0.08! Flo 1:05.00"],
+        livePool=[
+            "1 Sharks +0.50 Bo 31.00", "2 Rays +20.00! Di 30.00 (outlined)", "3 Eels Ed 15.00",
+            "4 Cods Heat 2",
+        ],
+        final=["FINAL", "1 Sharks", "2 Rays +11.00", "2 Eels +11.00", "– Cods"],
+        finalPool=[
+            "1 Sharks +0.50 Bo 54.00!", "2 Rays +20.00! Di 1:05.00", "3 Eels -0.08! Flo 1:05.00",
+            "4 Cods Heat 2",
+        ],
     )
