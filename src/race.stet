@@ -80,6 +80,12 @@ pub proof fn only_winners_have_no_gap(race: Race, lane: Size) {
   claim if race.outcomes[lane] is some(outcome) { (outcome.place == 1) == (outcome.behind == 0) }
 }
 
+pub proof fn an_untimed_entry_gets_nothing(race: Race, lane: Size) {
+  require lane < race.entries.size, every time in race.entries[lane].times { time is none }
+
+  claim race.lanes[lane] is none, race.outcomes[lane] is none, race.remark(lane) == "not timed"
+}
+
 pub fn Race.last_touch(self) -> Time {
   @lanes.filter_map(lane => lane?.finish().time).max() else panic("somebody was timed")
 }

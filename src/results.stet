@@ -92,3 +92,17 @@ pub proof fn a_missed_finish_costs_nobody_a_place(
 
   claim place(with_them, entrant) == place(without_them, entrant)
 }
+
+// Nor does it change anyone's gap to the winner.
+pub proof fn a_missed_finish_changes_no_gap(
+  above: [Entry],
+  untimed: Entry,
+  below: [Entry],
+  entrant: Entry,
+  earned: Outcome?,
+) {
+  require untimed.finish() is none
+
+  claim is_earned(earned, above + [untimed] + below, entrant)
+    == is_earned(earned, above + below, entrant)
+}
