@@ -394,3 +394,33 @@ test "the final board is in the order of the printed result" (meet: Meet) {
   expect standings.at(race, race.last_touch()).map(row => race.entries[row.lane].name)
     == printed_tables(race).0.map(row => "{row.words().list()[1]}")
 }
+
+test "a comment ends at a lone carriage return" with scenarios {
+  swimmers = "swimmer Maya: 14.62 31.05\n# lane 2\rswimmer Zoe: 13.71 30.02\n"
+  stdout = """
+    Race replay
+    50 m freestyle, 25 m pool
+
+    Place  Name  Heat   Time    Gap
+        1  Zoe   1     30.02
+        2  Maya  1     31.05  +1.03
+
+    Wall   Maya    Zoe
+    25 m  14.62  13.71
+    50 m  31.05  30.02
+
+    ~ estimated, and never counted   ! doubtful, but used as recorded
+
+    """
+  with_sheet("pool 25m\nlengths 2\nheat 1\n{swimmers}", () => {
+    expect run_command("sheet --results") == CommandResult { stdout }
+  })
+}
+
+test "each kind of line ending counts once in a message" with scenarios {
+  stderr = "race-replay: line 5: 'oops' isn't a time under 24 hours, such as 31.20 or 1:02.50\n"
+  text = "pool 25m\r\nlengths 2\r\rswimmer Maya: 14.62 31.05\nswimmer Zoe: 13.71 oops\r"
+  with_sheet(text, () => {
+    expect run_command("sheet --results") == CommandResult { exit_code: 1, stderr }
+  })
+}
