@@ -106,3 +106,30 @@ test "any sheet reads back as it was written" (meet: Meet) {
       == List.filled_by(sheet.event.legs, leg => meet.teams[lane].takeover(leg))
   }
 }
+
+table Ending | text: Str {
+  lf         | "\n"
+  cr_lf      | "\r\n"
+  cr         | "\r"
+}
+
+// How a line ends, and whether a blank line or a comment follows it.
+data Break { ending: Ending, has_blank: Bool, comment_ending: Ending? }
+type Breaks = List<Break> where it.size > 0
+
+test "any sheet reads the same, with the same line numbers, however its lines end" (
+  meet: Meet,
+  breaks: Breaks,
+) {
+  var lines = List<(Text, Ending)>()
+  for at, line in meet.text().lines() {
+    after = breaks[at % breaks.size]
+    lines.push((line, after.ending))
+    if after.has_blank { lines.push(("", after.ending)) }
+    if after.comment_ending is some(ending) { lines.push(("# a comment", ending)) }
+  }
+
+  mixed = lines.map(((line, ending)) => line + ending.text).join("")
+  expect parse(mixed) == parse(lines.map(((line, _)) => line).join("\n"))
+  expect refusal("{mixed}oops").0 == lines.size + 1
+}
