@@ -13,6 +13,7 @@ None.
 7. When one wrong time at a change of swimmer or stroke explains the odd lengths on both sides of it, that time is pointed out, and its neighbors aren't.
 8. When either the finish or the time before it is wrong, and the sheet can't tell which, the finish is marked, in the text and in the replay.
 9. An entry with no recorded time is never given a time, a place or a record, and changes nobody else's times, marks, place or gap, live or final.
+10. A sheet gives the same result, replay and messages, whichever line endings it has.
 
 ## Other rules
 - Times have at most two decimals and are under 24 hours. A pool is 1 to 1000 m or yd long, and `--speed` is 0.1 to 100.

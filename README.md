@@ -22,7 +22,7 @@ Untimed entries and doubtful times are listed on standard error. The exit code i
     heat 2
     swimmer Zoë:  13.71 30.02 ?     1:03.48
 
-- Times run from the start, with one for each wall, and `?` for one that was missed. A line that begins with `#` is a comment.
+- Times run from the start, with one for each wall, and `?` for one that was missed. A line that begins with `#` is a comment. Lines end with LF, CR LF or a lone CR, in any mix.
 - Only `pool`, `lengths` and the swimmers are required. A pool can also be `33.33m` or `25yd`.
 - `stroke` is freestyle, backstroke, breaststroke, butterfly or medley.
 - `record` takes just a finishing time, or a time for each wall.

@@ -32,8 +32,10 @@ pub fn parse(text: Str) -> Sheet {
 }
 
 fn read_lines(text: Str) -> List<Line> {
+  // `lines` doesn't split at a lone CR.
+  with_line_feeds = text.replace("\r\n", "\n").replace("\r", "\n")
   var lines = List<Line>()
-  for index, line in text.trim_prefix("\u{FEFF}").lines() {
+  for index, line in with_line_feeds.trim_prefix("\u{FEFF}").lines() {
     words = unicode.words(line)
     first = words.first() else continue
     if first.starts_with("#") { continue }
