@@ -1,12 +1,6 @@
 #!/usr/bin/env python3
 """Plays replays in Chromium, and measures what a viewer sees at every hundredth of a second."""
-import json
-import os
-import re
-import shutil
-import subprocess
-import sys
-from pathlib import Path
+import chromium
 
 HEATS = """
 pool 25m
@@ -112,25 +106,9 @@ document.body.textContent = JSON.stringify({
 """
 
 
-def play(sheet, speed, end):
-    Path("sheet").write_text(sheet)
-    command = [os.environ["PROGRAM"], "sheet", "--speed", str(speed)]
-    svg = subprocess.check_output(command, encoding="utf-8")
-    page = Path("page.html").resolve()
-    probe = f"const speed = {speed}, end = {end}; {PROBE}"
-    # An SVG's timeline only begins after the load event.
-    script = f"<script>onload = () => setTimeout(() => {{ {probe} }}, 100)</script>"
-    page.write_text(f"<meta charset='utf-8'>{svg}{script}", encoding="utf-8")
-    flags = ["--headless", "--no-sandbox", "--disable-gpu", "--user-data-dir=profile"]
-    flags += ["--virtual-time-budget=1000", "--dump-dom"]
-    dom = subprocess.check_output(
-        [browser, *flags, page.as_uri()], encoding="utf-8", stderr=subprocess.DEVNULL, timeout=180
-    )
-    return json.loads(re.search("<body>(.*)</body>", dom, re.S)[1])
-
-
 def check(sheet, speed, lanes, waits, **readings):
-    seen = play(sheet, speed, end=max(map(max, lanes)))
+    end = max(map(max, lanes))
+    seen = chromium.measure(sheet, f"const speed = {speed}, end = {end}; {PROBE}", speed)
     for lane, walls in enumerate(lanes):
         for length, (left_at, touch) in enumerate(zip([0] + walls, walls)):
             wall, direction = (seen["right"], 1) if length % 2 == 0 else (seen["left"], -1)
@@ -152,11 +130,6 @@ def check(sheet, speed, lanes, waits, **readings):
     for name, expected in readings.items():
         assert seen[name] == expected, f"speed {speed}, {name}: {seen[name]}"
 
-
-browser = shutil.which("chromium")
-if browser is None:
-    Path(os.environ["SKIP_FILE"]).write_text("chromium isn't installed")
-    sys.exit()
 
 for speed in [1, 100]:
     check(
