@@ -14,6 +14,7 @@ None.
 8. When either the finish or the time before it is wrong, and the sheet can't tell which, the finish is marked, in the text and in the replay.
 9. An entry with no recorded time is never given a time, a place or a record, and changes nobody else's times, marks, place or gap, live or final.
 10. A sheet gives the same result, replay and messages, whichever line endings it has.
+11. A name never covers a time or its mark.
 
 ## Other rules
 - Times have at most two decimals and are under 24 hours. A pool is 1 to 1000 m or yd long, and `--speed` is 0.1 to 100.
@@ -34,4 +35,5 @@ None.
 - A swimmer whose finish was missed is in the live standings until that finish, and then drops to the bottom.
 - An untimed team has its heat below its name beside the pool, where others have who is in the water. Its warning gives the `team` line. Warnings of untimed entries come before those of doubtful times.
 - Only a winner is said to set a new record. The record's line is dashed while it heads for an estimated wall.
+- A name ends 8 pixels or more before what's to its right. Beside the pool, that's the lane's widest time at that wall, or else the pool. On the board it's the heat, or else the strip of lengths. The title and the record's caption end before the clock.
 - The replay waits 1.5 s, holds the result for 8 s and repeats. The clock and standings change at each touch and each tenth of a second, or less often in a race of over 20 minutes.

@@ -41,6 +41,8 @@ In the output, `~46.75` is an estimate, and `37.20!` is doubtful but was used as
 
 A swimmer or team with `?` at every wall is listed as `not timed`, among those whose finish was missed and in the sheet's order. Nothing is estimated for it, its takeovers are ignored, and its lane stays empty. Somebody on the sheet has to have a recorded time.
 
+In the replay, a name, heat or title that's too long for its space is shortened with `…`. Names are measured for Helvetica or Arial, and are squeezed or stretched to that width in another font or script. `--results` keeps whole names.
+
 When one wrong time explains the odd lengths on both sides of it, it's marked alone, even at a relay change or a change of stroke. But the sheet can't always tell which time is wrong. When the finish and the recorded time before it are that swimmer's only two recorded times in that stroke, and they disagree enough to be doubted, both are marked and listed. The exception is where one wrong time at the change before them explains it, and then only the change is marked.
 
 Both are also marked if only the last length looks odd, and the one before it is off the other way but still believable, as when a slower teammate swam it.

@@ -86,14 +86,16 @@ fn slides(moves: [Keyframe], duration: Int) -> List<Keyframe> {
 
 fn draw_row(race: Race, index: Int, row: Row, playback: Playback) -> Html {
   entry = race.entries[index]
+  after_name = if entry.heat.is_empty() { strip_left } else { heat_left }
   times: Html = if race.lanes[index] is some(lane) { walls(race.event, lane, playback) } else { "" }
   """
     <g class='row'>
     <rect x='{margin}' width='{width - 2 * margin}' height='{row_height - 3}' rx='5' fill='#16304a'/>
     <g class='place'>{row.place.render(place_right, baseline, 9, playback)}</g>
     {drawing.badge(name_left - 22, baseline - 5, index)}
-    {drawing.name(name_left, baseline, entry.name, 28, :strong)}
-    {drawing.name(heat_left, baseline, entry.heat_label(), 16, :small)}
+    {drawing.name(name_left, baseline, entry.name, after_name, :strong)}
+    {drawing.name(heat_left, baseline, entry.heat_label(), strip_left, :small)}
+    <rect x='{strip_left}' y='10' width='{strip_width}' height='9' fill='#0c1c2b'/>
     {times}
     <g class='gap'>{row.gap.render(gap_right, baseline, 9, playback)}</g>
     {remark(race, index, playback)}
@@ -109,11 +111,11 @@ fn remark(race: Race, index: Int, playback: Playback) -> Html {
   playback.toggle(false, [lane.finish().time], drawing.text(remark_left, baseline, words, style))
 }
 
-// A strip that gains a block at each wall, and the latest wall's distance and time.
+// A block in the strip for each wall that's been touched, and the latest wall's distance and time.
 fn walls(event: Event, lane: Lane, playback: Playback) -> Html {
   pitch = F64(strip_width) / F64(event.lengths)
   block_width = (pitch - min(pitch / 4.0, 3.0)).to_fixed(2)
-  var view: Html = "<rect x='{strip_left}' y='10' width='{strip_width}' height='9' fill='#0c1c2b'/>"
+  var view: Html = ""
   for wall, split in lane.splits {
     x = (F64(strip_left) + F64(wall) * pitch).to_fixed(2)
     style = drawing.split_style(lane, wall)

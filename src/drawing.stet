@@ -1,8 +1,8 @@
 // What the parts of the picture have in common. Styles are classes in artwork.svg.
 import markup
-import unicode
 import ./doubts { blames }
 import ./lane { Lane }
+import ./lettering { Font }
 
 pub const width = 1280
 pub const margin = 28
@@ -25,9 +25,29 @@ pub fn text(x: Int, y: Int, words: Str, style: Style = :plain, anchor: Anchor = 
   "<text x='{x}' y='{y}' class='{style}' text-anchor='{anchor}'>{words}</text>"
 }
 
-// Draws the coach's own words, shortened if they'd run into something else.
-pub fn name(x: Int, y: Int, words: Str, columns: Int, style: Style) -> Html {
-  text(x, y, unicode.truncate(words, columns), style)
+// These have to agree with artwork.svg.
+table font(style: Style) -> Font {
+  :title                                   => Font { size: 26, is_bold: true }
+  :clock                                   => Font { size: 36, is_bold: true }
+  :strong or :doubtful                     => Font { size: 15, is_bold: true }
+  :plain or :quiet or :estimate or :record => Font { size: 15, is_bold: false }
+  :small                                   => Font { size: 12, is_bold: false }
+  :badge                                   => Font { size: 12, is_bold: true }
+}
+
+// Holds a text to its measured width, even if the viewer's font is wider.
+fn measured_text(x: Int, y: Int, words: Str, style: Style, anchor: Anchor) -> Html {
+  """
+    <text x='{x}' y='{y}' class='{style}' text-anchor='{anchor}'
+      textLength='{font(style).width(words)}' lengthAdjust='spacingAndGlyphs'>{words}</text>
+    """
+}
+
+const clear_space = 8
+
+// Draws the coach's own words, shortened if they'd come close to whatever begins at `next_x`.
+pub fn name(x: Int, y: Int, words: Str, next_x: Int, style: Style) -> Html {
+  measured_text(x, y, font(style).fit(words, next_x - clear_space - x), style, :start)
 }
 
 const cap_colors = 8
@@ -50,5 +70,9 @@ pub fn split_style(lane: Lane, wall: Size) -> Style {
 
 // Every wall's time in the picture is drawn here, so none can miss its mark.
 pub fn split(x: Int, y: Int, lane: Lane, wall: Int, anchor: Anchor) -> Html {
-  text(x, y, lane.label(wall), split_style(lane, wall), anchor)
+  measured_text(x, y, lane.label(wall), split_style(lane, wall), anchor)
+}
+
+pub fn split_width(lane: Lane, wall: Int) -> Int {
+  font(split_style(lane, wall)).width(lane.label(wall))
 }

@@ -11,6 +11,8 @@ import ./stopwatch
 
 const artwork: Html = embed "artwork.svg"
 const pool_top = 116
+const clock_pitch = 20
+const final_width = 110  // The word FINAL, which replaces the clock.
 
 pub fn render(race: Race, speed: Speed) -> Text {
   // If everyone beats the record, its line is the last thing to finish.
@@ -36,10 +38,12 @@ pub fn render(race: Race, speed: Speed) -> Text {
 }
 
 fn heading(race: Race) -> Html {
+  digits_width = stopwatch.format_tenths(race.last_touch()).size * clock_pitch
+  clock_left = width - margin - max(digits_width, final_width)
   Html.join([
-    drawing.name(margin, 46, race.title, 64, :title),
+    drawing.name(margin, 46, race.title, clock_left, :title),
     drawing.text(margin, 72, race.subtitle(), :quiet),
-    drawing.name(440, 72, race.record_caption() else "", 70, :record),
+    drawing.name(440, 72, race.record_caption() else "", clock_left, :record),
   ])
 }
 
@@ -52,7 +56,7 @@ fn clock(race: Race, playback: Playback) -> Html {
   }
 
   Html.join([
-    digits.render(width - margin, 54, 20, playback),
+    digits.render(width - margin, 54, clock_pitch, playback),
     playback.toggle(false, [end], drawing.text(width - margin, 54, "FINAL", :clock, :end)),
   ])
 }

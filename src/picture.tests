@@ -1,5 +1,7 @@
 import ./player { Display }
+import ./report
 import ./samples { fifty }
+import ./sheet
 
 test "an estimate is never drawn without its mark" {
   svg = render(fifty("swimmer Ada: ? 53"), 1.0)
@@ -41,4 +43,18 @@ test "the clock never stops on an estimated finish" {
   display = Display(clock(race, Playback { finish: 2650, speed: 1.0 }).xml(), 1.0)
   expect [0, 1250, 2649, 2650].map(time => display.at(time).join(""))
     == ["0.0", "12.5", "26.4", "FINAL"]
+}
+
+test "names in capitals are shortened in the replay, and whole in the printed result" {
+  race = Race(sheet.parse("""
+    pool 25m
+    lengths 4
+    heat 1
+    swimmer WOODWARD-MAWSON Emma: 14.20 30.45 47.00 ?
+    swimmer ALEXANDRA MONTGOMERY-HOWARD: 13.91 30.42 47.42 1:04.00
+    """))
+
+  shown = each("WOODWARD-MAWS…", "WOODWARD-MAWSON Emma", "ALEXANDRA MONTGOMERY-HO…")
+  expect render(race, 1.0).count(">{shown}<") == 1
+  expect report.render(race).count("ALEXANDRA MONTGOMERY-HOWARD") == 2
 }

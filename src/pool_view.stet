@@ -12,6 +12,8 @@ const left_wall = 310
 const right_wall = 1170
 const span = right_wall - left_wall
 const lane_height = 48
+const rim = 6
+const time_offset = 14  // From a wall to the time beside it.
 
 pub fn height(race: Race) -> Int { race.lanes.size * lane_height }
 
@@ -36,7 +38,8 @@ fn middle_of(lane: Int) -> Int { lane * lane_height + lane_height / 2 }
 fn water(pool: Pool, lanes: Int) -> Html {
   depth = lanes * lane_height
   var view: Html = """
-    <rect x='{left_wall - 6}' y='-6' width='{span + 12}' height='{depth + 12}' rx='4' fill='#cfe0ea'/>
+    <rect x='{left_wall - rim}' y='{-rim}' width='{span + 2 * rim}' height='{depth + 2 * rim}'
+      rx='4' fill='#cfe0ea'/>
     <rect x='{left_wall}' width='{span}' height='{depth}' fill='url(#water)' id='pool'/>
     <rect x='{left_wall}' width='{span}' height='{depth}' fill='url(#tiles)'/>
     """
@@ -62,6 +65,7 @@ fn rope(pool: Pool, y: Int) -> Html {
 // Below the name is its heat, or in a relay that was timed, who is in the water.
 fn nameplate(race: Race, index: Int, playback: Playback) -> Html {
   x = margin + 32
+  next_x = nameplate_limit(race.lanes[index])
   entry = race.entries[index]
   detail = if race.event.is_relay() and race.lanes[index] is some(lane) {
     leg_labels(race.event, lane)
@@ -71,9 +75,21 @@ fn nameplate(race: Race, index: Int, playback: Playback) -> Html {
 
   Html.join([
     drawing.badge(margin + 11, 0, index),
-    drawing.name(x, if detail.initial.is_empty() { 5 } else { -2 }, entry.name, 18, :strong),
-    playback.show(detail, words => drawing.name(x, 14, words, 25, :small)),
+    drawing.name(x, if detail.initial.is_empty() { 5 } else { -2 }, entry.name, next_x, :strong),
+    playback.show(detail, words => drawing.name(x, 14, words, next_x, :small)),
   ])
+}
+
+// Where a lane's widest time at the left wall begins, or the pool's rim if it has none.
+fn nameplate_limit(swim: Lane?) -> Int {
+  var limit = left_wall - rim
+  lane = swim else return limit
+  for wall in 0..lane.splits.size {
+    if heads_right(wall) { continue }
+    limit = min(limit, left_wall - time_offset - drawing.split_width(lane, wall))
+  }
+
+  limit
 }
 
 fn leg_labels(event: Event, lane: Lane) -> Timeline<Text> {
@@ -90,9 +106,9 @@ fn wall_times(lane: Lane, playback: Playback) -> Html {
   var view: Html = ""
   for wall in 0..lane.splits.size {
     label = if heads_right(wall) {
-      drawing.split(right_wall + 14, 5, lane, wall, :start)
+      drawing.split(right_wall + time_offset, 5, lane, wall, :start)
     } else {
-      drawing.split(left_wall - 14, 5, lane, wall, :end)
+      drawing.split(left_wall - time_offset, 5, lane, wall, :end)
     }
 
     view.add(playback.toggle(false, lane.touch_and_next(wall), label))

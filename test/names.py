@@ -41,10 +41,13 @@ const xOf = element => Number(element.getAttribute('x'));
 const measure = (names, neighbors) => names.map(name => {
   const box = name.getBBox();
   const edges = neighbors.filter(other => xOf(other) > xOf(name)).map(other => other.getBBox().x);
+  name.removeAttribute('textLength');
   return {
     text: name.textContent,
     size: parseFloat(getComputedStyle(name).fontSize),
     space: Math.min(...edges) - (box.x + box.width),
+    width: box.width,
+    naturalWidth: name.getBBox().width,
   };
 });
 
@@ -68,7 +71,8 @@ def check(sheet, font=""):
     crowded = [name for name in names if name["space"] < CLEAR_SPACE]
     assert not crowded, f"{len(crowded)} of {len(names)} names are crowded: {crowded}"
 
-    written = re.findall(r"^(?:title|heat|team|swimmer|record) ([^:\n]*)", sheet, re.M)
+    printable = re.sub("[\x01\x02]", "\ufffd", sheet)  # XML has no control characters.
+    written = re.findall(r"^(?:title|heat|team|swimmer|record) ([^:\n]*)", printable, re.M)
     for name in names:
         words = re.sub(r"^(Club record \S+|Heat|\+\S+) ", "", name["text"])
         if words.endswith("…"):
@@ -76,6 +80,10 @@ def check(sheet, font=""):
             assert name["space"] < CLEAR_SPACE + 2 * name["size"], f"more would fit: {name}"
         else:
             assert words in [*written, "Race replay"], name
+
+        # In the intended font, holding a name to its measured width hardly changes it.
+        if not font and words.removesuffix("…").isascii():
+            assert abs(name["width"] - name["naturalWidth"]) < 2 + 0.05 * name["width"], name
 
     return names
 
