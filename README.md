@@ -55,17 +55,18 @@ A recorded length runs from touch to touch, and includes any takeover. So a slow
 
 The proofs begin once the sheet has been read, and are about runs that don't crash.
 
-**Accepting times.** Proved: an entry is accepted if it has a recorded time, and some swim fits its times and takeovers. Each wall, estimated or not, then comes after the one before and after any takeover. The exception is a missed finish, which can be refused for running past 24 hours. That it's only refused then is tested.
+**Accepting times.** Proved: a sheet is accepted if somebody has a recorded time, and some swim fits the times and takeovers of each timed entry and of the record. Each wall, estimated or not, then comes after the one before and after any takeover. The exception is a missed finish, which can be refused for running past 24 hours. That it's only refused then is tested.
 
 **Motion.** Proved: the fitted motion reaches each wall at exactly the recorded time and no sooner, and never goes backward. The same holds of the keyframes of a swimmer's path, and each spline's handles are in order, which keeps it from turning back. Writing those numbers into the SVG is only tested, as are the surge, turning around and the record line's offset to the fingertips.
 
 **The result.** Proved:
 - Equal finishing times share a place, and a faster time gets a better place. A final gap is the exact difference from the fastest recorded finish.
-- A missed finish gets no place, costs nobody else one, and never breaks or equals the record.
+- A missed finish gets no place, changes nobody else's final place or gap, and never breaks or equals the record.
+- The same goes for an entry with no recorded time. No swim is rebuilt for it, its time and splits are `?`, and its remark is `not timed`.
 - The rows for `--results` have each lane once, in order of place, with its own place, time and gap.
 
 **The standings.** Proved, whenever the board is updated:
-- Each lane has one row. A finisher's place and gap read as they do in the result.
+- Each lane has one row. A finisher's place and gap read as they do in the result. An untimed entry never has a place or a gap, and is below everyone who has a place.
 - Those still swimming are placed by how far they've gone, and a gap is how long ago the leader got that far.
 - A live place begins with `~` exactly when that swimmer's position rests on a missed wall. A live gap does when theirs does, or the leader's did at that spot.
 
@@ -77,6 +78,8 @@ The proofs begin once the sheet has been read, and are about runs that don't cra
 
 Those last two take the program's word for what looks odd, what's believable and what the sheet can't tell. Those judgments are only tested. So are leaving a believable swim unmarked, sparing the time before a wrong change, several wrong changes in one entry, and which earlier mistakes may clear a finish.
 
-**Also only tested:** reading the sheet, how good the estimates are, writing a time's digits, doubtful takeovers, the warnings on standard error, and laying the rows and labels out as text or SVG. Generated sheets of every kind are read, printed and played back from the SVG's text, at any speed in tenths. Chromium plays heats and a relay at two speeds each, and the swimmers are measured at every hundredth of a second.
+**Names.** Proved: by the program's own measure, a name fits the room that it's given. It's whole if that fits, and otherwise ends with `…`. The measure and the room are only tested, in Chromium, with made-up names in several scripts and two fonts.
+
+**Also only tested:** reading the sheet with any line endings, that the others' splits, marks and live standings are the same with or without an untimed entry, the order of the rows that have no place, how good the estimates are, writing a time's digits, doubtful takeovers, the warnings on standard error, and laying the rows and labels out as text or SVG. Generated sheets of every kind are read, printed and played back from the SVG's text, at any speed in tenths. Chromium plays heats and a relay at two speeds each, and the swimmers are measured at every hundredth of a second.
 
 **Checked on every run:** that each entry has a time or `?` for each wall and a swimmer for each leg, and that each animation's times are in order.
