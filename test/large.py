@@ -18,13 +18,15 @@ def check(swimmers, lengths, seconds_per_length):
             times.append("?" if wall > 0 and rng.random() < 0.1 else f"{clock:.2f}")
         missed += times.count("?")
         lines.append(f"swimmer <S&{swimmer}>: {' '.join(times)}")
+    lines.append(f"swimmer Untimed: {' '.join('?' * lengths)}")
     Path("sheet").write_text("\n".join(lines))
 
     command = [os.environ["PROGRAM"], "sheet"]
     subprocess.run([*command, "-o", "race.svg"], check=True)
-    assert len(ElementTree.parse("race.svg").findall(".//*[@class='lane']")) == swimmers
+    assert len(ElementTree.parse("race.svg").findall(".//*[@class='lane']")) == swimmers + 1
     splits = subprocess.check_output([*command, "--results"], text=True).split("\n\n")[2]
     assert splits.count("~") == missed
+    assert splits.count("?") == lengths
 
 
 check(swimmers=100, lengths=60, seconds_per_length=20)  # A whole club swims 1500 m.
