@@ -5,7 +5,7 @@ import ./event { Count, Event, Pool, PoolSize, Stroke, Style, Unit }
 import ./stopwatch { Time }
 
 pub data Sheet { title: Text?, event: Event, entries: List<Entry>, record: Entry? }
-  where entries.all(entry => entry.fits(event)), (record?.fits(event) else true)
+  where entries.size > 0, entries.all(entry => entry.fits(event)), (record?.fits(event) else true)
 
 type Keyword = title | pool | lengths | legs | stroke | record | heat | team | swimmer
 
