@@ -183,7 +183,7 @@ fn examine_wall(event: Event, stretches: List<Stretch>, at: Int) -> Finding {
   }
 
   if not wall_explains(event, before, after) { return :unexplained }
-  if could_be_the_finish(event, before, after) { return :either(at + 1) }
+  if could_be_the_finish(before, after) { return :either(at + 1) }
   if before.excess() > after.excess() { :too_late } else { :too_early }
 }
 
@@ -288,16 +288,16 @@ fn are_judged_by_each_other(event: Event, a: Comparison, b: Comparison) -> Bool 
 // Whether a stretch ends at the last time before the finish, with no third stretch to show which of
 // the two is wrong. If both times are one swimmer's in one stroke, the third has to be too.
 fn is_confusable_with_finish(event: Event, stretches: [Stretch], at: Int) -> Bool {
-  finish = event.lengths - 1
-  if stretches.get(at + 1)?.last != finish { return false }
+  if stretches.get(at + 1)?.ends_at_finish != true { return false }
+  finish = stretches[at + 1].last
   third = stretches.get(at - 1) else return true
   pace.is_alike(event, stretches[at].last, finish) and not third.is_like(event, finish)
 }
 
 // If only the last stretch is odd, a wrong finish explains that too. Only a swimmer's own lengths
 // can rule it out, by showing that the stretch before is off by nearly as much.
-fn could_be_the_finish(event: Event, before: Comparison, after: Comparison) -> Bool {
-  after.stretch.last == event.lengths - 1
+fn could_be_the_finish(before: Comparison, after: Comparison) -> Bool {
+  after.stretch.ends_at_finish
     and not before.is_odd()
     and not (before.is_like_for_like and cancel_closely(before, after))
 }

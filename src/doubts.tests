@@ -213,6 +213,17 @@ test "two times before a missed finish aren't both blamed" {
   expect doubted_walls(freestyle(3), [2050, 3100, none]) == [0]
 }
 
+test "the last wall that a swimmer reached stands in for the finish" {
+  expect doubted_walls(freestyle(8), [1450, 2400]) == [0, 1]
+  expect doubted_walls(freestyle(8), [1400, 3000, 4850, 6050]) == [2, 3]
+  expect doubted_walls(freestyle(8), [2050, 3100, none]) == [0]
+}
+
+test "a freestyle swim that stops early is doubted as a shorter race would be" (laps: Laps) {
+  entry = swimmer(readings(laps))
+  expect find(freestyle(laps.size + 3), entry) == find(freestyle(laps.size), entry)
+}
+
 // A believable swim in four parts, each with its own swimmer or stroke. The parts' paces differ by
 // up to 35%, and the lengths within a part by up to 6%.
 type Swim { kind: Kind, is_long_course: Bool, part_size: PartSize, parts: [Part; 4] }

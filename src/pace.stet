@@ -6,8 +6,9 @@ import ./stopwatch { Time }
 const neighbors = 3
 
 // The lengths `first` to `last`, which lie between two recorded times. That's one length, unless
-// walls were missed. `pace` is their time for each unit of effort.
-pub data Stretch { first: Int, last: Int, start: Time, end: Time, pace: F64 }
+// walls were missed. `pace` is their time for each unit of effort. For a swimmer who stopped, the
+// last wall that they reached stands in for the finish.
+pub data Stretch { first: Int, last: Int, start: Time, end: Time, pace: F64, ends_at_finish: Bool }
 
 pub fn Stretch.duration(self) -> Int { @end - @start }
 pub fn Stretch.lengths(self) -> Int { @last - @first + 1 }
@@ -54,6 +55,7 @@ pub fn stretches(event: Event, times: [Time?]) -> List<Stretch> {
     stretch.is_from(times) and stretch.first == lengths_before(result, at)
   }
 
+  claim every stretch in result { stretch.ends_at_finish == (stretch.last == times.size - 1) }
   claim every wall in lengths_before(result, result.size)..times.size { times[wall] is none }
   claim every wall, time in times {
     time is none or any stretch in result { stretch.last == wall }
@@ -67,7 +69,15 @@ pub fn stretches(event: Event, times: [Time?]) -> List<Stretch> {
 
     total_effort += effort(event, wall)
     end = time else continue
-    found.push(Stretch { first, last: wall, start, end, pace: F64(end - start) / total_effort })
+    found.push(Stretch {
+      first,
+      last: wall,
+      start,
+      end,
+      pace: F64(end - start) / total_effort,
+      ends_at_finish: wall == times.size - 1,
+    })
+
     first = wall + 1
     start = end
     total_effort = 0.0
