@@ -8,15 +8,50 @@ pub type Takeover = after_touch(Time) | before_touch(Time)
 // `line` is where the leg's times are on the sheet.
 pub data Leg { swimmer: Text, line: Int, takeover: Takeover? = none }
 
+// Why an entry is out of the result. They're listed in this order.
+pub table Code | word: Str {
+  dq           | "DQ"
+}
+
+// `swimmer` is whose line it's on. `reason` is empty if none was given.
+pub data Ruling { code: Code, swimmer: Text, reason: Text }
+
+pub fn Ruling.remark(self, event: Event) -> Text {
+  claim result.starts_with(@code.word)
+
+  var remark: Text = @code.word
+  if event.is_relay() { remark.add(" ({@swimmer})") }
+  if not @reason.is_empty() { remark.add(": {@reason}") }
+  remark
+}
+
 // `times` has the stopwatch's reading at each wall, or none where it was missed. `line` is where
 // the name is on the sheet.
-pub data Entry { name: Text, line: Int, heat: Text, legs: List<Leg>, times: List<Time?> }
-  where legs.size > 0 and times.size > 0
+pub data Entry {
+  name: Text,
+  line: Int,
+  heat: Text,
+  legs: List<Leg>,
+  times: List<Time?>,
+  ruling: Ruling? = none,
+} where legs.size > 0 and times.size > 0
 
+// The finishing time that counts toward the result.
 pub fn Entry.finish(self) -> Time? {
-  claim @times.last() is some(last) and result == last
+  claim if @ruling is none {
+    @times.last() is some(last) and result == last
+  } else {
+    result is none
+  }
 
-  @times[@times.size - 1]
+  if @ruling is none { @times[@times.size - 1] } else { none }
+}
+
+pub spec fn Entry.missed_last_wall(self) -> Bool { @times.last() is some(none) }
+
+// Where an entry is listed among those with no place. A missed finish comes before any ruling.
+pub fn Entry.unplaced_rank(self) -> Int {
+  if @ruling is some(ruling) { 1 + Int(ruling.code) } else { 0 }
 }
 
 pub fn Entry.is_timed(self) -> Bool { @times.any(time => time is not none) }

@@ -39,7 +39,7 @@ pub fn Lane.new(event: Event, entry: Entry) -> Lane {
   claim if succeeds { result.doubts == doubts.find(event, entry) }
   claim if succeeds { catches_impossible_speeds(result.doubts, entry, event.pool) }
   claim if splits.is_sound(entry.times, entry.waits(event)) {
-    succeeds or (entry.finish() is none and fails Mistake(why) and splits.runs_off_the_clock(why))
+    succeeds or (entry.missed_last_wall() and fails Mistake(why) and splits.runs_off_the_clock(why))
   }
 
   completed = splits.complete(event, entry)

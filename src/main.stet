@@ -52,7 +52,9 @@ fn main() -> u8 {
 
 fn warn_of_untimed_entries(race: Race) {
   for entry in race.entries {
-    if not entry.is_timed() { warn(entry.line, entry.name, "no time was recorded") }
+    if not entry.is_timed() and entry.ruling is none {
+      warn(entry.line, entry.name, "no time was recorded")
+    }
   }
 }
 

@@ -424,3 +424,42 @@ test "each kind of line ending counts once in a message" with scenarios {
     expect run_command("sheet --results") == CommandResult { exit_code: 1, stderr }
   })
 }
+
+test "the fastest swimmer is disqualified, so the place and the record go to the next"
+    with scenarios {
+  text = """
+    pool 25m
+    lengths 4
+    stroke breaststroke
+    record Rec: 1:18.00
+    heat 1
+    swimmer Maya: 17.10 36.60 56.40 1:16.20 DQ one-handed touch
+    swimmer Zoe: 17.50 37.30 57.40 1:17.50
+    heat 2
+    swimmer Priya: 17.80 37.70 57.60 1:17.50
+    swimmer Hana: 18.00 38.40 59.10 1:19.85
+    """
+  stdout = """
+    Race replay
+    100 m breaststroke, 25 m pool
+    Club record 1:18.00, Rec
+
+    Place  Name   Heat     Time    Gap
+        1  Zoe    1     1:17.50         new club record
+        1  Priya  2     1:17.50         new club record
+        3  Hana   2     1:19.85  +2.35
+        -  Maya   1     1:16.20         DQ: one-handed touch
+
+     Wall     Maya      Zoe    Priya     Hana
+     25 m    17.10    17.50    17.80    18.00
+     50 m    36.60    37.30    37.70    38.40
+     75 m    56.40    57.40    57.60    59.10
+    100 m  1:16.20  1:17.50  1:17.50  1:19.85
+
+    ~ estimated, and never counted   ! doubtful, but used as recorded
+
+    """
+  with_sheet(text, () => {
+    expect run_command("sheet --results") == CommandResult { stdout }
+  })
+}

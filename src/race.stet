@@ -83,7 +83,8 @@ pub proof fn only_winners_have_no_gap(race: Race, lane: Size) {
 pub proof fn an_untimed_entry_gets_nothing(race: Race, lane: Size) {
   require lane < race.entries.size, every time in race.entries[lane].times { time is none }
 
-  claim race.lanes[lane] is none, race.outcomes[lane] is none, race.remark(lane) == "not timed"
+  claim race.lanes[lane] is none, race.outcomes[lane] is none
+  claim race.remark(lane) == (race.entries[lane].ruling?.remark(race.event) else "not timed")
 }
 
 pub fn Race.last_touch(self) -> Time {
@@ -107,13 +108,17 @@ pub spec fn Race.inside_record(self, lane: Int) -> Int? {
 
 // What to say beside a lane's result, if anything.
 pub fn Race.remark(self, lane: Size) -> Text {
-  claim (result == "not timed") == not @entries[lane].is_timed()
+  claim if @entries[lane].ruling is some(ruling) { result == ruling.remark(@event) }
+  claim (result == "not timed") == (@entries[lane].ruling is none and not @entries[lane].is_timed())
   claim (result == "finish not timed")
-    == (@entries[lane].is_timed() and @entries[lane].finish() is none)
+    == (@entries[lane].ruling is none
+      and @entries[lane].is_timed()
+      and @entries[lane].finish() is none)
   claim (result == "new club record")
     == (@inside_record(lane) is some(margin) and margin > 0 and @outcomes[lane]?.place == 1)
   claim (result == "equals the record") == (@inside_record(lane) == 0)
 
+  if @entries[lane].ruling is some(ruling) { return ruling.remark(@event) }
   if @lanes[lane] is none { return "not timed" }
   if @outcomes[lane] is none { return "finish not timed" }
   record = @record else return ""

@@ -38,7 +38,9 @@ fn finishing_order(race: Race) -> List<Int> {
   }
 
   var order = List.filled_by(race.lanes.size, lane => lane)
-  order.sort_by(lane => (race.outcomes[lane]?.place else Int.max_value()))
+  order.sort_by(
+    lane => (race.outcomes[lane]?.place else Int.max_value(), race.entries[lane].unplaced_rank())
+  )
   order
 }
 

@@ -25,7 +25,7 @@ pub spec fn Outcome.is_shown_as(self, place: Str, gap: Str) -> Bool {
   place == "{@place}" and gap == if @place == 1 { "" } else { "+{stopwatch.format(@behind)}" }
 }
 
-// Returns none if the finish wasn't recorded. The entrant is one of the field.
+// Returns none if the finish wasn't recorded, or doesn't count. The entrant is one of the field.
 pub fn outcome(field: [Entry], entrant: Entry) -> Outcome? {
   claim result?.place == place(field, entrant)
   claim is_earned(result, field, entrant)
@@ -38,7 +38,7 @@ pub fn outcome(field: [Entry], entrant: Entry) -> Outcome? {
 
 // Equal times share a place, and the next place is skipped, as in 1, 2, 2, 4.
 pub fn place(field: [Entry], entrant: Entry) -> Int? {
-  // Everyone with a recorded finish is placed, and nobody else.
+  // Everyone with a finish that counts is placed, and nobody else.
   claim (result is none) == (entrant.finish() is none)
 
   time = try entrant.finish()

@@ -1,6 +1,6 @@
 // Reads the coach's time sheet. README.md describes the format.
 import unicode
-import ./entry { Entry, Leg, Mistake, Takeover }
+import ./entry { Code, Entry, Leg, Mistake, Ruling, Takeover }
 import ./event { Count, Event, Pool, PoolSize, Stroke, Style, Unit }
 import ./stopwatch { Time }
 
@@ -143,6 +143,7 @@ fn read_entries(lines: [Line], race: Event) -> List<Entry> {
 
 fn read_team(team: Line, below: [Line], heat: Str, race: Event) -> Entry {
   if not race.is_relay() { fail team.mistake("a relay needs a line such as 'legs 4'") }
+  check_team_name(team)
   members = below.find_where(line => line.keyword != :swimmer) else below.size
   if members != race.legs {
     fail team.mistake("{team.rest} needs {race.legs} swimmers but has {members}")
@@ -151,9 +152,22 @@ fn read_team(team: Line, below: [Line], heat: Str, race: Event) -> Entry {
   read_entry(team.rest, team.number, heat, below[..members], race)
 }
 
+// A code that was taken for part of the name would leave the team its place.
+fn check_team_name(team: Line) {
+  words = team.rest.words().list()
+  for at in 1..words.size {
+    code = code_in(words[at]) else continue
+    if at == words.size - 1 or words[at - 1].ends_with(":") {
+      fail team.mistake(
+        "write {code.word} on the swimmer's own line, and not after the team's name"
+      )
+    }
+  }
+}
+
 // Reads a line for each leg.
 fn read_entry(name: Str, name_line: Int, heat: Str, lines: [Line], race: Event) -> Entry {
-  var legs = List<Leg>(), times = List<Time?>()
+  var legs = List<Leg>(), times = List<Time?>(), ruling: Ruling? = none
   for line in lines {
     (swimmer, words) = split_name(line)
     takeover = read_takeover(line, words[0])
@@ -163,15 +177,56 @@ fn read_entry(name: Str, name_line: Int, heat: Str, lines: [Line], race: Event) 
 
     legs.push(Leg { swimmer, line: line.number, takeover })
     first_time = if takeover is none { 0 } else { 1 }
-    times.append(read_times(line, words[first_time..], race.lengths_per_leg()))
+    (readings, own_ruling) = split_ruling(line, swimmer, words[first_time..])
+    if ruling is some(earlier) and own_ruling is not none {
+      fail line.mistake("{name} already has a {earlier.code.word}. Write just one word for a team")
+    }
+
+    ruling = ruling else own_ruling
+    times.append(read_times(line, readings, race.lengths_per_leg()))
   }
 
-  Entry { name, line: name_line, heat, legs, times }
+  Entry { name, line: name_line, heat, legs, times, ruling }
 }
+
+const punctuation = ascii_set("(),.:;")
+
+// Sees through punctuation, so that `DQ:` can be refused with advice.
+fn code_in(word: Str) -> Code? { Code.from_name(word.trim_chars(punctuation).lower_ascii()) }
+
+// Returns the words before any code, and the ruling that it begins.
+fn split_ruling(line: Line, swimmer: Str, words: [Str]) -> ([Str], Ruling?) {
+  for at, word in words {
+    code = code_in(word) else continue
+    if not word.equals_no_case_ascii(code.word) {
+      fail line.mistake("write {code.word} in place of '{word}'")
+    }
+
+    reason = words[at + 1..]
+    if are_times(reason) {
+      fail line.mistake("write any times before {code.word}, and only a reason in words after it")
+    }
+
+    return (words[..at], Ruling { code, swimmer, reason: reason.join(" ") })
+  }
+
+  (words, none)
+}
+
+// Whether the words are just walls' times, with or without a takeover.
+fn are_times(words: [Str]) -> Bool {
+  words.any(is_reading) and words.all(word => is_reading(word.trim_prefix("+").trim_prefix("-")))
+}
+
+fn is_reading(word: Str) -> Bool { word == "?" or stopwatch.parse(word) is not none }
 
 // A record has just its finishing time, or a time for each wall.
 fn read_record(line: Line, race: Event) -> Entry {
   (name, words) = split_name(line)
+  if words.filter_map(code_in).first() is some(code) {
+    fail line.mistake("a record can't have {code.word}. Write just its times")
+  }
+
   unknown = List.filled(if words.size == 1 { race.lengths - 1 } else { 0 }, "?"[..])
   times = read_times(line, unknown + words, race.lengths)
   legs = List.filled(race.legs, Leg { swimmer: name, line: line.number })

@@ -133,3 +133,42 @@ test "any sheet reads the same, with the same line numbers, however its lines en
   expect parse(mixed) == parse(lines.map(((line, _)) => line).join("\n"))
   expect refusal("{mixed}oops").0 == lines.size + 1
 }
+
+test "a DQ follows the times, in capitals or not, and the rest of the line is its reason" {
+  reason = each("", "false start", "15 m underwater", "-0.08", "turn 2: DNF at 14.5")
+  ada = parse("{fifty}swimmer Ada: 14 ? {each("DQ", "dq", "Dq")} {reason}").entries[0]
+  expect ada.times == [1400, none]
+  expect ada.ruling == Ruling { code: :dq, swimmer: "Ada", reason }
+}
+
+test "any swimmer's DQ counts for the team" {
+  rays = parse("{relay}team Rays\nswimmer Ada: 14 30 DQ\nswimmer Bo: 44 60").entries[0]
+  expect rays.times == [1400, 3000, 4400, 6000]
+  expect rays.ruling?.swimmer == "Ada"
+}
+
+test "a code is just text in a name, a heat or the title" {
+  team = each("DQ", "The DQ Club")
+  swimmers = "swimmer DQ: 14 30\nswimmer Bo DQ: 44 60"
+  sheet = parse("{relay}title DQ\nheat DQ\nrecord DQ: 59\nteam {team}\n{swimmers}")
+  expect sheet.entries[0].ruling is none
+}
+
+test "says what's wrong with a DQ" {
+  expect refusal("{fifty}swimmer Ada: 14 DQ")
+    == (3, "expected 2 times but found 1. Write ? for a missed wall")
+  for written in ["14 DQ 30", "DQ 14 30", "14 30 DQ ?", "14 30 DQ +0.3 1:02.50"] {
+    expect refusal("{fifty}swimmer Ada: {written}")
+      == (3, "write any times before DQ, and only a reason in words after it")
+  }
+
+  expect refusal("{fifty}swimmer Ada: 14 30 dq: late") == (3, "write DQ in place of 'dq:'")
+  expect refusal("{fifty}swimmer Ada: 14 30\nrecord Ida: 29 DQ")
+    == (4, "a record can't have DQ. Write just its times")
+  expect refusal("{relay}team Rays\nswimmer Ada: 14 30 DQ\nswimmer Bo: 44 60 DQ")
+    == (6, "Rays already has a DQ. Write just one word for a team")
+  for team in ["Rays DQ", "Rays (dq)", "Rays: DQ late"] {
+    expect refusal("{relay}team {team}\nswimmer Ada: 14 30\nswimmer Bo: 44 60")
+      == (4, "write DQ on the swimmer's own line, and not after the team's name")
+  }
+}

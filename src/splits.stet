@@ -81,7 +81,7 @@ pub fn complete(event: Event, entry: Entry) -> List<Split> {
 
   // A sound entry is only refused if its finish was missed, and the estimate runs off the clock.
   claim if is_sound(entry.times, entry.waits(event)) {
-    succeeds or (entry.finish() is none and fails Mistake(why) and runs_off_the_clock(why))
+    succeeds or (entry.missed_last_wall() and fails Mistake(why) and runs_off_the_clock(why))
   }
 
   stretches = pace.stretches(event, entry.times)

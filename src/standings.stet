@@ -79,8 +79,7 @@ spec fn Standing.belongs_below(self, above: Standing, number: Int, race: Race, t
   }
 }
 
-// Returns those who have finished, then those still swimming, then those whose finish was missed
-// or who weren't timed at all.
+// Returns those who have finished, then those still swimming, then those who get no place.
 pub fn at(race: Race, time: Time) -> List<Standing> {
   claim result.size == race.lanes.size
   claim every lane in 0..race.lanes.size {
@@ -167,6 +166,7 @@ fn sorted_groups(race: Race, time: Time) -> Groups {
 
   groups.placed.sort_by(((_, outcome)) => outcome.place)
   groups.swimming.sort_by(((_, distance)) => -distance)
+  groups.untimed.sort_by(lane => race.entries[lane].unplaced_rank())
   groups
 }
 

@@ -52,3 +52,10 @@ test "the last standings follow from the recorded finishes alone" (field: Field,
     expect row.status == expected
   }
 }
+
+test "a DQ leads until its last touch, and then counts in nobody's place or gap" {
+  race = fifty("swimmer Ada: 12 26 DQ\nswimmer Bo: 15 31\nswimmer Cy: 26 52\nswimmer Di: ? ?")
+  expect board(race, 1500)[..2] == ["1 Ada", "2 Bo+3.0"]
+  expect board(race, 2599)[0] == "1 Ada"
+  expect board(race, 2600) == ["1 Bo", "2 Cy+11.0", "– Di", "– Ada"]
+}
