@@ -11,7 +11,11 @@ pub data Leg { swimmer: Text, line: Int, takeover: Takeover? = none }
 // Why an entry is out of the result. They're listed in this order.
 pub table Code | word: Str {
   dq           | "DQ"
+  dnf          | "DNF"
+  dns          | "DNS"
 }
+
+pub fn Code.stops_short(self) -> Bool { self is :dnf | :dns }
 
 // `swimmer` is whose line it's on. `reason` is empty if none was given.
 pub data Ruling { code: Code, swimmer: Text, reason: Text }
@@ -20,13 +24,13 @@ pub fn Ruling.remark(self, event: Event) -> Text {
   claim result.starts_with(@code.word)
 
   var remark: Text = @code.word
-  if event.is_relay() { remark.add(" ({@swimmer})") }
+  if event.is_relay() and @code is not :dns { remark.add(" ({@swimmer})") }
   if not @reason.is_empty() { remark.add(": {@reason}") }
   remark
 }
 
-// `times` has the stopwatch's reading at each wall, or none where it was missed. `line` is where
-// the name is on the sheet.
+// `times` has the stopwatch's reading at each wall that was reached, or none where it was missed.
+// `line` is where the name is on the sheet.
 pub data Entry {
   name: Text,
   line: Int,
@@ -34,7 +38,7 @@ pub data Entry {
   legs: List<Leg>,
   times: List<Time?>,
   ruling: Ruling? = none,
-} where legs.size > 0 and times.size > 0
+} where legs.size > 0 and (times.size > 0 or ruling is not none)
 
 // The finishing time that counts toward the result.
 pub fn Entry.finish(self) -> Time? {
@@ -61,8 +65,13 @@ pub fn Entry.heat_label(self) -> Text {
   if @heat.to_u64() is none { @heat } else { "Heat {@heat}" }
 }
 
+// An entry has every wall and every leg, or else ends with the swimmer who stopped.
 pub fn Entry.fits(self, event: Event) -> Bool {
-  @times.size == event.lengths and @legs.size == event.legs
+  match @ruling?.code {
+    none | some(:dq) => @times.size == event.lengths and @legs.size == event.legs
+    some(:dnf) => @times.size < event.lengths and @legs.size == event.leg_of(@times.size) + 1
+    some(:dns) => @times.is_empty() and @legs.size == 1
+  }
 }
 
 pub fn Entry.leg_at(self, event: Event, length: Int) -> Leg { @legs[event.leg_of(length)] }

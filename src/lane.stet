@@ -14,7 +14,7 @@ pub type Lane {
 }
   claim is_faithful(@splits, @entry.times)
   claim blames_no_estimate(@doubts, @entry)
-  claim @crossings.size == @splits.size
+  claim @crossings.size == @splits.size > 0
   claim every wall in 0..@splits.size { @crossings[wall].touches() == @splits[wall].time }
   // Nobody leaves a wall before it has been touched.
   claim every wall in 1..@splits.size { @crossings[wall].leaves() >= @splits[wall - 1].time }
@@ -60,6 +60,8 @@ pub proof fn touches_at_the_recorded_time(lane: Lane, wall: Size, recorded: Time
 }
 
 pub fn Lane.last_wall(self) -> Int { @splits.size - 1 }
+
+// A DNF's last wall stands in for its finish.
 pub fn Lane.finish(self) -> Split { @splits[@last_wall()] }
 
 pub fn Lane.is_doubted(self, wall: Int) -> Bool { @has_doubt(wall, :touch) }

@@ -463,3 +463,166 @@ test "the fastest swimmer is disqualified, so the place and the record go to the
     expect run_command("sheet --results") == CommandResult { stdout }
   })
 }
+
+test "DQ, DNF and DNS are listed in that order, after the untimed" with scenarios {
+  text = """
+    pool 25m
+    lengths 4
+    stroke freestyle
+    heat 1
+    swimmer Zoe: dns ill
+    swimmer Tom: 13.71 30.02 DNF
+    swimmer Maya: 14.62 31.05 48.10 1:05.02 DQ 15 m underwater
+    swimmer Leo: ? ? ? ?
+    heat 2
+    swimmer Ben: Dnf lost goggles
+    swimmer Noor: ? ? ? ? DQ
+    swimmer Priya: 15.00 32.00 49.00 ?
+    swimmer Hana: 15.40 32.70 50.20 1:07.60
+    swimmer Sam: ? DNF
+    """
+  stdout = """
+    Race replay
+    100 m freestyle, 25 m pool
+
+    Place  Name   Heat      Time  Gap
+        1  Hana   2      1:07.60
+        -  Leo    1            ?       not timed
+        -  Priya  2     ~1:06.00       finish not timed
+        -  Maya   1      1:05.02       DQ: 15 m underwater
+        -  Noor   2            ?       DQ
+        -  Tom    1            -       DNF
+        -  Ben    2            -       DNF: lost goggles
+        -  Sam    2            -       DNF
+        -  Zoe    1            -       DNS: ill
+
+     Wall  Zoe    Tom     Maya  Leo  Ben  Noor     Priya     Hana  Sam
+     25 m    -  13.71    14.62    ?    -     ?     15.00    15.40    ?
+     50 m    -  30.02    31.05    ?    -     ?     32.00    32.70    -
+     75 m    -      -    48.10    ?    -     ?     49.00    50.20    -
+    100 m    -      -  1:05.02    ?    -     ?  ~1:06.00  1:07.60    -
+
+    ~ estimated, and never counted   ! doubtful, but used as recorded
+
+    """
+  stderr = not_timed(8, "Leo")
+  with_sheet(text, () => {
+    expect run_command("sheet --results") == CommandResult { stdout, stderr }
+  })
+}
+
+test "a swimmer's word counts for the team, and an early takeover alone doesn't" with scenarios {
+  text = """
+    pool 25m
+    lengths 4
+    stroke freestyle
+    legs 2
+    record Rec: 1:00.50
+    heat 1
+    team Eels
+    swimmer Ida: DNS
+    team Rays
+    swimmer Elena: 14.10 30.00
+    swimmer Noor: -0.08 44.00 59.90 DQ early takeover
+    team Sharks
+    swimmer Maya: 14.62 31.05
+    swimmer Tom: -0.05 45.40 1:01.75
+    heat 2
+    team Marlins
+    swimmer Zoe: 15.00 32.00
+    swimmer Sam: +0.30 47.00 DNF
+    team Seals
+    swimmer Grace: 15.20 32.40
+    swimmer Ben: +0.41 DNF cramp
+    """
+  stdout = """
+    Race replay
+    2 × 50 m freestyle relay, 25 m pool
+    Club record 1:00.50, Rec
+
+    Place  Name     Heat     Time  Gap
+        1  Sharks   1     1:01.75
+        -  Rays     1       59.90       DQ (Noor): early takeover
+        -  Marlins  2           -       DNF (Sam)
+        -  Seals    2           -       DNF (Ben): cramp
+        -  Eels     1           -       DNS
+
+     Wall  Eels   Rays   Sharks  Marlins  Seals
+     25 m     -  14.10    14.62    15.00  15.20
+     50 m     -  30.00    31.05    32.00  32.40
+     75 m     -  44.00    45.40    47.00      -
+    100 m     -  59.90  1:01.75        -      -
+
+    ~ estimated, and never counted   ! doubtful, but used as recorded
+
+    """
+  stderr = "race-replay: line 11: check Noor: left 0.08 before the touch\n"
+    + "race-replay: line 14: check Tom: left 0.05 before the touch\n"
+  with_sheet(text, () => {
+    expect run_command("sheet --results") == CommandResult { stdout, stderr }
+  })
+}
+
+test "estimates and doubts cover just the walls that were reached" with scenarios {
+  text = """
+    pool 25m
+    lengths 8
+    stroke freestyle
+    heat 1
+    swimmer Tom: 15.00 32.00 ? 1:06.00 1:23.00 ? DNF
+    swimmer Leo: 16.00 34.00 1:02.00 1:10.00 1:28.00 DNF
+    swimmer Maya: 14.00 30.00 46.00 1:02.00 1:18.00 1:34.00 1:50.00 ? DQ
+    """
+  stdout = """
+    Race replay
+    200 m freestyle, 25 m pool
+
+    Place  Name  Heat      Time  Gap
+        -  Maya  1     ~2:06.00       DQ
+        -  Tom   1            -       DNF
+        -  Leo   1            -       DNF
+
+     Wall       Tom       Leo      Maya
+     25 m     15.00     16.00     14.00
+     50 m     32.00     34.00     30.00
+     75 m    ~49.00  1:02.00!     46.00
+    100 m   1:06.00   1:10.00   1:02.00
+    125 m   1:23.00   1:28.00   1:18.00
+    150 m  ~1:40.00         -   1:34.00
+    175 m         -         -   1:50.00
+    200 m         -         -  ~2:06.00
+
+    ~ estimated, and never counted   ! doubtful, but used as recorded
+
+    """
+  stderr =
+    "race-replay: line 6: check Leo: 1:02.00 at 75 m looks too late for the walls on either side\n"
+  with_sheet(text, () => {
+    expect run_command("sheet --results") == CommandResult { stdout, stderr }
+  })
+}
+
+test "a misused word refuses the sheet, and so do words with no recorded time" with scenarios {
+  (lines, message) = each(
+    (
+      "lengths 2\nswimmer Maya: 14.62 31.05 DQ\nswimmer Tom: 13.71 30.02 DNF",
+      "4: DNF needs fewer than 2 times. Write it for whoever stopped, after the walls they reached",
+    ),
+    (
+      "lengths 4\nswimmer Maya: 14.62 31.05 DNF\nswimmer Tom: 13.71 30.02 DNF ? 1:03.00",
+      "4: write any times before DNF, and only a reason in words after it",
+    ),
+    (
+      "lengths 4\nlegs 2\nteam Rays\nswimmer Elena: 14.10 30 DQ false start\nswimmer Noor: 44 DNF",
+      "6: Rays already has a DQ. Write just one word for a team",
+    ),
+    (
+      "lengths 2\nswimmer Maya: ? ? DQ\nswimmer Zoe: DNS",
+      "3: Maya has no recorded time to estimate from",
+    ),
+  )
+  with_sheet("pool 25m\n{lines}", () => {
+    expect run_command("sheet --results")
+      == CommandResult { exit_code: 1, stderr: "race-replay: line {message}\n" }
+  })
+}

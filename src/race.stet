@@ -18,13 +18,14 @@ pub type Race {
   pub readonly record: Lane?,
 }
   claim @lanes.size == @entries.size and @outcomes.size == @entries.size
+  claim every entry in @entries { entry.fits(@event) }
   // A swim is rebuilt for each entry that has a recorded time, and for no other.
   claim every at, entry in @entries {
     if entry.is_timed() { @lanes[at]?.entry == entry } else { @lanes[at] is none }
   }
   claim every swim in @lanes {
     if swim is some(lane) {
-      lane.splits.size == @event.lengths
+      lane.splits.size == lane.entry.times.size
         and catches_impossible_speeds(lane.doubts, lane.entry, @event.pool)
     }
   }

@@ -48,7 +48,7 @@ spec fn shows_result(row: [Text], race: Race, index: Int) -> Bool {
   entry = race.entries.get(index) else return false
   [place, name, _, time, gap, remark] = row else return false
   name == entry.name
-    and time == (race.lanes[index]?.label(entry.times.size - 1) else "?")
+    and shows_wall(time, race, index, race.event.lengths - 1)
     and remark == race.remark(index)
     and match race.outcomes[index] {
       some(outcome) => outcome.is_shown_as(place, gap)
@@ -60,7 +60,7 @@ fn result_row(race: Race, index: Size) -> List<Text> {
   claim shows_result(result, race, index)
 
   entry = race.entries[index]
-  time = wall_label(race.lanes[index], race.event.lengths - 1)
+  time = wall_label(race, index, race.event.lengths - 1)
   proof only_winners_have_no_gap(race, index)
   (place, gap): (Text, Text) = match race.outcomes[index] {
     some(outcome) => ("{outcome.place}", outcome.gap_label())
@@ -79,9 +79,25 @@ fn splits_table(race: Race) -> Text {
 }
 
 fn split_row(race: Race, wall: Size) -> List<Text> {
-  claim every at, lane in race.lanes { result.get(at + 1) == (lane?.label(wall) else "?") }
+  claim every index in 0..race.lanes.size {
+    result.get(index + 1) is some(cell) and shows_wall(cell, race, index, wall)
+  }
 
-  [race.event.wall_name(wall)] + race.lanes.map(lane => wall_label(lane, wall))
+  [race.event.wall_name(wall)]
+    + List.filled_by(race.lanes.size, index => wall_label(race, index, wall))
 }
 
-fn wall_label(lane: Lane?, wall: Size) -> Text { lane?.label(wall) else "?" }
+// Nobody is given a time, or even a ?, at a wall that they didn't reach.
+spec fn shows_wall(cell: Str, race: Race, index: Int, wall: Size) -> Bool {
+  entry = race.entries.get(index) else return false
+  if wall < entry.times.size {
+    cell == (race.lanes[index]?.label(wall) else "?")
+  } else {
+    cell == "-"
+  }
+}
+
+fn wall_label(race: Race, index: Int, wall: Size) -> Text {
+  if wall >= race.entries[index].times.size { return "-" }
+  race.lanes[index]?.label(wall) else "?"
+}

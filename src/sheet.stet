@@ -131,8 +131,9 @@ fn read_entries(lines: [Line], race: Event) -> List<Entry> {
       :swimmer if race.is_relay() => fail line.mistake("a relay swimmer goes below a 'team' line")
       :swimmer => entries.push(read_entry(split_name(line).0, line.number, heat, [line], race))
       :team => {
-        entries.push(read_team(line, lines[next..], heat, race))
-        next += race.legs
+        team = read_team(line, lines[next..], heat, race)
+        next += team.legs.size
+        entries.push(team)
       }
       :title | :pool | :lengths | :legs | :stroke | :record => {}
     }
@@ -145,11 +146,16 @@ fn read_team(team: Line, below: [Line], heat: Str, race: Event) -> Entry {
   if not race.is_relay() { fail team.mistake("a relay needs a line such as 'legs 4'") }
   check_team_name(team)
   members = below.find_where(line => line.keyword != :swimmer) else below.size
-  if members != race.legs {
+  if members != race.legs and not below[..members].first_items(race.legs).any(stops_short) {
     fail team.mistake("{team.rest} needs {race.legs} swimmers but has {members}")
   }
 
   read_entry(team.rest, team.number, heat, below[..members], race)
+}
+
+fn stops_short(swimmer: Line) -> Bool {
+  after_name = swimmer.rest.cut_text(": ").1 else return false
+  after_name.words().filter_map(code_in).first() is some(code) and code.stops_short()
 }
 
 // A code that was taken for part of the name would leave the team its place.
@@ -175,18 +181,37 @@ fn read_entry(name: Str, name_line: Int, heat: Str, lines: [Line], race: Event) 
       fail line.mistake("only a relay's later swimmers have a takeover time")
     }
 
-    legs.push(Leg { swimmer, line: line.number, takeover })
     first_time = if takeover is none { 0 } else { 1 }
     (readings, own_ruling) = split_ruling(line, swimmer, words[first_time..])
-    if ruling is some(earlier) and own_ruling is not none {
-      fail line.mistake("{name} already has a {earlier.code.word}. Write just one word for a team")
-    }
-
+    if not legs.is_empty() { check_later_leg(line, name, ruling?.code, own_ruling?.code) }
+    times.append(read_times(line, readings, race.lengths_per_leg(), own_ruling?.code))
     ruling = ruling else own_ruling
-    times.append(read_times(line, readings, race.lengths_per_leg()))
+
+    // A takeover with no wall after it is ignored.
+    legs.push(Leg {
+      swimmer,
+      line: line.number,
+      takeover: if readings.is_empty() { none } else { takeover },
+    })
   }
 
   Entry { name, line: name_line, heat, legs, times, ruling }
+}
+
+fn check_later_leg(line: Line, team: Str, earlier: Code?, own: Code?) {
+  if earlier is some(code) {
+    if code.stops_short() {
+      fail line.mistake("{team} already has a {code.word}. List no more swimmers after it")
+    }
+
+    if own is not none {
+      fail line.mistake("{team} already has a {code.word}. Write just one word for a team")
+    }
+  }
+
+  if own == :dns {
+    fail line.mistake("only a team's first swimmer can be DNS. Write DNF")
+  }
 }
 
 const punctuation = ascii_set("(),.:;")
@@ -251,18 +276,30 @@ fn split_name(line: Line) -> (Str, List<Str>) {
   fail line.mistake("expected a name, a colon, a space and the times, as in 'Ada: 14.20 30.10'")
 }
 
-fn read_times(line: Line, words: [Str], walls: Int) -> List<Time?> {
+// `code` is the one that follows the times, if any does.
+fn read_times(line: Line, words: [Str], walls: Int, code: Code? = none) -> List<Time?> {
   var times = List<Time?>()
   for word in words {
     times.push(if word == "?" { none } else { read_time(line, word) })
   }
 
-  if times.size != walls {
-    expected = walls.with_noun("time", "times")
-    fail line.mistake("expected {expected} but found {times.size}. Write ? for a missed wall")
-  }
-
+  if miscount(times.size, walls, code) is some(message) { fail line.mistake(message) }
   times
+}
+
+fn miscount(found: Int, walls: Int, code: Code?) -> Text? {
+  all = walls.with_noun("time", "times")
+  match code {
+    some(:dns) if found > 0 =>
+      "DNS can't follow a time or ?. Write DNS alone, or DNF if they started"
+    some(:dnf) if found >= walls =>
+      "DNF needs fewer than {all}. Write it for whoever stopped, after the walls they reached"
+    some(:dq) if found < walls =>
+      "DQ needs {all}. Write ? for a missed wall, or DNF if they stopped"
+    some(:dq) | none if found != walls =>
+      "expected {all} but found {found}. Write ? for a missed wall"
+    else => none
+  }
 }
 
 fn read_time(line: Line, word: Str) -> Time {

@@ -156,7 +156,8 @@ test "a code is just text in a name, a heat or the title" {
 
 test "says what's wrong with a DQ" {
   expect refusal("{fifty}swimmer Ada: 14 DQ")
-    == (3, "expected 2 times but found 1. Write ? for a missed wall")
+    == (3, "DQ needs 2 times. Write ? for a missed wall, or DNF if they stopped")
+  expect refusal("{fifty}swimmer Ada: 14 30 46 DQ").1.starts_with("expected 2 times but found 3")
   for written in ["14 DQ 30", "DQ 14 30", "14 30 DQ ?", "14 30 DQ +0.3 1:02.50"] {
     expect refusal("{fifty}swimmer Ada: {written}")
       == (3, "write any times before DQ, and only a reason in words after it")
@@ -171,4 +172,54 @@ test "says what's wrong with a DQ" {
     expect refusal("{relay}team {team}\nswimmer Ada: 14 30\nswimmer Bo: 44 60")
       == (4, "write DQ on the swimmer's own line, and not after the team's name")
   }
+}
+
+test "a DNF has just the walls that it reached, and a DNS has none" {
+  entries = parse("{fifty}swimmer Ada: 14 DNF\nswimmer Bo: dnf cramp\nswimmer Cy: Dns ill").entries
+  expect entries.map(one => one.times.size) == [1, 0, 0]
+  expect entries.map(one => one.ruling?.code) == [:dnf, :dnf, :dns]
+}
+
+test "a team ends with the swimmer who stopped, whose takeover needs a wall after it" {
+  sheet = parse(
+    relay + """
+      team Eels
+      swimmer Ada: DNS
+      team Cods
+      swimmer Bo: 14 DNF
+      team Rays
+      swimmer Cy: 15 31
+      swimmer Di: -0.50 DNF
+      team Seals
+      swimmer Ed: 15 31
+      swimmer Flo: -0.50 ? DNF
+      """
+  )
+
+  expect sheet.entries.map(team => (team.legs.size, team.times.size))
+    == [(1, 0), (1, 1), (2, 2), (2, 3)]
+  expect sheet.entries[2..].map(team => team.legs[1].takeover) == [none, :before_touch(50)]
+}
+
+test "says what's wrong with a DNF or a DNS" {
+  expect refusal("{fifty}swimmer Ada: {each("14", "?")} DNS")
+    == (3, "DNS can't follow a time or ?. Write DNS alone, or DNF if they started")
+
+  rays = "{relay}team Rays\nswimmer Ada:"
+  expect refusal("{rays} 14 30 DNF")
+    == (
+      5,
+      "DNF needs fewer than 2 times. Write it for whoever stopped, after the walls they reached",
+    )
+  expect refusal("{rays} 14 30\nswimmer Bo: DNS")
+    == (6, "only a team's first swimmer can be DNS. Write DNF")
+  expect refusal("{rays} 14 DNF\nswimmer Bo: 44 60")
+    == (6, "Rays already has a DNF. List no more swimmers after it")
+  expect refusal("{rays} DNS\nswimmer Bo: DNS")
+    == (6, "Rays already has a DNS. List no more swimmers after it")
+  expect refusal("{rays} 14 30\nswimmer Bo: DNF\nswimmer Cy: 44 60").0 == 7
+  expect refusal("{rays} 14 30\nswimmer Bo: 44 60\nswimmer Cy: DNF")
+    == (4, "Rays needs 2 swimmers but has 3")
+  expect refusal("{rays} 14 30 DQ not DNF") == (4, "Rays needs 2 swimmers but has 1")
+  expect refusal("{rays} +0.3 DNF").1.starts_with("only a relay's later swimmers")
 }

@@ -29,6 +29,13 @@ test "a missed change of stroke goes by the swimmer's own pace in each stroke" {
   expect splits[3] == Split { time: 7400, is_estimate: true }
 }
 
+test "a medley that stops early keeps its strokes where the whole event has them" {
+  // The third length is backstroke, which is slower than the butterfly before it.
+  medley = Event { ..freestyle(8), style: :medley }
+  expect complete(medley, swimmer([2700, 5724, none])).map(split => split.time)
+    == [2700, 5724, 8888]
+}
+
 test "times that nobody could have swum are refused" {
   expect labels([1400, each(1399, 1400)]) fails Mistake { line: some(3), .. }
   expect labels([0, 1400]) fails Mistake { line: some(3), .. }

@@ -171,7 +171,7 @@ fn sorted_groups(race: Race, time: Time) -> Groups {
 }
 
 fn chase(lane: Lane, leader: Lane, place: Int, time: Time) -> Live {
-  proved require lane.splits.size == leader.splits.size
+  proved require lane.distance(time) <= leader.distance(time)
   claim result.place == place, result.is_true_to(lane, leader, time)
 
   leader_was_here = leader.time_to_reach(lane.distance(time))

@@ -59,3 +59,12 @@ test "a DQ leads until its last touch, and then counts in nobody's place or gap"
   expect board(race, 2599)[0] == "1 Ada"
   expect board(race, 2600) == ["1 Bo", "2 Cy+11.0", "– Di", "– Ada"]
 }
+
+test "a DNF is in the standings until its last touch, and a DNS never is" {
+  race = fifty("swimmer Di: DNS\nswimmer Ada: 12 DNF\nswimmer Bo: 15 31\nswimmer Cy: 40 DNF")
+  expect board(race, 0) == ["1 Ada", "1 Bo", "1 Cy", "– Di"]
+  expect board(race, 1199)[0] == "1 Ada"
+  expect at(race, 1200).map(row => row.status.place_label()) == ["1", "2", "–", "–"]
+  expect board(race, 3999) == ["1 Bo", "2 Cy+24.9", "– Ada", "– Di"]
+  expect board(race, 4000) == ["1 Bo", "– Ada", "– Cy", "– Di"]
+}
