@@ -24,6 +24,7 @@ const wall_right = 860
 const time_right = 960
 const gap_right = 1070
 const remark_left = 1094
+const ruling_left = 984  // A DQ, DNF or DNS has no gap, so its remark takes that column too.
 
 pub fn height(race: Race) -> Int { heading_height + race.lanes.size * row_height }
 
@@ -105,10 +106,23 @@ fn draw_row(race: Race, index: Int, row: Row, playback: Playback) -> Html {
 
 // A remark appears at the finish, or is always there if the entry wasn't timed.
 fn remark(race: Race, index: Int, playback: Playback) -> Html {
+  text = remark_text(race, index)
+  lane = race.lanes[index] else return text
+  playback.toggle(false, [lane.finish().time], text)
+}
+
+fn remark_text(race: Race, index: Int) -> Html {
   words = race.remark(index)
-  lane = race.lanes[index] else return drawing.text(remark_left, baseline, words, :quiet)
-  style: drawing.Style = if lane.finish().is_estimate { :estimate } else { :record }
-  playback.toggle(false, [lane.finish().time], drawing.text(remark_left, baseline, words, style))
+  if race.entries[index].ruling is not none {
+    return drawing.name(ruling_left, baseline, words, width - margin, :strong)
+  }
+
+  style: drawing.Style = match race.lanes[index] {
+    some(lane) => if lane.finish().is_estimate { :estimate } else { :record }
+    none => :quiet
+  }
+
+  drawing.text(remark_left, baseline, words, style)
 }
 
 // A block in the strip for each wall that's been touched, and the latest wall's distance and time.

@@ -58,3 +58,16 @@ test "names in capitals are shortened in the replay, and whole in the printed re
   expect render(race, 1.0).count(">{shown}<") == 1
   expect report.render(race).count("ALEXANDRA MONTGOMERY-HOWARD") == 2
 }
+
+test "a long remark keeps its word in the replay, and is whole in the printed result" {
+  reason = "left the block before her teammate had touched"
+  race = fifty("legs 2\nteam Rays\nswimmer Ada: 14\nswimmer Bo: 29 DQ {reason}")
+  expect render(race, 1.0).contains(">DQ (Bo): left the block before her t…<")
+  expect report.render(race).contains("DQ (Bo): {reason}\n")
+}
+
+test "a reason can't break the picture or send codes to the terminal" {
+  race = fifty("swimmer Ada: 14 DNF <script>\u{1B}[8m")
+  expect render(race, 1.0).contains(">DNF: &lt;script&gt;\u{FFFD}[8m<")
+  expect report.render(race).contains("DNF: <script>\u{FFFD}[8m")
+}

@@ -26,6 +26,7 @@ pub fn render(race: Race, playback: Playback) -> Html {
       parts.add(swimmer(race.event, lane, index, playback))
     }
 
+    parts.add(ruling_sign(race, index, playback))
     view.add("<g class='lane' transform='translate(0 {middle_of(index)})'>{parts}</g>\n")
   }
 
@@ -130,6 +131,19 @@ fn swimmer(event: Event, lane: Lane, index: Int, playback: Playback) -> Html {
       stroke-linecap='round' stroke-linejoin='round'>{pose}{mark}</g>
     """
   playback.move(:x, path(lane), playback.move(:facing, turns(lane), body))
+}
+
+// A DQ, DNF or DNS appears at the last touch, or is always there if the entry wasn't timed. It's in
+// the middle of the pool, since by then the swimmer is resting at a wall.
+fn ruling_sign(race: Race, index: Int, playback: Playback) -> Html {
+  ruling = race.entries[index].ruling else return ""
+  x = left_wall + span / 2
+  sign: Html = """
+    <rect class='sign' x='{x - 32}' y='-13' width='64' height='26' rx='5' fill='#c62f35'/>
+    {drawing.text(x, 5, ruling.code.word, :strong, :middle)}
+    """
+  lane = race.lanes[index] else return sign
+  playback.toggle(false, [lane.finish().time], sign)
 }
 
 // The line is where the record holder's fingertips would be. Its arrow shows which way it's going,

@@ -87,3 +87,11 @@ test "the record's line has a ~ just while it heads for a missed wall" (laps: La
     start = split.time
   }
 }
+
+test "a lane shows its word from the last touch, even an estimated one" {
+  race = fifty("swimmer Ada: 12.5 ? DQ late\nswimmer Bo: 14 DNF")
+  display = Display(render(race, Playback { finish: 2650, speed: 1.0 }).xml(), 1.0)
+  expect [1399, 1400, 2649, 2650].map(
+    time => display.at(time).filter(text => text.starts_with("D")).join(" ")
+  ) == ["", "DNF", "DNF", "DQ DNF"]
+}
