@@ -20,7 +20,7 @@ test "a slide ends before the next begins" {
 
 test "the board's SVG shows each lane's own standing and latest time" (meet: Meet, tenths: Tenths) {
   // Short lengths keep the number of updates small.
-  var sprint = copy meet
+  var sprint = each(meet, meet.without_codes())
   for edit team in sprint.teams {
     for edit lap in team.laps { lap.duration = lap.duration % 100 + 1 }
   }

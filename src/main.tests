@@ -130,9 +130,12 @@ test "any sound sheet is accepted, and its recorded times are printed unchanged"
   rows = report.render(meet.race()).split_text("\n\n").list()[2].lines()[1..]
   for lane, team in meet.teams {
     cells = rows.map(row => row.words().list()[2 + lane])
-    for wall, time in team.times(meet.event()) {
-      expect (cells[wall] == "?") == team.is_untimed
-      expect cells[wall].starts_with("~") == (time is none and not team.is_untimed)
+    times = team.times(meet.event())
+    is_timed = team.is_timed(meet.event())
+    expect cells[times.size..].all(cell => cell == "-")
+    for wall, time in times {
+      expect (cells[wall] == "?") == not is_timed
+      expect cells[wall].starts_with("~") == (time is none and is_timed)
       expect stopwatch.parse(cells[wall].trim_suffix("!")) == time
     }
   }
@@ -360,18 +363,20 @@ fn printed_tables(race: Race) -> (List<Text>, List<List<Text>>) {
   (rows, columns)
 }
 
-test "untimed entries get nothing, and change nothing for anyone else" (meet: Meet, midway: u16) {
+test "untimed entries get nothing, and change nothing for anyone else" (gala: Meet, midway: u16) {
+  meet = each(gala, gala.without_codes())
   everyone = sheet.parse(meet.text())
-  timed =
-    List.filled_by(meet.teams.size, lane => lane).filter(lane => not meet.teams[lane].is_untimed)
+  timed = List
+    .filled_by(meet.teams.size, lane => lane)
+    .filter(lane => meet.teams[lane].is_timed(meet.event()))
   race = Race(everyone)
   without = Race(sheet.Sheet { ..everyone, entries: timed.map(lane => everyone.entries[lane]) })
 
   (rows, columns) = printed_tables(race)
-  timed_rows = rows.filter(row => not row.ends_with("? not timed"))
+  timed_rows = rows.filter(row => timed.any(lane => row.contains(" Lane{lane} ")))
   expect (timed_rows, timed.map(lane => columns[lane])) == printed_tables(without)
   for lane, team in meet.teams {
-    expect rows.has("- Lane{lane} ? not timed") == team.is_untimed
+    expect rows.has("- Lane{lane} ? not timed") == (team.is_untimed and team.code is none)
   }
 
   moments = standings.moments(race)
@@ -390,7 +395,7 @@ test "untimed entries get nothing, and change nothing for anyone else" (meet: Me
 }
 
 test "the final board is in the order of the printed result" (meet: Meet) {
-  race = meet.race()
+  race = each(meet, meet.without_codes()).race()
   expect standings.at(race, race.last_touch()).map(row => race.entries[row.lane].name)
     == printed_tables(race).0.map(row => "{row.words().list()[1]}")
 }
@@ -625,4 +630,37 @@ test "a misused word refuses the sheet, and so do words with no recorded time" w
     expect run_command("sheet --results")
       == CommandResult { exit_code: 1, stderr: "race-replay: line {message}\n" }
   })
+}
+
+test "a DQ, DNF or DNS is listed last with no place, and changes nobody else's row" (meet: Meet) {
+  rows = printed_tables(meet.race()).0
+  others = meet.teams.filter(team => team.code is none)
+  finish = meet.event().lengths - 1
+  var below = List<Text>()
+  for word in ["DQ", "DNF", "DNS"] {
+    for lane, team in meet.teams {
+      if team.code?.word != word { continue }
+      swimmer = if meet.legs > 1 and word != "DNS" { " (Lane{lane})" } else { "" }
+      time = if word == "DQ" { splits_without_dq(meet, lane)[finish] } else { "-" }
+      below.push("- Lane{lane} {time} {word}{swimmer}")
+    }
+  }
+
+  expect rows[others.size..] == below
+
+  // The others can only race by themselves if one of them was timed.
+  if others.all(team => team.is_untimed) { return }
+  everyone = sheet.parse(meet.text())
+  entries = everyone.entries.filter(entry => entry.ruling is none)
+  expect rows[..others.size] == printed_tables(Race(sheet.Sheet { ..everyone, entries })).0
+}
+
+fn splits_without_dq(meet: Meet, lane: Int) -> List<Text> {
+  printed_tables(Race(sheet.parse(meet.text().replace(" dq", "")))).1[lane]
+}
+
+test "a DQ changes no split or mark, its own included" (meet: Meet) {
+  for lane, splits in printed_tables(meet.race()).1 {
+    expect splits == splits_without_dq(meet, lane)
+  }
 }

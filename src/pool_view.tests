@@ -41,6 +41,11 @@ fn expect_true_motion(race: Race, speed: F64) {
         previous = left
       }
     }
+
+    // From then on, they rest at the last wall that they reached.
+    for time in [lane.finish().time + 1, (lane.finish().time + finish) / 2, finish + 1] {
+      expect to_go(track, lane.entry.times.size - 1, time) == 0.0
+    }
   }
 }
 

@@ -1,5 +1,5 @@
 // Builds the values that several modules' tests need.
-import ./entry { Entry, Leg, Takeover }
+import ./entry { Code, Entry, Leg, Takeover }
 import ./event { Count, Event, Pool, Style }
 import ./race { Race }
 import ./sheet
@@ -40,8 +40,19 @@ pub data Meet {
   record: Team?,
 }
 
-pub data Team { laps: [Lap; 12], takeovers: [Offset?; 4], is_untimed: Bool }
-pub type Teams = List<Team> where 1 <= it.size <= 6, it.any(team => not team.is_untimed)
+// `bad_length` picks the length in which a DQ or a DNF happened.
+pub data Team {
+  laps: [Lap; 12],
+  takeovers: [Offset?; 4],
+  is_untimed: Bool,
+  code: Code?,
+  bad_length: u8,
+}
+
+// Somebody has a recorded time, whatever the event is.
+pub type Teams = List<Team>
+  where 1 <= it.size <= 6, it.any(team => not team.is_untimed and team.code is none | some(:dq))
+
 pub type LegCount = Int where 1 <= it <= 4
 pub type LegSize = Int where 1 <= it <= 3
 pub type Offset = Int where -100 <= it <= 3000
@@ -58,8 +69,32 @@ pub fn Team.takeover(self, leg: Int) -> Takeover? {
   if offset < 0 { :before_touch(-offset) } else { :after_touch(offset) }
 }
 
+// The leg whose line has the team's code.
+pub fn Team.bad_leg(self, event: Event) -> Int {
+  if @code == :dns {
+    0
+  } else {
+    Int(@bad_length) % event.lengths / (event.lengths / event.legs)
+  }
+}
+
+pub fn Team.legs(self, event: Event) -> Int {
+  if @code is none | some(:dq) { event.legs } else { @bad_leg(event) + 1 }
+}
+
+pub fn Team.is_timed(self, event: Event) -> Bool { @times(event).any(time => time is not none) }
+
+// Just the walls that were reached.
+pub fn Team.times(self, event: Event) -> List<Time?> {
+  match @code {
+    none | some(:dq) => @whole_swim(event)
+    some(:dnf) => @whole_swim(event)[..Int(@bad_length) % event.lengths]
+    some(:dns) => []
+  }
+}
+
 // The finish is always recorded for a record, or if a timed team missed every other wall.
-pub fn Team.times(self, event: Event, is_record: Bool = false) -> List<Time?> {
+pub fn Team.whole_swim(self, event: Event, is_record: Bool = false) -> List<Time?> {
   if @is_untimed and not is_record { return List.filled(event.lengths, none) }
 
   var laps = copy @laps[..event.lengths]
@@ -92,19 +127,29 @@ pub fn Meet.text(self) -> Text {
     if event.is_relay() { lines.push("team Lane{lane}") }
     times = team.times(event)
     size = event.lengths / event.legs
-    for leg in 0..event.legs {
+    for leg in 0..team.legs(event) {
       takeover: Text = match team.takeover(leg) {
         some(:after_touch(delay)) => "+{hundredths(delay)}"
         some(:before_touch(lead)) => "-{hundredths(lead)}"
         none => ""
       }
 
-      lines.push("swimmer Lane{lane}: {takeover} {written(times[leg * size..(leg + 1) * size])}")
+      walls = written(times[leg * size..].first_items(size))
+      word = if leg == team.bad_leg(event) and team.code is some(code) { code.name } else { "" }
+      lines.push("swimmer Lane{lane}: {takeover} {walls} {word}")
     }
   }
 
-  if @record is some(team) { lines.push("record Ida: {written(team.times(event, true))}") }
+  if @record is some(team) {
+    lines.push("record Ida: {written(team.whole_swim(event, true))}")
+  }
+
   lines.join("\n")
 }
 
 pub fn Meet.race(self) -> Race { Race(sheet.parse(@text())) }
+
+// Codes leave a generated meet few finishers, so tests of the result also try it without them.
+pub fn Meet.without_codes(self) -> Meet {
+  Meet { ..self, teams: @teams.map(team => Team { ..team, code: none }) }
+}

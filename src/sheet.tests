@@ -100,10 +100,14 @@ test "any sheet reads back as it was written" (meet: Meet) {
   sheet = parse(meet.text())
   expect sheet.event == meet.event()
   expect sheet.entries.map(entry => entry.times) == meet.teams.map(team => team.times(sheet.event))
-  expect sheet.record?.times == meet.record.map(team => team.times(sheet.event, is_record: true))
+  expect sheet.record?.times
+    == meet.record.map(team => team.whole_swim(sheet.event, is_record: true))
   for lane, entry in sheet.entries {
-    expect entry.legs.map(leg => leg.takeover)
-      == List.filled_by(sheet.event.legs, leg => meet.teams[lane].takeover(leg))
+    team = meet.teams[lane]
+    expect entry.ruling?.code == team.code
+    expect entry.legs.map(leg => leg.takeover) == List.filled_by(team.legs(sheet.event), leg => {
+      if leg * sheet.event.lengths_per_leg() < entry.times.size { team.takeover(leg) } else { none }
+    })
   }
 }
 
