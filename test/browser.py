@@ -53,6 +53,36 @@ RELAY_WALLS = [
 # The wait on the block, by lane and length.
 RELAY_WAITS = {(0, 2): 50, (1, 2): 2000}
 
+GALA = """
+pool 25m
+lengths 4
+legs 2
+record Otters: 53.00
+team Eels
+swimmer Ada: DNS ill
+team Seals
+swimmer Bo: 13.00 28.00
+swimmer Cy: +9.00 DNF cramp
+team Rays
+swimmer Di: 12.50 26.50 DQ false start
+swimmer Ed: 39.00 52.90
+team Cods
+swimmer Flo: 12.50 26.50
+swimmer Gus: ? DNF
+team Sharks
+swimmer Hal: 14.50 31.05
+swimmer Ida: 45.50 1:02.00
+"""
+
+# The Cods' 3900 is an estimate, and so are the record's first three.
+GALA_WALLS = [
+    [1300, 2800],
+    [1250, 2650, 3900, 5290],
+    [1250, 2650, 3900],
+    [1450, 3105, 4550, 6200],
+    [1250, 2650, 3900, 5300],
+]
+
 # In pixels. A swimmer covers about half a pixel in a hundredth.
 PRECISION = 0.02
 
@@ -101,6 +131,8 @@ document.body.textContent = JSON.stringify({
   tips, left: pool.x, right: pool.x + pool.width,
   waiting: rowsAt(-100 * speed).map(row => reading(row, ' ')),
   live: board(3105.5), final: board(end + 100 * speed),
+  blocks: rowsAt(end + 100 * speed).map(row => all(':scope > g > rect', row).filter(isLit).length),
+  remarks: rowsAt(end + 100 * speed).map(row => reading(row, '|').split('|').at(-1)),
   livePool: poolside(3105.5), finalPool: poolside(end + 100 * speed),
 });
 """
@@ -126,6 +158,9 @@ def check(sheet, speed, lanes, waits, **readings):
             scale = 1 if len(swim) > 1000 else 2
             a, b, c, d = (swim[time // scale] for time in [60, 110, 800, 850])
             assert a - b > 1.5 * (c - d), f"{where}: no surge"
+
+        resting = [tips[lane] for tips in seen["tips"][touch:]]
+        assert all(abs(x - wall) < PRECISION for x in resting), f"{where}: left the last wall"
 
     for name, expected in readings.items():
         assert seen[name] == expected, f"speed {speed}, {name}: {seen[name]}"
@@ -153,3 +188,20 @@ for speed in [0.1, 4]:
             "4 Cods Heat 2",
         ],
     )
+
+check(
+    GALA, 1, GALA_WALLS, {},
+    waiting=["2 Seals", "3 Rays", "4 Cods", "5 Sharks", "1 Eels DNS: ill"],
+    live=["31.0", "1 Rays", "~1 Cods", "3 Sharks +4.5", "– Seals", "– Eels"],
+    livePool=[
+        "1 Eels DNS", "2 Seals Cy 28.00 DNF", "3 Rays Ed 26.50", "4 Cods Gus 26.50 (outlined)",
+        "5 Sharks Ida 31.05",
+    ],
+    final=["FINAL", "1 Sharks", "– Rays", "– Seals", "– Cods", "– Eels"],
+    blocks=[4, 4, 2, 3, 0],
+    remarks=["1:02.00", "DQ (Di): false start", "DNF (Cy): cramp", "DNF (Gus)", "DNS: ill"],
+    finalPool=[
+        "1 Eels DNS", "2 Seals Cy 28.00 DNF", "3 Rays Ed 52.90 DQ",
+        "4 Cods Gus DNF ~39.00 (outlined)", "5 Sharks Ida 1:02.00",
+    ],
+)

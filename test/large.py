@@ -19,14 +19,19 @@ def check(swimmers, lengths, seconds_per_length):
         missed += times.count("?")
         lines.append(f"swimmer <S&{swimmer}>: {' '.join(times)}")
     lines.append(f"swimmer Untimed: {' '.join('?' * lengths)}")
+    steady = [str((wall + 1) * seconds_per_length) for wall in range(lengths)]
+    lines.append(f"swimmer Disqualified: {' '.join(steady)} DQ {'<why&> ' * 10_000}")
+    lines.append(f"swimmer Stopped: {' '.join(steady[:-1])} DNF")
+    lines.append("swimmer Absent: DNS")
     Path("sheet").write_text("\n".join(lines))
 
     command = [os.environ["PROGRAM"], "sheet"]
     subprocess.run([*command, "-o", "race.svg"], check=True)
-    assert len(ElementTree.parse("race.svg").findall(".//*[@class='lane']")) == swimmers + 1
+    assert len(ElementTree.parse("race.svg").findall(".//*[@class='lane']")) == swimmers + 4
     splits = subprocess.check_output([*command, "--results"], text=True).split("\n\n")[2]
     assert splits.count("~") == missed
     assert splits.count("?") == lengths
+    assert splits.count("-") == 1 + lengths
 
 
 check(swimmers=100, lengths=60, seconds_per_length=20)  # A whole club swims 1500 m.
