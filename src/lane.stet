@@ -129,6 +129,11 @@ pub proof fn reaches_each_wall_on_time(lane: Lane, wall: Size, recorded: Time, t
   claim (lane.distance(time) >= (wall + 1) * whole) == (time >= recorded)
 }
 
+pub proof fn stops_at_the_last_wall_reached(lane: Lane, time: Time) {
+  claim lane.splits.size == lane.entry.times.size
+  claim lane.distance(time) <= lane.entry.times.size * whole
+}
+
 // The first time at which the swimmer has gone this far.
 pub fn Lane.time_to_reach(self, distance: Int) -> Time {
   claim if distance <= @splits.size * whole { @distance(result) >= distance }

@@ -88,6 +88,30 @@ pub proof fn an_untimed_entry_gets_nothing(race: Race, lane: Size) {
   claim race.remark(lane) == (race.entries[lane].ruling?.remark(race.event) else "not timed")
 }
 
+pub proof fn a_ruling_gets_no_place_or_record(race: Race, lane: Size) {
+  require lane < race.entries.size, race.entries[lane].ruling is not none
+
+  claim race.outcomes[lane] is none
+  claim every feat: results.Feat { race.remark(lane) != feat.text }
+}
+
+// `without` is the same race with the entry in lane `ruled_out` deleted from the sheet.
+pub proof fn a_ruling_changes_no_other_result(
+  race: Race,
+  without: Race,
+  ruled_out: Size,
+  lane: Size,
+) {
+  require ruled_out < race.entries.size, race.entries[ruled_out].ruling is not none
+  require without.entries == race.entries[..ruled_out] + race.entries[ruled_out + 1..]
+  require without.event == race.event, without.record?.entry == race.record?.entry
+  require lane < without.entries.size
+
+  spec same = if lane < ruled_out { lane } else { lane + 1 }
+  claim race.outcomes[same] == without.outcomes[lane]
+  claim race.remark(same) == without.remark(lane)
+}
+
 pub fn Race.last_touch(self) -> Time {
   @lanes.filter_map(lane => lane?.finish().time).max() else panic("somebody was timed")
 }

@@ -30,7 +30,7 @@ fn result_rows(race: Race) -> List<List<Text>> {
 fn finishing_order(race: Race) -> List<Int> {
   claim is_permutation(result, range_list(0, race.lanes.size))
 
-  // Nobody with a place is listed below a worse place, or below a missed finish.
+  // Nobody with a place is listed below a worse place, or below anyone with no place.
   claim every position in 1..result.size {
     if race.outcomes[result[position]] is some(below) {
       race.outcomes[result[position - 1]] is some(above) and above.place <= below.place
