@@ -386,7 +386,7 @@ test "untimed entries get nothing, and change nothing for anyone else" (gala: Me
     for row in standings.at(race, time) {
       match timed.find(row.lane) {
         some(lane) => others.push(Standing { ..row, lane })
-        none => expect row.status is :untimed
+        none => expect row.status is :unplaced
       }
     }
 

@@ -8,7 +8,7 @@ import ./stopwatch { Time }
 // rests on an estimated time.
 pub data Live { place: Int, behind: Time, is_place_a_guess: Bool, is_gap_a_guess: Bool }
 
-pub type Status = swimming(Live) | placed(Outcome) | untimed
+pub type Status = swimming(Live) | placed(Outcome) | unplaced
 pub data Standing { lane: Int, status: Status }
 
 pub fn Status.place_label(self) -> Text {
@@ -18,7 +18,7 @@ pub fn Status.place_label(self) -> Text {
   match self {
     :swimming(live) => "{mark(live.is_place_a_guess)}{live.place}"
     :placed(outcome) => "{outcome.place}"
-    :untimed => "–"
+    :unplaced => "–"
   }
 }
 
@@ -31,7 +31,7 @@ pub fn Status.gap_label(self) -> Text {
     :swimming(live) if live.place == 1 => ""
     :swimming(live) => "{mark(live.is_gap_a_guess)}+{stopwatch.format_tenths(live.behind)}"
     :placed(outcome) => outcome.gap_label()
-    :untimed => ""
+    :unplaced => ""
   }
 }
 
@@ -43,13 +43,13 @@ fn mark(is_guess: Bool) -> Str {
 // An entry with no recorded time never has a place or a gap.
 spec fn Standing.is_true_to(self, race: Race, leading_lane: Int, time: Time) -> Bool {
   swim = race.lanes.get(@lane) else return false
-  lane = swim else return @status is :untimed
+  lane = swim else return @status is :unplaced
   match @status {
     :swimming(live) => time < lane.finish().time
       and race.lanes.get(leading_lane) is some(some(leader))
       and live.is_true_to(lane, leader, time)
     :placed(outcome) => time >= lane.finish().time and race.outcomes[@lane] == outcome
-    :untimed => time >= lane.finish().time and race.outcomes[@lane] is none
+    :unplaced => time >= lane.finish().time and race.outcomes[@lane] is none
   }
 }
 
@@ -65,7 +65,7 @@ spec fn Live.is_true_to(self, lane: Lane, leader: Lane, time: Time) -> Bool {
 
 // Nobody is below a row that they're beating. A live place is the row's number, unless it's a tie.
 spec fn Standing.belongs_below(self, above: Standing, number: Int, race: Race, time: Time) -> Bool {
-  if @status is :untimed { return true }
+  if @status is :unplaced { return true }
 
   some(some(lane)) = race.lanes.get(@lane) else return false
   some(some(rival)) = race.lanes.get(above.lane) else return false
@@ -90,7 +90,7 @@ pub fn at(race: Race, time: Time) -> List<Standing> {
   claim if result.first()?.status is some(:swimming(live)) { live.place == 1 }
   claim every n in 1..result.size { result[n].belongs_below(result[n - 1], n + 1, race, time) }
 
-  Groups { placed, swimming, untimed } = sorted_groups(race, time)
+  Groups { placed, swimming, unplaced } = sorted_groups(race, time)
   var rows = placed.map(((lane, outcome)) => Standing { lane, status: :placed(outcome) }), place = 0
   for rank, (lane, distance) in swimming {
     invariant rows.size == placed.size + rank
@@ -109,20 +109,20 @@ pub fn at(race: Race, time: Time) -> List<Standing> {
     rows.push(Standing { lane, status: :swimming(chase(swimmer, leader, place, time)) })
   }
 
-  rows + untimed.map(lane => Standing { lane, status: :untimed })
+  rows + unplaced.map(lane => Standing { lane, status: :unplaced })
 }
 
 // The lanes at one moment. Those that are placed have their outcomes, and swimmers their distances.
-type Groups { placed: List<(Size, Outcome)>, swimming: List<(Size, Int)>, untimed: List<Size> }
+type Groups { placed: List<(Size, Outcome)>, swimming: List<(Size, Int)>, unplaced: List<Size> }
 
 // Each of the first `count` lanes is in its own group, and no others are there.
 spec fn Groups.holds(self, race: Race, count: Int, time: Time) -> Bool {
   count <= race.lanes.size
-    and @placed.size + @swimming.size + @untimed.size == count
+    and @placed.size + @swimming.size + @unplaced.size == count
     and (every lane in 0..count {
       (any one in @placed { one.0 == lane })
         or (any one in @swimming { one.0 == lane })
-        or (any one in @untimed { one == lane })
+        or (any one in @unplaced { one == lane })
     })
     and (every (lane, outcome) in @placed {
       lane < count
@@ -136,7 +136,7 @@ spec fn Groups.holds(self, race: Race, count: Int, time: Time) -> Bool {
         and time < swim.finish().time
         and distance == swim.distance(time)
     })
-    and (every lane in @untimed {
+    and (every lane in @unplaced {
       lane < count
         and (if race.lanes[lane] is some(swim) { time >= swim.finish().time })
         and race.outcomes[lane] is none
@@ -151,7 +151,7 @@ fn sorted_groups(race: Race, time: Time) -> Groups {
 
   claim every n in 1..result.swimming.size { result.swimming[n - 1].1 >= result.swimming[n].1 }
 
-  var groups = Groups { placed: [], swimming: [], untimed: [] }
+  var groups = Groups { placed: [], swimming: [], unplaced: [] }
   for index, swim in race.lanes {
     invariant groups.holds(race, index, time)
 
@@ -160,13 +160,13 @@ fn sorted_groups(race: Race, time: Time) -> Groups {
     } else if race.outcomes[index] is some(outcome) {
       groups.placed.push((index, outcome))
     } else {
-      groups.untimed.push(index)
+      groups.unplaced.push(index)
     }
   }
 
   groups.placed.sort_by(((_, outcome)) => outcome.place)
   groups.swimming.sort_by(((_, distance)) => -distance)
-  groups.untimed.sort_by(lane => race.entries[lane].unplaced_rank())
+  groups.unplaced.sort_by(lane => race.entries[lane].unplaced_rank())
   groups
 }
 

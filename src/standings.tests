@@ -46,7 +46,7 @@ test "the last standings follow from the recorded finishes alone" (field: Field,
         place: 1 + (recorded.find(time) else panic("it's there")),
         behind: time - recorded[0],
       })
-      none => :untimed
+      none => :unplaced
     }
 
     expect row.status == expected
