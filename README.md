@@ -5,9 +5,9 @@ Rebuilds a swimming race from the stopwatch times at each wall, so that swimmers
     stet build -o tmp/race-replay
     tmp/race-replay examples/heats.txt -o tmp/heats.svg    # open this in a browser
     tmp/race-replay examples/relay.txt --speed 4 > tmp/relay.svg
-    tmp/race-replay examples/heats.txt --results           # the result and splits as text
+    tmp/race-replay examples/gala.txt --results            # the result and splits as text
 
-Untimed entries and doubtful times are listed on standard error. The exit code is 1 for a mistake in the sheet, 2 for a wrong command or an unreadable file, and 3 if the output couldn't be written.
+Doubtful times, and untimed entries with no DQ, DNF or DNS, are listed on standard error. The exit code is 1 for a mistake in the sheet, 2 for a wrong command or an unreadable file, and 3 if the output couldn't be written.
 
 ## The time sheet
 
@@ -51,22 +51,41 @@ A mistake at a change that makes only one side odd, because it's small or a near
 
 A recorded length runs from touch to touch, and includes any takeover. So a slow takeover can get the times after it marked, even if they're right.
 
+## Disqualified, did not finish, did not start
+
+A `swimmer` line may have one of three words after its times, in capitals or not. The rest of the line is an optional reason, which can't be just times and `?`. examples/gala.txt has all three.
+
+    swimmer Maya: 14.62 31.05 48.10 1:05.02 DQ one-handed touch
+    swimmer Tom:  13.71 30.02 DNF
+    swimmer Zoe:  DNS ill
+
+- `DQ` follows a time or `?` for every wall of that line.
+- `DNF` follows one for each wall reached: fewer than all, perhaps none.
+- `DNS` follows no times.
+
+In a relay, the word goes on that swimmer's line, and counts for the team. A team has one word at most, and `DNS` only on its first swimmer. After `DNF` or `DNS`, it lists no more swimmers. A takeover with no wall after it is ignored.
+
+These entries get no place, gap or record. They're listed last, as DQ, then DNF, then DNS, each in the sheet's order, with a remark such as `DNS: ill` or `DQ (Noor): early takeover` in place of any other. A DQ keeps its time and splits. A DNF or DNS has `-` for its time, and for each wall not reached. Estimates and doubts cover the walls reached, with the last standing in for the finish.
+
+In the replay, each races in the live standings until its last touch, and rests at that wall. Its lane then shows the word, and its row drops below everyone with a place and shows the remark, shortened with `…` if it's long. One with no recorded time has no swimmer drawn, and shows all that from the start.
+
 ## What's proved, and what's tested
 
 The proofs begin once the sheet has been read, and are about runs that don't crash.
 
-**Accepting times.** Proved: a sheet is accepted if somebody has a recorded time, and some swim fits the times and takeovers of each timed entry and of the record. Each wall, estimated or not, then comes after the one before and after any takeover. The exception is a missed finish, which can be refused for running past 24 hours. That it's only refused then is tested.
+**Accepting times.** Proved: a sheet is accepted if somebody has a recorded time, and some swim fits the times and takeovers of each timed entry and of the record. Each wall, estimated or not, then comes after the one before and after any takeover. The exception is a missed finish (or a DNF's missed last wall), which can be refused for running past 24 hours. That it's only refused then is tested.
 
-**Motion.** Proved: the fitted motion reaches each wall at exactly the recorded time and no sooner, and never goes backward. The same holds of the keyframes of a swimmer's path, and each spline's handles are in order, which keeps it from turning back. Writing those numbers into the SVG is only tested, as are the surge, turning around and the record line's offset to the fingertips.
+**Motion.** Proved: the fitted motion reaches each wall at exactly the recorded time and no sooner, and never goes backward or beyond the last wall reached. The same holds of the keyframes of a swimmer's path, and each spline's handles are in order, which keeps it from turning back. Writing those numbers into the SVG is only tested, as are the surge, turning around, resting at the last wall and the record line's offset to the fingertips.
 
 **The result.** Proved:
-- Equal finishing times share a place, and a faster time gets a better place. A final gap is the exact difference from the fastest recorded finish.
+- A DQ, DNF or DNS gets no place or record. Everyone else has the place, gap and remark that they'd have if it were deleted from the sheet. A wall that it didn't reach is `-`, and so is a DNF's or DNS's time.
+- Among the others, equal finishing times share a place, and a faster time gets a better place. A final gap is the exact difference from their fastest recorded finish.
 - A missed finish gets no place, changes nobody else's final place or gap, and never breaks or equals the record.
-- The same goes for an entry with no recorded time. No swim is rebuilt for it, its time and splits are `?`, and its remark is `not timed`.
+- The same goes for an entry with no recorded time. No swim is rebuilt for it, each wall that it reached is `?`, and its remark is `not timed` unless it's a DQ, DNF or DNS.
 - The rows for `--results` have each lane once, in order of place, with its own place, time and gap.
 
 **The standings.** Proved, whenever the board is updated:
-- Each lane has one row. A finisher's place and gap read as they do in the result. An untimed entry never has a place or a gap, and is below everyone who has a place.
+- Each lane has one row. A finisher's place and gap read as they do in the result. An untimed entry never has a place or a gap, and is below everyone who has a place. The same goes for a DQ or DNF from its last touch.
 - Those still swimming are placed by how far they've gone, and a gap is how long ago the leader got that far.
 - A live place begins with `~` exactly when that swimmer's position rests on a missed wall. A live gap does when theirs does, or the leader's did at that spot.
 
@@ -80,6 +99,6 @@ Those last two take the program's word for what looks odd, what's believable and
 
 **Names.** Proved: by the program's own measure, a name fits the room that it's given. It's whole if that fits, and otherwise ends with `…`. The measure and the room are only tested, in Chromium, with made-up names in several scripts and two fonts.
 
-**Also only tested:** reading the sheet with any line endings, that the others' splits, marks and live standings are the same with or without an untimed entry, the order of the rows that have no place, how good the estimates are, writing a time's digits, doubtful takeovers, the warnings on standard error, and laying the rows and labels out as text or SVG. Generated sheets of every kind are read, printed and played back from the SVG's text, at any speed in tenths. Chromium plays heats and a relay at two speeds each, and the swimmers are measured at every hundredth of a second.
+**Also only tested:** reading the sheet with any line endings, where DQ, DNF and DNS may go, the wording of their remarks, that a DQ's splits and marks are the same without the word, that the others' splits, marks and live standings are the same with or without an untimed entry, the order of the rows that have no place, how good the estimates are, writing a time's digits, doubtful takeovers, the warnings on standard error, and laying the rows and labels out as text or SVG. Generated sheets of every kind are read, printed and played back from the SVG's text, at any speed in tenths. Chromium plays heats and a relay at two speeds each and a gala at one, and the swimmers are measured at every hundredth of a second. It also measures that a DQ, DNF or DNS and its remark cover no swimmer, name or time.
 
-**Checked on every run:** that each entry has a time or `?` for each wall and a swimmer for each leg, and that each animation's times are in order.
+**Checked on every run:** that each entry has a time or `?` for each wall and a swimmer for each leg, as far as any DNF or DNS, and that each animation's times are in order.

@@ -79,7 +79,7 @@ pub fn complete(event: Event, entry: Entry) -> List<Split> {
   claim if succeeds { is_faithful(result, entry.times) }
   claim if succeeds { is_swimmable(result, entry.waits(event), 0) }
 
-  // A sound entry is only refused if its finish was missed, and the estimate runs off the clock.
+  // A sound entry is only refused if its last wall was missed, and is estimated off the clock.
   claim if is_sound(entry.times, entry.waits(event)) {
     succeeds or (entry.missed_last_wall() and fails Mistake(why) and runs_off_the_clock(why))
   }
