@@ -1,7 +1,7 @@
 # Notes
 
 ## Open questions about the spec
-- Is `team Rays DQ` a misplaced word or a name? It's refused, since the team would otherwise take a place. So is `team Rays: DQ late`. Anywhere else in a name, a heat, the title or a reason, the three words are just text.
+- Should a leg that begins or ends at a missed wall be placed by `--legs`? The ticket places every leg by the splits of `--results`, but those include estimates, and rule 5 outranks it. So the leg's time is shown with `~`, and has no place or gap. One missed change leaves two swimmers unplaced.
 
 ## Rules that must always hold
 1. A swimmer touches each wall at exactly the time that I recorded.
@@ -17,16 +17,19 @@
 11. A name never covers a time or its mark.
 12. A DQ, DNF or DNS never gets a final place or a record, and changes nobody else's final place, gap or remark.
 13. Nobody is given a time at a wall they didn't reach, or drawn beyond the last one they did.
+14. A placed team's leg times add up exactly to its time in the result.
 
 ## Other rules
 - Times have at most two decimals and are under 24 hours. A pool is 1 to 1000 m or yd long, and `--speed` is 0.1 to 100.
 - A sheet is refused if a swimmer's times don't increase, nobody has a recorded time (the record doesn't count), the recorded times leave no room for a takeover, or a missed finish would be estimated at 24 hours or more. Each length needs at least a hundredth. `--out` can't be the sheet.
 - Relay legs of different distances can't be entered.
 - In every rule about estimates and doubts, a DNF's last wall stands in for the finish.
+- `team Rays DQ` and `team Rays: DQ late` are refused. Anywhere else in a name, a heat, the title or a reason, the three words are just text.
 - A word with punctuation, such as `DQ:`, is refused. So is a reason that's a takeover and times, as in `DNF +0.30 47.00`, but a signed number alone is a reason, as in `DQ -0.08`.
 - A takeover on an entry's first swimmer is refused, even with no wall after it. A DQ or DNF with no recorded time has its takeovers ignored, as any untimed team does.
 - A relay swimmer who stopped before their first wall is still named beside the pool, from their teammate's touch.
 - A lane shows its DQ, DNF or DNS in the middle of the pool. On the board, that remark begins in the gap's column.
+- `--legs` with `--results` is refused before the sheet is read. A mistake in the sheet is reported before `--legs` is refused for needing a relay, and that refusal comes with no warnings.
 - The heading gives the pool's exact size. The event and the walls are named to the nearest whole meter or yard, so three lengths of 33.33 m are 100 m.
 - Lanes are in the sheet's order. After a tie the next place is skipped, as in 1, 2, 2, 4.
 - An estimate follows the median pace of the three timed stretches on each side, allowing for the dive and the stroke. It prefers the same swimmer's lengths in the same stroke, and otherwise uses other strokes or teammates. The two stretches beside a time that looks too late or too early count at the pace of both together, unless one has a takeover of over 2 s. If a takeover is over 2 s, or would use up the whole of an estimated length, it's set aside first, and only the swimming is estimated.
