@@ -1,4 +1,4 @@
-// Decides the result. This module sees only entries, so no estimate can reach it.
+// Decides places and gaps. The result comes from entries alone, so no estimate can reach it.
 import ./entry { Entry }
 import ./stopwatch { Time }
 
@@ -30,19 +30,27 @@ pub fn outcome(field: [Entry], entrant: Entry) -> Outcome? {
   claim result?.place == place(field, entrant)
   claim is_earned(result, field, entrant)
 
-  time = try entrant.finish()
-  best =
-    field.filter_map(rival => rival.finish()).min() else panic("the entrant isn't in the field")
-  Outcome { place: try place(field, entrant), behind: time - best }
+  outcome_among(finishes(field), try entrant.finish())
 }
 
-// Equal times share a place, and the next place is skipped, as in 1, 2, 2, 4.
 pub fn place(field: [Entry], entrant: Entry) -> Int? {
   // Everyone with a finish that counts is placed, and nobody else.
   claim (result is none) == (entrant.finish() is none)
 
-  time = try entrant.finish()
-  1 + field.count(rival => rival.finish() is some(theirs) and theirs < time)
+  place_among(finishes(field), try entrant.finish())
+}
+
+fn finishes(field: [Entry]) -> List<Time?> { field.map(entrant => entrant.finish()) }
+
+// `times` has none for each time that doesn't count, and `time` is one of those that do.
+pub fn outcome_among(times: [Time?], time: Time) -> Outcome {
+  best = times.filter_map(rival => rival).min() else panic("the time isn't in the field")
+  Outcome { place: place_among(times, time), behind: time - best }
+}
+
+// Equal times share a place, and the next place is skipped, as in 1, 2, 2, 4.
+fn place_among(times: [Time?], time: Time) -> Int {
+  1 + times.count(rival => rival is some(theirs) and theirs < time)
 }
 
 pub table Feat  | text: Str {
