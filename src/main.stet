@@ -20,7 +20,8 @@ data Options {
   out: cli.File?,      // save to this file (default: standard output)
   speed: Speed = 1.0,  // play N times faster than life
   results: Bool,       // write the result and the splits as text instead
-}
+  legs: Bool,          // write each relay swimmer's own time and place as text instead
+} where not (legs and results), "--legs and --results can't be used together"
 
 Options is cli.Cli {
   sheet as "SHEET", out as "-o --out FILE", speed as "--speed N"
@@ -39,10 +40,21 @@ fn main() -> u8 {
   }
 
   race = Race(sheet.parse(text)) catch mistake { return stop(bad_sheet, describe(mistake)) }
+  if options.legs and not race.event.is_relay() {
+    return stop(bad_command, "--legs needs a relay, and this sheet isn't one")
+  }
+
   warn_of_untimed_entries(race)
   warn_of_doubts(race)
 
-  output = if options.results { report.render(race) } else { picture.render(race, options.speed) }
+  output = if options.results {
+    report.render(race)
+  } else if options.legs {
+    report.render_legs(race)
+  } else {
+    picture.render(race, options.speed)
+  }
+
   io.save_or_print(options.out?.path(), add => add(output)) catch e {
     return stop(lost_output, "{e}")
   }

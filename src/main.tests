@@ -664,3 +664,317 @@ test "a DQ changes no split or mark, its own included" (meet: Meet) {
     expect splits == splits_without_dq(meet, lane)
   }
 }
+
+fn expect_legs(text: Str, stdout: Str) {
+  with_sheet(text, () => {
+    expect run_command("sheet --legs") == CommandResult { stdout }
+  })
+}
+
+test "--legs gives each relay swimmer their own time, place and gap" with scenarios {
+  text = """
+    pool 25m
+    lengths 4
+    stroke freestyle
+    legs 2
+    heat 1
+    team Sharks
+    swimmer Maya: 14.62 31.05
+    swimmer Tom: +0.34 45.10 1:01.25
+    heat 1
+    team Rays
+    swimmer Ida: 15.00 31.80
+    swimmer Sam: -0.02 45.80 1:01.70
+    """
+  stdout = """
+    Race replay
+    2 × 50 m freestyle relay, 25 m pool
+
+    Leg  Place  Swimmer  Team     Time    Gap
+      1      1  Maya     Sharks  31.05
+      1      2  Ida      Rays    31.80  +0.75
+      2      1  Sam      Rays    29.90
+      2      2  Tom      Sharks  30.20  +0.30
+
+    ~ estimated, and never counted   ! doubtful, but used as recorded
+
+    """
+  expect_legs(text, stdout)
+}
+
+test "legs from all heats are placed together, and ties are in the sheet's order" with scenarios {
+  text = """
+    pool 25m
+    lengths 4
+    stroke freestyle
+    legs 2
+    heat 1
+    team Rays
+    swimmer Ida: 15.00 31.80
+    swimmer Sam: 45.90 1:02.00
+    heat 1
+    team Pike
+    swimmer Bo: 15.40 32.50
+    swimmer Lena: 47.20 1:03.90
+    heat 2
+    team Sharks
+    swimmer Maya: 14.62 31.05
+    swimmer Tom: 45.10 1:01.25
+    heat 2
+    team Eels
+    swimmer Ana: 15.10 31.80
+    swimmer Kit: 46.20 1:02.01
+    """
+  stdout = """
+    Race replay
+    2 × 50 m freestyle relay, 25 m pool
+
+    Leg  Place  Swimmer  Team     Time    Gap
+      1      1  Maya     Sharks  31.05
+      1      2  Ida      Rays    31.80  +0.75
+      1      2  Ana      Eels    31.80  +0.75
+      1      4  Bo       Pike    32.50  +1.45
+      2      1  Sam      Rays    30.20
+      2      1  Tom      Sharks  30.20
+      2      3  Kit      Eels    30.21  +0.01
+      2      4  Lena     Pike    31.40  +1.20
+
+    ~ estimated, and never counted   ! doubtful, but used as recorded
+
+    """
+  expect_legs(text, stdout)
+}
+
+test "the record is in the heading of --legs, and has no row" with scenarios {
+  text = """
+    pool 25m
+    lengths 8
+    stroke medley
+    legs 4
+    record Rec: 2:09.50
+    heat 1
+    team Sharks
+    swimmer Maya: 16.42 33.90
+    swimmer Noor: +0.30 51.10 1:11.25
+    swimmer Tom: +0.25 1:25.60 1:42.20
+    swimmer Ben: +0.41 1:56.02 2:10.95
+    heat 2
+    team Marlins
+    swimmer Hana: 16.95 34.88
+    swimmer Elena: +0.22 52.30 1:12.61
+    swimmer Priya: 1:26.25 1:42.30
+    swimmer Jo: +0.18 1:54.85 2:09.10
+    """
+  stdout = """
+    Race replay
+    4 × 50 m medley relay, 25 m pool
+    Club record 2:09.50, Rec
+
+    Leg  Place  Swimmer  Team      Time    Gap
+      1      1  Maya     Sharks   33.90
+      1      2  Hana     Marlins  34.88  +0.98
+      2      1  Noor     Sharks   37.35
+      2      2  Elena    Marlins  37.73  +0.38
+      3      1  Priya    Marlins  29.69
+      3      2  Tom      Sharks   30.95  +1.26
+      4      1  Jo       Marlins  26.80
+      4      2  Ben      Sharks   28.75  +1.95
+
+    ~ estimated, and never counted   ! doubtful, but used as recorded
+
+    """
+  expect_legs(text, stdout)
+}
+
+test "a leg's time and gap can be over a minute" with scenarios {
+  text = """
+    pool 50m
+    lengths 4
+    stroke freestyle
+    legs 2
+    heat 1
+    team Juniors
+    swimmer Kit: 58.00 2:02.50
+    swimmer Bo: 2:35.00 3:11.25
+    heat 1
+    team Seniors
+    swimmer Maya: 28.40 59.90
+    swimmer Tom: +0.28 1:28.20 1:59.90
+    """
+  stdout = """
+    Race replay
+    2 × 100 m freestyle relay, 50 m pool
+
+    Leg  Place  Swimmer  Team        Time       Gap
+      1      1  Maya     Seniors    59.90
+      1      2  Kit      Juniors  2:02.50  +1:02.60
+      2      1  Tom      Seniors  1:00.00
+      2      2  Bo       Juniors  1:08.75     +8.75
+
+    ~ estimated, and never counted   ! doubtful, but used as recorded
+
+    """
+  expect_legs(text, stdout)
+}
+
+test "swimmers of a DQ, DNF or DNS team come last, and keep a completed leg's time" with scenarios {
+  text = """
+    pool 25m
+    lengths 6
+    stroke freestyle
+    legs 3
+    heat 1
+    team Eels
+    swimmer Zoe: DNS ill
+    heat 1
+    team Rays
+    swimmer Ida: 14.10 29.90
+    swimmer Sam: +0.30 44.30 DNF cramp
+    heat 1
+    team Sharks
+    swimmer Maya: 14.62 31.05
+    swimmer Noor: 45.10 1:01.25 DQ early takeover
+    swimmer Tom: 1:15.20 1:31.00
+    heat 2
+    team Pike
+    swimmer Bo: 15.40 32.50
+    swimmer Lena: 47.20 1:03.90
+    swimmer Jo: 1:18.50 1:35.00
+    heat 2
+    team Marlins
+    swimmer Hana: 15.00 31.80
+    swimmer Elena: 46.90 1:03.80
+    swimmer Priya: 1:18.10 1:34.25
+    """
+  stdout = """
+    Race replay
+    3 × 50 m freestyle relay, 25 m pool
+
+    Leg  Place  Swimmer  Team      Time    Gap
+      1      1  Hana     Marlins  31.80
+      1      2  Bo       Pike     32.50  +0.70
+      1      -  Zoe      Eels         -
+      1      -  Ida      Rays     29.90
+      1      -  Maya     Sharks   31.05
+      2      1  Lena     Pike     31.40
+      2      2  Elena    Marlins  32.00  +0.60
+      2      -  Sam      Rays         -
+      2      -  Noor     Sharks   30.20
+      3      1  Priya    Marlins  30.45
+      3      2  Jo       Pike     31.10  +0.65
+      3      -  Tom      Sharks   29.75
+
+    ~ estimated, and never counted   ! doubtful, but used as recorded
+
+    """
+  expect_legs(text, stdout)
+}
+
+test "a leg has no winner if every team is out" with scenarios {
+  text = """
+    pool 25m
+    lengths 2
+    stroke freestyle
+    legs 2
+    heat 1
+    team Sharks
+    swimmer Maya: 14.62
+    swimmer Tom: 29.10 DQ
+    heat 1
+    team Rays
+    swimmer Ida: 14.20
+    swimmer Sam: DNF
+    """
+  stdout = """
+    Race replay
+    2 × 25 m freestyle relay, 25 m pool
+
+    Leg  Place  Swimmer  Team     Time  Gap
+      1      -  Maya     Sharks  14.62
+      1      -  Ida      Rays    14.20
+      2      -  Tom      Sharks  14.48
+      2      -  Sam      Rays        -
+
+    ~ estimated, and never counted   ! doubtful, but used as recorded
+
+    """
+  expect_legs(text, stdout)
+}
+
+test "--legs needs a relay, and the earlier output is kept" with scenarios {
+  stderr = "race-replay: --legs needs a relay, and this sheet isn't one\n"
+  maya = "pool 25m\nlengths 4\nswimmer Maya: 14.62 31.05 48.10 1:05.02\n"
+  with_sheet(each("{maya}", "{maya}legs 1", "{heats}"), () => {
+    expect run_command("sheet --legs") == CommandResult { exit_code: 2, stderr }
+    expect run_command("sheet --legs -o saved") == CommandResult { exit_code: 2, stderr }
+    expect read_file("saved") == "earlier"
+  })
+}
+
+test "--legs can't be given with --results" with scenarios {
+  stderr = "race-replay: --legs and --results can't be used together (see --help)\n"
+  command = each("sheet --legs --results", "missing --results --legs")
+  with_sheet(sharks(), () => {
+    expect run_command(command) == CommandResult { exit_code: 2, stderr }
+  })
+}
+
+test "--legs marks estimated, doubtful and untimed legs, and warns as --results does"
+    with scenarios {
+  others = """
+    team Rays
+    swimmer Ida: 13.00 ?
+    swimmer Sam: 41.00 56.00
+    swimmer Bo: 1:09.00 1:24.00
+    swimmer Jo: 1:37.00 1:52.00
+    team Eels
+    swimmer Ana: ? ?
+    swimmer Kit: ? ?
+    swimmer Zoe: ? ?
+    swimmer Ben: ? ?
+    """
+  stdout = """
+    Race replay
+    4 × 50 m freestyle relay, 25 m pool
+    Club record 2:00.00, Otters
+
+    Leg  Place  Swimmer  Team      Time    Gap
+      1      1  Maya     Sharks   31.00
+      1      -  Ida      Rays    ~27.58
+      1      -  Ana      Eels         ?
+      2      1  Tom      Sharks  41.00!
+      2      -  Sam      Rays    ~28.42
+      2      -  Kit      Eels         ?
+      3      1  Priya    Sharks  21.00!
+      3      2  Bo       Rays     28.00  +7.00
+      3      -  Zoe      Eels         ?
+      4      1  Jo       Rays     28.00
+      4      2  Leo      Sharks   31.00  +3.00
+      4      -  Ben      Eels         ?
+
+    ~ estimated, and never counted   ! doubtful, but used as recorded
+
+    """
+  with_sheet("{sharks(tom: "45.50 1:12.00")}\n{others}", () => {
+    stderr = run_command("sheet --results").stderr
+    expect stderr.lines().size == 2
+    expect run_command("sheet --legs") == CommandResult { stdout, stderr }
+    expect run_command("sheet --legs -o saved") == CommandResult { stderr }
+    expect read_file("saved") == stdout
+  })
+}
+
+test "--legs reports a bad sheet or output as --results does" with scenarios {
+  (tom, out, exit_code) = each(
+    ("45.50 oops", "saved", 1),
+    ("45.50 44.00", "saved", 1),
+    ("45.50 1:02.00", "sheet", 2),
+    ("45.50 1:02.00", "nowhere/legs", 3),
+  )
+  with_sheet(sharks(tom), () => {
+    printed = run_command("sheet --legs -o {out}")
+    expect printed.exit_code == exit_code
+    expect printed == run_command("sheet --results -o {out}")
+    expect read_file("saved") == "earlier"
+  })
+}

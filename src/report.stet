@@ -1,13 +1,18 @@
-// The result and the splits as plain text.
+// The result and the splits, or a relay's legs, as plain text.
 import printf
 import unicode { Align }
 import ./lane { Lane }
+import ./legs
 import ./race { Race, only_winners_have_no_gap }
+import ./results { Outcome }
+
+const legend = "~ estimated, and never counted   ! doubtful, but used as recorded\n"
 
 pub fn render(race: Race) -> Text {
-  legend = "~ estimated, and never counted   ! doubtful, but used as recorded\n"
   [heading(race), results_table(race), splits_table(race), legend].join("\n")
 }
+
+pub fn render_legs(race: Race) -> Text { [heading(race), legs_table(race), legend].join("\n") }
 
 fn heading(race: Race) -> Text {
   var lines: List<Text> = [race.title, race.subtitle()]
@@ -62,12 +67,13 @@ fn result_row(race: Race, index: Size) -> List<Text> {
   entry = race.entries[index]
   time = wall_label(race, index, race.event.lengths - 1)
   proof only_winners_have_no_gap(race, index)
-  (place, gap): (Text, Text) = match race.outcomes[index] {
-    some(outcome) => ("{outcome.place}", outcome.gap_label())
-    none => ("-", "")
-  }
-
+  (place, gap) = place_and_gap(race.outcomes[index])
   [place, entry.name, entry.heat, time, gap, race.remark(index)]
+}
+
+fn place_and_gap(earned: Outcome?) -> (Text, Text) {
+  outcome = earned else return ("-", "")
+  ("{outcome.place}", outcome.gap_label())
 }
 
 fn splits_table(race: Race) -> Text {
@@ -100,4 +106,25 @@ spec fn shows_wall(cell: Str, race: Race, index: Int, wall: Size) -> Bool {
 fn wall_label(race: Race, index: Int, wall: Size) -> Text {
   if wall >= race.entries[index].times.size { return "-" }
   race.lanes[index]?.label(wall) else "?"
+}
+
+fn legs_table(race: Race) -> Text {
+  var rows: List<List<Text>> = [["Leg", "Place", "Swimmer", "Team", "Time", "Gap"]]
+
+  // This is fewer than the event has if every team stopped short.
+  listed = race.entries.map(entry => entry.legs.size).max() else panic("a sheet has an entry")
+  for leg in 0..listed { rows.append(leg_rows(race, leg)) }
+
+  unicode.format_table(rows, [:right, :right, :left, :left, :right, :right])
+}
+
+fn leg_rows(race: Race, leg: Size) -> List<List<Text>> {
+  earned = legs.outcomes(race, leg)
+  legs.order(race, leg, earned).map(team => leg_row(race, team, leg, earned[team]))
+}
+
+fn leg_row(race: Race, team: Size, leg: Size, earned: Outcome?) -> List<Text> {
+  entry = race.entries[team]
+  (place, gap) = place_and_gap(earned)
+  ["{leg + 1}", place, entry.legs[leg].swimmer, entry.name, legs.time_label(race, team, leg), gap]
 }
