@@ -978,3 +978,89 @@ test "--legs reports a bad sheet or output as --results does" with scenarios {
     expect read_file("saved") == "earlier"
   })
 }
+
+fn unmarked(time: Str) -> Int {
+  stopwatch.parse(time.trim_prefix("~").trim_suffix("!")) else panic("expected a time")
+}
+
+// A leg's time as the coach would subtract it from a team's column of splits.
+fn subtracted(splits: [Text], leg: Int, walls: Int) -> Text {
+  start: Text = if leg == 0 { "0" } else { splits[leg * walls - 1] }
+  end = splits[leg * walls + walls - 1]
+  if end == "-" or end == "?" { return end }
+
+  estimate = if (start + end).contains("~") { "~" } else { "" }
+  doubt = if (start + end).contains("!") { "!" } else { "" }
+  "{estimate}{stopwatch.format(unmarked(end) - unmarked(start))}{doubt}"
+}
+
+// A slow model of the rows of --legs, which works from the splits that --results prints.
+fn legs_by_hand(race: Race) -> List<Text> {
+  columns = printed_tables(race).1
+  var rows = List<Text>()
+  for leg in 0..race.event.legs {
+    var counted = List<(Int, Int, Text)>(), unplaced = List<Text>(), ruled_out = List<Text>()
+    for lane, team in race.entries {
+      own = team.legs.get(leg) else continue
+      time = subtracted(columns[lane], leg, race.event.lengths / race.event.legs)
+      cells = "{own.swimmer} {team.name} {time}"
+      if team.ruling is not none {
+        ruled_out.push(cells)
+      } else if time == "?" or time.starts_with("~") {
+        unplaced.push(cells)
+      } else {
+        counted.push((unmarked(time), lane, cells))
+      }
+    }
+
+    counted.sort()
+    var place = 1
+    for at, (time, _, cells) in counted {
+      if at > 0 and time > counted[at - 1].0 { place = at + 1 }
+      gap: Text = if place == 1 { "" } else { " +{stopwatch.format(time - counted[0].0)}" }
+      rows.push("{leg + 1} {place} {cells}{gap}")
+    }
+
+    for cells in unplaced + ruled_out { rows.push("{leg + 1} - {cells}") }
+  }
+
+  rows
+}
+
+// The words in each row of --legs.
+fn printed_legs(race: Race) -> List<List<Text>> {
+  printed = report.render_legs(race)
+  printed.split_text("\n\n").list()[1].lines()[1..].map(row => row.words().map(word => "{word}"))
+}
+
+test "any sheet's legs are what the coach would work out by hand" (gala: Meet) {
+  everyone = sheet.parse(each(gala, gala.without_codes()).text())
+
+  // A twin of the first team ties with it in every leg.
+  twin = entry.Entry { ..everyone.entries[0], name: "Twin" }
+  race = Race(sheet.Sheet { ..everyone, entries: everyone.entries + [twin] })
+  expect printed_legs(race).map(row => row.join(" ")) == legs_by_hand(race)
+}
+
+test "a placed team's printed legs add up to its printed time" (meet: Meet) {
+  race = each(meet, meet.without_codes()).race()
+  rows = printed_legs(race)
+  for line in printed_tables(race).0 {
+    [place, team, time, ..] = line.words().list() else panic("a row has a place, a name and a time")
+    if place == "-" { continue }
+    expect rows.filter(row => row[3] == team).sum(row => unmarked(row[4])) == unmarked(time)
+  }
+}
+
+test "legs that nobody reached have no rows, however many there are" {
+  event = "pool 25m\nlengths 1000000000000\nlegs 1000000000000"
+  race = Race(sheet.parse("{event}\nteam Rays\nswimmer Ida: 14.20\nswimmer Sam: DNF"))
+  expect printed_legs(race).map(row => row.join(" ")) == ["1 - Ida Rays 14.20", "2 - Sam Rays -"]
+}
+
+test "a name in --legs can't send codes to the terminal" {
+  name = "Ada\u{1B}[8m"
+  team = "team {name}\nswimmer {name}: 14\nswimmer Bo: 29"
+  printed = report.render_legs(samples.fifty("legs 2\n{team}"))
+  expect printed.count("Ada") == 3 and not printed.contains("\u{1B}")
+}
