@@ -48,8 +48,13 @@ pub fn Event.is_relay(self) -> Bool { @legs > 1 }
 pub fn Event.lengths_per_leg(self) -> Int { @lengths / @legs }
 pub fn Event.leg_of(self, length: Int) -> Int { length / @lengths_per_leg() }
 pub fn Event.begins_leg(self, length: Int) -> Bool { length % @lengths_per_leg() == 0 }
-pub fn Event.last_wall_of(self, leg: Int) -> Int { (leg + 1) * @lengths_per_leg() - 1 }
 pub fn Event.wall_name(self, wall: Int) -> Text { @pool.distance(wall + 1) }
+
+pub fn Event.last_wall_of(self, leg: Size) -> Int {
+  claim @leg_of(result) == leg, @leg_of(result + 1) == leg + 1
+
+  (leg + 1) * @lengths_per_leg() - 1
+}
 
 pub fn Event.stroke_of(self, length: Int) -> Stroke {
   match @style {

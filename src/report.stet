@@ -5,6 +5,7 @@ import ./lane { Lane }
 import ./legs
 import ./race { Race, only_winners_have_no_gap }
 import ./results { Outcome }
+import ./entry { Entry }
 
 const legend = "~ estimated, and never counted   ! doubtful, but used as recorded\n"
 
@@ -118,7 +119,33 @@ fn legs_table(race: Race) -> Text {
   unicode.format_table(rows, [:right, :right, :left, :left, :right, :right])
 }
 
+spec fn shows_leg(row: [Text], entry: Entry, leg: Int, time_label: Str, earned: Outcome?) -> Bool {
+  [number, place, swimmer, team, time, gap] = row else return false
+  own = entry.legs.get(leg) else return false
+  number == "{leg + 1}"
+    and swimmer == own.swimmer
+    and team == entry.name
+    and time == time_label
+    and match earned {
+      some(outcome) => outcome.is_shown_as(place, gap)
+      none => place == "-" and gap == ""
+    }
+}
+
 fn leg_rows(race: Race, leg: Size) -> List<List<Text>> {
+  spec outcomes = legs.outcomes(race, leg)
+  spec teams = legs.order(race, leg, outcomes)
+  claim result.size == teams.size
+  claim every position, team in teams {
+    shows_leg(
+      result[position],
+      race.entries[team],
+      leg,
+      legs.time_label(race, team, leg),
+      outcomes[team],
+    )
+  }
+
   earned = legs.outcomes(race, leg)
   legs.order(race, leg, earned).map(team => leg_row(race, team, leg, earned[team]))
 }
