@@ -141,6 +141,7 @@ pub fn Lane.time_to_reach(self, distance: Int) -> Time {
 
   var low: Time = 0, high = @finish().time
   while low < high {
+    // The swimmer is that far by `high`, if they ever get there.
     invariant if distance <= @splits.size * whole { @distance(high) >= distance }
 
     // And the swimmer wasn't that far just before `low`.

@@ -67,6 +67,8 @@ fn result_row(race: Race, index: Size) -> List<Text> {
 
   entry = race.entries[index]
   time = wall_label(race, index, race.event.lengths - 1)
+
+  // The gap is left out when it's zero, which is just for first place.
   proof only_winners_have_no_gap(race, index)
   (place, gap) = place_and_gap(race.outcomes[index])
   [place, entry.name, entry.heat, time, gap, race.remark(index)]
