@@ -6,6 +6,7 @@ Rebuilds a swimming race from the stopwatch times at each wall, so that swimmers
     tmp/race-replay examples/heats.txt -o tmp/heats.svg    # open this in a browser
     tmp/race-replay examples/relay.txt --speed 4 > tmp/relay.svg
     tmp/race-replay examples/gala.txt --results            # the result and splits as text
+    tmp/race-replay examples/relay.txt --legs              # each relay swimmer's own time
 
 Doubtful times, and untimed entries with no DQ, DNF or DNS, are listed on standard error. The exit code is 1 for a mistake in the sheet, 2 for a wrong command or an unreadable file, and 3 if the output couldn't be written.
 
@@ -41,7 +42,7 @@ In the output, `~46.75` is an estimate, and `37.20!` is doubtful but was used as
 
 A swimmer or team with `?` at every wall is listed as `not timed`, among those whose finish was missed and in the sheet's order. Nothing is estimated for it, its takeovers are ignored, and its lane stays empty. Somebody on the sheet has to have a recorded time.
 
-In the replay, a name, heat or title that's too long for its space is shortened with `…`. Names are measured for Helvetica or Arial, and are squeezed or stretched to that width in another font or script. `--results` keeps whole names.
+In the replay, a name, heat or title that's too long for its space is shortened with `…`. Names are measured for Helvetica or Arial, and are squeezed or stretched to that width in another font or script. `--results` and `--legs` keep whole names.
 
 When one wrong time explains the odd lengths on both sides of it, it's marked alone, even at a relay change or a change of stroke. But the sheet can't always tell which time is wrong. When the finish and the recorded time before it are that swimmer's only two recorded times in that stroke, and they disagree enough to be doubted, both are marked and listed. The exception is where one wrong time at the change before them explains it, and then only the change is marked.
 
@@ -69,6 +70,23 @@ These entries get no place, gap or record. They're listed last, as DQ, then DNF,
 
 In the replay, each races in the live standings until its last touch, and rests at that wall. Its lane then shows the word, and its row drops below everyone with a place and shows the remark, shortened with `…` if it's long. One with no recorded time has no swimmer drawn, and shows all that from the start.
 
+## Who swam each relay leg fastest
+
+`--legs` writes a row for each swimmer in a relay, leg by leg, between the heading and the legend of `--results`. It's refused with exit code 2 if the sheet isn't a relay, or if `--results` is given too.
+
+    Leg  Place  Swimmer  Team     Time    Gap
+      1      1  Maya     Sharks  31.05
+      1      2  Ida      Rays    31.80  +0.75
+      2      1  Sam      Rays    29.90
+      2      2  Tom      Sharks  30.20  +0.30
+
+A leg's time is the team's split at its last wall, less the split at the change before. It runs from touch to touch, whatever the takeover was. Swimmers from all heats are placed together, with ties in the sheet's order, and the gap is to that leg's first place.
+
+- If the wall at either end of a leg was missed, its time is an estimate, such as `~30.98`. It gets no place or gap, and counts in nobody else's. A missed wall in the middle of a leg doesn't matter, and the team's recorded legs are placed even if its finish was missed.
+- If the time at either end is doubtful, the leg has a `!`, and is used as recorded. A leg can have both marks. A doubtful takeover, or a doubtful wall in the middle of a leg, is only listed on standard error.
+- An untimed team has `?` for each leg that it completed, and no place. Estimated and untimed legs are listed below those with a place, in the sheet's order.
+- Swimmers of a DQ, DNF or DNS team come last, in the sheet's order, with no place or gap. They keep the time of a leg that they completed, and otherwise have `-`.
+
 ## What's proved, and what's tested
 
 The proofs begin once the sheet has been read, and are about runs that don't crash.
@@ -83,6 +101,14 @@ The proofs begin once the sheet has been read, and are about runs that don't cra
 - A missed finish gets no place, changes nobody else's final place or gap, and never breaks or equals the record.
 - The same goes for an entry with no recorded time. No swim is rebuilt for it, each wall that it reached is `?`, and its remark is `not timed` unless it's a DQ, DNF or DNS.
 - The rows for `--results` have each lane once, in order of place, with its own place, time and gap.
+
+**Relay legs.** Proved:
+- A leg's time is the difference between the splits at its ends, and a placed team's legs add up exactly to its finishing time, even if a change was estimated.
+- A leg that wasn't completed is `-`, and an untimed team's completed leg is `?`. Any other begins with `~` exactly when a wall at either end was missed, and ends with `!` exactly when one is doubted. A recorded leg at over 3 m/s or under 0.15 m/s always has the `!`.
+- A leg is placed exactly when both its ends were recorded and its team has no DQ, DNF or DNS. Its place is one more than the number of faster such legs, and its gap is the exact difference from the fastest. No other leg changes anyone's place or gap.
+- Each leg's rows have each of its swimmers once, in order of place, with their own team, place, time and gap.
+
+Putting every leg's rows into one table is only tested, as are the order of tied and unplaced swimmers and the two refusals. The tables of generated sheets are compared with a model that subtracts the splits of `--results`.
 
 **The standings.** Proved, whenever the board is updated:
 - Each lane has one row. A finisher's place and gap read as they do in the result. An untimed entry never has a place or a gap, and is below everyone who has a place. The same goes for a DQ or DNF from its last touch.
