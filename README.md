@@ -105,7 +105,7 @@ The proofs begin once the sheet has been read, and are about runs that don't cra
 **Relay legs.** Proved:
 - A leg's time is the difference between the splits at its ends, and a placed team's legs add up exactly to its finishing time, even if a change was estimated.
 - A leg that wasn't completed is `-`, and an untimed team's completed leg is `?`. Any other begins with `~` exactly when a wall at either end was missed, and ends with `!` exactly when one is doubted. A recorded leg at over 3 m/s or under 0.15 m/s always has the `!`.
-- A leg is placed exactly when both its ends were recorded and its team has no DQ, DNF or DNS. Its place is one more than the number of faster such legs, and its gap is the exact difference from the fastest. No other leg changes anyone's place or gap.
+- A leg is placed exactly when both its ends were recorded and its team has no DQ, DNF or DNS. Its place is one more than the number of faster such legs, and its gap is the exact difference from the fastest. An unplaced leg changes nobody's place or gap.
 - Each leg's rows have each of its swimmers once, in order of place, with their own team, place, time and gap.
 
 Putting every leg's rows into one table is only tested, as are the order of tied and unplaced swimmers and the two refusals. The tables of generated sheets are compared with a model that subtracts the splits of `--results`.
