@@ -91,9 +91,9 @@ A leg's time is the team's split at its last wall, less the split at the change 
 
 The proofs begin once the sheet has been read, and are about runs that don't crash.
 
-**Accepting times.** Proved: a sheet is accepted if somebody has a recorded time, and some swim fits the times and takeovers of each timed entry and of the record. Each wall, estimated or not, then comes after the one before and after any takeover. The exception is a missed finish (or a DNF's missed last wall), which can be refused for running past 24 hours. That it's only refused then is tested.
+**Accepting times.** Proved: a sheet is accepted if somebody has a recorded time, and each timed entry and the record leave time for every length and takeover. The exception is a missed finish, or a DNF's missed last wall, which may be refused. That it's refused only when its estimate reaches 24 hours is tested. In an accepted sheet, each wall's time, estimated or not, is proved to come after the one before and after any takeover.
 
-**Motion.** Proved: the fitted motion reaches each wall at exactly the recorded time and no sooner, and never goes backward or beyond the last wall reached. The same holds of the keyframes of a swimmer's path, and each spline's handles are in order, which keeps it from turning back. Writing those numbers into the SVG is only tested, as are the surge, turning around, resting at the last wall and the record line's offset to the fingertips.
+**Motion.** Proved: a swimmer's calculated motion reaches each wall at exactly the recorded time and no sooner, and never goes backward or beyond the last wall reached. The same holds of the positions that the replay moves through, and the curves that join them never turn back. Writing those numbers into the SVG is only tested, as are the surge, turning around, resting at the last wall and drawing the record line at the fingertips.
 
 **The result.** Proved:
 - A DQ, DNF or DNS gets no place or record. Everyone else has the place, gap and remark that they'd have if it were deleted from the sheet. A wall that it didn't reach is `-`, and so is a DNF's or DNS's time.
@@ -115,16 +115,22 @@ Putting every leg's rows into one table is only tested, as are the order of tied
 - Those still swimming are placed by how far they've gone, and a gap is how long ago the leader got that far.
 - A live place begins with `~` exactly when that swimmer's position rests on a missed wall. A live gap does when theirs does, or the leader's did at that spot.
 
+How often the board is updated is only tested, as is writing a live gap to a tenth of a second.
+
 **Marks.** Proved:
 - No recorded time is changed. A wall's label begins with `~` exactly when its time was missed, and ends with `!` exactly when it's doubted. Only recorded times are doubted.
 - If the swim from one recorded time (or the start) to any later one is at over 3 m/s or under 0.15 m/s, one of its ends is doubted. That speed is from touch to touch, and includes any takeover.
-- If just one change of swimmer or stroke looks odd on both sides, and another time there would make both believable, it's doubted and the next recorded time isn't. That leaves out a change that the sheet can't tell from a wrong finish, and a next time that's impossible anyway.
+- If just one change of swimmer or stroke looks odd on both sides, and correcting its time would make both believable, that time is doubted. The next recorded time isn't, unless it's impossible anyway. This isn't proved where the mistake could as well be in the finish.
 - If the last two times disagree and the sheet can't tell which is wrong, both are doubted, unless an earlier time is.
 
-Those last two take the program's word for what looks odd, what's believable and what the sheet can't tell. Those judgments are only tested. So are leaving a believable swim unmarked, sparing the time before a wrong change, several wrong changes in one entry, and which earlier mistakes may clear a finish.
+Those last two take the program's word for what looks odd, what's believable and what the sheet can't tell. So it isn't proved that a mistyped time is marked, or that the right one is. Near a missed wall, a change or a finish can be ten seconds out and have no `!`, in the result or in `--legs`.
 
-**Names.** Proved: by the program's own measure, a name fits the room that it's given. It's whole if that fits, and otherwise ends with `…`. The measure and the room are only tested, in Chromium, with made-up names in several scripts and two fonts.
+The program's judgments are only tested. So are leaving a believable swim unmarked, sparing the time before a wrong change, several wrong changes in one entry, and when an earlier mistake explains an odd finish.
 
-**Also only tested:** reading the sheet with any line endings, where DQ, DNF and DNS may go, the wording of their remarks, that a DQ's splits and marks are the same without the word, that the others' splits, marks and live standings are the same with or without an untimed entry, the order of the rows that have no place, how good the estimates are, writing a time's digits, doubtful takeovers, the warnings on standard error, and laying the rows and labels out as text or SVG. Generated sheets of every kind are read, printed and played back from the SVG's text, at any speed in tenths. Chromium plays heats and a relay at two speeds each and a gala at one, and the swimmers are measured at every hundredth of a second. It also measures that a DQ, DNF or DNS and its remark cover no swimmer, name or time.
+**Names.** Proved: by the program's own measure, a name fits the room that it's given. It's whole if that fits, and otherwise ends with `…`. That a shortened name keeps its beginning is only tested. So are the measure and the room, in Chromium, with made-up names in several scripts and two fonts.
+
+**Also only tested:** reading the sheet with any line endings, where DQ, DNF and DNS may go, the wording of their remarks, that a DQ's splits and marks are the same without the word, that the others' splits, marks and live standings are the same with or without an untimed entry, the order of the rows that have no place, how good the estimates are, writing a time's digits, doubtful takeovers, the warnings on standard error, and laying the rows and labels out as text or SVG.
+
+Generated sheets of every kind are read, printed and played back from the SVG's text, at any speed in tenths. Chromium plays heats and a relay at two speeds each and a gala at one, and the swimmers are measured at every hundredth of a second. It also measures that a DQ, DNF or DNS and its remark cover no swimmer, name or time.
 
 **Checked on every run:** that each entry has a time or `?` for each wall and a swimmer for each leg, as far as any DNF or DNS, and that each animation's times are in order.
