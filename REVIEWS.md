@@ -50,3 +50,45 @@ These follow README.md or NOTES.md, but could hurt. All are in a 25 m pool unles
 3. **Should `--legs` show the heat?** A team that swims in two heats has rows with the same swimmer and team, and nothing says which swim is which.
 4. **Should a DQ inside a team's name get a warning?** As settled, `team Rays DQ early takeover` is just a name. So the team keeps its place, though those same words on a swimmer's line disqualify it.
 5. **Should Unicode's line separator (U+2028) end a line?** Pasted text can have one. If it ends a comment, the swimmer after it vanishes with no warning, as once happened with a lone CR.
+
+## 2027-01-08, second review, at 9c95195
+
+The code hasn't changed, so the bug and questions above stand. This review looked at the estimates, the live board, long replays and the command line.
+
+Tried, with nothing wrong:
+- 24,000 even swims in 12 events, with a quarter of the walls missed and one teammate up to 1.5 times slower. None got a `!`.
+- The board of 580 random races, read from the SVG at every touch and at the end, against `--results`. They had near ties, missed walls, takeovers, DQs, DNFs and DNSs. The only differences were brief live ties, while whoever touched first was still at the wall.
+- 1500 m and 10 km races in Chromium, and speeds of 0.1 and 100, in the first, second and sixth showing. Each touch that I sampled was within 0.04 pixels of its wall. Two frames of a swim of over two hours had nothing overlapping.
+- Two mistyped times in one swim, lap times entered as splits, and a mistyped split in the record.
+- A sheet that's piped in, empty or pasted twice, the program piped into itself, `-o` to the sheet through a hard link or standard input, and odd values of `--speed`.
+
+### Bug: a slow takeover is counted as swimming when the next wall is recorded and the one after is missed
+
+Tom waits 8.00 on the block, and then swims his first length in 14.00, as Maya did:
+
+    pool 25m
+    lengths 4
+    legs 2
+    team Sharks
+    swimmer Maya: 14.00 30.00
+    swimmer Tom: +8.00 52.00 ?
+    team Rays
+    swimmer Ida: 17.00 36.00
+    swimmer Sam: 53.00 1:12.00
+
+**The right answer** is a finish of about `~1:08`. NOTES.md says that a takeover of over 2 s is "set aside first, and only the swimming is estimated". The same swim with no wait, `44.00 ?`, gets `~59.68`, and with less to go on, `+8.00 ? ?` gets `~1:08.29`.
+
+**The program** gives `~1:16.64`, a last length of 24.64. So the Sharks turn a second ahead with the faster swimmer, and come home 4.64 behind the Rays. It warns of the wait, and doubts no wall. The error is a little more than the wait itself: with `+3.00` it's 3.36.
+
+At a missed change, the next swimmer gains what this one loses. In a 4 × 50 m relay of `14.00 30.00`, `+8.00 52.00 ?`, `1:22.00 1:38.00` and `1:52.00 2:08.00`, the change should be about `~1:07.70`, since it's `~59.70` with no wait. It's `~1:10.99`, which takes over three seconds off the third swimmer's leg.
+
+README.md says that a *recorded* length includes its takeover, and that good times may be marked for it. That doesn't cover an estimated length that has no takeover. The estimates keep their `~`, and no final place changes.
+
+### For the owner to decide
+
+These are in a 25 m pool, and are numbered on from those above.
+
+6. **Should a missed change follow the one swimmer whose pace is known?** With Maya at `14.00 30.00 46.00 ?` and a slower Tom at `? ? ? 2:32.00`, Maya's last length is estimated at 21.66, after two of 16.00. `--legs` gives her `~1:07.66`, and gives her `~1:02.09` once Tom has one more time. It follows NOTES.md, since Tom is assumed to swim at her pace, but her own laps then count for nothing.
+7. **Should both times be marked when they're a swimmer's only two, and the finish was missed?** `14.00 40.00 ? ?`, with 40.00 typed for 30.00, says that 14.00 "looks too early" and leaves 40.00 clean. So does `14.00 3:00.00 ? ?`, with a length of 2:46.00. README.md names this gap. `14.00 40.00 DNF` marks both.
+8. **Should a DQ at the end of a swimmer's name be refused, as it is for a team?** `swimmer Maya DQ: 14 30 46 1:02` wins with no warning, and `swimmer Zoe (DQ): …` is placed too. That's as settled, but it's the same slip as `team Rays DQ`.
+9. **Should a time with no decimals get a warning, where the others have two?** If examples/gala.txt loses the last three characters of its last line, 1:21.64 is read as an unmarked 1:21.00. In a close race that would change a place.
