@@ -198,6 +198,16 @@ test "a mistyped change of stroke is pointed out, and its neighbors aren't" with
   expect_doubted("pool 25m\nlengths 8\nstroke medley\n{maya}", ["1:48.00"])
 }
 
+test "a mistyped change of stroke is pointed out alone beside a missed one" with scenarios {
+  (times, wrong, estimate) = each(
+    ("16.00 34.50 54.00 ? 1:35.50 2:08.00 2:15.50 2:33.00", "2:08.00", "~1:13.32"),
+    ("16.00 24.50 54.00 ? 1:35.50 1:58.00 2:15.50 2:33.00", "24.50", "~1:13.23"),
+  )
+  text = "pool 25m\nlengths 8\nstroke medley\nswimmer Maya: {times}"
+  expect_doubted(text, [wrong])
+  expect printed_tables(Race(sheet.parse(text))).1[0][3] == estimate
+}
+
 test "a mistyped time in the middle of an earlier leg is pointed out alone" with scenarios {
   expect_doubted(sharks(tom: "51.50 1:02.00"), ["51.50"])
 }
@@ -961,6 +971,49 @@ test "--legs marks estimated, doubtful and untimed legs, and warns as --results 
     expect run_command("sheet --legs") == CommandResult { stdout, stderr }
     expect run_command("sheet --legs -o saved") == CommandResult { stderr }
     expect read_file("saved") == stdout
+  })
+}
+
+test "a mistyped change after a missed one wins no leg unmarked" with scenarios {
+  text = """
+    pool 25m
+    lengths 8
+    stroke freestyle
+    legs 4
+    heat 1
+    team Sharks
+    swimmer Maya: 14.00 ?
+    swimmer Tom: 42.50 1:07.00
+    swimmer Priya: 1:11.50 1:28.00
+    swimmer Leo: 1:43.00 1:59.00
+    heat 1
+    team Rays
+    swimmer Ida: 14.00 30.00
+    swimmer Sam: 44.00 1:00.00
+    swimmer Noor: 1:14.00 1:30.00
+    swimmer Ben: 1:44.00 2:00.00
+    """
+  stdout = """
+    Race replay
+    4 × 50 m freestyle relay, 25 m pool
+
+    Leg  Place  Swimmer  Team       Time    Gap
+      1      1  Ida      Rays      30.00
+      1      -  Maya     Sharks   ~29.22
+      2      1  Sam      Rays      30.00
+      2      -  Tom      Sharks  ~37.78!
+      3      1  Priya    Sharks   21.00!
+      3      2  Noor     Rays      30.00  +9.00
+      4      1  Ben      Rays      30.00
+      4      2  Leo      Sharks    31.00  +1.00
+
+    ~ estimated, and never counted   ! doubtful, but used as recorded
+
+    """
+  stderr =
+    "race-replay: line 8: check Tom: 1:07.00 at 100 m looks too late for the walls on either side\n"
+  with_sheet(text, () => {
+    expect run_command("sheet --legs") == CommandResult { stdout, stderr }
   })
 }
 
