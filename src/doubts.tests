@@ -148,6 +148,16 @@ test "a wrong change is found when the change before it was missed" {
   expect doubted_in_relay([2064, 4353, 5827, none, 8920, 9762, 12_227, 13_920]) == [5]
 }
 
+test "a slow swimmer beside a missed change gets no good time blamed along with a wrong change" {
+  // 19.66 should be 29.66, and 1:10.77 should be 1:20.77.
+  expect doubted_in_relay([1410, 1966, 5029, none, 8923, 10_650, 12_166, 13_828]) == [1]
+  expect doubted_in_relay([1593, 3332, 5520, 7077, 10_086, none, 14_044, 15_673]) == [3]
+}
+
+test "a wrong change is found after two missed ones" {
+  expect doubted_in_relay([1863, none, 5806, none, 9271, 12_472, 12_643, 14_678]) == [5]
+}
+
 test "a wrong change hides no other mistake" {
   expect doubted_in_relay([1450, 4100, 4550, 6200, 7650, 8300, 10_750, 12_400]) == [1, 5]
   expect doubted_in_relay([2050, 3100, 4550, 7200, 7650, 9300, 10_750, 12_400]) == [0, 3]
@@ -339,6 +349,34 @@ test "a wrong change that sets two parts far apart is found beside a missed wall
         // explains the sheet just as well, or the other parts' paces make nothing look odd.
         is_small = 3 * (wrong - right).abs() < swim.duration(timed_length)
         expect doubted == [change] or (is_small and doubted.all(wall => wall == beyond))
+      }
+    }
+  }
+}
+
+test "a mistyped change is blamed alone, whichever other changes were missed" (swim: LongSwim) {
+  finish = 4 * swim.part_size - 1
+  changes = [1, 2, 3].map(parts => parts * swim.part_size - 1)
+  longest = List.filled_by(finish + 1, length => swim.duration(length)).sorted()[finish]
+  for change in changes {
+    others = changes.filter(other => other != change)
+    for missed in [others[..1], others[1..], others[..]] {
+      var times = swim.times(0, finish)
+      for wall in missed { times[wall] = none }
+
+      // In a part with just one timed length, more can pass for a slower or faster swimmer.
+      obvious = if swim.part_size == 2 { longest * (2 + missed.size) / 5 } else { longest / 3 }
+      right = recorded(times[change])
+      for wrong in recorded(times[change - 1]) + 1..recorded(times[change + 1]) by 100 {
+        times[change] = wrong
+        doubted = doubted_walls(swim.event(), times)
+
+        // A small mistake may show on just one side, where another time explains it as well.
+        // Between two missed changes, that time may be the finish.
+        is_small = (wrong - right).abs() < obvious
+        is_one_sided = doubted.all(wall => wall < change) or doubted.all(wall => wall > change)
+        could_be_finish = missed == [1, 5] and doubted.has(finish)
+        expect doubted == [change] or (is_small and (is_one_sided or could_be_finish))
       }
     }
   }
