@@ -10,7 +10,7 @@
 4. An estimated time is marked wherever I see it, and a recorded time is never shown as an estimate.
 5. An estimate never wins a place, costs anyone a place or breaks the record.
 6. A time that can't be right is pointed out to me, and never silently changed.
-7. When one wrong time at a change of swimmer or stroke explains the odd lengths on both sides of it, that time is pointed out, and its neighbors aren't.
+7. When one wrong time at a change of swimmer or stroke explains the odd lengths on both sides of it, that time is pointed out, and its neighbors aren't, even if another change was missed.
 8. When either the finish or the time before it is wrong, and the sheet can't tell which, the finish is marked, in the text and in the replay.
 9. An entry with no recorded time is never given a time, a place or a record, and changes nobody else's times, marks, place or gap, live or final.
 10. A sheet gives the same result, replay and messages, whichever line endings it has.
@@ -34,6 +34,7 @@
 - Lanes are in the sheet's order. After a tie the next place is skipped, as in 1, 2, 2, 4.
 - An estimate follows the median pace of the three timed stretches on each side, allowing for the dive and the stroke. It prefers the same swimmer's lengths in the same stroke, and otherwise uses other strokes or teammates. The two stretches beside a time that looks too late or too early count at the pace of both together, unless one has a takeover of over 2 s. If a takeover is over 2 s, or would use up the whole of an estimated length, it's set aside first, and only the swimming is estimated.
 - A time is doubtful if its stretch is over 1.2 times slower or faster than that pace (1.6 times against other strokes or teammates), or is swum at over 3 m/s or under 0.15 m/s. It's also doubtful if the swim from the latest unmarked time (or the start) is beyond those speeds. If two stretches' errors cancel, only the wall between them is blamed. If either end of a stretch could be, a change with an odd stretch on both sides goes first, then any other such wall, and then the one where the errors cancel more closely.
+- A missed change can leave a swimmer or stroke just one stretch of their own. That side of their other change is then also odd if the stretch across the missed change is, or if the paces of those two are over 1.6 times apart.
 - A change is also blamed if only one side of it is odd, and the two errors cancel. But if the odd side has just two stretches to go by, correcting the change has to make both sides believable and bring their paces closer, and against teammates or other strokes the errors have to cancel to within a quarter. Otherwise the wall between those two stretches is blamed.
 - If a change is odd on one side by that swimmer's own pace, and has a missed wall on the other, the errors needn't cancel. It's enough that correcting it makes both sides believable, and brings paces that were over 1.6 times apart within that.
 - If only the last stretch is odd, the time before the finish is blamed alone only when its swimmer's own lengths show that the errors cancel to within a quarter. If they cancel less closely, or it's judged by teammates or other strokes, both times are marked.

@@ -44,11 +44,11 @@ A swimmer or team with `?` at every wall is listed as `not timed`, among those w
 
 In the replay, a name, heat or title that's too long for its space is shortened with `…`. Names are measured for Helvetica or Arial, and are squeezed or stretched to that width in another font or script. `--results` and `--legs` keep whole names.
 
-When one wrong time explains the odd lengths on both sides of it, it's marked alone, even at a relay change or a change of stroke. But the sheet can't always tell which time is wrong. When the finish and the recorded time before it are that swimmer's only two recorded times in that stroke, and they disagree enough to be doubted, both are marked and listed. The exception is where one wrong time at the change before them explains it, and then only the change is marked.
+When one wrong time explains the odd lengths on both sides of it, it's marked alone, even at a relay change or a change of stroke, and even if another change was missed. But the sheet can't always tell which time is wrong. When the finish and the recorded time before it are that swimmer's only two recorded times in that stroke, and they disagree enough to be doubted, both are marked and listed. The exception is where one wrong time at the change before them explains it, and then only the change is marked.
 
 Both are also marked if only the last length looks odd, and the one before it is off the other way but still believable, as when a slower teammate swam it.
 
-A mistake at a change that makes only one side odd, because it's small or a nearby wall was missed, may get the time next to it marked instead. So may a mistake that's followed by a missed change or a missed finish. If a marked time turns out to be right, check the recorded times on either side of it.
+A mistake at a change may make only one side odd, because it's small, or because a missed wall lets it pass for a slower or faster swimmer. A time next to it may then be marked instead. The same goes for a mistake just before a missed change or a missed finish. If a marked time turns out to be right, check the recorded times on either side of it.
 
 A recorded length runs from touch to touch, and includes any takeover. So a slow takeover can get the times after it marked, even if they're right.
 
@@ -120,12 +120,12 @@ How often the board is updated is only tested, as is writing a live gap to a ten
 **Marks.** Proved:
 - No recorded time is changed. A wall's label begins with `~` exactly when its time was missed, and ends with `!` exactly when it's doubted. Only recorded times are doubted.
 - If the swim from one recorded time (or the start) to any later one is at over 3 m/s or under 0.15 m/s, one of its ends is doubted. That speed is from touch to touch, and includes any takeover.
-- If just one change of swimmer or stroke looks odd on both sides, and correcting its time would make both believable, that time is doubted. The next recorded time isn't, unless it's impossible anyway. This isn't proved where the mistake could as well be in the finish.
+- If just one change of swimmer or stroke looks odd from the recorded times right before and after it, and correcting its time would make both believable, that time is doubted. The next recorded time isn't, unless it's impossible anyway. This isn't proved where the mistake could as well be in the finish.
 - If the last two times disagree and the sheet can't tell which is wrong, both are doubted, unless an earlier time is.
 
 Those last two take the program's word for what looks odd, what's believable and what the sheet can't tell. So it isn't proved that a mistyped time is marked, or that the right one is. Near a missed wall, a change or a finish can be ten seconds out and have no `!`, in the result or in `--legs`.
 
-The program's judgments are only tested. So are leaving a believable swim unmarked, sparing the time before a wrong change, several wrong changes in one entry, and when an earlier mistake explains an odd finish.
+The program's judgments are only tested. So are leaving a believable swim unmarked, sparing the time before a wrong change, a wrong change that only shows across a missed one, several wrong changes in one entry, and when an earlier mistake explains an odd finish.
 
 **Names.** Proved: by the program's own measure, a name fits the room that it's given. It's whole if that fits, and otherwise ends with `…`. That a shortened name keeps its beginning is only tested. So are the measure and the room, in Chromium, with made-up names in several scripts and two fonts.
 

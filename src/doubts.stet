@@ -182,8 +182,11 @@ fn examine_wall(event: Event, stretches: List<Stretch>, at: Int) -> Finding {
     return :either(at + 1)
   }
 
-  if not wall_explains(event, before, after) { return :unexplained }
-  if could_be_the_finish(before, after) { return :either(at + 1) }
+  if not change_explains_both_sides(event, stretches, at) {
+    if not wall_explains(event, before, after) { return :unexplained }
+    if could_be_the_finish(before, after) { return :either(at + 1) }
+  }
+
   if before.excess() > after.excess() { :too_late } else { :too_early }
 }
 
@@ -192,11 +195,18 @@ fn examine_wall(event: Event, stretches: List<Stretch>, at: Int) -> Finding {
 fn correct_paces(event: Event, edit stretches: List<Stretch>, at: Int) {
   claim only_paces_differ(stretches, old stretches)
 
-  if ends_at_change(event, stretches[at])
-      or not is_confusable_with_finish(event, stretches, at + 1) {
-    (before, after) = compare_sides(event, stretches, at)
-    stretches[at].pace = before.usual_pace()
-    stretches[at + 1].pace = after.usual_pace()
+  is_change = ends_at_change(event, stretches[at])
+  if not is_change and is_confusable_with_finish(event, stretches, at + 1) { return }
+
+  // The rest of a swimmer's own lengths are a better guide than teammates or other strokes.
+  (before, after) = compare_sides(event, stretches, at)
+  for (side, beyond, comparison) in [(at, at - 1, before), (at + 1, at + 2, after)] {
+    stretches[side].pace = if is_change
+        and continues_to_missed_change(event, stretches, side, beyond) {
+      stretches[beyond].pace
+    } else {
+      comparison.usual_pace()
+    }
   }
 }
 
@@ -271,14 +281,48 @@ fn suspicion(event: Event, stretches: List<Stretch>, at: Int) -> (Int, F64) {
   claim if is_odd_change(event, stretches, at) { identical(result, (0, 0.0)) } else { result.0 > 0 }
 
   (before, after) = compare_sides(event, stretches, at)
-  if are_judged_by_each_other(event, before, after) { return (3, 0.0) }
-  if not (before.is_odd() and after.is_odd()) { return (2, leftover(before, after)) }
-  if ends_at_change(event, before.stretch) { (0, 0.0) } else { (1, 0.0) }
+  are_both_odd = before.is_odd() and after.is_odd()
+  if are_judged_by_each_other(event, before, after) { return (4, 0.0) }
+  if are_both_odd and ends_at_change(event, before.stretch) { return (0, 0.0) }
+  if change_explains_both_sides(event, stretches, at) { return (1, 0.0) }
+  if are_both_odd { (2, 0.0) } else { (3, leftover(before, after)) }
 }
 
 // Whether the swimmer or the stroke changes after a stretch, which mustn't end at the finish.
 fn ends_at_change(event: Event, stretch: Stretch) -> Bool {
   not pace.is_alike(event, stretch.last, stretch.last + 1)
+}
+
+// Whether a stretch ends at a change that has something odd on each side, and another time there
+// would make both the stretches beside it believable.
+fn change_explains_both_sides(event: Event, stretches: [Stretch], at: Int) -> Bool {
+  ends_at_change(event, stretches[at])
+    and is_side_odd(event, stretches, at, at - 1)
+    and is_side_odd(event, stretches, at + 1, at + 2)
+    and can_both_be_believable(
+      event,
+      compare(event, stretches, at),
+      compare(event, stretches, at + 1),
+    )
+}
+
+// A swimmer's only stretch is judged by teammates or other strokes, which can hide a mistake. It
+// then shows against the stretch that holds the rest of their lengths.
+fn is_side_odd(event: Event, stretches: [Stretch], side: Int, beyond: Int) -> Bool {
+  if compare(event, stretches, side).is_odd() { return true }
+  continues_to_missed_change(event, stretches, side, beyond)
+    and (compare(event, stretches, beyond).is_odd()
+      or are_far_apart(stretches[side].pace, stretches[beyond].pace))
+}
+
+// Whether `side` is one swimmer's in one stroke, and those lengths carry on into its neighbor
+// `beyond`, which spans a missed change.
+fn continues_to_missed_change(event: Event, stretches: [Stretch], side: Int, beyond: Int) -> Bool {
+  own = stretches[side]
+  rest = stretches.get(beyond) else return false
+  own.is_like(event, own.last)
+    and not ends_at_change(event, stretches[min(side, beyond)])
+    and not rest.is_like(event, own.last)
 }
 
 fn are_judged_by_each_other(event: Event, a: Comparison, b: Comparison) -> Bool {
