@@ -221,6 +221,36 @@ test "a mistyped finish is pointed out when each swimmer does one length" with s
   expect_doubted("pool 25m\nlengths 4\nlegs 4\n{team}", ["48.00", "54.50"])
 }
 
+test "a change between a slow leg and a fast one is pointed out, and a slow leg alone isn't"
+    with scenarios {
+  text = """
+    pool 50m
+    lengths 4
+    legs 4
+    team Sharks
+    swimmer Maya: 32.00
+    swimmer Tom: 54.00
+    swimmer Priya: 1:36.00
+    swimmer Leo: 2:08.00
+    team Rays
+    swimmer Ida: 31.00
+    swimmer Sam: 1:02.00
+    swimmer Noor: 1:43.00
+    swimmer Ben: 2:04.00
+    team Eels
+    swimmer Ana: 31.00
+    swimmer Kit: 1:11.00
+    swimmer Zoe: 1:42.00
+    swimmer Jo: 2:13.00
+    team Pike
+    swimmer Bo: 32.00
+    swimmer Lena: 1:09.00
+    swimmer Hana: 1:37.00
+    swimmer Elena: 2:09.00
+    """
+  expect_doubted(text, ["54.00", "1:43.00"])
+}
+
 test "a swimmer's only two times are both pointed out if they disagree" with scenarios {
   text = each(
     "pool 50m\nlengths 2\nswimmer Maya: 31.00 55.00\nswimmer Priya: 31.00 1:05.00",
@@ -1012,6 +1042,49 @@ test "a mistyped change after a missed one wins no leg unmarked" with scenarios 
     """
   stderr =
     "race-replay: line 8: check Tom: 1:07.00 at 100 m looks too late for the walls on either side\n"
+  with_sheet(text, () => {
+    expect run_command("sheet --legs") == CommandResult { stdout, stderr }
+  })
+}
+
+test "with one time to a swimmer, a mistyped change wins no leg unmarked" with scenarios {
+  text = """
+    pool 50m
+    lengths 4
+    stroke freestyle
+    legs 4
+    heat 1
+    team Sharks
+    swimmer Maya: 31.00
+    swimmer Tom: 1:12.00
+    swimmer Priya: 1:33.00
+    swimmer Leo: 2:04.00
+    heat 1
+    team Rays
+    swimmer Ida: 30.00
+    swimmer Sam: 1:00.00
+    swimmer Noor: 1:30.00
+    swimmer Ben: 2:00.00
+    """
+  stdout = """
+    Race replay
+    4 × 50 m freestyle relay, 50 m pool
+
+    Leg  Place  Swimmer  Team      Time     Gap
+      1      1  Ida      Rays     30.00
+      1      2  Maya     Sharks   31.00   +1.00
+      2      1  Sam      Rays     30.00
+      2      2  Tom      Sharks  41.00!  +11.00
+      3      1  Priya    Sharks  21.00!
+      3      2  Noor     Rays     30.00   +9.00
+      4      1  Ben      Rays     30.00
+      4      2  Leo      Sharks   31.00   +1.00
+
+    ~ estimated, and never counted   ! doubtful, but used as recorded
+
+    """
+  stderr =
+    "race-replay: line 8: check Tom: 1:12.00 at 100 m looks too late for the legs on either side\n"
   with_sheet(text, () => {
     expect run_command("sheet --legs") == CommandResult { stdout, stderr }
   })
