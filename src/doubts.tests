@@ -428,3 +428,77 @@ test "with one length to a part, a wrong finish is marked if anything is" (swim:
     expect doubted.is_empty() or doubted.has(3)
   }
 }
+
+// A relay team whose swimmers each have one time, at the end of their leg.
+type Squad { is_long_course: Bool, is_medley: Bool, leg_size: PartSize, swimmers: Swimmers }
+type Swimmers = List<Slowness> where 3 <= it.size <= 6
+
+fn Squad.event(self) -> Event {
+  Event {
+    pool: Pool { size: if @is_long_course { 5000 } else { 2500 }, unit: :meter },
+    lengths: @swimmers.size * @leg_size,
+    legs: @swimmers.size,
+    style: if @is_medley and @swimmers.size == 4 { :medley } else { :single(:freestyle) },
+  }
+}
+
+// How many freestyle lengths a leg is worth. A dive gains 3 m, and a backstroke start 1.5 m.
+fn worth(event: Event, leg: Int) -> F64 {
+  size = event.lengths / event.legs
+  stroke = event.stroke_of(leg * size)
+  gain = if stroke is :backstroke { 1.5 } else { 3.0 }
+  stroke.slowness * (F64(size) - gain / (event.pool.meters() + gain))
+}
+
+fn Squad.times(self) -> List<stopwatch.Time?> {
+  race = @event()
+  var times = List<stopwatch.Time?>(), clock = 0
+  for leg, slowness in @swimmers {
+    hundredths = 0.6 * F64(slowness) * race.pool.meters() * worth(race, leg)
+    clock += hundredths.to_int() else panic("it's a few minutes at most")
+    times.grow_by(@leg_size - 1, none)
+    times.push(clock)
+  }
+
+  times
+}
+
+// A slow model of the rule for such a team, which gives the changes that it doubts.
+fn uneven_changes_by_hand(event: Event, times: [stopwatch.Time?]) -> List<Int> {
+  var paces = List<F64>(), previous = 0, changes = List<Int>()
+  for leg, time in times.filter_map(time => time) {
+    paces.push(F64(time - previous) / worth(event, leg))
+    previous = time
+  }
+
+  for leg in 0..paces.size - 1 {
+    remaining = paces[..leg] + paces[leg + 2..]
+    average = remaining.sum() / F64(remaining.size)
+    (a, b) = (paces[leg], paces[leg + 1])
+    if min(max(a, b) / average, average / min(a, b)) > 1.200_000_001 {
+      changes.push(event.last_wall_of(leg))
+    }
+  }
+
+  changes
+}
+
+test "with one time to a swimmer, a change between a slow leg and a fast one is doubted" (
+  squad: Squad,
+) {
+  race = squad.event()
+  for leg in 0..race.legs - 1 {
+    for slip in -1200..=1200 by 100 {
+      var times = squad.times()
+      times[race.last_wall_of(leg)] =
+        recorded(times[race.last_wall_of(leg)]) + slip * squad.leg_size
+      doubts = find(race, swimmer(times))
+      by_legs = doubts.filter(doubt => doubt.message.ends_with("the legs on either side"))
+      if by_legs.size < doubts.size {
+        expect by_legs.is_empty()
+      } else {
+        expect doubts.map(doubt => doubt.length) == uneven_changes_by_hand(race, times)
+      }
+    }
+  }
+}
