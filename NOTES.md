@@ -1,7 +1,7 @@
 # Notes
 
 ## Open questions about the spec
-- Should a leg that begins or ends at a missed wall be placed by `--legs`? The ticket places every leg by the splits of `--results`, but those include estimates, and rule 5 outranks it. So the leg's time is shown with `~`, and has no place or gap. One missed change leaves two swimmers unplaced.
+- With one time to a swimmer, should the finish be marked along with a doubtful last change? `31.00 1:02.00 1:43.00 2:04.00` could also be a slow third swimmer and a mistyped 2:14.00. The owner's example marks only 1:43.00, so this is taken as a case of rule 7, and not of rule 8.
 
 ## Rules that must always hold
 1. A swimmer touches each wall at exactly the time that I recorded.
@@ -40,6 +40,7 @@
 - If only the last stretch is odd, the time before the finish is blamed alone only when its swimmer's own lengths show that the errors cancel to within a quarter. If they cancel less closely, or it's judged by teammates or other strokes, both times are marked.
 - Rule 8 also applies when the whole entry has just two times, or when the last swimmer has three and the change before them was missed. Both last times are then marked, even if the earlier is at a change. If the first of the three looks wrong, that one is marked with the finish.
 - The last change can clear the finish even when the swimmer before it has only one stretch, if their errors cancel closely and correcting it evens out the team.
+- The rule for a team with one time to a swimmer goes by legs from touch to touch, with any takeover, and marks every change that meets it. It also covers a relay record's own splits, and a DNF with three or more legs timed, the last perhaps in part.
 - A doubtful finish still takes its place, and can set a record.
 - A takeover is doubtful if it's over 0.03 s early or 2 s late. An early one disqualifies nobody, and is drawn as leaving at the touch.
 - A live gap is how long ago the leader was at that spot, to a tenth. A final gap is exact. A live place has a `~` while the swimmer's own position rests on an estimate, and a gap also has one if the leader's did at that spot.

@@ -50,6 +50,10 @@ Both are also marked if only the last length looks odd, and the one before it is
 
 A mistake at a change may make only one side odd, because it's small, or because a missed wall lets it pass for a slower or faster swimmer. A time next to it may then be marked instead. The same goes for a mistake just before a missed change or a missed finish. If a marked time turns out to be right, check the recorded times on either side of it.
 
+One more rule covers a team of three or more legs that's timed at each change and the finish, nowhere else, and has no doubtful wall otherwise. The two legs beside a change are compared with the average of the team's remaining legs, allowing for start and stroke. If one is over 1.2 times slower and the other over 1.2 times faster, that change is doubtful. This can miss a slip, or mark a really uneven team.
+
+No time is checked against other entries or the record.
+
 A recorded length runs from touch to touch, and includes any takeover. So a slow takeover can get the times after it marked, even if they're right.
 
 ## Disqualified, did not finish, did not start
@@ -125,7 +129,7 @@ How often the board is updated is only tested, as is writing a live gap to a ten
 
 Those last two take the program's word for what looks odd, what's believable and what the sheet can't tell. So it isn't proved that a mistyped time is marked, or that the right one is. Near a missed wall, a change or a finish can be ten seconds out and have no `!`, in the result or in `--legs`.
 
-The program's judgments are only tested. So are leaving a believable swim unmarked, sparing the time before a wrong change, a wrong change that only shows across a missed one, several wrong changes in one entry, and when an earlier mistake explains an odd finish.
+The program's judgments are only tested. So are leaving a believable swim unmarked, sparing the time before a wrong change, a wrong change that only shows across a missed one, the rule for a team with one time to a swimmer, several wrong changes in one entry, and when an earlier mistake explains an odd finish.
 
 **Names.** Proved: by the program's own measure, a name fits the room that it's given. It's whole if that fits, and otherwise ends with `…`. That a shortened name keeps its beginning is only tested. So are the measure and the room, in Chromium, with made-up names in several scripts and two fonts.
 

@@ -17,6 +17,10 @@ const slowest_speed = 15 * meter_a_second / 100
 const like_for_like_tolerance = 1.2
 const loose_tolerance = 1.6
 
+// The same for the two legs beside a change, against the rest of a team with one time to a swimmer.
+// The margin is far less than a hundredth, and stops rounding from putting exactly 1.2 times over.
+const leg_tolerance = 1.2 + 1e-10
+
 // In hundredths. Officials allow a takeover to read 0.03 s early.
 const earliest_takeover = 3
 const slowest_takeover = 200
@@ -114,7 +118,39 @@ fn about_touches(event: Event, entry: Entry) -> List<Doubt> {
   proof paces_dont_affect_reach(stretches, recorded, event.pool)
   proof runs_cover_every_span(doubts, stretches, entry, event.pool)
   proof findings_reach_the_doubts(doubts, findings, event, recorded)
+  if doubts.is_empty() { about_uneven_legs(event, stretches) } else { doubts }
+}
+
+// With one time to a swimmer, doubts a change that has a slow leg on one side and a fast one on the
+// other, going by the average pace of the team's remaining legs.
+fn about_uneven_legs(event: Event, stretches: [Stretch]) -> List<Doubt> {
+  claim every doubt in result {
+    any stretch in stretches { doubt.length == stretch.last }
+  }
+
+  if stretches.size < 3 or not has_one_time_per_leg(event, stretches) { return [] }
+
+  total = stretches.sum(stretch => stretch.pace)
+  var doubts = List<Doubt>()
+  for at in 0..stretches.size - 1 {
+    (before, after) = (stretches[at].pace, stretches[at + 1].pace)
+    average = (total - before - after) / F64(stretches.size - 2)
+    if max(before, after) > average * leg_tolerance
+        and average > min(before, after) * leg_tolerance {
+      way = if before > after { "late" } else { "early" }
+      doubts.push(about(event, stretches[at], "looks too {way} for the legs on either side"))
+    }
+  }
+
   doubts
+}
+
+// Whether an entry was timed at each change and the finish, and nowhere else.
+fn has_one_time_per_leg(event: Event, stretches: [Stretch]) -> Bool {
+  stretches.last()?.ends_at_finish == true
+    and stretches.all(
+      stretch => event.begins_leg(stretch.first) and stretch.is_like(event, stretch.last)
+    )
 }
 
 // An entry's stretches, for estimates to go by. If a time is singled out as wrong, the two beside

@@ -425,8 +425,48 @@ test "with one length to a part, a wrong finish is marked if anything is" (swim:
   for duration in 1..3 * swim.duration(3) by 50 {
     times[3] = change + duration
     doubted = doubted_walls(swim.event(), times)
-    expect doubted.is_empty() or doubted.has(3)
+
+    // If a leg is far from the team's pace too, this is the same sheet as a wrong change.
+    is_covered = swim.kind is not :medley and not times.has(none)
+    expect doubted.is_empty()
+      or doubted.has(3)
+      or (is_covered and doubted == uneven_changes_by_hand(swim.event(), times))
   }
+}
+
+test "the legs beside a change may be exactly 1.2 times slower and faster than the rest" {
+  for unit in 40..200 {
+    (usual, slow, fast) = (30 * unit, 36 * unit, 25 * unit)
+    for (a, b, is_doubted) in [
+      (slow, fast - 1, false),
+      (slow + 1, fast, false),
+      (slow + 1, fast - 1, true),
+    ] {
+      doubted = doubted_in_relay([usual, usual + a, usual + a + b, 2 * usual + a + b])
+      expect if is_doubted { doubted == [1] } else { doubted.is_empty() }
+    }
+  }
+}
+
+test "uneven legs are only doubted in a team that's timed at just each change and the finish" {
+  expect doubted_in_relay([none, 3100, none, 7200, none, 9300, none, 12_400]) == [3]
+  expect doubted_in_relay([1450, 3100, none, 7200, none, 9300, none, 12_400]).is_empty()
+
+  five = Event { ..freestyle(5), legs: 5 }
+  expect doubted_walls(five, [1550, 3600, 4650, 6200, 7750]) == [1]
+  expect doubted_walls(five, [1550, 3600, 4650, none, 7750]).is_empty()
+  expect doubted_walls(five, [1550, 3600, 4650, 6200, none]).is_empty()
+
+  expect doubted_walls(Event { ..freestyle(2), legs: 2 }, [1900, 3100]).is_empty()
+  expect doubted_walls(Event { ..freestyle(4), style: :medley }, [1550, 3800, 5400, 7000])
+    .is_empty()
+}
+
+test "a DNF's uneven legs are doubted if it has three" {
+  relay = Event { ..freestyle(4), legs: 4 }
+  expect find(relay, swimmer([1550, 2600, 4650])).map(doubt => doubt.message)
+    == ["26.00 at 50 m looks too early for the legs on either side"]
+  expect doubted_walls(relay, [1900, 3100]).is_empty()
 }
 
 // A relay team whose swimmers each have one time, at the end of their leg.
