@@ -29,8 +29,9 @@ test "a leg is an estimate if a wall at either end was missed, and not one in th
   expect labels("14 30, 44 60, ? ?") == ["30.00", "30.00", "~30.29"]
 }
 
-test "a leg is doubtful if a wall at either end is, and not one in the middle" {
-  expect labels("14 30, 50 60, 74 90") == ["30.00", "30.00", "30.00"]
+test "a leg is doubtful if a wall in it or at either end is" {
+  expect labels("14 30, 50 60, 74 90") == ["30.00", "30.00!", "30.00"]
+  expect labels("15 31.50, 48 56, ? 95.50")[1] == "24.50!"
   expect labels("14 30, 44 70, 74 90") == ["30.00", "40.00!", "20.00!"]
   expect labels("14 30, 44 60, 74 80") == ["30.00", "30.00", "20.00!"]
 }

@@ -1090,6 +1090,39 @@ test "with one time to a swimmer, a mistyped change wins no leg unmarked" with s
   })
 }
 
+test "--legs shows a doubt in the middle of a leg" with scenarios {
+  text = """
+    pool 25m
+    lengths 8
+    stroke freestyle
+    legs 4
+    heat 1
+    team Sharks
+    swimmer Maya: 14.50 31.00
+    swimmer Tom: 51.50 1:02.00
+    swimmer Priya: 1:16.50 1:33.00
+    swimmer Leo: 1:47.50 2:04.00
+    """
+  stdout = """
+    Race replay
+    4 × 50 m freestyle relay, 25 m pool
+
+    Leg  Place  Swimmer  Team      Time  Gap
+      1      1  Maya     Sharks   31.00
+      2      1  Tom      Sharks  31.00!
+      3      1  Priya    Sharks   31.00
+      4      1  Leo      Sharks   31.00
+
+    ~ estimated, and never counted   ! doubtful, but used as recorded
+
+    """
+  stderr =
+    "race-replay: line 8: check Tom: 51.50 at 75 m looks too late for the walls on either side\n"
+  with_sheet(text, () => {
+    expect run_command("sheet --legs") == CommandResult { stdout, stderr }
+  })
+}
+
 test "--legs reports a bad sheet or output as --results does" with scenarios {
   (tom, out, exit_code) = each(
     ("45.50 oops", "saved", 1),
