@@ -79,7 +79,7 @@ pub fn time_label(race: Race, team: Size, leg: Size) -> Text {
   claim result.ends_with("!")
     == (end < entry.times.size
       and race.lanes[team] is some(swim)
-      and (blames(swim.doubts, start) or blames(swim.doubts, end)))
+      and any wall in start..=end { blames(swim.doubts, wall) })
   claim if recorded is some(time) {
     result == stopwatch.format(time) or result == stopwatch.format(time) + "!"
   }
@@ -92,10 +92,10 @@ pub fn time_label(race: Race, team: Size, leg: Size) -> Text {
       or result == "~" + digits + "!"
   }
 
-  // A leg that's swum at over 3 m/s or under 0.15 m/s is never shown without a mark.
+  // A leg is never shown without a mark if any of it is swum at over 3 m/s or under 0.15 m/s.
   claim every swum: Stretch {
-    if swum.first == start + 1
-        and swum.last == end
+    if swum.first > start
+        and swum.last <= end < entry.times.size
         and swum.spans(entry.times)
         and doubts.is_impossible(swum, race.event.pool) {
       result.ends_with("!")

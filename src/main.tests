@@ -1149,7 +1149,8 @@ fn subtracted(splits: [Text], leg: Int, walls: Int) -> Text {
   if end == "-" or end == "?" { return end }
 
   estimate = if (start + end).contains("~") { "~" } else { "" }
-  doubt = if (start + end).contains("!") { "!" } else { "" }
+  own = splits[leg * walls..leg * walls + walls].join("")
+  doubt = if (start + own).contains("!") { "!" } else { "" }
   "{estimate}{stopwatch.format(unmarked(end) - unmarked(start))}{doubt}"
 }
 
