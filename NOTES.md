@@ -18,6 +18,7 @@
 12. A DQ, DNF or DNS never gets a final place or a record, and changes nobody else's final place, gap or remark.
 13. Nobody is given a time at a wall they didn't reach, or drawn beyond the last one they did.
 14. A placed team's leg times add up exactly to its time in the result.
+15. A leg's time never looks clean when a wall in it, or at either end, is doubtful.
 
 ## Other rules
 - Times have at most two decimals and are under 24 hours. A pool is 1 to 1000 m or yd long, and `--speed` is 0.1 to 100.

@@ -87,7 +87,7 @@ In the replay, each races in the live standings until its last touch, and rests 
 A leg's time is the team's split at its last wall, less the split at the change before. It runs from touch to touch, whatever the takeover was. Swimmers from all heats are placed together, with ties in the sheet's order, and the gap is to that leg's first place.
 
 - If the wall at either end of a leg was missed, its time is an estimate, such as `~30.98`. It gets no place or gap, and counts in nobody else's. A missed wall in the middle of a leg doesn't matter, and the team's recorded legs are placed even if its finish was missed.
-- If the time at either end is doubtful, the leg has a `!`, and is used as recorded. A leg can have both marks. A doubtful takeover, or a doubtful wall in the middle of a leg, is only listed on standard error.
+- If any of a leg's own walls is doubtful, or the change before it is, its time has a `!`, and is used as recorded. A leg can have both marks. A doubtful takeover alone gives no `!`, and is listed on standard error.
 - An untimed team has `?` for each leg that it completed, and no place. Estimated and untimed legs are listed below those with a place, in the sheet's order.
 - Swimmers of a DQ, DNF or DNS team come last, in the sheet's order, with no place or gap. They keep the time of a leg that they completed, and otherwise have `-`.
 
@@ -108,7 +108,7 @@ The proofs begin once the sheet has been read, and are about runs that don't cra
 
 **Relay legs.** Proved:
 - A leg's time is the difference between the splits at its ends, and a placed team's legs add up exactly to its finishing time, even if a change was estimated.
-- A leg that wasn't completed is `-`, and an untimed team's completed leg is `?`. Any other begins with `~` exactly when a wall at either end was missed, and ends with `!` exactly when one is doubted. A recorded leg at over 3 m/s or under 0.15 m/s always has the `!`.
+- A leg that wasn't completed is `-`, and an untimed team's completed leg is `?`. Any other begins with `~` exactly when a wall at either end was missed, and ends with `!` exactly when a wall in it or at either end is doubted. It always has the `!` if two recorded times show that any of it was swum at over 3 m/s or under 0.15 m/s.
 - A leg is placed exactly when both its ends were recorded and its team has no DQ, DNF or DNS. Its place is one more than the number of faster such legs, and its gap is the exact difference from the fastest. An unplaced leg changes nobody's place or gap.
 - Each leg's rows have each of its swimmers once, in order of place, with their own team, place, time and gap.
 

@@ -66,6 +66,16 @@ pub fn Lane.finish(self) -> Split { @splits[@last_wall()] }
 
 pub fn Lane.is_doubted(self, wall: Int) -> Bool { @has_doubt(wall, :touch) }
 
+pub fn Lane.is_any_doubted(self, first: Int, last: Int) -> Bool {
+  claim result == any wall in first..=last { blames(@doubts, wall) }
+
+  for wall in first..=last {
+    if @is_doubted(wall) { return true }
+  }
+
+  false
+}
+
 fn Lane.has_doubt(self, length: Int, subject: Subject) -> Bool {
   @doubts.any(doubt => doubt.length == length and doubt.subject == subject)
 }

@@ -61,12 +61,13 @@ fn duration(lane: Lane, event: Event, leg: Size) -> Split {
   Split { time: end.time - change.time, is_estimate: change.is_estimate or end.is_estimate }
 }
 
+// A doubt in the middle of a leg can be the only sign that the time at one end is wrong.
 fn is_doubted(lane: Lane, event: Event, leg: Size) -> Bool {
-  lane.is_doubted(event.last_wall_of(leg))
-    or (leg > 0 and lane.is_doubted(event.last_wall_of(leg - 1)))
+  end = event.last_wall_of(leg)
+  lane.is_any_doubted(end - event.lengths_per_leg(), end)
 }
 
-// A leg's time as it's shown, with the marks of the touches at both its ends.
+// A leg's time as it's shown, with ~ if either end was missed and ! if any of its walls is doubted.
 pub fn time_label(race: Race, team: Size, leg: Size) -> Text {
   spec entry = race.entries[team]
   spec start = wall_before(race.event, leg)
