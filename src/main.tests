@@ -149,6 +149,58 @@ test "a long takeover before a missed wall is doubted, and not refused" with sce
   })
 }
 
+test "a slow takeover isn't estimated as swimming in a missed finish" with scenarios {
+  text = """
+    pool 25m
+    lengths 4
+    stroke freestyle
+    legs 2
+    heat 1
+    team Sharks
+    swimmer Maya: 14.00 30.00
+    swimmer Tom: +8.00 52.00 ?
+    heat 1
+    team Rays
+    swimmer Ida: 17.00 36.00
+    swimmer Sam: 53.00 1:12.00
+    """
+  stdout = """
+    Race replay
+    2 × 50 m freestyle relay, 25 m pool
+
+    Place  Name    Heat      Time  Gap
+        1  Rays    1      1:12.00
+        -  Sharks  1     ~1:07.68       finish not timed
+
+     Wall    Sharks     Rays
+     25 m     14.00    17.00
+     50 m     30.00    36.00
+     75 m     52.00    53.00
+    100 m  ~1:07.68  1:12.00
+
+    ~ estimated, and never counted   ! doubtful, but used as recorded
+
+    """
+  stderr = "race-replay: line 8: check Tom: waited 8.00 on the block\n"
+  with_sheet(text, () => {
+    expect run_command("sheet --results") == CommandResult { stdout, stderr }
+  })
+}
+
+test "a slow takeover isn't estimated as swimming in a missed change" {
+  text = """
+    pool 25m
+    lengths 8
+    legs 4
+    team Sharks
+    swimmer Maya: 14.00 30.00
+    swimmer Tom: +8.00 52.00 ?
+    swimmer Priya: 1:22.00 1:38.00
+    swimmer Leo: 1:52.00 2:08.00
+    """
+  expect printed_tables(Race(sheet.parse(text))).1[0][3] == "~1:07.70"
+}
+
 test "a damaged sheet is replayed or refused" (position: u16, new_byte: u8?) {
   var bytes = copy heats.bytes
   index = Int(position) % bytes.size
