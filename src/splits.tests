@@ -1,4 +1,5 @@
-import ./samples { Laps, freestyle, readings, swimmer }
+import ./entry { Leg }
+import ./samples { Laps, Meet, freestyle, readings, swimmer }
 
 fn labels(times: [Time?]) -> List<Text> {
   complete(freestyle(times.size), swimmer(times)).map(split => split.label())
@@ -51,5 +52,30 @@ test "whichever walls are missed, each comes after the last, and only they have 
     expect split.time > previous
     expect split.label().starts_with("~") == laps[wall].is_missed
     previous = split.time
+  }
+}
+
+type SlowWait = Int where 201 <= it <= 3000
+
+test "waits of over 2 s delay each later wall by just that much, estimated or not" (
+  meet: Meet,
+  waits: [SlowWait?; 4],
+) {
+  race = meet.event()
+  leg = Leg { swimmer: "Ada", line: 3 }
+  for team in meet.teams {
+    if not team.is_timed(race) { continue }
+    prompt = Entry { ..swimmer(team.times(race)), legs: List.filled(race.legs, leg) }
+    var delayed = copy prompt, expected = complete(race, prompt)
+    for number in 1..race.legs {
+      wait = waits[number] else continue
+      delayed.legs[number].takeover = :after_touch(wait)
+      for wall in number * race.lengths_per_leg()..expected.size {
+        delayed.times[wall] = delayed.times[wall].map(time => time + wait)
+        expected[wall].time += wait
+      }
+    }
+
+    expect complete(race, delayed) == expected
   }
 }
