@@ -19,6 +19,7 @@
 13. Nobody is given a time at a wall they didn't reach, or drawn beyond the last one they did.
 14. A placed team's leg times add up exactly to its time in the result.
 15. A leg's time never looks clean when a wall in it, or at either end, is doubtful.
+16. A wait of over 2 s on the block is never estimated as swimming.
 
 ## Other rules
 - Times have at most two decimals and are under 24 hours. A pool is 1 to 1000 m or yd long, and `--speed` is 0.1 to 100.
@@ -33,7 +34,7 @@
 - `--legs` with `--results` is refused before the sheet is read. A mistake in the sheet is reported before `--legs` is refused for needing a relay, and that refusal comes with no warnings.
 - The heading gives the pool's exact size. The event and the walls are named to the nearest whole meter or yard, so three lengths of 33.33 m are 100 m.
 - Lanes are in the sheet's order. After a tie the next place is skipped, as in 1, 2, 2, 4.
-- An estimate follows the median pace of the three timed stretches on each side, allowing for the dive and the stroke. It prefers the same swimmer's lengths in the same stroke, and otherwise uses other strokes or teammates. The two stretches beside a time that looks too late or too early count at the pace of both together, unless one has a takeover of over 2 s. If a takeover is over 2 s, or would use up the whole of an estimated length, it's set aside first, and only the swimming is estimated.
+- An estimate follows the median pace of the three timed stretches on each side, allowing for the dive and the stroke. It prefers the same swimmer's lengths in the same stroke, and otherwise uses other strokes or teammates. The two stretches beside a time that looks too late or too early count at the pace of both together. For estimates, all that is judged as if the takeovers of over 2 s had taken no time. If one of a stretch's takeovers is over 2 s, or would use up the whole of an estimated length, they're set aside first, and only the swimming is shared out.
 - A time is doubtful if its stretch is over 1.2 times slower or faster than that pace (1.6 times against other strokes or teammates), or is swum at over 3 m/s or under 0.15 m/s. It's also doubtful if the swim from the latest unmarked time (or the start) is beyond those speeds. If two stretches' errors cancel, only the wall between them is blamed. If either end of a stretch could be, a change with an odd stretch on both sides goes first, then any other such wall, and then the one where the errors cancel more closely.
 - A missed change can leave a swimmer or stroke just one stretch of their own. That side of their other change is then also odd if the stretch across the missed change is, or if the paces of those two are over 1.6 times apart.
 - A change is also blamed if only one side of it is odd, and the two errors cancel. But if the odd side has just two stretches to go by, correcting the change has to make both sides believable and bring their paces closer, and against teammates or other strokes the errors have to cancel to within a quarter. Otherwise the wall between those two stretches is blamed.

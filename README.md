@@ -54,7 +54,7 @@ One more rule covers a team of three or more legs that's timed at each change an
 
 No time is checked against other entries or the record.
 
-A recorded length runs from touch to touch, and includes any takeover. So a slow takeover can get the times after it marked, even if they're right.
+A recorded length runs from touch to touch, and includes any takeover. So a slow takeover can get the times after it marked, even if they're right. But a takeover of over 2 s is no part of the pace that any estimate goes by.
 
 ## Disqualified, did not finish, did not start
 
@@ -133,7 +133,7 @@ The program's judgments are only tested. So are leaving a believable swim unmark
 
 **Names.** Proved: by the program's own measure, a name fits the room that it's given. It's whole if that fits, and otherwise ends with `…`. That a shortened name keeps its beginning is only tested. So are the measure and the room, in Chromium, with made-up names in several scripts and two fonts.
 
-**Also only tested:** reading the sheet with any line endings, where DQ, DNF and DNS may go, the wording of their remarks, that a DQ's splits and marks are the same without the word, that the others' splits, marks and live standings are the same with or without an untimed entry, the order of the rows that have no place, how good the estimates are, writing a time's digits, doubtful takeovers, the warnings on standard error, and laying the rows and labels out as text or SVG.
+**Also only tested:** reading the sheet with any line endings, where DQ, DNF and DNS may go, the wording of their remarks, that a DQ's splits and marks are the same without the word, that the others' splits, marks and live standings are the same with or without an untimed entry, the order of the rows that have no place, how good the estimates are, that they set a slow takeover aside, writing a time's digits, doubtful takeovers, the warnings on standard error, and laying the rows and labels out as text or SVG.
 
 Generated sheets of every kind are read, printed and played back from the SVG's text, at any speed in tenths. Chromium plays heats and a relay at two speeds each and a gala at one, and the swimmers are measured at every hundredth of a second. It also measures that a DQ, DNF or DNS and its remark cover no swimmer, name or time.
 

@@ -153,16 +153,12 @@ fn has_one_time_per_leg(event: Event, stretches: [Stretch]) -> Bool {
     )
 }
 
-// An entry's stretches, for estimates to go by. If a time is singled out as wrong, the two beside
-// it get the pace of both together, which doesn't depend on that time.
-pub fn corrected_stretches(event: Event, entry: Entry) -> List<Stretch> {
-  waits = entry.waits(event)
-  var stretches = pace.stretches(event, entry.times), examined = copy stretches
+// The stretches for estimates to go by. If a time is singled out as wrong, the two beside it get
+// the pace of both together, which doesn't depend on that time.
+pub fn corrected_stretches(event: Event, times: [stopwatch.Time?]) -> List<Stretch> {
+  var stretches = pace.stretches(event, times), examined = copy stretches
   for at, finding in examine_walls(event, edit examined) {
     if finding is not :too_late | :too_early { continue }
-
-    // A slow takeover can make a good time look wrong, and is no part of anyone's pace.
-    if waits[stretches[at].first..stretches[at + 1].last + 1].any(is_slow_takeover) { continue }
     together = stretches[at].pace_with(stretches[at + 1])
     stretches[at].pace = together
     stretches[at + 1].pace = together

@@ -95,17 +95,18 @@ pub fn complete(event: Event, entry: Entry) -> List<Split> {
   }
 
   for stretch in stretches { check_order(event, entry, stretch) }
+  for stretch in stretches {
+    check_takeovers(event, entry, stretch, waits[stretch.first..stretch.last + 1])
+  }
 
-  corrected = doubts.corrected_stretches(event, entry)
+  corrected = doubts.corrected_stretches(event, without_slow_takeovers(entry.times, waits))
   var splits = List<Split>()
   for at, stretch in stretches {
     invariant splits.size == pace.lengths_before(stretches, at), splits.size <= entry.times.size
     invariant is_faithful(splits, entry.times[..splits.size]), is_swimmable(splits, waits, 0)
 
-    own_waits = waits[stretch.first..stretch.last + 1]
-    check_takeovers(event, entry, stretch, own_waits)
     shares = pace.usual_lengths(event, corrected, at).map(length => length.time)
-    splits.append(fill_in(stretch, shares, own_waits))
+    splits.append(fill_in(stretch, shares, waits[stretch.first..stretch.last + 1]))
   }
 
   // After the last recorded time, the swimmer carries on at their usual pace.
@@ -143,6 +144,18 @@ fn check_takeovers(event: Event, entry: Entry, stretch: Stretch, waits: [Time]) 
   longest = waits.find_max_by(wait => wait) else panic("a stretch has at least one length")
   message = "the takeover leaves no time to swim the length"
   fail entry.mistake(event, stretch.first + longest, message)
+}
+
+// What the watch would have read without the slow takeovers, which are no part of anyone's pace.
+// The times have to leave room for the waits.
+fn without_slow_takeovers(times: [Time?], waits: [Time]) -> List<Time?> {
+  var readings = List<Time?>(), waited = 0
+  for wall, time in times {
+    if is_slow_takeover(waits[wall]) { waited += waits[wall] }
+    readings.push(if time is some(recorded) { recorded - waited } else { none })
+  }
+
+  readings
 }
 
 // Estimates lead up to the stretch's own recorded time.
