@@ -514,6 +514,37 @@ test "a comment ends at a lone carriage return" with scenarios {
   })
 }
 
+test "a comment or a heat's name ends at a pasted line break" with scenarios {
+  text = "pool 25m\nlengths 2\nheat 1\nswimmer Tom: 15.00 31.00\n"
+    + "# lane 4\u{2028}swimmer Maya: 14.00 30.00\n"
+    + "# lane 5\u{2029}swimmer Ida: 15.50 32.00\n"
+    + "heat 2\u{B}swimmer Zoe: 16.00 33.00\n"
+    + "# lane 4\u{C}swimmer Sam: 16.50 34.00\n"
+    + "# lane 5\u{85}swimmer Ben: 17.00 35.00\n"
+  stdout = """
+    Race replay
+    50 m freestyle, 25 m pool
+
+    Place  Name  Heat   Time    Gap
+        1  Maya  1     30.00
+        2  Tom   1     31.00  +1.00
+        3  Ida   1     32.00  +2.00
+        4  Zoe   2     33.00  +3.00
+        5  Sam   2     34.00  +4.00
+        6  Ben   2     35.00  +5.00
+
+    Wall    Tom   Maya    Ida    Zoe    Sam    Ben
+    25 m  15.00  14.00  15.50  16.00  16.50  17.00
+    50 m  31.00  30.00  32.00  33.00  34.00  35.00
+
+    ~ estimated, and never counted   ! doubtful, but used as recorded
+
+    """
+  with_sheet(text, () => {
+    expect run_command("sheet --results") == CommandResult { stdout }
+  })
+}
+
 test "each kind of line ending counts once in a message" with scenarios {
   stderr = "race-replay: line 5: 'oops' isn't a time under 24 hours, such as 31.20 or 1:02.50\n"
   text = "pool 25m\r\nlengths 2\r\rswimmer Maya: 14.62 31.05\nswimmer Zoe: 13.71 oops\r"
