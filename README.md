@@ -23,7 +23,7 @@ Doubtful times, and untimed entries with no DQ, DNF or DNS, are listed on standa
     heat 2
     swimmer Zoë:  13.71 30.02 ?     1:03.48
 
-- Times run from the start, with one for each wall, and `?` for one that was missed. A line that begins with `#` is a comment. Lines end with LF, CR LF or a lone CR, in any mix.
+- Times run from the start, with one for each wall, and `?` for one that was missed. A line that begins with `#` is a comment. Lines end with LF, CR LF, a lone CR, a vertical tab, a form feed, U+0085, U+2028 or U+2029, in any mix.
 - Only `pool`, `lengths` and the swimmers are required. A pool can also be `33.33m` or `25yd`.
 - `stroke` is freestyle, backstroke, breaststroke, butterfly or medley.
 - `record` takes just a finishing time, or a time for each wall.

@@ -31,9 +31,23 @@ pub fn parse(text: Str) -> Sheet {
   Sheet { title: only_line(lines, :title)?.rest, event: race, entries, record }
 }
 
+// All of Unicode's line breaks but LF. CR LF comes before CR, so that it counts once.
+const other_line_breaks: List<Text> = [
+  "\r\n",
+  "\r",
+  "\u{B}",
+  "\u{C}",
+  "\u{85}",
+  "\u{2028}",
+  "\u{2029}",
+]
+
 fn read_lines(text: Str) -> List<Line> {
-  // `lines` doesn't split at a lone CR.
-  with_line_feeds = text.replace("\r\n", "\n").replace("\r", "\n")
+  var with_line_feeds: Text = text
+  for line_break in other_line_breaks {
+    with_line_feeds = with_line_feeds.replace(line_break, "\n")
+  }
+
   var lines = List<Line>()
   for index, line in with_line_feeds.trim_prefix("\u{FEFF}").lines() {
     words = unicode.words(line)
