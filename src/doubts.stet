@@ -214,7 +214,7 @@ fn examine_wall(event: Event, stretches: List<Stretch>, at: Int) -> Finding {
     return :either(at + 1)
   }
 
-  if not change_explains_both_sides(event, stretches, at) {
+  if not change_explains_both_sides(event, stretches, at, before, after) {
     if not wall_explains(event, before, after) { return :unexplained }
     if could_be_the_finish(before, after) { return :either(at + 1) }
   }
@@ -316,7 +316,7 @@ fn suspicion(event: Event, stretches: List<Stretch>, at: Int) -> (Int, F64) {
   are_both_odd = before.is_odd() and after.is_odd()
   if are_judged_by_each_other(event, before, after) { return (4, 0.0) }
   if are_both_odd and ends_at_change(event, before.stretch) { return (0, 0.0) }
-  if change_explains_both_sides(event, stretches, at) { return (1, 0.0) }
+  if change_explains_both_sides(event, stretches, at, before, after) { return (1, 0.0) }
   if are_both_odd { (2, 0.0) } else { (3, leftover(before, after)) }
 }
 
@@ -327,21 +327,22 @@ fn ends_at_change(event: Event, stretch: Stretch) -> Bool {
 
 // Whether a stretch ends at a change that has something odd on each side, and another time there
 // would make both the stretches beside it believable.
-fn change_explains_both_sides(event: Event, stretches: [Stretch], at: Int) -> Bool {
-  ends_at_change(event, stretches[at])
-    and is_side_odd(event, stretches, at, at - 1)
-    and is_side_odd(event, stretches, at + 1, at + 2)
-    and can_both_be_believable(
-      event,
-      compare(event, stretches, at),
-      compare(event, stretches, at + 1),
-    )
+fn change_explains_both_sides(
+  event: Event,
+  stretches: [Stretch],
+  at: Int,
+  before: Comparison,
+  after: Comparison,
+) -> Bool {
+  ends_at_change(event, before.stretch)
+    and (before.is_odd() or is_odd_across_missed_change(event, stretches, at, at - 1))
+    and (after.is_odd() or is_odd_across_missed_change(event, stretches, at + 1, at + 2))
+    and can_both_be_believable(event, before, after)
 }
 
 // A swimmer's only stretch is judged by teammates or other strokes, which can hide a mistake. It
 // then shows against the stretch that holds the rest of their lengths.
-fn is_side_odd(event: Event, stretches: [Stretch], side: Int, beyond: Int) -> Bool {
-  if compare(event, stretches, side).is_odd() { return true }
+fn is_odd_across_missed_change(event: Event, stretches: [Stretch], side: Int, beyond: Int) -> Bool {
   continues_to_missed_change(event, stretches, side, beyond)
     and (compare(event, stretches, beyond).is_odd()
       or are_far_apart(stretches[side].pace, stretches[beyond].pace))
