@@ -108,7 +108,7 @@ The proofs begin once the sheet has been read, and are about runs that don't cra
 
 **Relay legs.** Proved:
 - A leg's time is the difference between the splits at its ends, and a placed team's legs add up exactly to its finishing time, even if a change was estimated.
-- A leg that wasn't completed is `-`, and an untimed team's completed leg is `?`. Any other begins with `~` exactly when a wall at either end was missed, and ends with `!` exactly when a wall in it or at either end is doubted. It always has the `!` if two recorded times show that any of it was swum at over 3 m/s or under 0.15 m/s.
+- A leg that wasn't completed is `-`, and an untimed team's completed leg is `?`. Any other begins with `~` exactly when a wall at either end was missed, and ends with `!` exactly when a wall in it or at either end is doubted. It always has the `!` if the swim between two of its recorded times, counting its start, is at over 3 m/s or under 0.15 m/s.
 - A leg is placed exactly when both its ends were recorded and its team has no DQ, DNF or DNS. Its place is one more than the number of faster such legs, and its gap is the exact difference from the fastest. An unplaced leg changes nobody's place or gap.
 - Each leg's rows have each of its swimmers once, in order of place, with their own team, place, time and gap.
 
@@ -124,7 +124,7 @@ How often the board is updated is only tested, as is writing a live gap to a ten
 **Marks.** Proved:
 - No recorded time is changed. A wall's label begins with `~` exactly when its time was missed, and ends with `!` exactly when it's doubted. Only recorded times are doubted.
 - If the swim from one recorded time (or the start) to any later one is at over 3 m/s or under 0.15 m/s, one of its ends is doubted. That speed is from touch to touch, and includes any takeover.
-- If just one change of swimmer or stroke looks odd from the recorded times right before and after it, and correcting its time would make both believable, that time is doubted. The next recorded time isn't, unless it's impossible anyway. This isn't proved where the mistake could as well be in the finish.
+- If just one change of swimmer or stroke has an odd timed stretch right beside it on both sides, and correcting its time would make both believable, that time is doubted. The next recorded time isn't, unless it's impossible anyway. This isn't proved where the mistake could as well be in the finish.
 - If the last two times disagree and the sheet can't tell which is wrong, both are doubted, unless an earlier time is.
 
 Those last two take the program's word for what looks odd, what's believable and what the sheet can't tell. So it isn't proved that a mistyped time is marked, or that the right one is. Near a missed wall, a change or a finish can be ten seconds out and have no `!`, in the result or in `--legs`.
