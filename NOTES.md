@@ -1,8 +1,5 @@
 # Notes
 
-## Open questions about the spec
-- With one time to a swimmer, should the finish be marked along with a doubtful last change? `31.00 1:02.00 1:43.00 2:04.00` could also be a slow third swimmer and a mistyped 2:14.00. The owner's example marks only 1:43.00, so this is taken as a case of rule 7, and not of rule 8.
-
 ## Rules that must always hold
 1. A swimmer touches each wall at exactly the time that I recorded.
 2. Nobody drifts backward within a length.
@@ -11,7 +8,7 @@
 5. An estimate never wins a place, costs anyone a place or breaks the record.
 6. A time that can't be right is pointed out to me, and never silently changed.
 7. When one wrong time at a change of swimmer or stroke explains the odd lengths on both sides of it, that time is pointed out, and its neighbors aren't, even if another change was missed.
-8. When either the finish or the time before it is wrong, and the sheet can't tell which, the finish is marked, in the text and in the replay.
+8. When either the finish or the time before it is wrong, and the sheet can't tell which, the finish is marked, in the text and in the replay. The exception is where a wrong last change explains both its sides, which is a case of rule 7.
 9. An entry with no recorded time is never given a time, a place or a record, and changes nobody else's times, marks, place or gap, live or final.
 10. A sheet gives the same result, replay and messages, whichever line endings it has.
 11. A name never covers a time or its mark.

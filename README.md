@@ -50,7 +50,7 @@ Both are also marked if only the last length looks odd, and the one before it is
 
 A mistake at a change may make only one side odd, because it's small, or because a missed wall lets it pass for a slower or faster swimmer. A time next to it may then be marked instead. The same goes for a mistake just before a missed change or a missed finish. If a marked time turns out to be right, check the recorded times on either side of it.
 
-One more rule covers a team of three or more legs that's timed at each change and the finish, nowhere else, and has no doubtful wall otherwise. The two legs beside a change are compared with the average of the team's remaining legs, allowing for start and stroke. If one is over 1.2 times slower and the other over 1.2 times faster, that change is doubtful. This can miss a slip, or mark a really uneven team.
+One more rule covers a team of three or more legs that's timed at each change and the finish, nowhere else, and has no doubtful wall otherwise. The two legs beside a change are compared with the average of the team's remaining legs, allowing for start and stroke. If one is over 1.2 times slower and the other over 1.2 times faster, that change is doubtful. This can miss a slip, or mark a really uneven team. `31.00 1:02.00 1:43.00 2:04.00` marks only 1:43.00, though the finish could be the wrong time there.
 
 No time is checked against other entries or the record.
 
