@@ -19,6 +19,8 @@ const heats = """
 const warning =
   "race-replay: line 8: check Cy: 36.00 at 50 m looks too late for the walls on either side\n"
 
+const legend = "~ estimated, and never counted   ! doubtful, but used as recorded\n"
+
 fn with_sheet(text: Str, scene: fn()) {
   scenarios.run(main, autostart: false, files: [("sheet", text), ("saved", "earlier")], scene)
 }
@@ -57,9 +59,67 @@ test "names the record and who broke it" with scenarios {
   })
 }
 
+test "a record is broken by the winner alone, and others are inside it or equal it" with scenarios {
+  text = """
+    title Sprint night
+    pool 25yd
+    lengths 2
+    stroke butterfly
+    record Otters, 2019: 14.00 30.00
+    heat 1
+    swimmer Maya: 14.00 30.00
+    swimmer Zoe: 13.80 29.60
+    heat Final
+    swimmer Tom: 13.60 29.10
+    swimmer Ida: 14.05 30.01
+    """
+  stdout = """
+    Sprint night
+    50 yd butterfly, 25 yd pool
+    Club record 30.00, Otters, 2019
+
+    Place  Name  Heat    Time    Gap
+        1  Tom   Final  29.10         new club record
+        2  Zoe   1      29.60  +0.50  inside the old record
+        3  Maya  1      30.00  +0.90  equals the record
+        4  Ida   Final  30.01  +0.91
+
+     Wall   Maya    Zoe    Tom    Ida
+    25 yd  14.00  13.80  13.60  14.05
+    50 yd  30.00  29.60  29.10  30.01
+
+    {legend}
+    """
+  with_sheet(text, () => {
+    expect run_command("sheet --results") == CommandResult { stdout }
+  })
+}
+
 test "the heading gives the pool's size as it was entered" with scenarios {
   with_sheet("pool 12.5m\nlengths 2\nswimmer Ada: 7 15", () => {
     expect run_command("sheet --results").stdout.lines()[1] == "25 m freestyle, 12.5 m pool"
+  })
+}
+
+test "a sheet from a spreadsheet has its walls named to the nearest meter" with scenarios {
+  text = "\u{FEFF}Pool\t33.33 M\r\nLENGTHS\t3\r\nstroke\tBackstroke\r\n"
+    + "heat\t1\r\nswimmer\tMaya:\t?\t52\t78.5\r\n"
+  stdout = """
+    Race replay
+    100 m backstroke, 33.33 m pool
+
+    Place  Name  Heat     Time  Gap
+        1  Maya  1     1:18.50
+
+     Wall     Maya
+     33 m   ~25.43
+     67 m    52.00
+    100 m  1:18.50
+
+    {legend}
+    """
+  with_sheet(text, () => {
+    expect run_command("sheet --results") == CommandResult { stdout }
   })
 }
 
@@ -75,6 +135,40 @@ test "a doubtful record is pointed out too" with scenarios {
         + "race-replay: line 10: check Ida: 10.30 at 100 m means 100 m in 10.30, "
         + "which is faster than anyone swims\n"
     expect run_command("sheet").stdout.contains("Club record 10.30!, Ida")
+  })
+}
+
+test "an impossible time or record is marked, and used as recorded" with scenarios {
+  text = """
+    pool 50m
+    lengths 1
+    stroke freestyle
+    record Rec: 2.90
+    heat 1
+    swimmer Maya: 31:20.00
+    heat 1
+    swimmer Zoe: 30.80
+    """
+  stdout = """
+    Race replay
+    50 m freestyle, 50 m pool
+    Club record 2.90!, Rec
+
+    Place  Name  Heat       Time        Gap
+        1  Zoe   1         30.80
+        2  Maya  1     31:20.00!  +30:49.20
+
+    Wall       Maya    Zoe
+    50 m  31:20.00!  30.80
+
+    {legend}
+    """
+  stderr = "race-replay: line 6: check Maya: 31:20.00 at 50 m means 50 m in 31:20.00, "
+    + "which is hardly moving\n"
+    + "race-replay: line 4: check Rec: 2.90 at 50 m means 50 m in 2.90, "
+    + "which is faster than anyone swims\n"
+  with_sheet(text, () => {
+    expect run_command("sheet --results") == CommandResult { stdout, stderr }
   })
 }
 
@@ -105,11 +199,19 @@ test "lap times are refused with advice, and the earlier output is kept" with sc
   })
 }
 
+test "lap times are refused even if only the last one falls" with scenarios {
+  stderr = "race-replay: line 3: 16.92 at 100 m can't follow 17.05. Times run from the start. "
+    + "Correct the wrong one, or write ? for it\n"
+  with_sheet("pool 25m\nlengths 4\nswimmer Maya: 14.62 16.43 17.05 16.92\n", () => {
+    expect run_command("sheet --results") == CommandResult { exit_code: 1, stderr }
+  })
+}
+
 test "saves to a file, but never over the sheet" with scenarios {
   with_sheet(heats, () => {
     expect run_command("sheet -o saved") == CommandResult { stderr: warning }
     expect read_file("saved") == run_command("sheet").stdout
-    expect run_command("sheet -o ./sheet") == CommandResult {
+    expect run_command("sheet -o {each("sheet", "./sheet")}") == CommandResult {
       exit_code: 2,
       stderr: "race-replay: --out would overwrite the time sheet\n",
     }
@@ -146,6 +248,14 @@ test "a long takeover before a missed wall is doubted, and not refused" with sce
   with_sheet("pool 25m\nlengths 4\nlegs 2\n{team}", () => {
     expect run_command("sheet -o saved")
       == CommandResult { stderr: "race-replay: line 6: check Bo: waited 20.00 on the block\n" }
+  })
+}
+
+test "a takeover that's typed without its point refuses the sheet" with scenarios {
+  team = "team Sharks\nswimmer Maya: 14.62 31.05\nswimmer Tom: +34 45.10 1:01.25\n"
+  stderr = "race-replay: line 6: the takeover leaves no time to swim the length\n"
+  with_sheet("pool 25m\nlengths 4\nlegs 2\n{team}", () => {
+    expect run_command("sheet --results") == CommandResult { exit_code: 1, stderr }
   })
 }
 
@@ -1087,6 +1197,46 @@ test "--legs marks estimated, doubtful and untimed legs, and warns as --results 
   })
 }
 
+test "untimed and estimated legs are listed together, in the sheet's order" with scenarios {
+  text = """
+    pool 25m
+    lengths 4
+    stroke freestyle
+    legs 2
+    heat 1
+    team Eels
+    swimmer Ana: ? ?
+    swimmer Kit: ? ?
+    heat 1
+    team Rays
+    swimmer Ida: 12.50 26.50
+    swimmer Sam: 39.00 ?
+    heat 1
+    team Sharks
+    swimmer Maya: ? 31.05
+    swimmer Tom: -0.08 45.10 1:01.25
+    """
+  stdout = """
+    Race replay
+    2 × 50 m freestyle relay, 25 m pool
+
+    Leg  Place  Swimmer  Team      Time    Gap
+      1      1  Ida      Rays     26.50
+      1      2  Maya     Sharks   31.05  +4.55
+      1      -  Ana      Eels         ?
+      2      1  Tom      Sharks   30.20
+      2      -  Kit      Eels         ?
+      2      -  Sam      Rays    ~26.50
+
+    {legend}
+    """
+  stderr = "race-replay: line 6: check Eels: no time was recorded\n"
+    + "race-replay: line 16: check Tom: left 0.08 before the touch\n"
+  with_sheet(text, () => {
+    expect run_command("sheet --legs") == CommandResult { stdout, stderr }
+  })
+}
+
 test "a mistyped change after a missed one wins no leg unmarked" with scenarios {
   text = """
     pool 25m
@@ -1165,6 +1315,48 @@ test "with one time to a swimmer, a mistyped change wins no leg unmarked" with s
 
     ~ estimated, and never counted   ! doubtful, but used as recorded
 
+    """
+  stderr =
+    "race-replay: line 8: check Tom: 1:12.00 at 100 m looks too late for the legs on either side\n"
+  with_sheet(text, () => {
+    expect run_command("sheet --legs") == CommandResult { stdout, stderr }
+  })
+}
+
+test "a DNF's completed legs are marked beside a mistyped change" with scenarios {
+  text = """
+    pool 50m
+    lengths 4
+    stroke freestyle
+    legs 4
+    heat 1
+    team Sharks
+    swimmer Maya: 31.00
+    swimmer Tom: 1:12.00
+    swimmer Priya: 1:33.00
+    swimmer Leo: DNF cramp
+    heat 1
+    team Rays
+    swimmer Ida: 30.00
+    swimmer Sam: 1:00.00
+    swimmer Noor: 1:30.00
+    swimmer Ben: 2:00.00
+    """
+  stdout = """
+    Race replay
+    4 × 50 m freestyle relay, 50 m pool
+
+    Leg  Place  Swimmer  Team      Time  Gap
+      1      1  Ida      Rays     30.00
+      1      -  Maya     Sharks   31.00
+      2      1  Sam      Rays     30.00
+      2      -  Tom      Sharks  41.00!
+      3      1  Noor     Rays     30.00
+      3      -  Priya    Sharks  21.00!
+      4      1  Ben      Rays     30.00
+      4      -  Leo      Sharks       -
+
+    {legend}
     """
   stderr =
     "race-replay: line 8: check Tom: 1:12.00 at 100 m looks too late for the legs on either side\n"
