@@ -19,7 +19,7 @@ pub spec fn is_impossible(stretch: Stretch, pool: Pool) -> Bool {
   micrometers > 30_000 * hundredths or micrometers < 1500 * hundredths
 }
 
-spec fn joined(from: Stretch, to: Stretch) -> Stretch {
+pub spec fn joined(from: Stretch, to: Stretch) -> Stretch {
   Stretch { ..from, last: to.last, end: to.end }
 }
 

@@ -1,35 +1,29 @@
 // Spots recorded times that are possible but hard to believe. They're reported and never changed.
 part doubt_rules, proofs/doubts
 
-import ./entry { Entry, Takeover }
+import ./doubts/speeds
+import ./doubts/takeovers
+import ./doubts/uneven_legs
+import ./doubts/wording
+import ./entry { Entry }
 import ./event { Event, Pool }
 import ./pace { Stretch }
 import ./stopwatch
-
-// Speeds are in micrometers a hundredth, so that they compare exactly. World records are set at
-// about 2.5 m/s.
-const meter_a_second = 10_000
-const fastest_speed = 3 * meter_a_second
-const slowest_speed = 15 * meter_a_second / 100
 
 // How many times slower or faster than usual a stretch may be. Teammates and strokes differ far
 // more than one swimmer's lengths of one stroke do.
 const like_for_like_tolerance = 1.2
 const loose_tolerance = 1.6
 
-// The same for the two legs beside a change, against the rest of a team with one time to a swimmer.
-// The margin is far less than a hundredth, and stops rounding from putting exactly 1.2 times over.
-const leg_tolerance = 1.2 + 1e-10
-
-// In hundredths. Officials allow a takeover to read 0.03 s early.
-const earliest_takeover = 3
-const slowest_takeover = 200
-
-pub fn is_slow_takeover(wait: stopwatch.Time) -> Bool { wait > slowest_takeover }
-
 // A doubt is about the takeover that begins a length, or the touch that ends it.
 pub type Subject = takeover | touch
 pub data Doubt { length: Int, subject: Subject, message: Text }
+
+// A doubt about the time that ends a stretch.
+pub fn about_touch(event: Event, stretch: Stretch, reason: Str) -> Doubt {
+  message = "{wording.reading(event, stretch)} {reason}"
+  Doubt { length: stretch.last, subject: :touch, message }
+}
 
 // A stretch's time beside its usual time, both in hundredths.
 type Comparison {
@@ -67,34 +61,11 @@ pub fn find(event: Event, entry: Entry) -> List<Doubt> {
 
   touches = about_touches(event, entry)
   spec unsorted = touches
-  all = (about_takeovers(event, entry) + touches).sorted_by(doubt => doubt.length)
+  all = (takeovers.find(event, entry) + touches).sorted_by(doubt => doubt.length)
 
   // Neither the takeovers nor the sort changes which walls are blamed.
   prove every wall: Int { blames(all, wall) == blames(unsorted, wall) }
   all
-}
-
-fn about_takeovers(event: Event, entry: Entry) -> List<Doubt> {
-  claim every doubt in result { doubt.subject is :takeover }
-
-  var doubts = List<Doubt>()
-  for number, leg in entry.legs {
-    if leg.takeover is some(takeover) and takeover_objection(takeover) is some(message) {
-      doubts.push(Doubt { length: number * event.lengths_per_leg(), subject: :takeover, message })
-    }
-  }
-
-  doubts
-}
-
-fn takeover_objection(takeover: Takeover) -> Text? {
-  match takeover {
-    :before_touch(lead) if lead > earliest_takeover =>
-      "left {stopwatch.format(lead)} before the touch"
-    :after_touch(delay) if is_slow_takeover(delay) =>
-      "waited {stopwatch.format(delay)} on the block"
-    else => none
-  }
 }
 
 // What looking at both sides of each wall showed about the time that ends a stretch.
@@ -118,39 +89,7 @@ fn about_touches(event: Event, entry: Entry) -> List<Doubt> {
   proof paces_dont_affect_reach(stretches, recorded, event.pool)
   proof runs_cover_every_span(doubts, stretches, entry, event.pool)
   proof findings_reach_the_doubts(doubts, findings, event, recorded)
-  if doubts.is_empty() { about_uneven_legs(event, stretches) } else { doubts }
-}
-
-// With one time to a swimmer, doubts a change that has a slow leg on one side and a fast one on the
-// other, going by the average pace of the team's remaining legs.
-fn about_uneven_legs(event: Event, stretches: [Stretch]) -> List<Doubt> {
-  claim every doubt in result {
-    any stretch in stretches { doubt.length == stretch.last }
-  }
-
-  if stretches.size < 3 or not has_one_time_per_leg(event, stretches) { return [] }
-
-  total = stretches.sum(stretch => stretch.pace)
-  var doubts = List<Doubt>()
-  for at in 0..stretches.size - 1 {
-    (before, after) = (stretches[at].pace, stretches[at + 1].pace)
-    average = (total - before - after) / F64(stretches.size - 2)
-    if max(before, after) > average * leg_tolerance
-        and average > min(before, after) * leg_tolerance {
-      way = if before > after { "late" } else { "early" }
-      doubts.push(about(event, stretches[at], "looks too {way} for the legs on either side"))
-    }
-  }
-
-  doubts
-}
-
-// Whether an entry was timed at each change and the finish, and nowhere else.
-fn has_one_time_per_leg(event: Event, stretches: [Stretch]) -> Bool {
-  stretches.last()?.ends_at_finish == true
-    and stretches.all(
-      stretch => event.begins_leg(stretch.first) and stretch.is_like(event, stretch.last)
-    )
+  if doubts.is_empty() { uneven_legs.find(event, stretches) } else { doubts }
 }
 
 // The stretches for estimates to go by. If a time is singled out as wrong, the two beside it get
@@ -265,8 +204,12 @@ fn about_findings(event: Event, stretches: [Stretch], findings: [Finding]) -> Li
 
     proof possible_runs_add_up(stretches, since, at, event.pool)
     reason = reason_for(findings[at], event, stretches, at)
-      else impossibility(event.pool, stretches[since], stretch)
-    if reason is some(words) { doubts.push(about(event, stretch, words)) } else { since = at + 1 }
+      else speeds.impossibility(event.pool, stretches[since], stretch)
+    if reason is some(words) {
+      doubts.push(about_touch(event, stretch, words))
+    } else {
+      since = at + 1
+    }
   }
 
   doubts
@@ -274,10 +217,9 @@ fn about_findings(event: Event, stretches: [Stretch], findings: [Finding]) -> Li
 
 fn reason_for(finding: Finding, event: Event, stretches: [Stretch], at: Int) -> Text? {
   match finding {
-    :too_late => "looks too late for the walls on either side"
-    :too_early => "looks too early for the walls on either side"
-    :either(other) =>
-      "doesn't fit with {reading(event, stretches[other])}, and either could be wrong"
+    :too_late => wording.off_between_walls(is_late: true)
+    :too_early => wording.off_between_walls(is_late: false)
+    :either(other) => wording.disagrees_with(event, stretches[other])
     :unexplained => objection(event, compare(event, stretches, at))
     :cleared => none
   }
@@ -401,9 +343,7 @@ fn can_both_be_believable(event: Event, a: Comparison, b: Comparison) -> Bool {
   least = a.usual / a.tolerance() + b.usual / b.tolerance()
   most = a.usual * a.tolerance() + b.usual * b.tolerance()
   least <= a.actual + b.actual <= most
-    and [a, b].all(
-      side => F64(slowest_speed) <= speed_of(event, side.stretch, side.usual) <= F64(fastest_speed)
-    )
+    and [a, b].all(side => speeds.could_be_swum_in(event.pool, side.stretch, side.usual))
 }
 
 // Whether correcting the time between two stretches would bring their swimmers' paces closer.
@@ -470,41 +410,7 @@ fn objection(event: Event, comparison: Comparison) -> Text? {
   claim if is_impossible(comparison.stretch, event.pool) { result is not none }
 
   stretch = comparison.stretch
-  if impossibility(event.pool, stretch, stretch) is some(reason) { return reason }
+  if speeds.impossibility(event.pool, stretch, stretch) is some(reason) { return reason }
   if not comparison.is_odd() { return none }
-  usual = seconds(comparison.usual).to_fixed(0)
-  "{meaning(event.pool, stretch, stretch)}, where the other lengths suggest about {usual} s"
-}
-
-// Why nobody could have swum from the start of one stretch to the end of another, if that's so.
-fn impossibility(pool: Pool, from: Stretch, to: Stretch) -> Text? {
-  claim (result is not none) == is_impossible(joined(from, to), pool)
-
-  distance = (to.last - from.first + 1) * pool.micrometers()
-  duration = to.end - from.start
-  if distance > fastest_speed * duration {
-    "{meaning(pool, from, to)}, which is faster than anyone swims"
-  } else if distance < slowest_speed * duration {
-    "{meaning(pool, from, to)}, which is hardly moving"
-  } else {
-    none
-  }
-}
-
-fn meaning(pool: Pool, from: Stretch, to: Stretch) -> Text {
-  "means {pool.distance(to.last - from.first + 1)} in {stopwatch.format(to.end - from.start)}"
-}
-
-fn speed_of(event: Event, stretch: Stretch, hundredths: F64) -> F64 {
-  F64(stretch.lengths() * event.pool.micrometers()) / hundredths
-}
-
-fn seconds(hundredths: F64) -> F64 { hundredths / F64(stopwatch.second) }
-
-fn reading(event: Event, stretch: Stretch) -> Text {
-  "{stopwatch.format(stretch.end)} at {event.wall_name(stretch.last)}"
-}
-
-fn about(event: Event, stretch: Stretch, reason: Str) -> Doubt {
-  Doubt { length: stretch.last, subject: :touch, message: "{reading(event, stretch)} {reason}" }
+  wording.odd_pace(event.pool, stretch, comparison.usual)
 }

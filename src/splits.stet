@@ -1,5 +1,6 @@
 // Gives every wall a time, by estimating the ones that were missed.
-import ./doubts { is_slow_takeover }
+import ./doubts
+import ./doubts/takeovers
 import ./entry { Entry, Mistake }
 import ./event { Event }
 import ./pace { Stretch }
@@ -116,7 +117,7 @@ pub fn complete(event: Event, entry: Entry) -> List<Split> {
 
     usual = max(rounded(pace.usual(event, corrected, corrected.size, wall).time), 1)
     wait = waits[wall]
-    duration = if is_slow_takeover(wait) or wait >= usual { wait + usual } else { usual }
+    duration = if takeovers.is_slow(wait) or wait >= usual { wait + usual } else { usual }
     time = Time.of(time_before(splits, wall) + duration)
       else fail entry.mistake(event, wall, "{entry.name} wouldn't finish within 24 hours")
     splits.push(Split { time, is_estimate: true })
@@ -151,7 +152,7 @@ fn check_takeovers(event: Event, entry: Entry, stretch: Stretch, waits: [Time]) 
 fn without_slow_takeovers(times: [Time?], waits: [Time]) -> List<Time?> {
   var readings = List<Time?>(), waited = 0
   for wall, time in times {
-    if is_slow_takeover(waits[wall]) { waited += waits[wall] }
+    if takeovers.is_slow(waits[wall]) { waited += waits[wall] }
     readings.push(if time is some(recorded) { recorded - waited } else { none })
   }
 
@@ -173,7 +174,7 @@ fn fill_in(stretch: Stretch, shares: [F64], waits: [Time]) -> List<Split> {
     has_room(stretch, waits)
   claim fills(result, stretch), is_swimmable(result, waits, stretch.start)
 
-  if waits.any(is_slow_takeover) { return share_out(stretch, shares, waits) }
+  if waits.any(takeovers.is_slow) { return share_out(stretch, shares, waits) }
 
   by_pace = share_out(stretch, shares, List.filled(waits.size, 0))
   var previous = stretch.start
