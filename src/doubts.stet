@@ -1,6 +1,10 @@
 // Spots recorded times that are possible but hard to believe. They're reported and never changed.
 part doubt_rules, proofs/doubts
 
+import ./doubts/comparison {
+  Comparison, are_far_apart, are_judged_by_each_other, can_both_be_believable, cancel_closely,
+  cancel_out, compare, evens_out, leftover,
+}
 import ./doubts/speeds
 import ./doubts/takeovers
 import ./doubts/uneven_legs
@@ -9,11 +13,6 @@ import ./entry { Entry }
 import ./event { Event, Pool }
 import ./pace { Stretch }
 import ./stopwatch
-
-// How many times slower or faster than usual a stretch may be. Teammates and strokes differ far
-// more than one swimmer's lengths of one stroke do.
-const like_for_like_tolerance = 1.2
-const loose_tolerance = 1.6
 
 // A doubt is about the takeover that begins a length, or the touch that ends it.
 pub type Subject = takeover | touch
@@ -24,34 +23,6 @@ pub fn about_touch(event: Event, stretch: Stretch, reason: Str) -> Doubt {
   message = "{wording.reading(event, stretch)} {reason}"
   Doubt { length: stretch.last, subject: :touch, message }
 }
-
-// A stretch's time beside its usual time, both in hundredths.
-type Comparison {
-  stretch: Stretch,
-  actual: F64,
-  usual: F64,
-  is_like_for_like: Bool,
-  is_one_of_two: Bool,
-}
-
-fn Comparison.excess(self) -> F64 { @actual - @usual }
-fn Comparison.usual_pace(self) -> F64 { @stretch.pace * @usual / @actual }
-
-// For one of two stretches, this is about the pace of both, whatever the time between them is.
-fn Comparison.overall_pace(self) -> F64 {
-  if @is_one_of_two { (@stretch.pace + @usual_pace()) / 2.0 } else { @stretch.pace }
-}
-
-fn Comparison.tolerance(self) -> F64 {
-  if @is_like_for_like { like_for_like_tolerance } else { loose_tolerance }
-}
-
-fn Comparison.is_odd(self) -> Bool {
-  @actual > @usual * @tolerance() or @usual > @actual * @tolerance()
-}
-
-// When two stretches are judged by each other, a mistake in either makes both look odd.
-fn Comparison.is_disputed(self) -> Bool { @is_one_of_two and @is_odd() }
 
 pub fn find(event: Event, entry: Entry) -> List<Doubt> {
   claim blames_no_estimate(result, entry)
@@ -300,10 +271,6 @@ fn continues_to_missed_change(event: Event, stretches: [Stretch], side: Int, bey
     and not rest.is_like(event, own.last)
 }
 
-fn are_judged_by_each_other(event: Event, a: Comparison, b: Comparison) -> Bool {
-  a.is_one_of_two and b.stretch.is_like(event, a.stretch.last)
-}
-
 // Whether a stretch ends at the last time before the finish, with no third stretch to show which of
 // the two is wrong. If both times are one swimmer's in one stroke, the third has to be too.
 fn is_confusable_with_finish(event: Event, stretches: [Stretch], at: Int) -> Bool {
@@ -338,21 +305,6 @@ fn wall_explains(event: Event, before: Comparison, after: Comparison) -> Bool {
   is_correctable and evens_out(before, after) and not could_be_chance(before, after)
 }
 
-// Whether some time at the wall between two stretches would leave neither of them odd.
-fn can_both_be_believable(event: Event, a: Comparison, b: Comparison) -> Bool {
-  least = a.usual / a.tolerance() + b.usual / b.tolerance()
-  most = a.usual * a.tolerance() + b.usual * b.tolerance()
-  least <= a.actual + b.actual <= most
-    and [a, b].all(side => speeds.could_be_swum_in(event.pool, side.stretch, side.usual))
-}
-
-// Whether correcting the time between two stretches would bring their swimmers' paces closer.
-fn evens_out(a: Comparison, b: Comparison) -> Bool {
-  corrected = a.usual_pace() / b.usual_pace()
-  as_recorded = (a.usual_pace() + a.stretch.pace) / (b.usual_pace() + b.stretch.pace)
-  corrected.ln().abs() < as_recorded.ln().abs()
-}
-
 // Whether a change looks wrong by one swimmer's own pace, and has a missed wall on its other side.
 // The error on that side is then too rough a guess to be expected to cancel.
 fn is_blurred_change(event: Event, before: Comparison, after: Comparison) -> Bool {
@@ -370,8 +322,6 @@ fn are_set_apart(a: Comparison, b: Comparison) -> Bool {
     and not are_far_apart(a.usual_pace(), b.usual_pace())
 }
 
-fn are_far_apart(a: F64, b: F64) -> Bool { max(a, b) > min(a, b) * loose_tolerance }
-
 // A teammate or a stroke may just be slower, which cancels a mistake roughly but seldom closely.
 fn could_be_chance(a: Comparison, b: Comparison) -> Bool {
   not (a.is_like_for_like and b.is_like_for_like) and not cancel_closely(a, b)
@@ -380,31 +330,6 @@ fn could_be_chance(a: Comparison, b: Comparison) -> Bool {
 fn compare_sides(event: Event, stretches: [Stretch], at: Int) -> (Comparison, Comparison) {
   (compare(event, stretches, at), compare(event, stretches, at + 1))
 }
-
-fn compare(event: Event, stretches: [Stretch], at: Int) -> Comparison {
-  claim identical(result.stretch, stretches[at])
-
-  usual = pace.usual_lengths(event, stretches, at)
-  Comparison {
-    stretch: stretches[at],
-    actual: F64(stretches[at].duration()),
-    usual: usual.sum(length => length.time),
-    is_like_for_like: usual.all(length => length.is_like_for_like),
-    is_one_of_two: pace.is_one_of_two(event, stretches, at),
-  }
-}
-
-// One wrong time makes a stretch too long and its neighbor too short, by about as much.
-fn cancel_out(a: Comparison, b: Comparison) -> Bool {
-  (a.is_odd() or b.is_odd()) and leftover(a, b) < larger_error(a, b) / 2.0
-}
-
-fn cancel_closely(a: Comparison, b: Comparison) -> Bool {
-  leftover(a, b) <= larger_error(a, b) / 4.0
-}
-
-fn larger_error(a: Comparison, b: Comparison) -> F64 { max(a.excess().abs(), b.excess().abs()) }
-fn leftover(a: Comparison, b: Comparison) -> F64 { (a.excess() + b.excess()).abs() }
 
 fn objection(event: Event, comparison: Comparison) -> Text? {
   claim if is_impossible(comparison.stretch, event.pool) { result is not none }
