@@ -36,29 +36,6 @@ pub spec fn catches_impossible_speeds(doubts: [Doubt], entry: Entry, pool: Pool)
   }
 }
 
-// Whether the stretch at `at` ends at a change, and both it and the next look odd.
-spec fn is_odd_change(event: Event, stretches: List<Stretch>, at: Int) -> Bool {
-  opaque
-  0 <= at < stretches.size - 1
-    and compare(event, stretches, at).is_odd()
-    and compare(event, stretches, at + 1).is_odd()
-    and not pace.is_alike(event, stretches[at].last, stretches[at + 1].first)
-}
-
-// The only change that's odd on both sides, if another time there would make both believable.
-spec fn is_wrong_change(event: Event, stretches: List<Stretch>, at: Int) -> Bool {
-  is_odd_change(event, stretches, at)
-    and (every other in 0..stretches.size {
-      other == at or not is_odd_change(event, stretches, other)
-    })
-    and not is_confusable_with_finish(event, stretches, at)
-    and can_both_be_believable(
-      event,
-      compare(event, stretches, at),
-      compare(event, stretches, at + 1),
-    )
-}
-
 // Whether the time that ends a stretch is impossible from a time before the one that begins it.
 spec fn is_out_of_reach(stretches: [Stretch], at: Int, pool: Pool) -> Bool {
   at < stretches.size and any earlier in 0..at {
@@ -73,21 +50,12 @@ pub spec fn catches_a_wrong_change(
   stretches: List<Stretch>,
 ) -> Bool {
   every at in 0..stretches.size - 1 {
-    if is_wrong_change(event, stretches, at) {
+    if blame.is_wrong_change(event, stretches, at) {
       blames(doubts, stretches[at].last)
         and (not blames(doubts, stretches[at + 1].last)
           or is_out_of_reach(stretches, at + 1, event.pool))
     }
   }
-}
-
-// Whether the last two times disagree, with no third to show which is wrong.
-spec fn is_finish_in_dispute(event: Event, stretches: List<Stretch>) -> Bool {
-  opaque
-  at = stretches.size - 2
-  at >= 0
-    and is_confusable_with_finish(event, stretches, at)
-    and (compare(event, stretches, at).is_odd() or compare(event, stretches, at + 1).is_odd())
 }
 
 // Both of those times are blamed, unless an earlier one is.
@@ -96,7 +64,7 @@ pub spec fn catches_a_disputed_finish(
   event: Event,
   stretches: List<Stretch>,
 ) -> Bool {
-  if stretches.size >= 2 and is_finish_in_dispute(event, stretches) {
+  if stretches.size >= 2 and blame.is_finish_in_dispute(event, stretches) {
     other = stretches[stretches.size - 2].last
     (blames(doubts, other) and blames(doubts, stretches[stretches.size - 1].last))
       or any doubt in doubts { doubt.subject is :touch and doubt.length < other }

@@ -1,5 +1,5 @@
 // Gives every wall a time, by estimating the ones that were missed.
-import ./doubts
+import ./doubts/blame
 import ./doubts/takeovers
 import ./entry { Entry, Mistake }
 import ./event { Event }
@@ -100,7 +100,7 @@ pub fn complete(event: Event, entry: Entry) -> List<Split> {
     check_takeovers(event, entry, stretch, waits[stretch.first..stretch.last + 1])
   }
 
-  corrected = doubts.corrected_stretches(event, without_slow_takeovers(entry.times, waits))
+  corrected = corrected_stretches(event, without_slow_takeovers(entry.times, waits))
   var splits = List<Split>()
   for at, stretch in stretches {
     invariant splits.size == pace.lengths_before(stretches, at), splits.size <= entry.times.size
@@ -157,6 +157,20 @@ fn without_slow_takeovers(times: [Time?], waits: [Time]) -> List<Time?> {
   }
 
   readings
+}
+
+// The stretches for estimates to go by. If a time is singled out as wrong, the two beside it get
+// the pace of both together, which doesn't depend on that time.
+fn corrected_stretches(event: Event, times: [Time?]) -> List<Stretch> {
+  var stretches = pace.stretches(event, times), examined = copy stretches
+  for at, finding in blame.examine_walls(event, edit examined) {
+    if finding is not :too_late | :too_early { continue }
+    together = stretches[at].pace_with(stretches[at + 1])
+    stretches[at].pace = together
+    stretches[at + 1].pace = together
+  }
+
+  stretches
 }
 
 // Estimates lead up to the stretch's own recorded time.
