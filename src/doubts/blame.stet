@@ -1,4 +1,7 @@
-// Chooses the walls whose times explain the odd stretches beside them.
+// Chooses the walls whose times explain the odd stretches beside them. `classify` sorts out how
+// suspicious each wall is, which decides the order of the walls and the rule that each is held to
+// in `is_to_blame`. A wall is named by the stretch that it ends, and `at` is that stretch's
+// position.
 part blame_rules
 
 import ../event { Event }
@@ -15,6 +18,14 @@ pub type Finding =
   | too_early
   | either(other: Int)  // this time is wrong, or the one that ends the other stretch
   | cleared             // a wrong time at the start of the stretch explains it
+
+// How the stretches beside a wall point to its time. The clearest case comes first.
+type Suspicion =
+  | odd_change     // a change of swimmer or stroke, with both sides odd
+  | masked_change  // the same, but a side is only seen to be odd across a missed change
+  | odd_turn       // any other wall with both sides odd
+  | one_sided      // one side is odd, or neither
+  | circular       // each side is judged by the other, so errors cancel whichever time is wrong
 
 // Returns a finding for each stretch, and corrects the paces on both sides of a wrong time.
 pub fn examine_walls(event: Event, edit stretches: List<Stretch>) -> List<Finding> {
@@ -50,6 +61,64 @@ pub fn examine_walls(event: Event, edit stretches: List<Stretch>) -> List<Findin
   findings
 }
 
+// Lists the walls between stretches. A wrong time casts suspicion on the walls next to it, so the
+// clearest case goes first. Among one-sided walls, that's the one whose errors cancel most closely.
+fn walls_by_suspicion(event: Event, stretches: List<Stretch>) -> List<Int> {
+  proved require are_joined(stretches)
+  claim every at in result { 0 <= at < stretches.size - 1 }
+  claim every at in 0..stretches.size - 1 { result.has(at) }
+  claim every at in 0..stretches.size - 1 {
+    if is_odd_change(event, stretches, at) { is_odd_change(event, stretches, result[0]) }
+  }
+
+  clearest_first(List.filled_by(stretches.size - 1, at => rank(event, stretches, at)))
+}
+
+type Rank { suspicion: Suspicion, tiebreak: F64 }
+
+fn rank(event: Event, stretches: List<Stretch>, at: Int) -> Rank {
+  proved require 0 <= at < stretches.size - 1 and stretches[at + 1].first == stretches[at].last + 1
+  claim (result.suspicion is :odd_change) == is_odd_change(event, stretches, at)
+
+  (before, after) = compare_sides(event, stretches, at)
+  suspicion = classify(event, stretches, at, before, after)
+  Rank { suspicion, tiebreak: if suspicion is :one_sided { leftover(before, after) } else { 0.0 } }
+}
+
+// Returns the positions of the ranks, in the ranks' order.
+fn clearest_first(ranks: [Rank]) -> List<Int> {
+  claim is_permutation(result, range_list(0, ranks.size))
+  claim every other in ranks { Int(ranks[result[0]].suspicion) <= Int(other.suspicion) }
+
+  // Sorting twice keeps the claim true whatever the floats are, which one sort by a pair wouldn't.
+  var positions = List.filled_by(ranks.size, at => at)
+  positions.sort_by(at => ranks[at].tiebreak)
+  positions.sort_by(at => Int(ranks[at].suspicion))
+  positions
+}
+
+fn classify(
+  event: Event,
+  stretches: [Stretch],
+  at: Int,
+  before: Comparison,
+  after: Comparison,
+) -> Suspicion {
+  if are_judged_by_each_other(event, before, after) { return :circular }
+
+  is_change = ends_at_change(event, before.stretch)
+  if before.is_odd() and after.is_odd() {
+    return if is_change { :odd_change } else { :odd_turn }
+  }
+
+  // This is weaker evidence, so it only counts if another time would make both sides believable.
+  is_masked = is_change
+    and (before.is_odd() or is_odd_across_missed_change(event, stretches, at, at - 1))
+    and (after.is_odd() or is_odd_across_missed_change(event, stretches, at + 1, at + 2))
+    and can_both_be_believable(event, before, after)
+  if is_masked { :masked_change } else { :one_sided }
+}
+
 fn examine_wall(event: Event, stretches: List<Stretch>, at: Int) -> Finding {
   proved require are_joined(stretches)
   claim result is not :cleared
@@ -63,12 +132,73 @@ fn examine_wall(event: Event, stretches: List<Stretch>, at: Int) -> Finding {
     return :either(at + 1)
   }
 
-  if not change_explains_both_sides(event, stretches, at, before, after) {
-    if not wall_explains(event, before, after) { return :unexplained }
-    if could_be_the_finish(before, after) { return :either(at + 1) }
-  }
-
+  suspicion = classify(event, stretches, at, before, after)
+  if not is_to_blame(suspicion, event, before, after) { return :unexplained }
+  if suspicion is :one_sided and could_be_the_finish(before, after) { return :either(at + 1) }
   if before.excess() > after.excess() { :too_late } else { :too_early }
+}
+
+// Whether a wrong time at the wall between two stretches explains how they both look.
+fn is_to_blame(suspicion: Suspicion, event: Event, before: Comparison, after: Comparison) -> Bool {
+  match suspicion {
+    :odd_change | :odd_turn =>
+      can_both_be_believable(event, before, after) or errors_cancel_here(event, before, after)
+    :masked_change => true
+    :one_sided => is_lopsided_change_by_missed_wall(event, before, after)
+      or errors_cancel_here(event, before, after)
+    :circular => cancel_out(before, after)
+  }
+}
+
+fn errors_cancel_here(event: Event, before: Comparison, after: Comparison) -> Bool {
+  if not cancel_out(before, after) { return false }
+  if not before.is_disputed() and not after.is_disputed() { return true }
+
+  // Another of the odd side's times could explain it too, so this wall has to explain it better.
+  can_both_be_believable(event, before, after)
+    and evens_out(before, after)
+    and not could_be_chance(before, after)
+}
+
+// A teammate or a stroke may just be slower, which cancels a mistake roughly but seldom closely.
+fn could_be_chance(a: Comparison, b: Comparison) -> Bool {
+  not (a.is_like_for_like and b.is_like_for_like) and not cancel_closely(a, b)
+}
+
+// A change may look wrong by one swimmer's own pace, and have a missed wall on its other side. The
+// error there is too rough a guess to be expected to cancel. So it's enough that this time is what
+// leaves the two sides further apart than teammates or strokes can be.
+fn is_lopsided_change_by_missed_wall(event: Event, before: Comparison, after: Comparison) -> Bool {
+  ends_at_change(event, before.stretch)
+    and [(before, after), (after, before)].any(
+      ((side, other)) => side.is_like_for_like and side.is_odd() and other.stretch.lengths() > 1
+    )
+    and are_far_apart_until_corrected(before, after)
+    and can_both_be_believable(event, before, after)
+}
+
+// Only the time between two stretches moves both their paces and their swimmers' overall paces.
+fn are_far_apart_until_corrected(a: Comparison, b: Comparison) -> Bool {
+  are_far_apart(a.stretch.pace, b.stretch.pace)
+    and are_far_apart(a.overall_pace(), b.overall_pace())
+    and not are_far_apart(a.usual_pace(), b.usual_pace())
+}
+
+// Whether a stretch ends at the last time before the finish, with no third stretch to show which of
+// the two is wrong. If both times are one swimmer's in one stroke, the third has to be too.
+fn is_confusable_with_finish(event: Event, stretches: [Stretch], at: Int) -> Bool {
+  if stretches.get(at + 1)?.ends_at_finish != true { return false }
+  finish = stretches[at + 1].last
+  third = stretches.get(at - 1) else return true
+  pace.is_alike(event, stretches[at].last, finish) and not third.is_like(event, finish)
+}
+
+// If only the last stretch is odd, a wrong finish explains that too. Only a swimmer's own lengths
+// can rule it out, by showing that the stretch before is off by nearly as much.
+fn could_be_the_finish(before: Comparison, after: Comparison) -> Bool {
+  after.stretch.ends_at_finish
+    and not before.is_odd()
+    and not (before.is_like_for_like and cancel_closely(before, after))
 }
 
 // The stretches that are judged by these two shouldn't look odd on their account. But only a wrong
@@ -91,63 +221,6 @@ fn correct_paces(event: Event, edit stretches: List<Stretch>, at: Int) {
   }
 }
 
-// Lists the walls between stretches, each as the stretch that it ends. A wrong time casts suspicion
-// on the walls next to it, so the clearest case goes first. Two stretches that are judged by each
-// other go last, since their errors seem to cancel whichever time is wrong.
-fn walls_by_suspicion(event: Event, stretches: List<Stretch>) -> List<Int> {
-  proved require are_joined(stretches)
-  claim every at in result { 0 <= at < stretches.size - 1 }
-  claim every at in 0..stretches.size - 1 { result.has(at) }
-  claim every at in 0..stretches.size - 1 {
-    if is_odd_change(event, stretches, at) { is_odd_change(event, stretches, result[0]) }
-  }
-
-  lowest_first(List.filled_by(stretches.size - 1, at => suspicion(event, stretches, at)))
-}
-
-// Returns the positions of the keys, in the keys' order.
-fn lowest_first(keys: [(Int, F64)]) -> List<Int> {
-  claim is_permutation(result, range_list(0, keys.size))
-  claim every key in keys {
-    if identical(key, (0, 0.0)) { keys[result[0]].0 <= 0 }
-  }
-
-  positions = List.filled_by(keys.size, at => at)
-  positions.sorted_by(at => keys[at])
-}
-
-fn suspicion(event: Event, stretches: List<Stretch>, at: Int) -> (Int, F64) {
-  proved require 0 <= at < stretches.size - 1 and stretches[at + 1].first == stretches[at].last + 1
-  claim if is_odd_change(event, stretches, at) { identical(result, (0, 0.0)) } else { result.0 > 0 }
-
-  (before, after) = compare_sides(event, stretches, at)
-  are_both_odd = before.is_odd() and after.is_odd()
-  if are_judged_by_each_other(event, before, after) { return (4, 0.0) }
-  if are_both_odd and ends_at_change(event, before.stretch) { return (0, 0.0) }
-  if change_explains_both_sides(event, stretches, at, before, after) { return (1, 0.0) }
-  if are_both_odd { (2, 0.0) } else { (3, leftover(before, after)) }
-}
-
-// Whether the swimmer or the stroke changes after a stretch, which mustn't end at the finish.
-fn ends_at_change(event: Event, stretch: Stretch) -> Bool {
-  not pace.is_alike(event, stretch.last, stretch.last + 1)
-}
-
-// Whether a stretch ends at a change that has something odd on each side, and another time there
-// would make both the stretches beside it believable.
-fn change_explains_both_sides(
-  event: Event,
-  stretches: [Stretch],
-  at: Int,
-  before: Comparison,
-  after: Comparison,
-) -> Bool {
-  ends_at_change(event, before.stretch)
-    and (before.is_odd() or is_odd_across_missed_change(event, stretches, at, at - 1))
-    and (after.is_odd() or is_odd_across_missed_change(event, stretches, at + 1, at + 2))
-    and can_both_be_believable(event, before, after)
-}
-
 // A swimmer's only stretch is judged by teammates or other strokes, which can hide a mistake. It
 // then shows against the stretch that holds the rest of their lengths.
 fn is_odd_across_missed_change(event: Event, stretches: [Stretch], side: Int, beyond: Int) -> Bool {
@@ -166,60 +239,9 @@ fn continues_to_missed_change(event: Event, stretches: [Stretch], side: Int, bey
     and not rest.is_like(event, own.last)
 }
 
-// Whether a stretch ends at the last time before the finish, with no third stretch to show which of
-// the two is wrong. If both times are one swimmer's in one stroke, the third has to be too.
-fn is_confusable_with_finish(event: Event, stretches: [Stretch], at: Int) -> Bool {
-  if stretches.get(at + 1)?.ends_at_finish != true { return false }
-  finish = stretches[at + 1].last
-  third = stretches.get(at - 1) else return true
-  pace.is_alike(event, stretches[at].last, finish) and not third.is_like(event, finish)
-}
-
-// If only the last stretch is odd, a wrong finish explains that too. Only a swimmer's own lengths
-// can rule it out, by showing that the stretch before is off by nearly as much.
-fn could_be_the_finish(before: Comparison, after: Comparison) -> Bool {
-  after.stretch.ends_at_finish
-    and not before.is_odd()
-    and not (before.is_like_for_like and cancel_closely(before, after))
-}
-
-// Whether two stretches look as if the time at the wall between them is wrong.
-fn wall_explains(event: Event, before: Comparison, after: Comparison) -> Bool {
-  if are_judged_by_each_other(event, before, after) { return cancel_out(before, after) }
-
-  is_correctable = can_both_be_believable(event, before, after)
-  if is_correctable and before.is_odd() and after.is_odd() { return true }
-  if is_correctable and is_blurred_change(event, before, after) and are_set_apart(before, after) {
-    return true
-  }
-
-  if not cancel_out(before, after) { return false }
-  if not before.is_disputed() and not after.is_disputed() { return true }
-
-  // Another of the odd side's times could explain it too, so this wall has to explain it better.
-  is_correctable and evens_out(before, after) and not could_be_chance(before, after)
-}
-
-// Whether a change looks wrong by one swimmer's own pace, and has a missed wall on its other side.
-// The error on that side is then too rough a guess to be expected to cancel.
-fn is_blurred_change(event: Event, before: Comparison, after: Comparison) -> Bool {
-  ends_at_change(event, before.stretch)
-    and [(before, after), (after, before)].any(
-      ((side, other)) => side.is_like_for_like and side.is_odd() and other.stretch.lengths() > 1
-    )
-}
-
-// Whether it's the time between two sides that leaves them further apart than teammates or strokes
-// can be. No other time moves both the stretches beside it and their swimmers' overall paces.
-fn are_set_apart(a: Comparison, b: Comparison) -> Bool {
-  are_far_apart(a.stretch.pace, b.stretch.pace)
-    and are_far_apart(a.overall_pace(), b.overall_pace())
-    and not are_far_apart(a.usual_pace(), b.usual_pace())
-}
-
-// A teammate or a stroke may just be slower, which cancels a mistake roughly but seldom closely.
-fn could_be_chance(a: Comparison, b: Comparison) -> Bool {
-  not (a.is_like_for_like and b.is_like_for_like) and not cancel_closely(a, b)
+// Whether the swimmer or the stroke changes after a stretch, which mustn't end at the finish.
+fn ends_at_change(event: Event, stretch: Stretch) -> Bool {
+  not pace.is_alike(event, stretch.last, stretch.last + 1)
 }
 
 fn compare_sides(event: Event, stretches: [Stretch], at: Int) -> (Comparison, Comparison) {
