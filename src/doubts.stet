@@ -1,8 +1,16 @@
-// Spots recorded times that are possible but hard to believe. They're reported and never changed.
+// Spots recorded times that are impossible or hard to believe. They're reported and never changed.
+// The rules apply in this order, and a time is only doubted for the first reason that fits.
+//
+// 1. `blame` picks the walls that explain the odd stretches beside them.
+// 2. Any other stretch has its end doubted if it's impossible (`speeds`) or odd (`comparison`).
+// 3. A time is doubted if it's impossible from the latest time with no doubt (`speeds`).
+// 4. If no time is doubted yet, `uneven_legs` looks at a team with one time to a swimmer.
+//
+// `takeovers` judges each takeover by itself, and `wording` has the text of every warning.
 part doubt_rules, proofs/doubts
 
 import ./doubts/blame { Finding, are_joined, only_paces_differ }
-import ./doubts/comparison { Comparison, compare }
+import ./doubts/comparison { compare }
 import ./doubts/speeds
 import ./doubts/takeovers
 import ./doubts/uneven_legs
@@ -28,7 +36,16 @@ pub fn find(event: Event, entry: Entry) -> List<Doubt> {
   claim catches_a_wrong_change(result, event, pace.stretches(event, entry.times))
   claim catches_a_disputed_finish(result, event, pace.stretches(event, entry.times))
 
-  touches = about_touches(event, entry)
+  var stretches = pace.stretches(event, entry.times)
+  spec recorded = stretches
+  findings = blame.examine_walls(event, edit stretches)
+  var touches = about_stretches(event, stretches, findings)
+  proof paces_dont_affect_reach(stretches, recorded, event.pool)
+  proof runs_cover_every_span(touches, stretches, entry, event.pool)
+  proof findings_reach_the_doubts(touches, findings, event, recorded)
+
+  if touches.is_empty() { touches = uneven_legs.find(event, stretches) }
+
   spec unsorted = touches
   all = (takeovers.find(event, entry) + touches).sorted_by(doubt => doubt.length)
 
@@ -37,23 +54,7 @@ pub fn find(event: Event, entry: Entry) -> List<Doubt> {
   all
 }
 
-fn about_touches(event: Event, entry: Entry) -> List<Doubt> {
-  claim blames_no_estimate(result, entry)
-  claim catches_impossible_speeds(result, entry, event.pool)
-  claim catches_a_wrong_change(result, event, pace.stretches(event, entry.times))
-  claim catches_a_disputed_finish(result, event, pace.stretches(event, entry.times))
-
-  var stretches = pace.stretches(event, entry.times)
-  spec recorded = stretches
-  findings = blame.examine_walls(event, edit stretches)
-  doubts = about_findings(event, stretches, findings)
-  proof paces_dont_affect_reach(stretches, recorded, event.pool)
-  proof runs_cover_every_span(doubts, stretches, entry, event.pool)
-  proof findings_reach_the_doubts(doubts, findings, event, recorded)
-  if doubts.is_empty() { uneven_legs.find(event, stretches) } else { doubts }
-}
-
-fn about_findings(event: Event, stretches: [Stretch], findings: [Finding]) -> List<Doubt> {
+fn about_stretches(event: Event, stretches: [Stretch], findings: [Finding]) -> List<Doubt> {
   proved require are_joined(stretches), findings.size == stretches.size
   claim every doubt in result {
     any stretch in stretches { doubt.length == stretch.last }
@@ -92,16 +93,13 @@ fn reason_for(finding: Finding, event: Event, stretches: [Stretch], at: Int) -> 
     :too_late => wording.off_between_walls(is_late: true)
     :too_early => wording.off_between_walls(is_late: false)
     :either(other) => wording.disagrees_with(event, stretches[other])
-    :unexplained => objection(event, compare(event, stretches, at))
+    :unexplained => speeds.impossibility(event.pool, stretches[at], stretches[at])
+      else oddity(event, stretches, at)
     :cleared => none
   }
 }
 
-fn objection(event: Event, comparison: Comparison) -> Text? {
-  claim if is_impossible(comparison.stretch, event.pool) { result is not none }
-
-  stretch = comparison.stretch
-  if speeds.impossibility(event.pool, stretch, stretch) is some(reason) { return reason }
-  if not comparison.is_odd() { return none }
-  wording.odd_pace(event.pool, stretch, comparison.usual)
+fn oddity(event: Event, stretches: [Stretch], at: Int) -> Text? {
+  compared = compare(event, stretches, at)
+  if compared.is_odd() { wording.odd_pace(event.pool, stretches[at], compared.usual) } else { none }
 }
