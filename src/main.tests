@@ -1,5 +1,6 @@
 // These tests run the real main on a simulated machine.
 import server/scenarios { CommandResult, read_file, run_command }
+import ./printout { legend }
 import ./samples { Meet }
 import ./standings { Standing }
 import ./stopwatch
@@ -18,8 +19,6 @@ const heats = """
 
 const warning =
   "race-replay: line 8: check Cy: 36.00 at 50 m looks too late for the walls on either side\n"
-
-const legend = "~ estimated, and never counted   ! doubtful, but used as recorded\n"
 
 fn with_sheet(text: Str, scene: fn()) {
   scenarios.run(main, autostart: false, files: [("sheet", text), ("saved", "earlier")], scene)
@@ -42,8 +41,7 @@ test "prints the result, in which the fastest time is an estimate and has no pla
      75 m   ~47.00   43.00    46.00    46.50
     100 m  1:04.00  ~58.00  1:02.00  1:02.00
 
-    ~ estimated, and never counted   ! doubtful, but used as recorded
-
+    {legend}
     """
   with_sheet(heats, () => {
     expect run_command("sheet --results") == CommandResult { stdout, stderr: warning }
@@ -52,10 +50,10 @@ test "prints the result, in which the fastest time is an estimate and has no pla
 
 test "names the record and who broke it" with scenarios {
   with_sheet("{heats}\nrecord Ida, 2019: 1:03", () => {
-    lines = run_command("sheet --results").stdout.lines().map(line => line.words().list().join(" "))
-    expect lines[2] == "Club record 1:03.00, Ida, 2019"
-    expect lines[5] == "1 Cy 2 1:02.00 new club record"
-    expect lines[8] == "- Bo 1 ~58.00 finish not timed"
+    output = run_command("sheet --results").stdout
+    expect output.lines()[2] == "Club record 1:03.00, Ida, 2019"
+    expect printout.rows(output)[0] == "1 Cy 2 1:02.00 new club record"
+    expect printout.rows(output)[3] == "- Bo 1 ~58.00 finish not timed"
   })
 }
 
@@ -229,9 +227,9 @@ test "reports files that can't be read or written" with scenarios {
 }
 
 test "any sound sheet is accepted, and its recorded times are printed unchanged" (meet: Meet) {
-  rows = report.render(meet.race()).split_text("\n\n").list()[2].lines()[1..]
+  columns = printout.columns(report.render(meet.race()))
   for lane, team in meet.teams {
-    cells = rows.map(row => row.words().list()[2 + lane])
+    cells = columns[lane]
     times = team.times(meet.event())
     is_timed = team.is_timed(meet.event())
     expect cells[times.size..].all(cell => cell == "-")
@@ -288,8 +286,7 @@ test "a slow takeover isn't estimated as swimming in a missed finish" with scena
      75 m     52.00    53.00
     100 m  ~1:07.68  1:12.00
 
-    ~ estimated, and never counted   ! doubtful, but used as recorded
-
+    {legend}
     """
   stderr = "race-replay: line 8: check Tom: waited 8.00 on the block\n"
   with_sheet(text, () => {
@@ -308,7 +305,7 @@ test "a slow takeover isn't estimated as swimming in a missed change" {
     swimmer Priya: 1:22.00 1:38.00
     swimmer Leo: 1:52.00 2:08.00
     """
-  expect printed_tables(Race(sheet.parse(text))).1[0][3] == "~1:07.70"
+  expect printout.columns(report.render(Race(sheet.parse(text))))[0][3] == "~1:07.70"
 }
 
 test "a damaged sheet is replayed or refused" (position: u16, new_byte: u8?) {
@@ -337,8 +334,8 @@ fn sharks(tom: Str = "45.50 1:02.00", leo: Str = "1:47.50 2:04.00") -> Text {
 fn expect_doubted(text: Str, times: [Str]) {
   with_sheet(text, () => {
     printed = run_command("sheet --results")
-    splits = printed.stdout.split_text("\n\n").list()[2]
-    expect splits.words().filter_map(word => word.strip_suffix("!")) == times
+    splits = printout.columns(printed.stdout).flat_map(column => column)
+    expect splits.filter_map(split => split.strip_suffix("!")) == times
 
     warnings = printed.stderr.lines()
     expect warnings.size == times.size
@@ -367,7 +364,7 @@ test "a mistyped change of stroke is pointed out alone beside a missed one" with
   )
   text = "pool 25m\nlengths 8\nstroke medley\nswimmer Maya: {times}"
   expect_doubted(text, [wrong])
-  expect printed_tables(Race(sheet.parse(text))).1[0][3] == estimate
+  expect printout.columns(report.render(Race(sheet.parse(text))))[0][3] == estimate
 }
 
 test "a mistyped time in the middle of an earlier leg is pointed out alone" with scenarios {
@@ -423,8 +420,8 @@ test "a swimmer's only two times are both pointed out if they disagree" with sce
 
 test "a doubtful finish is marked in the result, and still sets a record" with scenarios {
   with_sheet(sharks(leo: "1:47.50 1:54.00"), () => {
-    lines = run_command("sheet --results").stdout.lines().map(line => line.words().list().join(" "))
-    expect lines[5] == "1 Sharks 1:54.00! new club record"
+    rows = printout.rows(run_command("sheet --results").stdout)
+    expect rows[0] == "1 Sharks 1:54.00! new club record"
   })
 }
 
@@ -457,8 +454,7 @@ test "a swimmer with no recorded time is listed below the others" with scenarios
     Wall   Maya  Zoe  Priya
     50 m  31.20    ?  30.80
 
-    ~ estimated, and never counted   ! doubtful, but used as recorded
-
+    {legend}
     """
   with_sheet("pool 50m\nlengths 1\nheat 1\n{swimmers}", () => {
     expect run_command("sheet --results") == CommandResult { stdout, stderr: not_timed(5, "Zoe") }
@@ -499,8 +495,7 @@ test "untimed swimmers and missed finishes are listed together, in the sheet's o
      75 m    ?     46.30    48.10      ?    47.42    46.80
     100 m    ?  ~1:02.41  1:05.02      ?  1:03.48  1:03.48
 
-    ~ estimated, and never counted   ! doubtful, but used as recorded
-
+    {legend}
     """
   stderr = not_timed(5, "Zoe") + not_timed(9, "Elena")
   with_sheet(text, () => {
@@ -526,8 +521,7 @@ test "an untimed team gets one warning, and its takeovers are ignored" with scen
      75 m     ?    45.10
     100 m     ?  1:01.25
 
-    ~ estimated, and never counted   ! doubtful, but used as recorded
-
+    {legend}
     """
   with_sheet("pool 25m\nlengths 4\nlegs 2\nheat 1\n{rays}\n{rivals}", () => {
     expect run_command("sheet --results") == CommandResult { stdout, stderr: not_timed(5, "Rays") }
@@ -553,18 +547,6 @@ test "a missing ? or a finish past 24 hours refuses the whole sheet" with scenar
   })
 }
 
-// The words in each row of the printed result, and in each lane's column of splits.
-fn printed_tables(race: Race) -> (List<Text>, List<List<Text>>) {
-  printed = report.render(race)
-  tables = printed.split_text("\n\n").list()
-  rows = tables[1].lines()[1..].map(row => row.words().list().join(" "))
-  columns = List.filled_by(race.lanes.size, lane => {
-    tables[2].lines()[1..].map(row => "{row.words().list()[2 + lane]}")
-  })
-
-  (rows, columns)
-}
-
 test "untimed entries get nothing, and change nothing for anyone else" (gala: Meet, midway: u16) {
   meet = each(gala, gala.without_codes())
   everyone = sheet.parse(meet.text())
@@ -574,9 +556,11 @@ test "untimed entries get nothing, and change nothing for anyone else" (gala: Me
   race = Race(everyone)
   without = Race(sheet.Sheet { ..everyone, entries: timed.map(lane => everyone.entries[lane]) })
 
-  (rows, columns) = printed_tables(race)
+  (output, output_without) = (report.render(race), report.render(without))
+  (rows, columns) = (printout.rows(output), printout.columns(output))
   timed_rows = rows.filter(row => timed.any(lane => row.contains(" Lane{lane} ")))
-  expect (timed_rows, timed.map(lane => columns[lane])) == printed_tables(without)
+  expect timed_rows == printout.rows(output_without)
+  expect timed.map(lane => columns[lane]) == printout.columns(output_without)
   for lane, team in meet.teams {
     expect rows.has("- Lane{lane} ? not timed") == (team.is_untimed and team.code is none)
   }
@@ -599,7 +583,7 @@ test "untimed entries get nothing, and change nothing for anyone else" (gala: Me
 test "the final board is in the order of the printed result" (meet: Meet) {
   race = each(meet, meet.without_codes()).race()
   expect standings.at(race, race.last_touch()).map(row => race.entries[row.lane].name)
-    == printed_tables(race).0.map(row => "{row.words().list()[1]}")
+    == printout.words(report.render(race)).map(row => row[1])
 }
 
 test "a comment ends at a lone carriage return" with scenarios {
@@ -616,8 +600,7 @@ test "a comment ends at a lone carriage return" with scenarios {
     25 m  14.62  13.71
     50 m  31.05  30.02
 
-    ~ estimated, and never counted   ! doubtful, but used as recorded
-
+    {legend}
     """
   with_sheet("pool 25m\nlengths 2\nheat 1\n{swimmers}", () => {
     expect run_command("sheet --results") == CommandResult { stdout }
@@ -647,8 +630,7 @@ test "a comment or a heat's name ends at a pasted line break" with scenarios {
     25 m  15.00  14.00  15.50  16.00  16.50  17.00
     50 m  31.00  30.00  32.00  33.00  34.00  35.00
 
-    ~ estimated, and never counted   ! doubtful, but used as recorded
-
+    {legend}
     """
   with_sheet(text, () => {
     expect run_command("sheet --results") == CommandResult { stdout }
@@ -694,8 +676,7 @@ test "the fastest swimmer is disqualified, so the place and the record go to the
      75 m    56.40    57.40    57.60    59.10
     100 m  1:16.20  1:17.50  1:17.50  1:19.85
 
-    ~ estimated, and never counted   ! doubtful, but used as recorded
-
+    {legend}
     """
   with_sheet(text, () => {
     expect run_command("sheet --results") == CommandResult { stdout }
@@ -740,8 +721,7 @@ test "DQ, DNF and DNS are listed in that order, after the untimed" with scenario
      75 m    -      -    48.10    ?    -     ?     49.00    50.20    -
     100 m    -      -  1:05.02    ?    -     ?  ~1:06.00  1:07.60    -
 
-    ~ estimated, and never counted   ! doubtful, but used as recorded
-
+    {legend}
     """
   stderr = not_timed(8, "Leo")
   with_sheet(text, () => {
@@ -791,8 +771,7 @@ test "a swimmer's word counts for the team, and an early takeover alone doesn't"
      75 m     -  44.00    45.40    47.00      -
     100 m     -  59.90  1:01.75        -      -
 
-    ~ estimated, and never counted   ! doubtful, but used as recorded
-
+    {legend}
     """
   stderr = "race-replay: line 11: check Noor: left 0.08 before the touch\n"
     + "race-replay: line 14: check Tom: left 0.05 before the touch\n"
@@ -830,8 +809,7 @@ test "estimates and doubts cover just the walls that were reached" with scenario
     175 m         -         -   1:50.00
     200 m         -         -  ~2:06.00
 
-    ~ estimated, and never counted   ! doubtful, but used as recorded
-
+    {legend}
     """
   stderr =
     "race-replay: line 6: check Leo: 1:02.00 at 75 m looks too late for the walls on either side\n"
@@ -866,7 +844,7 @@ test "a misused word refuses the sheet, and so do words with no recorded time" w
 }
 
 test "a DQ, DNF or DNS is listed last with no place, and changes nobody else's row" (meet: Meet) {
-  rows = printed_tables(meet.race()).0
+  rows = printout.rows(report.render(meet.race()))
   others = meet.teams.filter(team => team.code is none)
   finish = meet.event().lengths - 1
   var below = List<Text>()
@@ -885,15 +863,16 @@ test "a DQ, DNF or DNS is listed last with no place, and changes nobody else's r
   if others.all(team => team.is_untimed) { return }
   everyone = sheet.parse(meet.text())
   entries = everyone.entries.filter(entry => entry.ruling is none)
-  expect rows[..others.size] == printed_tables(Race(sheet.Sheet { ..everyone, entries })).0
+  expect rows[..others.size]
+    == printout.rows(report.render(Race(sheet.Sheet { ..everyone, entries })))
 }
 
 fn splits_without_dq(meet: Meet, lane: Int) -> List<Text> {
-  printed_tables(Race(sheet.parse(meet.text().replace(" dq", "")))).1[lane]
+  printout.columns(report.render(Race(sheet.parse(meet.text().replace(" dq", "")))))[lane]
 }
 
 test "a DQ changes no split or mark, its own included" (meet: Meet) {
-  for lane, splits in printed_tables(meet.race()).1 {
+  for lane, splits in printout.columns(report.render(meet.race())) {
     expect splits == splits_without_dq(meet, lane)
   }
 }
@@ -929,8 +908,7 @@ test "--legs gives each relay swimmer their own time, place and gap" with scenar
       2      1  Sam      Rays    29.90
       2      2  Tom      Sharks  30.20  +0.30
 
-    ~ estimated, and never counted   ! doubtful, but used as recorded
-
+    {legend}
     """
   expect_legs(text, stdout)
 }
@@ -972,8 +950,7 @@ test "legs from all heats are placed together, and ties are in the sheet's order
       2      3  Kit      Eels    30.21  +0.01
       2      4  Lena     Pike    31.40  +1.20
 
-    ~ estimated, and never counted   ! doubtful, but used as recorded
-
+    {legend}
     """
   expect_legs(text, stdout)
 }
@@ -1013,8 +990,7 @@ test "the record is in the heading of --legs, and has no row" with scenarios {
       4      1  Jo       Marlins  26.80
       4      2  Ben      Sharks   28.75  +1.95
 
-    ~ estimated, and never counted   ! doubtful, but used as recorded
-
+    {legend}
     """
   expect_legs(text, stdout)
 }
@@ -1044,8 +1020,7 @@ test "a leg's time and gap can be over a minute" with scenarios {
       2      1  Tom      Seniors  1:00.00
       2      2  Bo       Juniors  1:08.75     +8.75
 
-    ~ estimated, and never counted   ! doubtful, but used as recorded
-
+    {legend}
     """
   expect_legs(text, stdout)
 }
@@ -1097,8 +1072,7 @@ test "swimmers of a DQ, DNF or DNS team come last, and keep a completed leg's ti
       3      2  Jo       Pike     31.10  +0.65
       3      -  Tom      Sharks   29.75
 
-    ~ estimated, and never counted   ! doubtful, but used as recorded
-
+    {legend}
     """
   expect_legs(text, stdout)
 }
@@ -1128,8 +1102,7 @@ test "a leg has no winner if every team is out" with scenarios {
       2      -  Tom      Sharks  14.48
       2      -  Sam      Rays        -
 
-    ~ estimated, and never counted   ! doubtful, but used as recorded
-
+    {legend}
     """
   expect_legs(text, stdout)
 }
@@ -1185,8 +1158,7 @@ test "--legs marks estimated, doubtful and untimed legs, and warns as --results 
       4      2  Leo      Sharks   31.00  +3.00
       4      -  Ben      Eels         ?
 
-    ~ estimated, and never counted   ! doubtful, but used as recorded
-
+    {legend}
     """
   with_sheet("{sharks(tom: "45.50 1:12.00")}\n{others}", () => {
     stderr = run_command("sheet --results").stderr
@@ -1270,8 +1242,7 @@ test "a mistyped change after a missed one wins no leg unmarked" with scenarios 
       4      1  Ben      Rays      30.00
       4      2  Leo      Sharks    31.00  +1.00
 
-    ~ estimated, and never counted   ! doubtful, but used as recorded
-
+    {legend}
     """
   stderr =
     "race-replay: line 8: check Tom: 1:07.00 at 100 m looks too late for the walls on either side\n"
@@ -1313,8 +1284,7 @@ test "with one time to a swimmer, a mistyped change wins no leg unmarked" with s
       4      1  Ben      Rays     30.00
       4      2  Leo      Sharks   31.00   +1.00
 
-    ~ estimated, and never counted   ! doubtful, but used as recorded
-
+    {legend}
     """
   stderr =
     "race-replay: line 8: check Tom: 1:12.00 at 100 m looks too late for the legs on either side\n"
@@ -1388,8 +1358,7 @@ test "--legs shows a doubt in the middle of a leg" with scenarios {
       3      1  Priya    Sharks   31.00
       4      1  Leo      Sharks   31.00
 
-    ~ estimated, and never counted   ! doubtful, but used as recorded
-
+    {legend}
     """
   stderr =
     "race-replay: line 8: check Tom: 51.50 at 75 m looks too late for the walls on either side\n"
@@ -1431,7 +1400,7 @@ fn subtracted(splits: [Text], leg: Int, walls: Int) -> Text {
 
 // A slow model of the rows of --legs, which works from the splits that --results prints.
 fn legs_by_hand(race: Race) -> List<Text> {
-  columns = printed_tables(race).1
+  columns = printout.columns(report.render(race))
   var rows = List<Text>()
   for leg in 0..race.event.legs {
     var counted = List<(Int, Int, Text)>(), unplaced = List<Text>(), ruled_out = List<Text>()
@@ -1462,26 +1431,20 @@ fn legs_by_hand(race: Race) -> List<Text> {
   rows
 }
 
-// The words in each row of --legs.
-fn printed_legs(race: Race) -> List<List<Text>> {
-  printed = report.render_legs(race)
-  printed.split_text("\n\n").list()[1].lines()[1..].map(row => row.words().map(word => "{word}"))
-}
-
 test "any sheet's legs are what the coach would work out by hand" (gala: Meet) {
   everyone = sheet.parse(each(gala, gala.without_codes()).text())
 
   // A twin of the first team ties with it in every leg.
   twin = entry.Entry { ..everyone.entries[0], name: "Twin" }
   race = Race(sheet.Sheet { ..everyone, entries: everyone.entries + [twin] })
-  expect printed_legs(race).map(row => row.join(" ")) == legs_by_hand(race)
+  expect printout.rows(report.render_legs(race)) == legs_by_hand(race)
 }
 
 test "a placed team's printed legs add up to its printed time" (meet: Meet) {
   race = each(meet, meet.without_codes()).race()
-  rows = printed_legs(race)
-  for line in printed_tables(race).0 {
-    [place, team, time, ..] = line.words().list() else panic("a row has a place, a name and a time")
+  rows = printout.words(report.render_legs(race))
+  for words in printout.words(report.render(race)) {
+    [place, team, time, ..] = words else panic("a row has a place, a name and a time")
     if place == "-" { continue }
     expect rows.filter(row => row[3] == team).sum(row => unmarked(row[4])) == unmarked(time)
   }
@@ -1490,7 +1453,7 @@ test "a placed team's printed legs add up to its printed time" (meet: Meet) {
 test "legs that nobody reached have no rows, however many there are" {
   event = "pool 25m\nlengths 1000000000000\nlegs 1000000000000"
   race = Race(sheet.parse("{event}\nteam Rays\nswimmer Ida: 14.20\nswimmer Sam: DNF"))
-  expect printed_legs(race).map(row => row.join(" ")) == ["1 - Ida Rays 14.20", "2 - Sam Rays -"]
+  expect printout.rows(report.render_legs(race)) == ["1 - Ida Rays 14.20", "2 - Sam Rays -"]
 }
 
 test "a name in --legs can't send codes to the terminal" {
