@@ -1,20 +1,9 @@
-import ./sheet
-
-// A 3 × 50 m relay. Each team is written as its swimmers' times, with commas between swimmers.
-fn relay(teams: [Str]) -> Race {
-  var text = "pool 25m\nlengths 6\nlegs 3\n"
-  for team in teams {
-    text.add("team Rays\n")
-    for times in team.split(',') { text.add("swimmer Ada: {times}\n") }
-  }
-
-  Race(sheet.parse(text))
-}
+import ./samples { relay }
 
 const steady = "14 30, 44.50 61, 76 93"
 
 fn labels(team: Str) -> List<Text> {
-  race = relay([team, steady])
+  race = relay(3, [team, steady])
   List.filled_by(race.entries[0].legs.size, leg => time_label(race, 0, leg))
 }
 
@@ -55,27 +44,27 @@ fn listed(race: Race, leg: Size) -> List<(Int, Int?, Time?)> {
 }
 
 test "each leg is placed by its own times, and a tie skips the next place" {
-  race = relay(["15 32, 46 62, 76 92", "15 31, 46 63, 77 93", steady, "15 31, 45 61.01, 76 93"])
+  race = relay(3, ["15 32, 46 62, 76 92", "15 31, 46 63, 77 93", steady, "15 31, 45 61.01, 76 93"])
   expect listed(race, 0) == [(2, 1, 0), (1, 2, 100), (3, 2, 100), (0, 4, 200)]
   expect listed(race, 1) == [(0, 1, 0), (3, 2, 1), (2, 3, 100), (1, 4, 200)]
 }
 
 test "a fast estimate takes no place, and the team's recorded legs still do" {
-  missed_change = relay(["12 ?, 38 52, 64 78", steady])
+  missed_change = relay(3, ["12 ?, 38 52, 64 78", steady])
   expect listed(missed_change, each(0, 1)) == [(1, 1, 0), (0, none, none)]
   expect listed(missed_change, 2) == [(0, 1, 0), (1, 2, 600)]
 
-  missed_finish = relay(["12 26, 38 52, 64 ?", steady])
+  missed_finish = relay(3, ["12 26, 38 52, 64 ?", steady])
   expect listed(missed_finish, 1) == [(0, 1, 0), (1, 2, 500)]
   expect listed(missed_finish, 2) == [(1, 1, 0), (0, none, none)]
 }
 
 test "a doubtful leg still takes its place" {
-  expect listed(relay([steady, "14 30, 44 70, 74 90"]), 2) == [(1, 1, 0), (0, 2, 1200)]
+  expect listed(relay(3, [steady, "14 30, 44 70, 74 90"]), 2) == [(1, 1, 0), (0, 2, 1200)]
 }
 
 test "DQ, DNF and DNS come last in the sheet's order, below estimated and untimed legs" {
-  race = relay([
+  race = relay(3, [
     "DNS",
     "12 26, DNF",
     "? ?, ? ?, ? ?",

@@ -1,7 +1,7 @@
 // These tests run the real main on a simulated machine.
 import server/scenarios { CommandResult, read_file, run_command }
 import ./printout { legend }
-import ./samples { Meet }
+import ./samples { Meet, relay_sheet }
 import ./standings { Standing }
 import ./stopwatch
 
@@ -316,20 +316,6 @@ test "a damaged sheet is replayed or refused" (position: u16, new_byte: u8?) {
   expect report.render(race).contains("Place")
 }
 
-fn sharks(tom: Str = "45.50 1:02.00", leo: Str = "1:47.50 2:04.00") -> Text {
-  """
-    pool 25m
-    lengths 8
-    legs 4
-    record Otters: 2:00.00
-    team Sharks
-    swimmer Maya: 14.50 31.00
-    swimmer Tom: {tom}
-    swimmer Priya: 1:16.50 1:33.00
-    swimmer Leo: {leo}
-    """
-}
-
 // Expects just these times to be listed, marked in the splits and marked in the replay.
 fn expect_doubted(text: Str, times: [Str]) {
   with_sheet(text, () => {
@@ -349,7 +335,8 @@ fn expect_doubted(text: Str, times: [Str]) {
 }
 
 test "a mistyped relay change is pointed out, and its neighbors aren't" with scenarios {
-  expect_doubted(sharks(tom: "45.50 1:12.00"), ["1:12.00"])
+  text = relay_sheet(4, ["14.50 31.00, 45.50 1:12.00, 1:16.50 1:33.00, 1:47.50 2:04.00"])
+  expect_doubted(text, ["1:12.00"])
 }
 
 test "a mistyped change of stroke is pointed out, and its neighbors aren't" with scenarios {
@@ -368,11 +355,13 @@ test "a mistyped change of stroke is pointed out alone beside a missed one" with
 }
 
 test "a mistyped time in the middle of an earlier leg is pointed out alone" with scenarios {
-  expect_doubted(sharks(tom: "51.50 1:02.00"), ["51.50"])
+  text = relay_sheet(4, ["14.50 31.00, 51.50 1:02.00, 1:16.50 1:33.00, 1:47.50 2:04.00"])
+  expect_doubted(text, ["51.50"])
 }
 
 test "a mistyped finish is pointed out along with the only time before it" with scenarios {
-  expect_doubted(sharks(leo: "1:47.50 1:54.00"), ["1:47.50", "1:54.00"])
+  text = relay_sheet(4, ["14.50 31.00, 45.50 1:02.00, 1:16.50 1:33.00, 1:47.50 1:54.00"])
+  expect_doubted(text, ["1:47.50", "1:54.00"])
 }
 
 test "a mistyped finish is pointed out when each swimmer does one length" with scenarios {
@@ -419,21 +408,16 @@ test "a swimmer's only two times are both pointed out if they disagree" with sce
 }
 
 test "a doubtful finish is marked in the result, and still sets a record" with scenarios {
-  with_sheet(sharks(leo: "1:47.50 1:54.00"), () => {
+  sharks = relay_sheet(4, ["14.50 31.00, 45.50 1:02.00, 1:16.50 1:33.00, 1:47.50 1:54.00"])
+  with_sheet("record Otters: 2:00.00\n{sharks}", () => {
     rows = printout.rows(run_command("sheet --results").stdout)
     expect rows[0] == "1 Sharks 1:54.00! new club record"
   })
 }
 
 test "a slower swimmer who swims evenly gets no mark" with scenarios {
-  team = """
-    team Sharks
-    swimmer Maya: 14.50 31.00
-    swimmer Tom: 50.20 1:12.00
-    swimmer Priya: 1:26.50 1:43.00
-    swimmer Leo: 1:57.50 2:14.00
-    """
-  expect_doubted("pool 25m\nlengths 8\nlegs 4\n{team}", [])
+  text = relay_sheet(4, ["14.50 31.00, 50.20 1:12.00, 1:26.50 1:43.00, 1:57.50 2:14.00"])
+  expect_doubted(text, [])
 }
 
 fn not_timed(line: Int, name: Str) -> Text {
@@ -1120,7 +1104,8 @@ test "--legs needs a relay, and the earlier output is kept" with scenarios {
 test "--legs can't be given with --results" with scenarios {
   stderr = "race-replay: --legs and --results can't be used together (see --help)\n"
   command = each("sheet --legs --results", "missing --results --legs")
-  with_sheet(sharks(), () => {
+  text = relay_sheet(4, ["14.50 31.00, 45.50 1:02.00, 1:16.50 1:33.00, 1:47.50 2:04.00"])
+  with_sheet(text, () => {
     expect run_command(command) == CommandResult { exit_code: 2, stderr }
   })
 }
@@ -1160,7 +1145,8 @@ test "--legs marks estimated, doubtful and untimed legs, and warns as --results 
 
     {legend}
     """
-  with_sheet("{sharks(tom: "45.50 1:12.00")}\n{others}", () => {
+  sharks = relay_sheet(4, ["14.50 31.00, 45.50 1:12.00, 1:16.50 1:33.00, 1:47.50 2:04.00"])
+  with_sheet("record Otters: 2:00.00\n{sharks}{others}", () => {
     stderr = run_command("sheet --results").stderr
     expect stderr.lines().size == 2
     expect run_command("sheet --legs") == CommandResult { stdout, stderr }
@@ -1374,7 +1360,8 @@ test "--legs reports a bad sheet or output as --results does" with scenarios {
     ("45.50 1:02.00", "sheet", 2),
     ("45.50 1:02.00", "nowhere/legs", 3),
   )
-  with_sheet(sharks(tom), () => {
+  text = relay_sheet(4, ["14.50 31.00, {tom}, 1:16.50 1:33.00, 1:47.50 2:04.00"])
+  with_sheet(text, () => {
     printed = run_command("sheet --legs -o {out}")
     expect printed.exit_code == exit_code
     expect printed == run_command("sheet --results -o {out}")

@@ -1,6 +1,7 @@
 // Builds the values that several modules' tests need.
 import ./entry { Code, Entry, Leg, Takeover }
 import ./event { Count, Event, Pool, Style }
+import ./lane { Lane }
 import ./race { Race }
 import ./sheet
 import ./stopwatch { Time }
@@ -13,7 +14,31 @@ pub fn freestyle(lengths: Count) -> Event {
   Event { pool: Pool { size: 2500, unit: :meter }, lengths }
 }
 
-pub fn fifty(lines: Str) -> Race { Race(sheet.parse("pool 25m\nlengths 2\n{lines}")) }
+// How the sheet for a 50 m race begins.
+pub const fifty_header = "pool 25m\nlengths 2\n"
+
+pub fn fifty(lines: Str) -> Race { Race(sheet.parse(fifty_header + lines)) }
+
+// How the sheet for a relay begins, if each leg is 50 m.
+pub fn relay_header(legs: Int) -> Text { "pool 25m\nlengths {2 * legs}\nlegs {legs}\n" }
+
+const teammates: List<Text> = ["Maya", "Tom", "Priya", "Leo"]
+
+// Each team is written as its swimmers' times, with commas between swimmers.
+pub fn relay_sheet(legs: Int, teams: [Str]) -> Text {
+  var text = relay_header(legs)
+  for team in teams {
+    text.add("team Sharks\n")
+    for leg, times in team.split(',').list() { text.add("swimmer {teammates[leg]}: {times}\n") }
+  }
+
+  text
+}
+
+pub fn relay(legs: Int, teams: [Str]) -> Race { Race(sheet.parse(relay_sheet(legs, teams))) }
+
+// The swim of a team that races alone.
+pub fn relay_lane(team: Str) -> Lane { relay(team.split(',').count(), [team]).all_swims()[0] }
 
 // A generated length, which takes from a hundredth to two minutes.
 pub type LapTime = Int where 1 <= it <= 12_000

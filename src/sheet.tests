@@ -1,12 +1,10 @@
-import ./samples { Meet }
+import ./samples { Meet, fifty_header, relay_header }
 
 // Returns the line and the message of a sheet's mistake.
 fn refusal(text: Str) -> (Int?, Text) {
   _ = parse(text) catch mistake { return (mistake.line, mistake.message) }
   panic("the sheet was accepted")
 }
-
-const fifty = "pool 25m\nlengths 2\n"
 
 test "reads swimmers from several heats" {
   sheet = parse("""
@@ -37,30 +35,28 @@ test "reads a sheet that was pasted from a spreadsheet on Windows" {
 test "says what's wrong with the event" {
   expect refusal("") == (none, "the sheet needs a line such as 'pool 25m'")
   expect refusal("pool 25m") == (none, "the sheet needs a line such as 'lengths 4'")
-  expect refusal(fifty) == (none, "the sheet has no swimmers")
+  expect refusal(fifty_header) == (none, "the sheet has no swimmers")
   expect refusal("pool {each("25", "0m", "1001m", "-25m")}").0 == 1
   expect refusal("pool 25m\nlengths 0") == (2, "'lengths' needs a whole number, 1 or more")
-  expect refusal("{fifty}pool 50m") == (3, "there's already a 'pool' line")
-  expect refusal("{fifty}stroke medley") == (3, "a medley needs a multiple of 4 lengths")
-  expect refusal("{fifty}stroke paddle").0 == 3
-  expect refusal("{fifty}heat") == (3, "nothing follows 'heat'")
+  expect refusal("{fifty_header}pool 50m") == (3, "there's already a 'pool' line")
+  expect refusal("{fifty_header}stroke medley") == (3, "a medley needs a multiple of 4 lengths")
+  expect refusal("{fifty_header}stroke paddle").0 == 3
+  expect refusal("{fifty_header}heat") == (3, "nothing follows 'heat'")
 }
 
 test "says what's wrong with a swimmer" {
-  expect refusal("{fifty}Ada: 14 30").1.starts_with("'Ada:' can't begin a line")
-  expect refusal("{fifty}swimmer {each("Ada 1:02.5 2:10", ": 14 30")}").1
+  expect refusal("{fifty_header}Ada: 14 30").1.starts_with("'Ada:' can't begin a line")
+  expect refusal("{fifty_header}swimmer {each("Ada 1:02.5 2:10", ": 14 30")}").1
     .starts_with("expected a name")
-  expect refusal("{fifty}swimmer Ada: 30")
+  expect refusal("{fifty_header}swimmer Ada: 30")
     == (3, "expected 2 times but found 1. Write ? for a missed wall")
-  expect refusal("{fifty}swimmer Ada: 14 3o")
+  expect refusal("{fifty_header}swimmer Ada: 14 3o")
     == (3, "'3o' isn't a time under 24 hours, such as 31.20 or 1:02.50")
 }
 
-const relay = "pool 25m\nlengths 4\nlegs 2\n"
-
 test "reads relay teams, whose takeovers may be late, early or untimed" {
   sheet = parse(
-    relay + """
+    relay_header(2) + """
       team Sharks
       swimmer Ada: 14 ?
       swimmer Bo: +0.3 44 60
@@ -81,16 +77,19 @@ test "reads relay teams, whose takeovers may be late, early or untimed" {
 }
 
 test "says what's wrong with a relay" {
-  expect refusal("{fifty}legs 3") == (3, "the lengths don't divide into 3 equal legs")
-  expect refusal("{fifty}team Rays") == (3, "a relay needs a line such as 'legs 4'")
-  expect refusal("{fifty}swimmer Ada: +0.3 14 30").1.starts_with("only a relay's later swimmers")
-  expect refusal("{relay}stroke medley") == (4, "a medley relay needs 4 legs")
-  expect refusal("{relay}swimmer Ada: 14 30") == (4, "a relay swimmer goes below a 'team' line")
-  expect refusal("{relay}team Rays\nswimmer Ada: 14 30") == (4, "Rays needs 2 swimmers but has 1")
+  expect refusal("{fifty_header}legs 3") == (3, "the lengths don't divide into 3 equal legs")
+  expect refusal("{fifty_header}team Rays") == (3, "a relay needs a line such as 'legs 4'")
+  expect refusal("{fifty_header}swimmer Ada: +0.3 14 30").1
+    .starts_with("only a relay's later swimmers")
+  expect refusal("{relay_header(2)}stroke medley") == (4, "a medley relay needs 4 legs")
+  expect refusal("{relay_header(2)}swimmer Ada: 14 30")
+    == (4, "a relay swimmer goes below a 'team' line")
+  expect refusal("{relay_header(2)}team Rays\nswimmer Ada: 14 30")
+    == (4, "Rays needs 2 swimmers but has 1")
 }
 
 test "a record has its finishing time, with or without splits" {
-  race = "{fifty}swimmer Ada: 14 30\nrecord Ida, 2019:"
+  race = "{fifty_header}swimmer Ada: 14 30\nrecord Ida, 2019:"
   expect parse("{race} 28.5").record?.times == [none, 2850]
   expect parse("{race} 13 28.5").record?.times == [1300, 2850]
   expect refusal("{race} {each("?", "13 ?")}") == (4, "the record needs its finishing time")
@@ -145,13 +144,13 @@ test "any sheet reads the same, with the same line numbers, however its lines en
 
 test "a DQ follows the times, in capitals or not, and the rest of the line is its reason" {
   reason = each("", "false start", "15 m underwater", "-0.08", "turn 2: DNF at 14.5")
-  ada = parse("{fifty}swimmer Ada: 14 ? {each("DQ", "dq", "Dq")} {reason}").entries[0]
+  ada = parse("{fifty_header}swimmer Ada: 14 ? {each("DQ", "dq", "Dq")} {reason}").entries[0]
   expect ada.times == [1400, none]
   expect ada.ruling == Ruling { code: :dq, swimmer: "Ada", reason }
 }
 
 test "any swimmer's DQ counts for the team" {
-  rays = parse("{relay}team Rays\nswimmer Ada: 14 30 DQ\nswimmer Bo: 44 60").entries[0]
+  rays = parse("{relay_header(2)}team Rays\nswimmer Ada: 14 30 DQ\nswimmer Bo: 44 60").entries[0]
   expect rays.times == [1400, 3000, 4400, 6000]
   expect rays.ruling?.swimmer == "Ada"
 }
@@ -159,39 +158,41 @@ test "any swimmer's DQ counts for the team" {
 test "a code is just text in a name, a heat or the title" {
   team = each("DQ", "The DQ Club")
   swimmers = "swimmer DQ: 14 30\nswimmer Bo DQ: 44 60"
-  sheet = parse("{relay}title DQ\nheat DQ\nrecord DQ: 59\nteam {team}\n{swimmers}")
+  sheet = parse("{relay_header(2)}title DQ\nheat DQ\nrecord DQ: 59\nteam {team}\n{swimmers}")
   expect sheet.entries[0].ruling is none
 }
 
 test "says what's wrong with a DQ" {
-  expect refusal("{fifty}swimmer Ada: 14 DQ")
+  expect refusal("{fifty_header}swimmer Ada: 14 DQ")
     == (3, "DQ needs 2 times. Write ? for a missed wall, or DNF if they stopped")
-  expect refusal("{fifty}swimmer Ada: 14 30 46 DQ").1.starts_with("expected 2 times but found 3")
+  expect refusal("{fifty_header}swimmer Ada: 14 30 46 DQ").1
+    .starts_with("expected 2 times but found 3")
   for written in ["14 DQ 30", "DQ 14 30", "14 30 DQ ?", "14 30 DQ +0.3 1:02.50"] {
-    expect refusal("{fifty}swimmer Ada: {written}")
+    expect refusal("{fifty_header}swimmer Ada: {written}")
       == (3, "write any times before DQ, and only a reason in words after it")
   }
 
-  expect refusal("{fifty}swimmer Ada: 14 30 dq: late") == (3, "write DQ in place of 'dq:'")
-  expect refusal("{fifty}swimmer Ada: 14 30\nrecord Ida: 29 DQ")
+  expect refusal("{fifty_header}swimmer Ada: 14 30 dq: late") == (3, "write DQ in place of 'dq:'")
+  expect refusal("{fifty_header}swimmer Ada: 14 30\nrecord Ida: 29 DQ")
     == (4, "a record can't have DQ. Write just its times")
-  expect refusal("{relay}team Rays\nswimmer Ada: 14 30 DQ\nswimmer Bo: 44 60 DQ")
+  expect refusal("{relay_header(2)}team Rays\nswimmer Ada: 14 30 DQ\nswimmer Bo: 44 60 DQ")
     == (6, "Rays already has a DQ. Write just one word for a team")
   for team in ["Rays DQ", "Rays (dq)", "Rays: DQ late"] {
-    expect refusal("{relay}team {team}\nswimmer Ada: 14 30\nswimmer Bo: 44 60")
+    expect refusal("{relay_header(2)}team {team}\nswimmer Ada: 14 30\nswimmer Bo: 44 60")
       == (4, "write DQ on the swimmer's own line, and not after the team's name")
   }
 }
 
 test "a DNF has just the walls that it reached, and a DNS has none" {
-  entries = parse("{fifty}swimmer Ada: 14 DNF\nswimmer Bo: dnf cramp\nswimmer Cy: Dns ill").entries
+  entries =
+    parse("{fifty_header}swimmer Ada: 14 DNF\nswimmer Bo: dnf cramp\nswimmer Cy: Dns ill").entries
   expect entries.map(one => one.times.size) == [1, 0, 0]
   expect entries.map(one => one.ruling?.code) == [:dnf, :dnf, :dns]
 }
 
 test "a team ends with the swimmer who stopped, whose takeover needs a wall after it" {
   sheet = parse(
-    relay + """
+    relay_header(2) + """
       team Eels
       swimmer Ada: DNS
       team Cods
@@ -211,10 +212,10 @@ test "a team ends with the swimmer who stopped, whose takeover needs a wall afte
 }
 
 test "says what's wrong with a DNF or a DNS" {
-  expect refusal("{fifty}swimmer Ada: {each("14", "?")} DNS")
+  expect refusal("{fifty_header}swimmer Ada: {each("14", "?")} DNS")
     == (3, "DNS can't follow a time or ?. Write DNS alone, or DNF if they started")
 
-  rays = "{relay}team Rays\nswimmer Ada:"
+  rays = "{relay_header(2)}team Rays\nswimmer Ada:"
   expect refusal("{rays} 14 30 DNF")
     == (
       5,
