@@ -20,7 +20,8 @@ const heats = """
 const warning =
   "race-replay: line 8: check Cy: 36.00 at 50 m looks too late for the walls on either side\n"
 
-fn with_sheet(text: Str, scene: fn()) {
+// Other modules' tests run the command with this too.
+pub fn with_sheet(text: Str, scene: fn()) {
   scenarios.run(main, autostart: false, files: [("sheet", text), ("saved", "earlier")], scene)
 }
 
@@ -197,14 +198,6 @@ test "lap times are refused with advice, and the earlier output is kept" with sc
   })
 }
 
-test "lap times are refused even if only the last one falls" with scenarios {
-  stderr = "race-replay: line 3: 16.92 at 100 m can't follow 17.05. Times run from the start. "
-    + "Correct the wrong one, or write ? for it\n"
-  with_sheet("pool 25m\nlengths 4\nswimmer Maya: 14.62 16.43 17.05 16.92\n", () => {
-    expect run_command("sheet --results") == CommandResult { exit_code: 1, stderr }
-  })
-}
-
 test "saves to a file, but never over the sheet" with scenarios {
   with_sheet(heats, () => {
     expect run_command("sheet -o saved") == CommandResult { stderr: warning }
@@ -239,73 +232,6 @@ test "any sound sheet is accepted, and its recorded times are printed unchanged"
       expect stopwatch.parse(cells[wall].trim_suffix("!")) == time
     }
   }
-}
-
-test "a long takeover before a missed wall is doubted, and not refused" with scenarios {
-  team = "team Rays\nswimmer Ada: 14.00 30.00\nswimmer Bo: +20.00 ? 1:05"
-  with_sheet("pool 25m\nlengths 4\nlegs 2\n{team}", () => {
-    expect run_command("sheet -o saved")
-      == CommandResult { stderr: "race-replay: line 6: check Bo: waited 20.00 on the block\n" }
-  })
-}
-
-test "a takeover that's typed without its point refuses the sheet" with scenarios {
-  team = "team Sharks\nswimmer Maya: 14.62 31.05\nswimmer Tom: +34 45.10 1:01.25\n"
-  stderr = "race-replay: line 6: the takeover leaves no time to swim the length\n"
-  with_sheet("pool 25m\nlengths 4\nlegs 2\n{team}", () => {
-    expect run_command("sheet --results") == CommandResult { exit_code: 1, stderr }
-  })
-}
-
-test "a slow takeover isn't estimated as swimming in a missed finish" with scenarios {
-  text = """
-    pool 25m
-    lengths 4
-    stroke freestyle
-    legs 2
-    heat 1
-    team Sharks
-    swimmer Maya: 14.00 30.00
-    swimmer Tom: +8.00 52.00 ?
-    heat 1
-    team Rays
-    swimmer Ida: 17.00 36.00
-    swimmer Sam: 53.00 1:12.00
-    """
-  stdout = """
-    Race replay
-    2 × 50 m freestyle relay, 25 m pool
-
-    Place  Name    Heat      Time  Gap
-        1  Rays    1      1:12.00
-        -  Sharks  1     ~1:07.68       finish not timed
-
-     Wall    Sharks     Rays
-     25 m     14.00    17.00
-     50 m     30.00    36.00
-     75 m     52.00    53.00
-    100 m  ~1:07.68  1:12.00
-
-    {legend}
-    """
-  stderr = "race-replay: line 8: check Tom: waited 8.00 on the block\n"
-  with_sheet(text, () => {
-    expect run_command("sheet --results") == CommandResult { stdout, stderr }
-  })
-}
-
-test "a slow takeover isn't estimated as swimming in a missed change" {
-  text = """
-    pool 25m
-    lengths 8
-    legs 4
-    team Sharks
-    swimmer Maya: 14.00 30.00
-    swimmer Tom: +8.00 52.00 ?
-    swimmer Priya: 1:22.00 1:38.00
-    swimmer Leo: 1:52.00 2:08.00
-    """
-  expect printout.columns(report.render(Race(sheet.parse(text))))[0][3] == "~1:07.70"
 }
 
 test "a damaged sheet is replayed or refused" (position: u16, new_byte: u8?) {
