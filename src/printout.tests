@@ -1,6 +1,11 @@
-// Reads the tables that --results and --legs print. It shares no code with what writes them.
+// Lines that the command often prints, and how to read its tables. It shares no code with what
+// writes them.
 
 pub const legend = "~ estimated, and never counted   ! doubtful, but used as recorded\n"
+
+pub fn not_timed(line: Int, name: Str) -> Text {
+  "race-replay: line {line}: check {name}: no time was recorded\n"
+}
 
 // The words in each row of a table, below its headings. The first table is number 1.
 fn cells(output: Str, number: Int) -> List<List<Text>> {
