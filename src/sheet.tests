@@ -1,3 +1,8 @@
+import server/scenarios { CommandResult, run_command }
+import ./main { heats, with_sheet }
+import ./printout { legend }
+import ./race { Race }
+import ./report
 import ./samples { Meet, fifty_header, relay_header }
 
 // Returns the line and the message of a sheet's mistake.
@@ -30,6 +35,28 @@ test "reads swimmers from several heats" {
 test "reads a sheet that was pasted from a spreadsheet on Windows" {
   sheet = parse("\u{FEFF}pool\t25yd\r\nlengths\t2\r\nswimmer\tAda:\t14\u{A0}30\r\n")
   expect sheet.entries[0].times == [1400, 3000]
+}
+
+test "a sheet from a spreadsheet has its walls named to the nearest meter" with scenarios {
+  text = "\u{FEFF}Pool\t33.33 M\r\nLENGTHS\t3\r\nstroke\tBackstroke\r\n"
+    + "heat\t1\r\nswimmer\tMaya:\t?\t52\t78.5\r\n"
+  stdout = """
+    Race replay
+    100 m backstroke, 33.33 m pool
+
+    Place  Name  Heat     Time  Gap
+        1  Maya  1     1:18.50
+
+     Wall     Maya
+     33 m   ~25.43
+     67 m    52.00
+    100 m  1:18.50
+
+    {legend}
+    """
+  with_sheet(text, () => {
+    expect run_command("sheet --results") == CommandResult { stdout }
+  })
 }
 
 test "says what's wrong with the event" {
@@ -108,6 +135,73 @@ test "any sheet reads back as it was written" (meet: Meet) {
       if leg * sheet.event.lengths_per_leg() < entry.times.size { team.takeover(leg) } else { none }
     })
   }
+}
+
+test "a damaged sheet is replayed or refused" (position: u16, new_byte: u8?) {
+  var bytes = copy heats.bytes
+  index = Int(position) % bytes.size
+  if new_byte is some(byte) { bytes[index] = byte } else { bytes.truncate(index) }
+  race = Race(parse(bytes.utf8_lossy())) catch _ { return }
+  expect report.render(race).contains("Place")
+}
+
+test "a comment ends at a lone carriage return" with scenarios {
+  swimmers = "swimmer Maya: 14.62 31.05\n# lane 2\rswimmer Zoe: 13.71 30.02\n"
+  stdout = """
+    Race replay
+    50 m freestyle, 25 m pool
+
+    Place  Name  Heat   Time    Gap
+        1  Zoe   1     30.02
+        2  Maya  1     31.05  +1.03
+
+    Wall   Maya    Zoe
+    25 m  14.62  13.71
+    50 m  31.05  30.02
+
+    {legend}
+    """
+  with_sheet("pool 25m\nlengths 2\nheat 1\n{swimmers}", () => {
+    expect run_command("sheet --results") == CommandResult { stdout }
+  })
+}
+
+test "a comment or a heat's name ends at a pasted line break" with scenarios {
+  text = "pool 25m\nlengths 2\nheat 1\nswimmer Tom: 15.00 31.00\n"
+    + "# lane 4\u{2028}swimmer Maya: 14.00 30.00\n"
+    + "# lane 5\u{2029}swimmer Ida: 15.50 32.00\n"
+    + "heat 2\u{B}swimmer Zoe: 16.00 33.00\n"
+    + "# lane 4\u{C}swimmer Sam: 16.50 34.00\n"
+    + "# lane 5\u{85}swimmer Ben: 17.00 35.00\n"
+  stdout = """
+    Race replay
+    50 m freestyle, 25 m pool
+
+    Place  Name  Heat   Time    Gap
+        1  Maya  1     30.00
+        2  Tom   1     31.00  +1.00
+        3  Ida   1     32.00  +2.00
+        4  Zoe   2     33.00  +3.00
+        5  Sam   2     34.00  +4.00
+        6  Ben   2     35.00  +5.00
+
+    Wall    Tom   Maya    Ida    Zoe    Sam    Ben
+    25 m  15.00  14.00  15.50  16.00  16.50  17.00
+    50 m  31.00  30.00  32.00  33.00  34.00  35.00
+
+    {legend}
+    """
+  with_sheet(text, () => {
+    expect run_command("sheet --results") == CommandResult { stdout }
+  })
+}
+
+test "each kind of line ending counts once in a message" with scenarios {
+  stderr = "race-replay: line 5: 'oops' isn't a time under 24 hours, such as 31.20 or 1:02.50\n"
+  text = "pool 25m\r\nlengths 2\r\rswimmer Maya: 14.62 31.05\nswimmer Zoe: 13.71 oops\r"
+  with_sheet(text, () => {
+    expect run_command("sheet --results") == CommandResult { exit_code: 1, stderr }
+  })
 }
 
 table Ending          | text: Str {

@@ -1,4 +1,6 @@
-import ./samples { Lap, fifty, freestyle, readings, swimmer }
+import ./printout
+import ./report
+import ./samples { Lap, Meet, fifty, freestyle, readings, swimmer }
 import ./sheet { Sheet }
 
 fn board(race: Race, time: Time) -> List<Text> {
@@ -51,6 +53,12 @@ test "the last standings follow from the recorded finishes alone" (field: Field,
 
     expect row.status == expected
   }
+}
+
+test "the final board is in the order of the printed result" (meet: Meet) {
+  race = each(meet, meet.without_codes()).race()
+  expect at(race, race.last_touch()).map(row => race.entries[row.lane].name)
+    == printout.words(report.render(race)).map(row => row[1])
 }
 
 test "a DQ leads until its last touch, and then counts in nobody's place or gap" {
