@@ -18,7 +18,6 @@ import ./doubts/wording
 import ./entry { Entry }
 import ./event { Event, Pool }
 import ./pace { Stretch }
-import ./stopwatch
 
 // A doubt is about the takeover that begins a length, or the touch that ends it.
 pub type Subject = takeover | touch

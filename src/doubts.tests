@@ -1,9 +1,18 @@
-import ./event { Pool }
 import ./samples { Laps, freestyle, readings, swimmer }
 import ./splits
+import ./stopwatch
+import ./swims { LongSwim, Swim, Typo, recorded }
 
-fn messages(times: [stopwatch.Time?]) -> List<Text> {
+pub fn messages(times: [stopwatch.Time?]) -> List<Text> {
   find(freestyle(times.size), swimmer(times)).map(doubt => doubt.message)
+}
+
+pub fn doubted_walls(event: Event, times: [stopwatch.Time?]) -> List<Int> {
+  find(event, swimmer(times)).map(doubt => doubt.length)
+}
+
+pub fn doubted_in_relay(times: [stopwatch.Time?]) -> List<Int> {
+  doubted_walls(Event { ..freestyle(times.size), legs: 4 }, times)
 }
 
 test "a fast start, a fade, a sprint finish and missed walls are all believable" {
@@ -34,30 +43,6 @@ test "a watch that was stopped late is noticed" {
     == ["1:12.00 at 100 m means 25 m in 26.00, where the other lengths suggest about 16 s"]
 }
 
-test "an inhuman speed is noticed with no other length to go by" {
-  expect messages([none, 1500])
-    == ["15.00 at 50 m means 50 m in 15.00, which is faster than anyone swims"]
-  expect messages([85_200]) == ["14:12.00 at 25 m means 25 m in 14:12.00, which is hardly moving"]
-}
-
-test "a time that can't be right isn't excused by marking the one before it" {
-  // 31:00 was typed for 31.00, and then lap times were typed for running times.
-  expect messages([1450, 186_000, none]).last()
-    == "31:00.00 at 50 m means 50 m in 31:00.00, which is hardly moving"
-  expect messages([1450, 1650, none]).last()
-    == "16.50 at 50 m means 50 m in 16.50, which is faster than anyone swims"
-}
-
-test "a speed is only impossible beyond 3 m/s or 0.15 m/s" {
-  (pool, quickest, slowest) = each(
-    (Pool { size: 3333, unit: :meter }, 1111, 22_220),
-    (Pool { size: 2500, unit: :yard }, 762, 15_240),
-  )
-  sprint = Event { pool, lengths: 1 }
-  for time in [quickest, slowest] { expect doubted_walls(sprint, [time]).is_empty() }
-  for time in [quickest - 1, slowest + 1] { expect doubted_walls(sprint, [time]) == [0] }
-}
-
 test "a length may be 1.2 times its swimmer's pace, or 1.6 times a teammate's" {
   for (finish, is_doubted) in [(5930, true), (5935, false), (6519, false), (6521, true)] {
     expect doubted_walls(freestyle(4), [1400, 3000, 4600, finish]).has(3) == is_doubted
@@ -71,14 +56,6 @@ test "a length may be 1.2 times its swimmer's pace, or 1.6 times a teammate's" {
 test "only recorded times are doubted" (laps: Laps) {
   doubts = find(freestyle(laps.size), swimmer(readings(laps)))
   expect doubts.all(doubt => not laps[doubt.length].is_missed)
-}
-
-fn doubted_walls(event: Event, times: [stopwatch.Time?]) -> List<Int> {
-  find(event, swimmer(times)).map(doubt => doubt.length)
-}
-
-fn doubted_in_relay(times: [stopwatch.Time?]) -> List<Int> {
-  doubted_walls(Event { ..freestyle(times.size), legs: 4 }, times)
 }
 
 test "a wrong change is said to be late or early" {
@@ -234,54 +211,6 @@ test "a freestyle swim that stops early is doubted as a shorter race would be" (
   expect find(freestyle(laps.size + 3), entry) == find(freestyle(laps.size), entry)
 }
 
-// A believable swim in four parts, each with its own swimmer or stroke. The parts' paces differ by
-// up to 35%, and the lengths within a part by up to 6%.
-type Swim { kind: Kind, is_long_course: Bool, part_size: PartSize, parts: [Part; 4] }
-type ShortSwim = Swim where it.part_size == 1
-type LongSwim = Swim where it.part_size >= 2
-type Kind = relay | medley | medley_relay
-type PartSize = Int where 1 <= it <= 4
-type Part { slowness: Slowness, wobbles: [Wobble; 4], is_missed: [Bool; 4] }
-type Slowness = Int where 100 <= it <= 135
-type Wobble = Int where 100 <= it <= 106
-
-fn Swim.event(self) -> Event {
-  Event {
-    pool: Pool { size: if @is_long_course { 5000 } else { 2500 }, unit: :meter },
-    lengths: 4 * @part_size,
-    legs: if @kind is :medley { 1 } else { 4 },
-    style: if @kind is :relay { :single(:freestyle) } else { :medley },
-  }
-}
-
-fn Swim.duration(self, length: Int) -> Int {
-  race = @event()
-  own = @parts[length / @part_size]
-  seconds_per_meter = 0.6 * race.stroke_of(length).slowness
-  meters = race.pool.meters() - if race.start_of(length) is :turn { 0.0 } else { 2.0 }
-  hundredths = (100.0 * seconds_per_meter * meters).to_int() else panic("it's about a minute")
-  hundredths * own.slowness * own.wobbles[length % @part_size] / 10_000
-}
-
-// The walls `first` to `last` are never missed.
-fn Swim.times(self, first: Int, last: Int) -> List<stopwatch.Time?> {
-  readings(List.filled_by(4 * @part_size, wall => samples.Lap {
-    duration: @duration(wall),
-    is_missed: @parts[wall / @part_size].is_missed[wall % @part_size] and not first <= wall <= last,
-  }))
-}
-
-// A mistake in one time, as a share of the range from just enough to doubt to nearly a length.
-type Typo { is_late: Bool, percent: Percent }
-type Percent = Int where 0 <= it <= 100
-
-// `a` and `b` are the durations of the lengths that the mistake has to make odd.
-fn Typo.apply(self, edit time: stopwatch.Time?, a: Int, b: Int) {
-  least = max(a, b) / 3
-  error = least + (min(a, b) - 1 - least) * @percent / 100
-  time = time.map(right => if @is_late { right + error } else { right - error })
-}
-
 test "a believable swim has no doubts" (swim: Swim) {
   expect doubted_walls(swim.event(), swim.times(0, 0)).is_empty()
 }
@@ -314,17 +243,6 @@ test "a time that's singled out as wrong spoils no estimate" (swim: LongSwim, ty
     }
   }
 }
-
-// How many times slower one part beside a change is than the other, allowing for the strokes.
-fn Swim.imbalance(self, times: [stopwatch.Time?], change: Int) -> F64 {
-  start = if change < @part_size { 0 } else { recorded(times[change - @part_size]) }
-  (middle, end) = (recorded(times[change]), recorded(times[change + @part_size]))
-  strokes = @event().stroke_of(change).slowness / @event().stroke_of(change + 1).slowness
-  ratio = F64(middle - start) / F64(end - middle) / strokes
-  max(ratio, 1.0 / ratio)
-}
-
-fn recorded(time: stopwatch.Time?) -> Int { time else panic("this wall is never missed") }
 
 test "a wrong change that sets two parts far apart is found beside a missed wall" (swim: LongSwim) {
   finish = 4 * swim.part_size - 1
@@ -415,130 +333,6 @@ test "if the last part has two times and either is wrong, both are marked" (
       shorter = if wrong == finish { after } else { min(before, after) }
       typo.apply(edit times[wrong], shorter, shorter)
       expect doubted_walls(swim.event(), times) == [other, finish]
-    }
-  }
-}
-
-test "with one length to a part, a wrong finish is marked if anything is" (swim: ShortSwim) {
-  var times = swim.times(2, 3)
-  change = recorded(times[2])
-  for duration in 1..3 * swim.duration(3) by 50 {
-    times[3] = change + duration
-    doubted = doubted_walls(swim.event(), times)
-
-    // If a leg is far from the team's pace too, this is the same sheet as a wrong change.
-    is_covered = swim.kind is not :medley and not times.has(none)
-    expect doubted.is_empty()
-      or doubted.has(3)
-      or (is_covered and doubted == uneven_changes_by_hand(swim.event(), times))
-  }
-}
-
-test "the legs beside a change may be exactly 1.2 times slower and faster than the rest" {
-  for unit in 40..200 {
-    (usual, slow, fast) = (30 * unit, 36 * unit, 25 * unit)
-    for (a, b, is_doubted) in [
-      (slow, fast - 1, false),
-      (slow + 1, fast, false),
-      (slow + 1, fast - 1, true),
-    ] {
-      doubted = doubted_in_relay([usual, usual + a, usual + a + b, 2 * usual + a + b])
-      expect if is_doubted { doubted == [1] } else { doubted.is_empty() }
-    }
-  }
-}
-
-test "uneven legs are only doubted in a team that's timed at just each change and the finish" {
-  expect doubted_in_relay([none, 3100, none, 7200, none, 9300, none, 12_400]) == [3]
-  expect doubted_in_relay([1450, 3100, none, 7200, none, 9300, none, 12_400]).is_empty()
-
-  five = Event { ..freestyle(5), legs: 5 }
-  expect doubted_walls(five, [1550, 3600, 4650, 6200, 7750]) == [1]
-  expect doubted_walls(five, [1550, 3600, 4650, none, 7750]).is_empty()
-  expect doubted_walls(five, [1550, 3600, 4650, 6200, none]).is_empty()
-
-  expect doubted_walls(Event { ..freestyle(2), legs: 2 }, [1900, 3100]).is_empty()
-  expect doubted_walls(Event { ..freestyle(4), style: :medley }, [1550, 3800, 5400, 7000])
-    .is_empty()
-}
-
-test "a DNF's uneven legs are doubted if it has three" {
-  relay = Event { ..freestyle(4), legs: 4 }
-  expect find(relay, swimmer([1550, 2600, 4650])).map(doubt => doubt.message)
-    == ["26.00 at 50 m looks too early for the legs on either side"]
-  expect doubted_walls(relay, [1900, 3100]).is_empty()
-}
-
-// A relay team whose swimmers each have one time, at the end of their leg.
-type Squad { is_long_course: Bool, is_medley: Bool, leg_size: PartSize, swimmers: Swimmers }
-type Swimmers = List<Slowness> where 3 <= it.size <= 6
-
-fn Squad.event(self) -> Event {
-  Event {
-    pool: Pool { size: if @is_long_course { 5000 } else { 2500 }, unit: :meter },
-    lengths: @swimmers.size * @leg_size,
-    legs: @swimmers.size,
-    style: if @is_medley and @swimmers.size == 4 { :medley } else { :single(:freestyle) },
-  }
-}
-
-// How many freestyle lengths a leg is worth. A dive gains 3 m, and a backstroke start 1.5 m.
-fn worth(event: Event, leg: Int) -> F64 {
-  size = event.lengths / event.legs
-  stroke = event.stroke_of(leg * size)
-  gain = if stroke is :backstroke { 1.5 } else { 3.0 }
-  stroke.slowness * (F64(size) - gain / (event.pool.meters() + gain))
-}
-
-fn Squad.times(self) -> List<stopwatch.Time?> {
-  race = @event()
-  var times = List<stopwatch.Time?>(), clock = 0
-  for leg, slowness in @swimmers {
-    hundredths = 0.6 * F64(slowness) * race.pool.meters() * worth(race, leg)
-    clock += hundredths.to_int() else panic("it's a few minutes at most")
-    times.grow_by(@leg_size - 1, none)
-    times.push(clock)
-  }
-
-  times
-}
-
-// A slow model of the rule for such a team, which gives the changes that it doubts.
-fn uneven_changes_by_hand(event: Event, times: [stopwatch.Time?]) -> List<Int> {
-  var paces = List<F64>(), previous = 0, changes = List<Int>()
-  for leg, time in times.filter_map(time => time) {
-    paces.push(F64(time - previous) / worth(event, leg))
-    previous = time
-  }
-
-  for leg in 0..paces.size - 1 {
-    remaining = paces[..leg] + paces[leg + 2..]
-    average = remaining.sum() / F64(remaining.size)
-    (a, b) = (paces[leg], paces[leg + 1])
-    if min(max(a, b) / average, average / min(a, b)) > 1.200_000_001 {
-      changes.push(event.last_wall_of(leg))
-    }
-  }
-
-  changes
-}
-
-test "with one time to a swimmer, a change between a slow leg and a fast one is doubted" (
-  squad: Squad,
-) {
-  race = squad.event()
-  for leg in 0..race.legs - 1 {
-    for slip in -1200..=1200 by 100 {
-      var times = squad.times()
-      times[race.last_wall_of(leg)] =
-        recorded(times[race.last_wall_of(leg)]) + slip * squad.leg_size
-      doubts = find(race, swimmer(times))
-      by_legs = doubts.filter(doubt => doubt.message.ends_with("the legs on either side"))
-      if by_legs.size < doubts.size {
-        expect by_legs.is_empty()
-      } else {
-        expect doubts.map(doubt => doubt.length) == uneven_changes_by_hand(race, times)
-      }
     }
   }
 }
