@@ -1,4 +1,5 @@
 import server/scenarios { CommandResult, run_command }
+import ./doubts { doubted_walls }
 import ./entry { Leg }
 import ./main { with_sheet }
 import ./printout { legend }
@@ -6,6 +7,7 @@ import ./race { Race }
 import ./report
 import ./samples { Laps, Meet, freestyle, readings, relay_lane, swimmer }
 import ./sheet
+import ./swims { LongSwim, Typo }
 
 fn labels(times: [Time?]) -> List<Text> {
   complete(freestyle(times.size), swimmer(times)).map(split => split.label())
@@ -78,6 +80,29 @@ test "a mistyped change doesn't set the pace for a later estimate" {
   // 41 should be 31, and makes the next length seem to take 4.50.
   lane = relay_lane("14.5 41, 45.5 ?")
   expect [1, 3].map(wall => lane.label(wall)) == ["41.00!", "~1:01.88"]
+}
+
+test "a time that's singled out as wrong spoils no estimate" (swim: LongSwim, typo: Typo) {
+  for wall in 0..4 * swim.part_size - 1 {
+    var times = swim.times(wall - 1, wall + 1)
+    typo.apply(edit times[wall], swim.duration(wall), swim.duration(wall + 1))
+    if doubted_walls(swim.event(), times) != [wall] { continue }
+
+    // If just one length is said to be odd, it may have been swum that way, so its time stands.
+    if not doubts.find(swim.event(), swimmer(times))[0].message.ends_with("on either side") {
+      continue
+    }
+
+    legs = List.filled(swim.event().legs, swimmer(times).legs[0])
+    completed = complete(swim.event(), Entry { ..swimmer(times), legs })
+    for length, split in completed {
+      if not split.is_estimate { continue }
+
+      // A teammate's pace can be out by up to half.
+      estimate = split.time - time_before(completed, length)
+      expect 2 * estimate < 3 * swim.duration(length) and 2 * swim.duration(length) < 3 * estimate
+    }
+  }
 }
 
 test "an ordinary takeover doesn't move an estimate" {
