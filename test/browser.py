@@ -87,12 +87,9 @@ GALA_WALLS = [
 PRECISION = 0.02
 
 PROBE = """
-const svg = document.querySelector('svg');
-const all = (selector, root = svg) => [...root.querySelectorAll(selector)];
 const seek = hundredths => svg.setCurrentTime(1.5 + hundredths / 100 / speed);
 const xOf = (element, x) => new DOMPoint(x, 0)
   .matrixTransform(svg.getScreenCTM().inverse().multiply(element.getScreenCTM())).x;
-const isLit = element => getComputedStyle(element.parentNode).opacity == 1;
 const reading = (root, between = '') => all('text', root)
   .filter(text => text.textContent && isLit(text))
   .sort((a, b) => a.getAttribute('x') - b.getAttribute('x'))

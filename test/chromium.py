@@ -7,6 +7,13 @@ import subprocess
 import sys
 from pathlib import Path
 
+# What every probe can use.
+HELPERS = """
+const svg = document.querySelector('svg');
+const all = (selector, root = svg) => [...root.querySelectorAll(selector)];
+const isLit = element => getComputedStyle(element.parentNode).opacity == 1;
+"""
+
 
 def measure(sheet, probe, speed=1):
     """Runs the JavaScript `probe`, and returns the JSON that it leaves as the page's text."""
@@ -20,7 +27,7 @@ def measure(sheet, probe, speed=1):
     svg = subprocess.check_output(command, encoding="utf-8")
     page = Path("page.html").resolve()
     # An SVG's timeline only begins after the load event.
-    script = f"<script>onload = () => setTimeout(() => {{ {probe} }}, 100)</script>"
+    script = f"<script>onload = () => setTimeout(() => {{ {HELPERS} {probe} }}, 100)</script>"
     page.write_text(f"<meta charset='utf-8'>{svg}{script}", encoding="utf-8")
     flags = ["--headless", "--no-sandbox", "--disable-gpu", "--user-data-dir=profile"]
     flags += ["--virtual-time-budget=1000", "--dump-dom"]

@@ -33,8 +33,7 @@ CLEAR_SPACE = 6
 
 # A text that's hidden can still be measured, so this covers every moment of the replay.
 PROBE = """
-const svg = document.querySelector('svg');
-const all = (selector, root = svg) => [...root.querySelectorAll(selector)]
+const drawn = (selector, root) => all(selector, root)
   .filter(element => element.tagName != 'text' || element.textContent);
 const xOf = element => Number(element.getAttribute('x'));
 
@@ -52,11 +51,11 @@ const measure = (names, neighbors) => names.map(name => {
 });
 
 document.body.textContent = JSON.stringify([
-  measure(all(':scope > .title, :scope > .record'), all('#clock text')),
+  measure(drawn(':scope > .title, :scope > .record'), drawn('#clock text')),
   ...all('.lane').map(lane =>
-    measure(all('.strong, .small', lane), [...all('text', lane), ...all('#pool')])),
+    measure(drawn('.strong, .small', lane), [...drawn('text', lane), ...all('#pool')])),
   ...all('.row').map(row =>
-    measure(all(':scope > .strong, :scope > .small', row), all('text, rect', row))),
+    measure(drawn(':scope > .strong, :scope > .small', row), drawn('text, rect', row))),
 ].flat());
 """
 

@@ -15,10 +15,7 @@ REASONS = ["", "W" * 80, "il " * 80, "山田太郎" * 20, "محدعلس " * 20, 
 CLEAR_SPACE = 6
 
 PROBE = """
-const svg = document.querySelector('svg');
-const all = (selector, root = svg) => [...root.querySelectorAll(selector)];
 const box = element => element.getBoundingClientRect();
-const isLit = element => getComputedStyle(element.parentNode).opacity == 1;
 const spaceAround = (element, others) => Math.min(...others.filter(isLit).map(other =>
   Math.max(box(other).left - box(element).right, box(element).left - box(other).right)));
 
