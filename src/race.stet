@@ -35,13 +35,7 @@ pub type Race {
   claim every at, entry in @entries { results.is_earned(@outcomes[at], @entries, entry) }
 
 pub fn Race.new(sheet: Sheet) -> Race {
-  // Each entry is kept, and gets the place that the recorded times give it.
-  claim if succeeds {
-    result.entries == sheet.entries and every at, entry in sheet.entries {
-      result.outcomes[at]?.place == results.place(sheet.entries, entry)
-    }
-  }
-
+  claim if succeeds { result.entries == sheet.entries }
   claim if succeeds {
     result.event == sheet.event and result.record?.entry == sheet.record
   }
@@ -147,5 +141,5 @@ pub fn Race.remark(self, lane: Size) -> Text {
   if @lanes[lane] is none { return "not timed" }
   if @outcomes[lane] is none { return "finish not timed" }
   record = @record else return ""
-  results.feat(@entries, @entries[lane], record.entry)?.text else ""
+  results.feat(@entries[lane], @outcomes[lane], record.entry)?.text else ""
 }

@@ -27,30 +27,17 @@ pub spec fn Outcome.is_shown_as(self, place: Str, gap: Str) -> Bool {
 
 // Returns none if the finish wasn't recorded, or doesn't count. The entrant is one of the field.
 pub fn outcome(field: [Entry], entrant: Entry) -> Outcome? {
-  claim result?.place == place(field, entrant)
   claim is_earned(result, field, entrant)
 
-  outcome_among(finishes(field), try entrant.finish())
+  outcome_among(field.map(rival => rival.finish()), try entrant.finish())
 }
 
-pub fn place(field: [Entry], entrant: Entry) -> Int? {
-  // Everyone with a finish that counts is placed, and nobody else.
-  claim (result is none) == (entrant.finish() is none)
-
-  place_among(finishes(field), try entrant.finish())
-}
-
-fn finishes(field: [Entry]) -> List<Time?> { field.map(entrant => entrant.finish()) }
-
-// `times` has none for each time that doesn't count, and `time` is one of those that do.
+// `times` has none for each time that doesn't count, and `time` is one of those that do. Equal
+// times share a place, and the next place is skipped, as in 1, 2, 2, 4.
 pub fn outcome_among(times: [Time?], time: Time) -> Outcome {
   best = times.filter_map(rival => rival).min() else panic("the time isn't in the field")
-  Outcome { place: place_among(times, time), behind: time - best }
-}
-
-// Equal times share a place, and the next place is skipped, as in 1, 2, 2, 4.
-fn place_among(times: [Time?], time: Time) -> Int {
-  1 + times.count(rival => rival is some(theirs) and theirs < time)
+  faster = times.count(rival => rival is some(theirs) and theirs < time)
+  Outcome { place: 1 + faster, behind: time - best }
 }
 
 pub table Feat  | text: Str {
@@ -60,57 +47,53 @@ pub table Feat  | text: Str {
 }
 
 // Only the winners hold a new record, however many others were inside the old one.
-pub fn feat(field: [Entry], entrant: Entry, record: Entry) -> Feat? {
+pub fn feat(entrant: Entry, earned: Outcome?, record: Entry) -> Feat? {
   // An estimated finish never breaks or equals the record, and nor does a slower one.
   claim (result is not none)
     == (entrant.finish() is some(time) and record.finish() is some(best) and time <= best)
-  claim if result == :breaks_record {
-    place(field, entrant) == 1 and entrant.finish() != record.finish()
-  }
+  claim if result == :breaks_record { earned?.place == 1 and entrant.finish() != record.finish() }
 
   margin = (try record.finish()) - (try entrant.finish())
   if margin < 0 { return none }
   if margin == 0 { return :equals_record }
-  if place(field, entrant) == 1 { :breaks_record } else { :inside_record }
+  if earned?.place == 1 { :breaks_record } else { :inside_record }
 }
 
-pub proof fn equal_times_share_a_place(field: [Entry], a: Entry, b: Entry) {
-  require a.finish() == b.finish()
+pub proof fn equal_times_share_a_place(
+  field: [Entry],
+  a: Entry,
+  b: Entry,
+  of_a: Outcome?,
+  of_b: Outcome?,
+) {
+  require a.finish() == b.finish(), is_earned(of_a, field, a), is_earned(of_b, field, b)
 
-  claim place(field, a) == place(field, b)
+  claim of_a?.place == of_b?.place
 }
 
-pub proof fn faster_beats_slower(field: [Entry], faster: Size, slower: Entry) {
+pub proof fn faster_beats_slower(
+  field: [Entry],
+  faster: Size,
+  slower: Entry,
+  of_faster: Outcome?,
+  of_slower: Outcome?,
+) {
   require faster < field.size
   require field[faster].finish() is some(a) and slower.finish() is some(b) and a < b
+  require is_earned(of_faster, field, field[faster]), is_earned(of_slower, field, slower)
 
-  claim place(field, field[faster]) is some(a) and place(field, slower) is some(b) and a < b
+  claim of_faster is some(a) and of_slower is some(b) and a.place < b.place
 }
 
-pub proof fn a_missed_finish_costs_nobody_a_place(
+pub proof fn a_missed_finish_or_a_ruling_changes_no_place_or_gap(
   above: [Entry],
-  untimed: Entry,
-  below: [Entry],
-  entrant: Entry,
-  with_them: [Entry],
-  without_them: [Entry],
-) {
-  require untimed.finish() is none
-  require with_them == above + [untimed] + below, without_them == above + below
-
-  claim place(with_them, entrant) == place(without_them, entrant)
-}
-
-// Nor does it change anyone's gap to the winner.
-pub proof fn a_missed_finish_changes_no_gap(
-  above: [Entry],
-  untimed: Entry,
+  uncounted: Entry,
   below: [Entry],
   entrant: Entry,
   earned: Outcome?,
 ) {
-  require untimed.finish() is none
+  require uncounted.finish() is none
 
-  claim is_earned(earned, above + [untimed] + below, entrant)
+  claim is_earned(earned, above + [uncounted] + below, entrant)
     == is_earned(earned, above + below, entrant)
 }
