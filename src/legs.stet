@@ -185,17 +185,10 @@ pub fn order(race: Race, leg: Size, earned: [Outcome?]) -> List<Int> {
     result.count(listed => listed == team) == if leg < entry.legs.size { 1 } else { 0 }
   }
 
-  // Nobody with a place is listed below a worse place, or below anyone with no place.
-  claim every position in 1..result.size {
-    if earned[result[position]] is some(below) {
-      earned[result[position - 1]] is some(above) and above.place <= below.place
-    }
-  }
+  claim results.is_in_order_of_place(result, earned)
 
-  List
+  teams = List
     .filled_by(race.entries.size, team => team)
     .filter(team => leg < race.entries[team].legs.size)
-    .sorted_by(
-      team => (earned[team]?.place else Int.max_value(), race.entries[team].ruling is not none)
-    )
+  results.by_place(teams, earned, team => if race.entries[team].ruling is none { 0 } else { 1 })
 }

@@ -35,19 +35,10 @@ fn result_rows(race: Race) -> List<List<Text>> {
 
 fn finishing_order(race: Race) -> List<Int> {
   claim is_permutation(result, range_list(0, race.lanes.size))
+  claim results.is_in_order_of_place(result, race.outcomes)
 
-  // Nobody with a place is listed below a worse place, or below anyone with no place.
-  claim every position in 1..result.size {
-    if race.outcomes[result[position]] is some(below) {
-      race.outcomes[result[position - 1]] is some(above) and above.place <= below.place
-    }
-  }
-
-  var order = List.filled_by(race.lanes.size, lane => lane)
-  order.sort_by(
-    lane => (race.outcomes[lane]?.place else Int.max_value(), race.entries[lane].unplaced_rank())
-  )
-  order
+  everyone = List.filled_by(race.lanes.size, index => index)
+  results.by_place(everyone, race.outcomes, index => race.entries[index].unplaced_rank())
 }
 
 spec fn shows_result(row: [Text], race: Race, index: Int) -> Bool {

@@ -40,6 +40,24 @@ pub fn outcome_among(times: [Time?], time: Time) -> Outcome {
   Outcome { place: 1 + faster, behind: time - best }
 }
 
+// Nobody with a place is listed below a worse place, or below anyone with no place.
+pub spec fn is_in_order_of_place(listed: [Int], earned: [Outcome?]) -> Bool {
+  every position in 1..listed.size {
+    if earned.get(listed[position]) is some(some(below)) {
+      earned.get(listed[position - 1]) is some(some(above)) and above.place <= below.place
+    }
+  }
+}
+
+// Sorts indexes into `earned` by place. Those with none come last, in order of `unplaced_rank`.
+pub fn by_place(
+  indexes: [Int],
+  earned: [Outcome?],
+  unplaced_rank: pure fn(Int) -> Int,
+) -> List<Int> {
+  indexes.sorted_by(index => (earned[index]?.place else Int.max_value(), unplaced_rank(index)))
+}
+
 pub table Feat  | text: Str {
   breaks_record | "new club record"
   equals_record | "equals the record"
