@@ -60,7 +60,7 @@ fn follow(race: Race) -> List<Row> {
   var rows = List.filled(race.lanes.size, blank)
   for time in standings.moments(race) {
     for position, standing in standings.at(race, time) {
-      edit row = rows[standing.lane]
+      edit row = rows[standing.index]
       value = top_of(position)
       if row.moves.last()?.value != value { row.moves.push(Keyframe { time, value }) }
       row.place.set(time, standing.status.place_label())

@@ -33,8 +33,8 @@ test "the board's SVG shows each lane's own standing and latest time" (meet: Mee
   displays = rows.map(row => Display(row, speed))
   for time in standings.moments(race) {
     for standing in standings.at(race, time) {
-      shown = displays[standing.lane].at(time).join("")
-      lane = race.lanes[standing.lane] else {
+      shown = displays[standing.index].at(time).join("")
+      lane = race.lanes[standing.index] else {
         expect shown == "–"
         continue
       }
@@ -45,14 +45,14 @@ test "the board's SVG shows each lane's own standing and latest time" (meet: Mee
       }
 
       expected += standing.status.gap_label()
-      if time >= lane.finish().time { expected += race.remark(standing.lane) }
+      if time >= lane.finish().time { expected += race.remark(standing.index) }
       expect shown == expected
     }
   }
 
   a_second_later = end + 10 * tenths
   for position, standing in standings.at(race, end) {
-    expect rows[standing.lane].contains(">Lane{standing.lane}<")
-    expect Track(rows[standing.lane], speed).at(a_second_later, axis: 1) == top_of(position)
+    expect rows[standing.index].contains(">Lane{standing.index}<")
+    expect Track(rows[standing.index], speed).at(a_second_later, axis: 1) == top_of(position)
   }
 }

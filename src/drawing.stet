@@ -52,12 +52,12 @@ pub fn name(x: Int, y: Int, words: Str, next_x: Int, style: Style) -> Html {
 
 const cap_colors = 8
 
-pub fn cap_class(lane: Int) -> Text { "cap{lane % cap_colors}" }
+pub fn cap_class(lane_index: Int) -> Text { "cap{lane_index % cap_colors}" }
 
 // A lane's number, on its swimmer's color.
-pub fn badge(x: Int, y: Int, lane: Int) -> Html {
-  number = text(x, y + 4, "{lane + 1}", :badge, :middle)
-  "<circle cx='{x}' cy='{y}' r='11' class='{cap_class(lane)}' fill='currentColor'/>{number}"
+pub fn badge(x: Int, y: Int, lane_index: Int) -> Html {
+  number = text(x, y + 4, "{lane_index + 1}", :badge, :middle)
+  "<circle cx='{x}' cy='{y}' r='11' class='{cap_class(lane_index)}' fill='currentColor'/>{number}"
 }
 
 pub fn split_style(lane: Lane, wall: Size) -> Style {

@@ -8,21 +8,21 @@ pub const reach = 29
 
 pub type Pose = at_wall | underwater | swimming(Stroke)
 
-pub fn draw(pose: Pose, lane: Int, speed: Speed) -> Html {
+pub fn draw(pose: Pose, lane_index: Int, speed: Speed) -> Html {
   match pose {
     :at_wall => "<use href='#streamline'/>"
     :underwater => "<use href='#streamline' opacity='0.65'/>"
     :swimming(stroke) => {
       face: Html = if stroke is :backstroke { "<use href='#face'/>" } else { "" }
-      "<use href='#wake'/>{limbs(stroke, cycle_ms(lane, speed))}<use href='#body'/>{face}"
+      "<use href='#wake'/>{limbs(stroke, cycle_ms(lane_index, speed))}<use href='#body'/>{face}"
     }
   }
 }
 
 // Each lane has its own rhythm, or they'd look like synchronized swimmers. Beyond double speed,
 // the arms would only be a blur.
-fn cycle_ms(lane: Int, speed: Speed) -> Int {
-  lifelike = 1150 + lane * 3 % 8 * 41
+fn cycle_ms(lane_index: Int, speed: Speed) -> Int {
+  lifelike = 1150 + lane_index * 3 % 8 * 41
   (F64(lifelike) / min(speed, 2.0)).round().to_int() else panic("the speed is above zero")
 }
 

@@ -359,16 +359,16 @@ fn legs_by_hand(race: Race) -> List<Text> {
   var rows = List<Text>()
   for leg in 0..race.event.legs {
     var counted = List<(Int, Int, Text)>(), unplaced = List<Text>(), ruled_out = List<Text>()
-    for lane, team in race.entries {
+    for index, team in race.entries {
       own = team.legs.get(leg) else continue
-      time = subtracted(columns[lane], leg, race.event.lengths / race.event.legs)
+      time = subtracted(columns[index], leg, race.event.lengths / race.event.legs)
       cells = "{own.swimmer} {team.name} {time}"
       if team.ruling is not none {
         ruled_out.push(cells)
       } else if time == "?" or time.starts_with("~") {
         unplaced.push(cells)
       } else {
-        counted.push((unmarked(time), lane, cells))
+        counted.push((unmarked(time), index, cells))
       }
     }
 

@@ -34,20 +34,20 @@ pub fn render(race: Race, playback: Playback) -> Html {
   view
 }
 
-fn middle_of(lane: Int) -> Int { lane * lane_height + lane_height / 2 }
+fn middle_of(index: Int) -> Int { index * lane_height + lane_height / 2 }
 
-fn water(pool: Pool, lanes: Int) -> Html {
-  depth = lanes * lane_height
+fn water(pool: Pool, lane_count: Int) -> Html {
+  depth = lane_count * lane_height
   var view: Html = """
     <rect x='{left_wall - rim}' y='{-rim}' width='{span + 2 * rim}' height='{depth + 2 * rim}'
       rx='4' fill='#cfe0ea'/>
     <rect x='{left_wall}' width='{span}' height='{depth}' fill='url(#water)' id='pool'/>
     <rect x='{left_wall}' width='{span}' height='{depth}' fill='url(#tiles)'/>
     """
-  for lane in 0..lanes {
-    floor_line = "M{left_wall + 60} {middle_of(lane) - 10}v20m0 -10H{right_wall - 60}m0 -10v20"
+  for index in 0..lane_count {
+    floor_line = "M{left_wall + 60} {middle_of(index) - 10}v20m0 -10H{right_wall - 60}m0 -10v20"
     view.add("<path d='{floor_line}' fill='none' stroke='#083f68' stroke-width='5' opacity='0.5'/>")
-    if lane > 0 { view.add(rope(pool, lane * lane_height)) }
+    if index > 0 { view.add(rope(pool, index * lane_height)) }
   }
 
   view

@@ -8,7 +8,8 @@ import ./sheet { Sheet }
 import ./splits { is_sound, runs_off_the_clock }
 import ./stopwatch { Time }
 
-// Entries are in the sheet's order, and so are their lanes and outcomes.
+// Entries are in the sheet's order, and so are their lanes and outcomes. An `index` is a position
+// in all three.
 pub type Race {
   pub readonly title: Text,
   pub readonly event: Event,
@@ -69,41 +70,41 @@ pub fn Race.new(sheet: Sheet) -> Race {
   }
 }
 
-pub proof fn only_winners_have_no_gap(race: Race, lane: Size) {
-  require lane < race.lanes.size
+pub proof fn only_winners_have_no_gap(race: Race, index: Size) {
+  require index < race.lanes.size
 
-  claim if race.outcomes[lane] is some(outcome) { (outcome.place == 1) == (outcome.behind == 0) }
+  claim if race.outcomes[index] is some(outcome) { (outcome.place == 1) == (outcome.behind == 0) }
 }
 
-pub proof fn an_untimed_entry_gets_nothing(race: Race, lane: Size) {
-  require lane < race.entries.size, every time in race.entries[lane].times { time is none }
+pub proof fn an_untimed_entry_gets_nothing(race: Race, index: Size) {
+  require index < race.entries.size, every time in race.entries[index].times { time is none }
 
-  claim race.lanes[lane] is none, race.outcomes[lane] is none
-  claim race.remark(lane) == (race.entries[lane].ruling?.remark(race.event) else "not timed")
+  claim race.lanes[index] is none, race.outcomes[index] is none
+  claim race.remark(index) == (race.entries[index].ruling?.remark(race.event) else "not timed")
 }
 
-pub proof fn a_ruling_gets_no_place_or_record(race: Race, lane: Size) {
-  require lane < race.entries.size, race.entries[lane].ruling is not none
+pub proof fn a_ruling_gets_no_place_or_record(race: Race, index: Size) {
+  require index < race.entries.size, race.entries[index].ruling is not none
 
-  claim race.outcomes[lane] is none
-  claim every feat: results.Feat { race.remark(lane) != feat.text }
+  claim race.outcomes[index] is none
+  claim every feat: results.Feat { race.remark(index) != feat.text }
 }
 
-// `without` is the same race with the entry in lane `ruled_out` deleted from the sheet.
+// `without` is the same race with the entry at `ruled_out` deleted from the sheet.
 pub proof fn a_ruling_changes_no_other_result(
   race: Race,
   without: Race,
   ruled_out: Size,
-  lane: Size,
+  index: Size,
 ) {
   require ruled_out < race.entries.size, race.entries[ruled_out].ruling is not none
   require without.entries == race.entries[..ruled_out] + race.entries[ruled_out + 1..]
   require without.event == race.event, without.record?.entry == race.record?.entry
-  require lane < without.entries.size
+  require index < without.entries.size
 
-  spec same = if lane < ruled_out { lane } else { lane + 1 }
-  claim race.outcomes[same] == without.outcomes[lane]
-  claim race.remark(same) == without.remark(lane)
+  spec same = if index < ruled_out { index } else { index + 1 }
+  claim race.outcomes[same] == without.outcomes[index]
+  claim race.remark(same) == without.remark(index)
 }
 
 pub fn Race.last_touch(self) -> Time {
@@ -121,25 +122,26 @@ pub fn Race.record_caption(self) -> Text? {
 pub fn Race.all_swims(self) -> List<Lane> { (@lanes + [@record]).filter_map(swim => swim) }
 
 // How far a recorded finish is inside the record.
-pub spec fn Race.inside_record(self, lane: Int) -> Int? {
-  (try (try @record).entry.finish()) - (try (try @entries.get(lane)).finish())
+pub spec fn Race.inside_record(self, index: Int) -> Int? {
+  (try (try @record).entry.finish()) - (try (try @entries.get(index)).finish())
 }
 
 // What to say beside a lane's result, if anything.
-pub fn Race.remark(self, lane: Size) -> Text {
-  claim if @entries[lane].ruling is some(ruling) { result == ruling.remark(@event) }
-  claim (result == "not timed") == (@entries[lane].ruling is none and not @entries[lane].is_timed())
+pub fn Race.remark(self, index: Size) -> Text {
+  claim if @entries[index].ruling is some(ruling) { result == ruling.remark(@event) }
+  claim (result == "not timed")
+    == (@entries[index].ruling is none and not @entries[index].is_timed())
   claim (result == "finish not timed")
-    == (@entries[lane].ruling is none
-      and @entries[lane].is_timed()
-      and @entries[lane].finish() is none)
+    == (@entries[index].ruling is none
+      and @entries[index].is_timed()
+      and @entries[index].finish() is none)
   claim (result == "new club record")
-    == (@inside_record(lane) is some(margin) and margin > 0 and @outcomes[lane]?.place == 1)
-  claim (result == "equals the record") == (@inside_record(lane) == 0)
+    == (@inside_record(index) is some(margin) and margin > 0 and @outcomes[index]?.place == 1)
+  claim (result == "equals the record") == (@inside_record(index) == 0)
 
-  if @entries[lane].ruling is some(ruling) { return ruling.remark(@event) }
-  if @lanes[lane] is none { return "not timed" }
-  if @outcomes[lane] is none { return "finish not timed" }
+  if @entries[index].ruling is some(ruling) { return ruling.remark(@event) }
+  if @lanes[index] is none { return "not timed" }
+  if @outcomes[index] is none { return "finish not timed" }
   record = @record else return ""
-  results.feat(@entries[lane], @outcomes[lane], record.entry)?.text else ""
+  results.feat(@entries[index], @outcomes[index], record.entry)?.text else ""
 }

@@ -28,9 +28,11 @@ fn results_table(race: Race) -> Text {
 
 fn result_rows(race: Race) -> List<List<Text>> {
   claim result.size == race.lanes.size
-  claim every position, lane in finishing_order(race) { shows_result(result[position], race, lane) }
+  claim every position, index in finishing_order(race) {
+    shows_result(result[position], race, index)
+  }
 
-  finishing_order(race).map(lane => result_row(race, lane))
+  finishing_order(race).map(index => result_row(race, index))
 }
 
 fn finishing_order(race: Race) -> List<Int> {

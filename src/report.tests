@@ -63,8 +63,8 @@ test "any pool's size can be read back from the heading" (meet: Meet) {
 
 test "any sound sheet is accepted, and its recorded times are printed unchanged" (meet: Meet) {
   columns = printout.columns(render(meet.race()))
-  for lane, team in meet.teams {
-    cells = columns[lane]
+  for index, team in meet.teams {
+    cells = columns[index]
     times = team.times(meet.event())
     is_timed = team.is_timed(meet.event())
     expect cells[times.size..].all(cell => cell == "-")

@@ -211,11 +211,11 @@ test "a DQ, DNF or DNS is listed last with no place, and changes nobody else's r
   finish = meet.event().lengths - 1
   var below = List<Text>()
   for word in ["DQ", "DNF", "DNS"] {
-    for lane, team in meet.teams {
+    for index, team in meet.teams {
       if team.code?.word != word { continue }
-      swimmer = if meet.legs > 1 and word != "DNS" { " (Lane{lane})" } else { "" }
-      time = if word == "DQ" { splits_without_dq(meet, lane)[finish] } else { "-" }
-      below.push("- Lane{lane} {time} {word}{swimmer}")
+      swimmer = if meet.legs > 1 and word != "DNS" { " (Lane{index})" } else { "" }
+      time = if word == "DQ" { splits_without_dq(meet, index)[finish] } else { "-" }
+      below.push("- Lane{index} {time} {word}{swimmer}")
     }
   }
 
@@ -229,12 +229,12 @@ test "a DQ, DNF or DNS is listed last with no place, and changes nobody else's r
     == printout.rows(report.render(Race(sheet.Sheet { ..everyone, entries })))
 }
 
-fn splits_without_dq(meet: Meet, lane: Int) -> List<Text> {
-  printout.columns(report.render(Race(sheet.parse(meet.text().replace(" dq", "")))))[lane]
+fn splits_without_dq(meet: Meet, index: Int) -> List<Text> {
+  printout.columns(report.render(Race(sheet.parse(meet.text().replace(" dq", "")))))[index]
 }
 
 test "a DQ changes no split or mark, its own included" (meet: Meet) {
-  for lane, splits in printout.columns(report.render(meet.race())) {
-    expect splits == splits_without_dq(meet, lane)
+  for index, splits in printout.columns(report.render(meet.race())) {
+    expect splits == splits_without_dq(meet, index)
   }
 }

@@ -148,8 +148,8 @@ pub fn Meet.text(self) -> Text {
     "legs {event.legs}",
     "stroke {if @style is :single(stroke) { stroke.name } else { "medley" }}",
   ]
-  for lane, team in @teams {
-    if event.is_relay() { lines.push("team Lane{lane}") }
+  for index, team in @teams {
+    if event.is_relay() { lines.push("team Lane{index}") }
     times = team.times(event)
     size = event.lengths / event.legs
     for leg in 0..team.legs(event) {
@@ -161,7 +161,7 @@ pub fn Meet.text(self) -> Text {
 
       walls = written(times[leg * size..].first_items(size))
       word = if leg == team.bad_leg(event) and team.code is some(code) { code.name } else { "" }
-      lines.push("swimmer Lane{lane}: {takeover} {walls} {word}")
+      lines.push("swimmer Lane{index}: {takeover} {walls} {word}")
     }
   }
 

@@ -128,8 +128,8 @@ test "any sheet reads back as it was written" (meet: Meet) {
   expect sheet.entries.map(entry => entry.times) == meet.teams.map(team => team.times(sheet.event))
   expect sheet.record?.times
     == meet.record.map(team => team.whole_swim(sheet.event, is_record: true))
-  for lane, entry in sheet.entries {
-    team = meet.teams[lane]
+  for index, entry in sheet.entries {
+    team = meet.teams[index]
     expect entry.ruling?.code == team.code
     expect entry.legs.map(leg => leg.takeover) == List.filled_by(team.legs(sheet.event), leg => {
       if leg * sheet.event.lengths_per_leg() < entry.times.size { team.takeover(leg) } else { none }

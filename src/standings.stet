@@ -9,7 +9,9 @@ import ./stopwatch { Time }
 pub data Live { place: Int, behind: Time, is_place_a_guess: Bool, is_gap_a_guess: Bool }
 
 pub type Status = swimming(Live) | placed(Outcome) | unplaced
-pub data Standing { lane: Int, status: Status }
+
+// `index` is the lane's position in the race.
+pub data Standing { index: Int, status: Status }
 
 pub fn Status.place_label(self) -> Text {
   claim result.starts_with("~") == (self is :swimming(live) and live.is_place_a_guess)
@@ -41,15 +43,15 @@ fn mark(is_guess: Bool) -> Str {
 
 // A lane is swimming until its finish, and then has just the outcome that its recorded time earned.
 // An entry with no recorded time never has a place or a gap.
-spec fn Standing.is_true_to(self, race: Race, leading_lane: Int, time: Time) -> Bool {
-  swim = race.lanes.get(@lane) else return false
+spec fn Standing.is_true_to(self, race: Race, leader_index: Int, time: Time) -> Bool {
+  swim = race.lanes.get(@index) else return false
   lane = swim else return @status is :unplaced
   match @status {
     :swimming(live) => time < lane.finish().time
-      and race.lanes.get(leading_lane) is some(some(leader))
+      and race.lanes.get(leader_index) is some(some(leader))
       and live.is_true_to(lane, leader, time)
-    :placed(outcome) => time >= lane.finish().time and race.outcomes[@lane] == outcome
-    :unplaced => time >= lane.finish().time and race.outcomes[@lane] is none
+    :placed(outcome) => time >= lane.finish().time and race.outcomes[@index] == outcome
+    :unplaced => time >= lane.finish().time and race.outcomes[@index] is none
   }
 }
 
@@ -67,8 +69,8 @@ spec fn Live.is_true_to(self, lane: Lane, leader: Lane, time: Time) -> Bool {
 spec fn Standing.belongs_below(self, above: Standing, number: Int, race: Race, time: Time) -> Bool {
   if @status is :unplaced { return true }
 
-  some(some(lane)) = race.lanes.get(@lane) else return false
-  some(some(rival)) = race.lanes.get(above.lane) else return false
+  some(some(lane)) = race.lanes.get(@index) else return false
+  some(some(rival)) = race.lanes.get(above.index) else return false
   match (above.status, @status) {
     (:placed(theirs), :placed(own)) => theirs.place <= own.place
     (:placed(_), :swimming(own)) => own.place == number
@@ -82,64 +84,65 @@ spec fn Standing.belongs_below(self, above: Standing, number: Int, race: Race, t
 // Returns those who have finished, then those still swimming, then those who get no place.
 pub fn at(race: Race, time: Time) -> List<Standing> {
   claim result.size == race.lanes.size
-  claim every lane in 0..race.lanes.size {
-    any row in result { row.lane == lane }
+  claim every index in 0..race.lanes.size {
+    any row in result { row.index == index }
   }
 
-  claim every row in result { row.is_true_to(race, result[0].lane, time) }
+  claim every row in result { row.is_true_to(race, result[0].index, time) }
   claim if result.first()?.status is some(:swimming(live)) { live.place == 1 }
   claim every n in 1..result.size { result[n].belongs_below(result[n - 1], n + 1, race, time) }
 
   Groups { placed, swimming, unplaced } = sorted_groups(race, time)
-  var rows = placed.map(((lane, outcome)) => Standing { lane, status: :placed(outcome) }), place = 0
-  for rank, (lane, distance) in swimming {
+  var rows = placed.map(((index, outcome)) => Standing { index, status: :placed(outcome) })
+  var place = 0
+  for rank, (index, distance) in swimming {
     invariant rows.size == placed.size + rank
-    invariant every n, one in placed { rows[n].lane == one.0 and rows[n].status is :placed(_) }
-    invariant every n in 0..rank { rows[placed.size + n].lane == swimming[n].0 }
+    invariant every n, one in placed { rows[n].index == one.0 and rows[n].status is :placed(_) }
+    invariant every n in 0..rank { rows[placed.size + n].index == swimming[n].0 }
     invariant if rank > 0 {
       rows[rows.size - 1].status is :swimming(live) and live.place == place
     }
 
-    invariant every row in rows { row.is_true_to(race, rows[0].lane, time) }
+    invariant every row in rows { row.is_true_to(race, rows[0].index, time) }
     invariant every n in 1..rows.size { rows[n].belongs_below(rows[n - 1], n + 1, race, time) }
 
     if rank == 0 or distance < swimming[rank - 1].1 { place = rows.size + 1 }
-    swimmer = race.lanes[lane] else panic("whoever is swimming was timed")
-    leader = race.lanes[rows.first()?.lane else lane] else panic("the leader was timed")
-    rows.push(Standing { lane, status: :swimming(chase(swimmer, leader, place, time)) })
+    lane = race.lanes[index] else panic("whoever is swimming was timed")
+    leader = race.lanes[rows.first()?.index else index] else panic("the leader was timed")
+    rows.push(Standing { index, status: :swimming(chase(lane, leader, place, time)) })
   }
 
-  rows + unplaced.map(lane => Standing { lane, status: :unplaced })
+  rows + unplaced.map(index => Standing { index, status: :unplaced })
 }
 
-// The lanes at one moment. Those that are placed have their outcomes, and swimmers their distances.
+// The lanes' indexes at one moment, with the outcome if it's placed, or the distance if swimming.
 type Groups { placed: List<(Size, Outcome)>, swimming: List<(Size, Int)>, unplaced: List<Size> }
 
 // Each of the first `count` lanes is in its own group, and no others are there.
 spec fn Groups.holds(self, race: Race, count: Int, time: Time) -> Bool {
   count <= race.lanes.size
     and @placed.size + @swimming.size + @unplaced.size == count
-    and (every lane in 0..count {
-      (any one in @placed { one.0 == lane })
-        or (any one in @swimming { one.0 == lane })
-        or (any one in @unplaced { one == lane })
+    and (every index in 0..count {
+      (any one in @placed { one.0 == index })
+        or (any one in @swimming { one.0 == index })
+        or (any one in @unplaced { one == index })
     })
-    and (every (lane, outcome) in @placed {
-      lane < count
-        and race.lanes[lane] is some(swim)
-        and time >= swim.finish().time
-        and race.outcomes[lane] == outcome
+    and (every (index, outcome) in @placed {
+      index < count
+        and race.lanes[index] is some(lane)
+        and time >= lane.finish().time
+        and race.outcomes[index] == outcome
     })
-    and (every (lane, distance) in @swimming {
-      lane < count
-        and race.lanes[lane] is some(swim)
-        and time < swim.finish().time
-        and distance == swim.distance(time)
+    and (every (index, distance) in @swimming {
+      index < count
+        and race.lanes[index] is some(lane)
+        and time < lane.finish().time
+        and distance == lane.distance(time)
     })
-    and (every lane in @unplaced {
-      lane < count
-        and (if race.lanes[lane] is some(swim) { time >= swim.finish().time })
-        and race.outcomes[lane] is none
+    and (every index in @unplaced {
+      index < count
+        and (if race.lanes[index] is some(lane) { time >= lane.finish().time })
+        and race.outcomes[index] is none
     })
 }
 
@@ -166,7 +169,7 @@ fn sorted_groups(race: Race, time: Time) -> Groups {
 
   groups.placed.sort_by(((_, outcome)) => outcome.place)
   groups.swimming.sort_by(((_, distance)) => -distance)
-  groups.unplaced.sort_by(lane => race.entries[lane].unplaced_rank())
+  groups.unplaced.sort_by(index => race.entries[index].unplaced_rank())
   groups
 }
 
@@ -187,10 +190,10 @@ fn chase(lane: Lane, leader: Lane, place: Int, time: Time) -> Live {
 // From a lane's finish on, its row reads as its line in the printed result does. An untimed
 // entry's row does from the start.
 pub proof fn a_finisher_is_shown_their_result(race: Race, time: Time, row: Standing) {
-  require at(race, time).has(row), 0 <= row.lane < race.lanes.size
+  require at(race, time).has(row), 0 <= row.index < race.lanes.size
 
-  claim if time >= (race.lanes[row.lane]?.finish().time else 0) {
-    match race.outcomes[row.lane] {
+  claim if time >= (race.lanes[row.index]?.finish().time else 0) {
+    match race.outcomes[row.index] {
       some(outcome) => outcome.is_shown_as(row.status.place_label(), row.status.gap_label())
       none => row.status.place_label() == "–" and row.status.gap_label() == ""
     }

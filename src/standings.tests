@@ -5,13 +5,13 @@ import ./sheet { Sheet }
 
 fn board(race: Race, time: Time) -> List<Text> {
   at(race, time)
-    .map(row => "{row.status.place_label()} {race.entries[row.lane].name}{row.status.gap_label()}")
+    .map(row => "{row.status.place_label()} {race.entries[row.index].name}{row.status.gap_label()}")
 }
 
 test "the lead changes, and a gap at a wall is the difference of the splits" {
   race = fifty("swimmer Ada: 14 32\nswimmer Bo: 15.5 31.25")
   expect board(race, 1550) == ["1 Ada", "2 Bo+1.5"]
-  expect at(race, 3100)[0].lane == 1
+  expect at(race, 3100)[0].index == 1
   expect board(race, 3200) == ["1 Bo", "2 Ada+0.75"]
 }
 
@@ -39,11 +39,12 @@ type Field = List<ThreeLaps> where it.size > 0
 test "the last standings follow from the recorded finishes alone" (field: Field, midway: u16) {
   entries = field.map(laps => swimmer(readings(laps)))
   race = Race(Sheet { title: none, event: freestyle(3), entries, record: none })
-  expect at(race, midway).map(row => row.lane).sorted() == List.filled_by(field.size, lane => lane)
+  expect at(race, midway).map(row => row.index).sorted()
+    == List.filled_by(field.size, index => index)
 
   recorded = entries.filter_map(entry => entry.times[2]).sorted()
   for row in at(race, race.last_touch()) {
-    expected: Status = match entries[row.lane].times[2] {
+    expected: Status = match entries[row.index].times[2] {
       some(time) => :placed(Outcome {
         place: 1 + (recorded.find(time) else panic("it's there")),
         behind: time - recorded[0],
@@ -57,7 +58,7 @@ test "the last standings follow from the recorded finishes alone" (field: Field,
 
 test "the final board is in the order of the printed result" (meet: Meet) {
   race = each(meet, meet.without_codes()).race()
-  expect at(race, race.last_touch()).map(row => race.entries[row.lane].name)
+  expect at(race, race.last_touch()).map(row => race.entries[row.index].name)
     == printout.words(report.render(race)).map(row => row[1])
 }
 

@@ -119,18 +119,18 @@ test "untimed entries get nothing, and change nothing for anyone else" (gala: Me
   meet = each(gala, gala.without_codes())
   everyone = sheet.parse(meet.text())
   timed = List
-    .filled_by(meet.teams.size, lane => lane)
-    .filter(lane => meet.teams[lane].is_timed(meet.event()))
+    .filled_by(meet.teams.size, index => index)
+    .filter(index => meet.teams[index].is_timed(meet.event()))
   race = Race(everyone)
-  without = Race(sheet.Sheet { ..everyone, entries: timed.map(lane => everyone.entries[lane]) })
+  without = Race(sheet.Sheet { ..everyone, entries: timed.map(index => everyone.entries[index]) })
 
   (output, output_without) = (report.render(race), report.render(without))
   (rows, columns) = (printout.rows(output), printout.columns(output))
-  timed_rows = rows.filter(row => timed.any(lane => row.contains(" Lane{lane} ")))
+  timed_rows = rows.filter(row => timed.any(index => row.contains(" Lane{index} ")))
   expect timed_rows == printout.rows(output_without)
-  expect timed.map(lane => columns[lane]) == printout.columns(output_without)
-  for lane, team in meet.teams {
-    expect rows.has("- Lane{lane} ? not timed") == (team.is_untimed and team.code is none)
+  expect timed.map(index => columns[index]) == printout.columns(output_without)
+  for index, team in meet.teams {
+    expect rows.has("- Lane{index} ? not timed") == (team.is_untimed and team.code is none)
   }
 
   moments = standings.moments(race)
@@ -138,8 +138,8 @@ test "untimed entries get nothing, and change nothing for anyone else" (gala: Me
   for time in [0, moments[Int(midway) % moments.size], race.last_touch() / 2, race.last_touch()] {
     var others = List<Standing>()
     for row in standings.at(race, time) {
-      match timed.find(row.lane) {
-        some(lane) => others.push(Standing { ..row, lane })
+      match timed.find(row.index) {
+        some(index) => others.push(Standing { ..row, index })
         none => expect row.status is :unplaced
       }
     }
