@@ -108,7 +108,7 @@ fn draw_row(race: Race, index: Int, row: Row, playback: Playback) -> Html {
 fn remark(race: Race, index: Int, playback: Playback) -> Html {
   text = remark_text(race, index)
   lane = race.lanes[index] else return text
-  playback.toggle(false, [lane.finish().time], text)
+  playback.toggle(false, [lane.last_split().time], text)
 }
 
 fn remark_text(race: Race, index: Int) -> Html {
@@ -118,7 +118,7 @@ fn remark_text(race: Race, index: Int) -> Html {
   }
 
   style: drawing.Style = match race.lanes[index] {
-    some(lane) => if lane.finish().is_estimate { :estimate } else { :record }
+    some(lane) => if lane.last_split().is_estimate { :estimate } else { :record }
     none => :quiet
   }
 

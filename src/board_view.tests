@@ -45,7 +45,7 @@ test "the board's SVG shows each lane's own standing and latest time" (meet: Mee
       }
 
       expected += standing.status.gap_label()
-      if time >= lane.finish().time { expected += race.remark(standing.index) }
+      if time >= lane.last_split().time { expected += race.remark(standing.index) }
       expect shown == expected
     }
   }

@@ -41,7 +41,7 @@ pub data Entry {
 } where legs.size > 0 and (times.size > 0 or ruling is not none)
 
 // The finishing time that counts toward the result.
-pub fn Entry.finish(self) -> Time? {
+pub fn Entry.counted_finish(self) -> Time? {
   claim if @ruling is none {
     @times.last() is some(last) and result == last
   } else {

@@ -61,8 +61,8 @@ pub proof fn touches_at_the_recorded_time(lane: Lane, wall: Size, recorded: Time
 
 pub fn Lane.last_wall(self) -> Int { @splits.size - 1 }
 
-// A DNF's last wall stands in for its finish.
-pub fn Lane.finish(self) -> Split { @splits[@last_wall()] }
+// Where the swim ends. It may be an estimate or a DNF's, so it needn't count toward the result.
+pub fn Lane.last_split(self) -> Split { @splits[@last_wall()] }
 
 pub fn Lane.is_doubted(self, wall: Int) -> Bool { @has_doubt(wall, :touch) }
 
@@ -149,7 +149,7 @@ pub fn Lane.time_to_reach(self, distance: Int) -> Time {
   claim if distance <= @splits.size * whole { @distance(result) >= distance }
   claim if result > 0 { @distance(result - 1) < distance }
 
-  var low: Time = 0, high = @finish().time
+  var low: Time = 0, high = @last_split().time
   while low < high {
     // The swimmer is that far by `high`, if they ever get there.
     invariant if distance <= @splits.size * whole { @distance(high) >= distance }

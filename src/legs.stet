@@ -36,7 +36,7 @@ pub proof fn a_placed_teams_legs_add_up(race: Race, team: Size) {
   require team < race.entries.size, race.outcomes[team] is not none
 
   claim race.lanes[team] is some(lane)
-    and race.entries[team].finish() is some(finish)
+    and race.entries[team].counted_finish() is some(finish)
     and range_list(0, race.event.legs).sum(leg => time_by_splits(lane, race.event, leg)) == finish
 
   if race.lanes[team] is some(lane) { legs_add_up_to_a_split(lane, race.event, race.event.legs) }

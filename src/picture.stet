@@ -16,7 +16,7 @@ const final_width = 110  // The word FINAL, which replaces the clock.
 
 pub fn render(race: Race, speed: Speed) -> Text {
   // If everyone beats the record, its line is the last thing to finish.
-  finish = max(race.last_touch(), race.record?.finish().time else 0)
+  finish = max(race.last_touch(), race.record?.last_split().time else 0)
   playback = Playback { finish, speed }
   board_top = pool_top + pool_view.height(race) + 26
   legend_top = board_top + board_view.height(race) + 26

@@ -143,7 +143,7 @@ fn ruling_sign(race: Race, index: Int, playback: Playback) -> Html {
     {drawing.text(x, 5, ruling.code.word, :strong, :middle)}
     """
   lane = race.lanes[index] else return sign
-  playback.toggle(false, [lane.finish().time], sign)
+  playback.toggle(false, [lane.last_split().time], sign)
 }
 
 // The line is where the record holder's fingertips would be. Its arrow shows which way it's going,

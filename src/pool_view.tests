@@ -19,7 +19,7 @@ test "the drawn path only heads for the next wall, and is there at the recorded 
 // Plays the pool's SVG, and expects each swimmer and the record's line to follow the fitted motion.
 fn expect_true_motion(race: Race, speed: F64) {
   swims = race.all_swims()
-  finish = swims.map(lane => lane.finish().time).max() else panic("somebody swims")
+  finish = swims.map(lane => lane.last_split().time).max() else panic("somebody swims")
   svg = render(race, Playback { finish, speed }).xml()
   movers = svg.split_text("<g transform='translate({left_wall + reach} 0)'>").list()[1..]
   expect movers.size == swims.size
@@ -43,7 +43,7 @@ fn expect_true_motion(race: Race, speed: F64) {
     }
 
     // From then on, they rest at the last wall that they reached.
-    for time in [lane.finish().time + 1, (lane.finish().time + finish) / 2, finish + 1] {
+    for time in [lane.last_split().time + 1, (lane.last_split().time + finish) / 2, finish + 1] {
       expect to_go(track, lane.entry.times.size - 1, time) == 0.0
     }
   }
@@ -69,7 +69,8 @@ test "the SVG keeps the hundredths of the longest race" {
 test "each time appears beside the pool at its touch, with its mark" (meet: Meet, tenths: Tenths) {
   speed = F64(tenths) / 10.0
   for lane in meet.race().all_swims() {
-    display = Display(wall_times(lane, Playback { finish: lane.finish().time, speed }).xml(), speed)
+    display =
+      Display(wall_times(lane, Playback { finish: lane.last_split().time, speed }).xml(), speed)
     var shown = List<Text>()
     for wall, split in lane.splits {
       expect display.at(split.time - 1) == shown
@@ -81,7 +82,7 @@ test "each time appears beside the pool at its touch, with its mark" (meet: Meet
 
 test "the record's line has a ~ just while it heads for a missed wall" (laps: Laps) {
   record = Lane(freestyle(laps.size), samples.swimmer(readings(laps)))
-  playback = Playback { finish: record.finish().time, speed: 1.0 }
+  playback = Playback { finish: record.last_split().time, speed: 1.0 }
   display = Display(record_line(record, lane_height, playback).xml(), 1.0)
   var start = 0
   for wall, split in record.splits {

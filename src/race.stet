@@ -108,7 +108,7 @@ pub proof fn a_ruling_changes_no_other_result(
 }
 
 pub fn Race.last_touch(self) -> Time {
-  @lanes.filter_map(lane => lane?.finish().time).max() else panic("somebody was timed")
+  @lanes.filter_map(lane => lane?.last_split().time).max() else panic("somebody was timed")
 }
 
 pub fn Race.subtitle(self) -> Text { "{@event.name()}, {@event.pool.name()}" }
@@ -123,7 +123,7 @@ pub fn Race.all_swims(self) -> List<Lane> { (@lanes + [@record]).filter_map(swim
 
 // How far a recorded finish is inside the record.
 pub spec fn Race.inside_record(self, index: Int) -> Int? {
-  (try (try @record).entry.finish()) - (try (try @entries.get(index)).finish())
+  (try (try @record).entry.counted_finish()) - (try (try @entries.get(index)).counted_finish())
 }
 
 // What to say beside a lane's result, if anything.
@@ -134,7 +134,7 @@ pub fn Race.remark(self, index: Size) -> Text {
   claim (result == "finish not timed")
     == (@entries[index].ruling is none
       and @entries[index].is_timed()
-      and @entries[index].finish() is none)
+      and @entries[index].counted_finish() is none)
   claim (result == "new club record")
     == (@inside_record(index) is some(margin) and margin > 0 and @outcomes[index]?.place == 1)
   claim (result == "equals the record") == (@inside_record(index) == 0)

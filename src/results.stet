@@ -11,12 +11,15 @@ pub fn Outcome.gap_label(self) -> Text {
 
 // A recorded finish has its place, and is `behind` the fastest recorded finish by just that much.
 pub spec fn is_earned(outcome: Outcome?, field: [Entry], entrant: Entry) -> Bool {
-  time = entrant.finish() else return outcome is none
+  time = entrant.counted_finish() else return outcome is none
   outcome is some(own)
-    and own.place == 1 + field.count(rival => rival.finish() is some(theirs) and theirs < time)
-    and (any rival in field { rival.finish() is some(best) and best == time - own.behind })
+    and own.place
+      == 1 + field.count(rival => rival.counted_finish() is some(theirs) and theirs < time)
+    and (any rival in field {
+      rival.counted_finish() is some(best) and best == time - own.behind
+    })
     and every rival in field {
-      if rival.finish() is some(theirs) { theirs >= time - own.behind }
+      if rival.counted_finish() is some(theirs) { theirs >= time - own.behind }
     }
 }
 
@@ -29,7 +32,7 @@ pub spec fn Outcome.is_shown_as(self, place: Str, gap: Str) -> Bool {
 pub fn outcome(field: [Entry], entrant: Entry) -> Outcome? {
   claim is_earned(result, field, entrant)
 
-  outcome_among(field.map(rival => rival.finish()), try entrant.finish())
+  outcome_among(field.map(rival => rival.counted_finish()), try entrant.counted_finish())
 }
 
 // `times` has none for each time that doesn't count, and `time` is one of those that do. Equal
@@ -68,10 +71,14 @@ pub table Feat  | text: Str {
 pub fn feat(entrant: Entry, earned: Outcome?, record: Entry) -> Feat? {
   // An estimated finish never breaks or equals the record, and nor does a slower one.
   claim (result is not none)
-    == (entrant.finish() is some(time) and record.finish() is some(best) and time <= best)
-  claim if result == :breaks_record { earned?.place == 1 and entrant.finish() != record.finish() }
+    == (entrant.counted_finish() is some(time)
+      and record.counted_finish() is some(best)
+      and time <= best)
+  claim if result == :breaks_record {
+    earned?.place == 1 and entrant.counted_finish() != record.counted_finish()
+  }
 
-  margin = (try record.finish()) - (try entrant.finish())
+  margin = (try record.counted_finish()) - (try entrant.counted_finish())
   if margin < 0 { return none }
   if margin == 0 { return :equals_record }
   if earned?.place == 1 { :breaks_record } else { :inside_record }
@@ -84,7 +91,9 @@ pub proof fn equal_times_share_a_place(
   of_a: Outcome?,
   of_b: Outcome?,
 ) {
-  require a.finish() == b.finish(), is_earned(of_a, field, a), is_earned(of_b, field, b)
+  require a.counted_finish() == b.counted_finish(),
+    is_earned(of_a, field, a),
+    is_earned(of_b, field, b)
 
   claim of_a?.place == of_b?.place
 }
@@ -97,7 +106,7 @@ pub proof fn faster_beats_slower(
   of_slower: Outcome?,
 ) {
   require faster < field.size
-  require field[faster].finish() is some(a) and slower.finish() is some(b) and a < b
+  require field[faster].counted_finish() is some(a) and slower.counted_finish() is some(b) and a < b
   require is_earned(of_faster, field, field[faster]), is_earned(of_slower, field, slower)
 
   claim of_faster is some(a) and of_slower is some(b) and a.place < b.place
@@ -110,7 +119,7 @@ pub proof fn a_missed_finish_or_a_ruling_changes_no_place_or_gap(
   entrant: Entry,
   earned: Outcome?,
 ) {
-  require uncounted.finish() is none
+  require uncounted.counted_finish() is none
 
   claim is_earned(earned, above + [uncounted] + below, entrant)
     == is_earned(earned, above + below, entrant)

@@ -16,19 +16,19 @@ fn Line.mistake(self, message: Str) -> Mistake { Mistake { line: @number, messag
 
 pub fn parse(text: Str) -> Sheet {
   lines = read_lines(text)
-  race = read_event(lines)
-  entries = read_entries(lines, race)
+  event = read_event(lines)
+  entries = read_entries(lines, event)
   if entries.is_empty() {
     fail Mistake { line: none, message: "the sheet has no swimmers" }
   }
 
   record = if only_line(lines, :record) is some(line) {
-    some(read_record(line, race))
+    some(read_record(line, event))
   } else {
     none
   }
 
-  Sheet { title: only_line(lines, :title)?.rest, event: race, entries, record }
+  Sheet { title: only_line(lines, :title)?.rest, event, entries, record }
 }
 
 // All of Unicode's line breaks but LF. CR LF comes before CR, so that it counts once.
@@ -135,17 +135,17 @@ fn read_style(line: Line) -> Style {
   fail line.mistake("expected freestyle, backstroke, breaststroke, butterfly or medley")
 }
 
-fn read_entries(lines: [Line], race: Event) -> List<Entry> {
+fn read_entries(lines: [Line], event: Event) -> List<Entry> {
   var entries = List<Entry>(), heat = "", next = 0
   while next < lines.size {
     line = lines[next]
     next += 1
     match line.keyword {
       :heat => heat = line.rest
-      :swimmer if race.is_relay() => fail line.mistake("a relay swimmer goes below a 'team' line")
-      :swimmer => entries.push(read_entry(split_name(line).0, line.number, heat, [line], race))
+      :swimmer if event.is_relay() => fail line.mistake("a relay swimmer goes below a 'team' line")
+      :swimmer => entries.push(read_entry(split_name(line).0, line.number, heat, [line], event))
       :team => {
-        team = read_team(line, lines[next..], heat, race)
+        team = read_team(line, lines[next..], heat, event)
         next += team.legs.size
         entries.push(team)
       }
@@ -156,15 +156,15 @@ fn read_entries(lines: [Line], race: Event) -> List<Entry> {
   entries
 }
 
-fn read_team(team: Line, below: [Line], heat: Str, race: Event) -> Entry {
-  if not race.is_relay() { fail team.mistake("a relay needs a line such as 'legs 4'") }
+fn read_team(team: Line, below: [Line], heat: Str, event: Event) -> Entry {
+  if not event.is_relay() { fail team.mistake("a relay needs a line such as 'legs 4'") }
   check_team_name(team)
   members = below.find_where(line => line.keyword != :swimmer) else below.size
-  if members != race.legs and not below[..members].first_items(race.legs).any(stops_short) {
-    fail team.mistake("{team.rest} needs {race.legs} swimmers but has {members}")
+  if members != event.legs and not below[..members].first_items(event.legs).any(stops_short) {
+    fail team.mistake("{team.rest} needs {event.legs} swimmers but has {members}")
   }
 
-  read_entry(team.rest, team.number, heat, below[..members], race)
+  read_entry(team.rest, team.number, heat, below[..members], event)
 }
 
 fn stops_short(swimmer: Line) -> Bool {
@@ -186,7 +186,7 @@ fn check_team_name(team: Line) {
 }
 
 // Reads a line for each leg.
-fn read_entry(name: Str, name_line: Int, heat: Str, lines: [Line], race: Event) -> Entry {
+fn read_entry(name: Str, name_line: Int, heat: Str, lines: [Line], event: Event) -> Entry {
   var legs = List<Leg>(), times = List<Time?>(), ruling: Ruling? = none
   for line in lines {
     (swimmer, words) = split_name(line)
@@ -198,7 +198,7 @@ fn read_entry(name: Str, name_line: Int, heat: Str, lines: [Line], race: Event) 
     first_time = if takeover is none { 0 } else { 1 }
     (readings, own_ruling) = split_ruling(line, swimmer, words[first_time..])
     if not legs.is_empty() { check_later_leg(line, name, ruling?.code, own_ruling?.code) }
-    times.append(read_times(line, readings, race.lengths_per_leg(), own_ruling?.code))
+    times.append(read_times(line, readings, event.lengths_per_leg(), own_ruling?.code))
     ruling = ruling else own_ruling
 
     // A takeover with no wall after it is ignored.
@@ -260,17 +260,17 @@ fn are_times(words: [Str]) -> Bool {
 fn is_reading(word: Str) -> Bool { word == "?" or stopwatch.parse(word) is not none }
 
 // A record has just its finishing time, or a time for each wall.
-fn read_record(line: Line, race: Event) -> Entry {
+fn read_record(line: Line, event: Event) -> Entry {
   (name, words) = split_name(line)
   if words.filter_map(code_in).first() is some(code) {
     fail line.mistake("a record can't have {code.word}. Write just its times")
   }
 
-  unknown = List.filled(if words.size == 1 { race.lengths - 1 } else { 0 }, "?"[..])
-  times = read_times(line, unknown + words, race.lengths)
-  legs = List.filled(race.legs, Leg { swimmer: name, line: line.number })
+  unknown = List.filled(if words.size == 1 { event.lengths - 1 } else { 0 }, "?"[..])
+  times = read_times(line, unknown + words, event.lengths)
+  legs = List.filled(event.legs, Leg { swimmer: name, line: line.number })
   record = Entry { name, line: line.number, heat: "", legs, times }
-  if record.finish() is none { fail line.mistake("the record needs its finishing time") }
+  if record.counted_finish() is none { fail line.mistake("the record needs its finishing time") }
   record
 }
 

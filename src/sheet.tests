@@ -116,10 +116,10 @@ test "says what's wrong with a relay" {
 }
 
 test "a record has its finishing time, with or without splits" {
-  race = "{fifty_header}swimmer Ada: 14 30\nrecord Ida, 2019:"
-  expect parse("{race} 28.5").record?.times == [none, 2850]
-  expect parse("{race} 13 28.5").record?.times == [1300, 2850]
-  expect refusal("{race} {each("?", "13 ?")}") == (4, "the record needs its finishing time")
+  text = "{fifty_header}swimmer Ada: 14 30\nrecord Ida, 2019:"
+  expect parse("{text} 28.5").record?.times == [none, 2850]
+  expect parse("{text} 13 28.5").record?.times == [1300, 2850]
+  expect refusal("{text} {each("?", "13 ?")}") == (4, "the record needs its finishing time")
 }
 
 test "any sheet reads back as it was written" (meet: Meet) {

@@ -198,22 +198,22 @@ test "waits of over 2 s delay each later wall by just that much, estimated or no
   meet: Meet,
   waits: [SlowWait?; 4],
 ) {
-  race = meet.event()
+  event = meet.event()
   leg = Leg { swimmer: "Ada", line: 3 }
   for team in meet.teams {
-    if not team.is_timed(race) { continue }
-    prompt = Entry { ..swimmer(team.times(race)), legs: List.filled(race.legs, leg) }
-    var delayed = copy prompt, expected = complete(race, prompt)
-    for number in 1..race.legs {
+    if not team.is_timed(event) { continue }
+    prompt = Entry { ..swimmer(team.times(event)), legs: List.filled(event.legs, leg) }
+    var delayed = copy prompt, expected = complete(event, prompt)
+    for number in 1..event.legs {
       wait = waits[number] else continue
       delayed.legs[number].takeover = :after_touch(wait)
-      for wall in number * race.lengths_per_leg()..expected.size {
+      for wall in number * event.lengths_per_leg()..expected.size {
         delayed.times[wall] = delayed.times[wall].map(time => time + wait)
         expected[wall].time += wait
       }
     }
 
-    expect complete(race, delayed) == expected
+    expect complete(event, delayed) == expected
   }
 }
 

@@ -47,11 +47,11 @@ spec fn Standing.is_true_to(self, race: Race, leader_index: Int, time: Time) -> 
   swim = race.lanes.get(@index) else return false
   lane = swim else return @status is :unplaced
   match @status {
-    :swimming(live) => time < lane.finish().time
+    :swimming(live) => time < lane.last_split().time
       and race.lanes.get(leader_index) is some(some(leader))
       and live.is_true_to(lane, leader, time)
-    :placed(outcome) => time >= lane.finish().time and race.outcomes[@index] == outcome
-    :unplaced => time >= lane.finish().time and race.outcomes[@index] is none
+    :placed(outcome) => time >= lane.last_split().time and race.outcomes[@index] == outcome
+    :unplaced => time >= lane.last_split().time and race.outcomes[@index] is none
   }
 }
 
@@ -130,18 +130,18 @@ spec fn Groups.holds(self, race: Race, count: Int, time: Time) -> Bool {
     and (every (index, outcome) in @placed {
       index < count
         and race.lanes[index] is some(lane)
-        and time >= lane.finish().time
+        and time >= lane.last_split().time
         and race.outcomes[index] == outcome
     })
     and (every (index, distance) in @swimming {
       index < count
         and race.lanes[index] is some(lane)
-        and time < lane.finish().time
+        and time < lane.last_split().time
         and distance == lane.distance(time)
     })
     and (every index in @unplaced {
       index < count
-        and (if race.lanes[index] is some(lane) { time >= lane.finish().time })
+        and (if race.lanes[index] is some(lane) { time >= lane.last_split().time })
         and race.outcomes[index] is none
     })
 }
@@ -158,7 +158,7 @@ fn sorted_groups(race: Race, time: Time) -> Groups {
   for index, swim in race.lanes {
     invariant groups.holds(race, index, time)
 
-    if swim is some(lane) and time < lane.finish().time {
+    if swim is some(lane) and time < lane.last_split().time {
       groups.swimming.push((index, lane.distance(time)))
     } else if race.outcomes[index] is some(outcome) {
       groups.placed.push((index, outcome))
@@ -192,7 +192,7 @@ fn chase(lane: Lane, leader: Lane, place: Int, time: Time) -> Live {
 pub proof fn a_finisher_is_shown_their_result(race: Race, time: Time, row: Standing) {
   require at(race, time).has(row), 0 <= row.index < race.lanes.size
 
-  claim if time >= (race.lanes[row.index]?.finish().time else 0) {
+  claim if time >= (race.lanes[row.index]?.last_split().time else 0) {
     match race.outcomes[row.index] {
       some(outcome) => outcome.is_shown_as(row.status.place_label(), row.status.gap_label())
       none => row.status.place_label() == "–" and row.status.gap_label() == ""

@@ -24,10 +24,10 @@ pub fn Swim.event(self) -> Event {
 }
 
 pub fn Swim.duration(self, length: Int) -> Int {
-  race = @event()
+  event = @event()
   own = @parts[length / @part_size]
-  seconds_per_meter = 0.6 * race.stroke_of(length).slowness
-  meters = race.pool.meters() - if race.start_of(length) is :turn { 0.0 } else { 2.0 }
+  seconds_per_meter = 0.6 * event.stroke_of(length).slowness
+  meters = event.pool.meters() - if event.start_of(length) is :turn { 0.0 } else { 2.0 }
   hundredths = (100.0 * seconds_per_meter * meters).to_int() else panic("it's about a minute")
   hundredths * own.slowness * own.wobbles[length % @part_size] / 10_000
 }

@@ -61,10 +61,10 @@ fn worth(event: Event, leg: Int) -> F64 {
 }
 
 fn Squad.times(self) -> List<stopwatch.Time?> {
-  race = @event()
+  event = @event()
   var times = List<stopwatch.Time?>(), clock = 0
   for leg, slowness in @swimmers {
-    hundredths = 0.6 * F64(slowness) * race.pool.meters() * worth(race, leg)
+    hundredths = 0.6 * F64(slowness) * event.pool.meters() * worth(event, leg)
     clock += hundredths.to_int() else panic("it's a few minutes at most")
     times.grow_by(@leg_size - 1, none)
     times.push(clock)
@@ -96,18 +96,18 @@ fn uneven_changes_by_hand(event: Event, times: [stopwatch.Time?]) -> List<Int> {
 test "with one time to a swimmer, a change between a slow leg and a fast one is doubted" (
   squad: Squad,
 ) {
-  race = squad.event()
-  for leg in 0..race.legs - 1 {
+  event = squad.event()
+  for leg in 0..event.legs - 1 {
     for slip in -1200..=1200 by 100 {
       var times = squad.times()
-      times[race.last_wall_of(leg)] =
-        recorded(times[race.last_wall_of(leg)]) + slip * squad.leg_size
-      found = doubts.find(race, swimmer(times))
+      times[event.last_wall_of(leg)] =
+        recorded(times[event.last_wall_of(leg)]) + slip * squad.leg_size
+      found = doubts.find(event, swimmer(times))
       by_legs = found.filter(doubt => doubt.message.ends_with("the legs on either side"))
       if by_legs.size < found.size {
         expect by_legs.is_empty()
       } else {
-        expect found.map(doubt => doubt.length) == uneven_changes_by_hand(race, times)
+        expect found.map(doubt => doubt.length) == uneven_changes_by_hand(event, times)
       }
     }
   }
