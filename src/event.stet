@@ -50,6 +50,11 @@ pub fn Event.leg_of(self, length: Int) -> Int { length / @lengths_per_leg() }
 pub fn Event.begins_leg(self, length: Int) -> Bool { length % @lengths_per_leg() == 0 }
 pub fn Event.wall_name(self, wall: Int) -> Text { @pool.distance(wall + 1) }
 
+pub fn Event.first_length_of(self, leg: Int) -> Int { leg * @lengths_per_leg() }
+
+// The wall where a leg begins. That's the change before it, or -1 for the start.
+pub fn Event.starting_wall_of(self, leg: Int) -> Int { @first_length_of(leg) - 1 }
+
 pub fn Event.last_wall_of(self, leg: Size) -> Int {
   claim @leg_of(result) == leg, @leg_of(result + 1) == leg + 1
 

@@ -94,8 +94,7 @@ pub fn Lane.label(self, wall: Size) -> Text {
 // A relay swimmer's name, after their takeover if it was timed, since a long name gets cut.
 pub fn Lane.leg_label(self, event: Event, number: Int) -> Text {
   leg = @entry.legs[number]
-  length = number * event.lengths_per_leg()
-  mark = if @has_doubt(length, :takeover) { "!" } else { "" }
+  mark = if @has_doubt(event.first_length_of(number), :takeover) { "!" } else { "" }
   match leg.takeover {
     some(:after_touch(delay)) => "+{stopwatch.format(delay)}{mark} {leg.swimmer}"
     some(:before_touch(lead)) => "-{stopwatch.format(lead)}{mark} {leg.swimmer}"

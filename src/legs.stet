@@ -6,7 +6,7 @@ import ./lane { Lane }
 import ./pace { Stretch }
 import ./race { Race }
 import ./results { Outcome }
-import ./splits { Split }
+import ./splits
 import ./stopwatch { Time }
 
 // The wall where a leg begins. The start is wall -1.
@@ -52,19 +52,23 @@ proof fn legs_add_up_to_a_split(lane: Lane, event: Event, legs: Int) {
   if legs > 0 { legs_add_up_to_a_split(lane, event, legs - 1) }
 }
 
-// A completed leg's time, from touch to touch. It's an estimate if either touch is.
-fn duration(lane: Lane, event: Event, leg: Size) -> Split {
-  end = lane.splits[event.last_wall_of(leg)]
-  if leg == 0 { return end }
+// How long a leg took, from touch to touch. It's an estimate if either touch is.
+type LegTime { duration: Time, is_estimate: Bool }
 
-  change = lane.splits[event.last_wall_of(leg - 1)]
-  Split { time: end.time - change.time, is_estimate: change.is_estimate or end.is_estimate }
+// The leg has to have been completed.
+fn leg_time(lane: Lane, event: Event, leg: Size) -> LegTime {
+  end = lane.splits[event.last_wall_of(leg)]
+  if leg == 0 {
+    return LegTime { duration: end.time, is_estimate: end.is_estimate }
+  }
+
+  change = lane.splits[event.starting_wall_of(leg)]
+  LegTime { duration: end.time - change.time, is_estimate: change.is_estimate or end.is_estimate }
 }
 
 // A doubt in the middle of a leg can be the only sign that the time at one end is wrong.
 fn is_doubted(lane: Lane, event: Event, leg: Size) -> Bool {
-  end = event.last_wall_of(leg)
-  lane.is_any_doubted(end - event.lengths_per_leg(), end)
+  lane.is_any_doubted(event.starting_wall_of(leg), event.last_wall_of(leg))
 }
 
 // A leg's time as it's shown, with ~ if either end was missed and ! if any of its walls is doubted.
@@ -105,7 +109,9 @@ pub fn time_label(race: Race, team: Size, leg: Size) -> Text {
 
   if race.event.last_wall_of(leg) >= race.entries[team].times.size { return "-" }
   lane = race.lanes[team] else return "?"
-  duration(lane, race.event, leg).label() + if is_doubted(lane, race.event, leg) { "!" } else { "" }
+  swum = leg_time(lane, race.event, leg)
+  doubt = if is_doubted(lane, race.event, leg) { "!" } else { "" }
+  splits.format_marked(swum.duration, swum.is_estimate) + doubt
 }
 
 spec fn valid_time(entry: Entry, event: Event, leg: Int) -> Int? {
@@ -158,8 +164,8 @@ fn counted_time(race: Race, team: Size, leg: Size) -> Time? {
   claim result == valid_time(race.entries[team], race.event, leg)
 
   if race.entries[team].ruling is not none { return none }
-  swum = duration(try race.lanes[team], race.event, leg)
-  if swum.is_estimate { none } else { swum.time }
+  swum = leg_time(try race.lanes[team], race.event, leg)
+  if swum.is_estimate { none } else { swum.duration }
 }
 
 // Each team's place and gap in one leg, in the sheet's order.

@@ -96,7 +96,7 @@ fn nameplate_limit(swim: Lane?) -> Int {
 fn leg_labels(event: Event, lane: Lane) -> Timeline<Text> {
   var labels = timeline<Text>(lane.entry.legs[0].swimmer)
   for leg in 1..lane.entry.legs.size {
-    labels.set(lane.splits[leg * event.lengths_per_leg() - 1].time, lane.leg_label(event, leg))
+    labels.set(lane.splits[event.starting_wall_of(leg)].time, lane.leg_label(event, leg))
   }
 
   labels

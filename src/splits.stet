@@ -11,8 +11,12 @@ pub data Split { time: Time, is_estimate: Bool }
 pub fn Split.label(self) -> Text {
   claim result.starts_with("~") == @is_estimate
 
-  written = stopwatch.format(@time)
-  if @is_estimate { "~{written}" } else { written }
+  format_marked(@time, @is_estimate)
+}
+
+pub fn format_marked(time: Time, is_estimate: Bool) -> Text {
+  written = stopwatch.format(time)
+  if is_estimate { "~{written}" } else { written }
 }
 
 // Recorded times are unchanged, and exactly the missed ones are marked as estimates.

@@ -17,7 +17,7 @@ pub fn find(event: Event, entry: Entry) -> List<Doubt> {
   var doubts = List<Doubt>()
   for number, leg in entry.legs {
     if leg.takeover is some(takeover) and objection(takeover) is some(message) {
-      doubts.push(Doubt { length: number * event.lengths_per_leg(), subject: :takeover, message })
+      doubts.push(Doubt { length: event.first_length_of(number), subject: :takeover, message })
     }
   }
 
