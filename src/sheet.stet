@@ -135,6 +135,44 @@ fn read_style(line: Line) -> Style {
   fail line.mistake("expected freestyle, backstroke, breaststroke, butterfly or medley")
 }
 
+// A `swimmer` or `record` line, cut into its parts. Nothing in it has been checked yet, since a
+// team's swimmers are counted before any of their lines is refused.
+type LineParts {
+  line: read Line,
+  name: Str,           // empty if there's no name and colon
+  numbers: List<Str>,  // any takeover, and then a word for each wall
+  ruling: WrittenRuling?,
+}
+
+// `word` is the code as the coach spelled it.
+type WrittenRuling { code: Code, word: Str, reason: List<Str> }
+
+fn LineParts.new(line: Line) -> LineParts {
+  // The space after the colon is what tells it from the colon in a time.
+  (name, some(rest)) = line.rest.cut_text(": ")
+    else return LineParts { line, name: "", numbers: [], ruling: none }
+
+  var numbers = List<Str>(), ruling: WrittenRuling? = none
+  for word in rest.words() {
+    if edit ruling is some(written) {
+      written.reason.push(word)
+    } else if code_in(word) is some(code) {
+      ruling = WrittenRuling { code, word, reason: [] }
+    } else {
+      numbers.push(word)
+    }
+  }
+
+  LineParts { line, name: name.trim(), numbers, ruling }
+}
+
+fn LineParts.stops_short(self) -> Bool { @ruling is some(written) and written.code.stops_short() }
+
+const punctuation = ascii_set("(),.:;")
+
+// Sees through punctuation, so that `DQ:` can be refused with advice.
+fn code_in(word: Str) -> Code? { Code.from_name(word.trim_chars(punctuation).lower_ascii()) }
+
 fn read_entries(lines: [Line], event: Event) -> List<Entry> {
   var entries = List<Entry>(), heat = "", next = 0
   while next < lines.size {
@@ -143,7 +181,10 @@ fn read_entries(lines: [Line], event: Event) -> List<Entry> {
     match line.keyword {
       :heat => heat = line.rest
       :swimmer if event.is_relay() => fail line.mistake("a relay swimmer goes below a 'team' line")
-      :swimmer => entries.push(read_entry(split_name(line).0, line.number, heat, [line], event))
+      :swimmer => {
+        parts = LineParts(line)
+        entries.push(read_entry(parts.name, line.number, heat, [parts], event))
+      }
       :team => {
         team = read_team(line, lines[next..], heat, event)
         next += team.legs.size
@@ -160,16 +201,13 @@ fn read_team(team: Line, below: [Line], heat: Str, event: Event) -> Entry {
   if not event.is_relay() { fail team.mistake("a relay needs a line such as 'legs 4'") }
   check_team_name(team)
   members = below.find_where(line => line.keyword != :swimmer) else below.size
-  if members != event.legs and not below[..members].first_items(event.legs).any(stops_short) {
+  swimmers = below[..members].map(line => LineParts(line))
+  if members != event.legs
+      and not swimmers.first_items(event.legs).any(parts => parts.stops_short()) {
     fail team.mistake("{team.rest} needs {event.legs} swimmers but has {members}")
   }
 
-  read_entry(team.rest, team.number, heat, below[..members], event)
-}
-
-fn stops_short(swimmer: Line) -> Bool {
-  after_name = swimmer.rest.cut_text(": ").1 else return false
-  after_name.words().filter_map(code_in).first() is some(code) and code.stops_short()
+  read_entry(team.rest, team.number, heat, swimmers, event)
 }
 
 // A code that was taken for part of the name would leave the team its place.
@@ -186,30 +224,39 @@ fn check_team_name(team: Line) {
 }
 
 // Reads a line for each leg.
-fn read_entry(name: Str, name_line: Int, heat: Str, lines: [Line], event: Event) -> Entry {
+fn read_entry(name: Str, name_line: Int, heat: Str, swimmers: [LineParts], event: Event) -> Entry {
   var legs = List<Leg>(), times = List<Time?>(), ruling: Ruling? = none
-  for line in lines {
-    (swimmer, words) = split_name(line)
-    takeover = read_takeover(line, words[0])
+  for parts in swimmers {
+    line = parts.line
+    check_name(parts)
+    takeover = read_takeover(parts)
     if takeover is not none and legs.is_empty() {
       fail line.mistake("only a relay's later swimmers have a takeover time")
     }
 
-    first_time = if takeover is none { 0 } else { 1 }
-    (readings, own_ruling) = split_ruling(line, swimmer, words[first_time..])
+    own_ruling = read_ruling(parts)
     if not legs.is_empty() { check_later_leg(line, name, ruling?.code, own_ruling?.code) }
+    first_time = if takeover is none { 0 } else { 1 }
+    readings = parts.numbers[first_time..]
     times.append(read_times(line, readings, event.lengths_per_leg(), own_ruling?.code))
     ruling = ruling else own_ruling
 
     // A takeover with no wall after it is ignored.
     legs.push(Leg {
-      swimmer,
+      swimmer: parts.name,
       line: line.number,
       takeover: if readings.is_empty() { none } else { takeover },
     })
   }
 
   Entry { name, line: name_line, heat, legs, times, ruling }
+}
+
+fn check_name(parts: LineParts) {
+  if not parts.name.is_empty() { return }
+  fail parts.line.mistake(
+    "expected a name, a colon, a space and the times, as in 'Ada: 14.20 30.10'"
+  )
 }
 
 fn check_later_leg(line: Line, team: Str, earlier: Code?, own: Code?) {
@@ -228,28 +275,18 @@ fn check_later_leg(line: Line, team: Str, earlier: Code?, own: Code?) {
   }
 }
 
-const punctuation = ascii_set("(),.:;")
-
-// Sees through punctuation, so that `DQ:` can be refused with advice.
-fn code_in(word: Str) -> Code? { Code.from_name(word.trim_chars(punctuation).lower_ascii()) }
-
-// Returns the words before any code, and the ruling that it begins.
-fn split_ruling(line: Line, swimmer: Str, words: [Str]) -> ([Str], Ruling?) {
-  for at, word in words {
-    code = code_in(word) else continue
-    if not word.equals_no_case_ascii(code.word) {
-      fail line.mistake("write {code.word} in place of '{word}'")
-    }
-
-    reason = words[at + 1..]
-    if are_times(reason) {
-      fail line.mistake("write any times before {code.word}, and only a reason in words after it")
-    }
-
-    return (words[..at], Ruling { code, swimmer, reason: reason.join(" ") })
+fn read_ruling(parts: LineParts) -> Ruling? {
+  line = parts.line
+  WrittenRuling { code, word, reason } = try parts.ruling
+  if not word.equals_no_case_ascii(code.word) {
+    fail line.mistake("write {code.word} in place of '{word}'")
   }
 
-  (words, none)
+  if are_times(reason) {
+    fail line.mistake("write any times before {code.word}, and only a reason in words after it")
+  }
+
+  Ruling { code, swimmer: parts.name, reason: reason.join(" ") }
 }
 
 // Whether the words are just walls' times, with or without a takeover.
@@ -261,33 +298,27 @@ fn is_reading(word: Str) -> Bool { word == "?" or stopwatch.parse(word) is not n
 
 // A record has just its finishing time, or a time for each wall.
 fn read_record(line: Line, event: Event) -> Entry {
-  (name, words) = split_name(line)
-  if words.filter_map(code_in).first() is some(code) {
-    fail line.mistake("a record can't have {code.word}. Write just its times")
+  parts = LineParts(line)
+  check_name(parts)
+  if parts.ruling is some(written) {
+    fail line.mistake("a record can't have {written.code.word}. Write just its times")
   }
 
-  unknown = List.filled(if words.size == 1 { event.lengths - 1 } else { 0 }, "?"[..])
-  times = read_times(line, unknown + words, event.lengths)
-  legs = List.filled(event.legs, Leg { swimmer: name, line: line.number })
-  record = Entry { name, line: line.number, heat: "", legs, times }
+  walls = if parts.numbers.size == 1 { 1 } else { event.lengths }
+  var times: List<Time?> = List.filled(event.lengths - walls, none)
+  times.append(read_times(line, parts.numbers, walls))
+  legs = List.filled(event.legs, Leg { swimmer: parts.name, line: line.number })
+  record = Entry { name: parts.name, line: line.number, heat: "", legs, times }
   if record.counted_finish() is none { fail line.mistake("the record needs its finishing time") }
   record
 }
 
 // A takeover is told from a wall's time by its sign.
-fn read_takeover(line: Line, word: Str) -> Takeover? {
-  if word.strip_prefix("+") is some(delay) { return :after_touch(read_time(line, delay)) }
-  if word.strip_prefix("-") is some(lead) { return :before_touch(read_time(line, lead)) }
+fn read_takeover(parts: LineParts) -> Takeover? {
+  word = try parts.numbers.first()
+  if word.strip_prefix("+") is some(delay) { return :after_touch(read_time(parts.line, delay)) }
+  if word.strip_prefix("-") is some(lead) { return :before_touch(read_time(parts.line, lead)) }
   none
-}
-
-// The space after the colon is what tells it from the colon in a time.
-fn split_name(line: Line) -> (Str, List<Str>) {
-  if line.rest.cut_text(": ") is (name, some(times)) and not name.is_blank() {
-    return (name.trim(), times.words().list())
-  }
-
-  fail line.mistake("expected a name, a colon, a space and the times, as in 'Ada: 14.20 30.10'")
 }
 
 // `code` is the one that follows the times, if any does.

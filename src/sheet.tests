@@ -327,3 +327,13 @@ test "says what's wrong with a DNF or a DNS" {
   expect refusal("{rays} 14 30 DQ not DNF") == (4, "Rays needs 2 swimmers but has 1")
   expect refusal("{rays} +0.3 DNF").1.starts_with("only a relay's later swimmers")
 }
+
+test "a team that stops short is told what's wrong with that line, and not to add swimmers" {
+  rays = "{relay_header(2)}team Rays\nswimmer"
+  expect refusal("{rays} Ada: 14 (DNF)") == (5, "write DNF in place of '(DNF)'")
+  expect refusal("{rays} : 14 DNF").1.starts_with("expected a name")
+  expect refusal("{rays} Ada: 1o DNF").1.starts_with("'1o' isn't a time")
+
+  // With no colon, the word is part of a name.
+  expect refusal("{rays} Ada 14 DNF") == (4, "Rays needs 2 swimmers but has 1")
+}
