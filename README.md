@@ -1,14 +1,47 @@
 # Race replay
 
-Rebuilds a swimming race from the stopwatch times at each wall, so that swimmers from different heats can race one another. It writes an animated SVG of the pool, with live standings, gaps and a moving club-record line. It estimates the times that were missed, and points out those that look wrong.
+Race replay is for a swim club that has stopwatch times at each wall, and no video. It rebuilds a race from those times, so that swimmers from different heats can race one another. It writes an animated SVG of the pool, with live standings, gaps and a moving club-record line. It also estimates the times that were missed, and points out those that look wrong.
+
+## Running it
+
+Build the program, and give it a time sheet. Then open tmp/heats.svg in a browser.
 
     stet build -o tmp/race-replay
-    tmp/race-replay examples/heats.txt -o tmp/heats.svg    # open this in a browser
-    tmp/race-replay examples/relay.txt --speed 4 > tmp/relay.svg
-    tmp/race-replay examples/gala.txt --results            # the result and splits as text
-    tmp/race-replay examples/relay.txt --legs              # each relay swimmer's own time
+    tmp/race-replay examples/heats.txt -o tmp/heats.svg
 
-Doubtful times, and untimed entries with no DQ, DNF or DNS, are listed on standard error. The exit code is 1 for a mistake in the sheet, 2 for a wrong command or an unreadable file, and 3 if the output couldn't be written.
+That sheet has a mistyped time, so the program prints this warning on standard error:
+
+    race-replay: line 14: check Elena Rossi: 37.20 at 50 m looks too late for the walls on either side
+
+To get the result and the splits as text, add `--results`:
+
+    tmp/race-replay examples/heats.txt --results
+
+It gives the same warning, and prints this:
+
+    Otters club championship
+    100 m freestyle, 25 m pool
+    Club record 1:01.20, Ida Berg, 2019
+
+    Place  Name           Heat      Time    Gap
+        1  Hana Sato      3      1:00.84         new club record
+        2  Zoë Lindqvist  1      1:03.48  +2.64
+        2  Priya Nair     2      1:03.48  +2.64
+        4  Maya Okafor    1      1:05.02  +4.18
+        5  Elena Rossi    2      1:07.31  +6.47
+        -  Grace Adeyemi  3     ~1:02.41         finish not timed
+
+     Wall  Maya Okafor  Zoë Lindqvist  Priya Nair  Elena Rossi  Hana Sato  Grace Adeyemi
+     25 m        14.62          13.71       14.40        15.10      13.95          13.80
+     50 m        31.05          30.02       30.85       37.20!      29.70          29.91
+     75 m        48.10         ~46.75       47.42        49.85      45.48          46.30
+    100 m      1:05.02        1:03.48     1:03.48      1:07.31    1:00.84       ~1:02.41
+
+    ~ estimated, and never counted   ! doubtful, but used as recorded
+
+`--speed 4` plays the replay four times as fast, and `--legs` lists each relay swimmer's own time. Without `-o`, the output goes to standard output.
+
+The exit code is 1 for a mistake in the sheet, 2 for a wrong command or an unreadable file, and 3 if the output couldn't be written.
 
 ## The time sheet
 
@@ -38,23 +71,44 @@ A relay has `legs`, and each team lists its swimmers in order. The watch keeps r
       swimmer Maya:      14.62 31.05
       swimmer Tom: +0.34 45.10 1:01.25
 
-In the output, `~46.75` is an estimate, and `37.20!` is doubtful but was used as recorded. A swimmer whose finish was missed is shown, but gets no place and no record.
+A swimmer whose finish was missed is shown, but gets no place and no record.
 
-A swimmer or team with `?` at every wall is listed as `not timed`, among those whose finish was missed and in the sheet's order. Nothing is estimated for it, its takeovers are ignored, and its lane stays empty. Somebody on the sheet has to have a recorded time.
+A swimmer or team with `?` at every wall is listed as `not timed`, among those whose finish was missed and in the sheet's order. Nothing is estimated for it, its takeovers are ignored, and its lane stays empty. It gets a warning, unless it has a DQ, DNF or DNS. Somebody on the sheet has to have a recorded time.
 
 In the replay, a name, heat or title that's too long for its space is shortened with `…`. Names are measured for Helvetica or Arial, and are squeezed or stretched to that width in another font or script. `--results` and `--legs` keep whole names.
 
-When one wrong time explains the odd lengths on both sides of it, it's marked alone, even at a relay change or a change of stroke, and even if another change was missed. But the sheet can't always tell which time is wrong. When the finish and the recorded time before it are that swimmer's only two recorded times in that stroke, and they disagree enough to be doubted, both are marked and listed. The exception is where one wrong time at the change before them explains it, and then only the change is marked.
+## Estimates and doubts
 
-Both are also marked if only the last length looks odd, and the one before it is off the other way but still believable, as when a slower teammate swam it.
+A missed time is estimated from the swimmer's nearby lengths, allowing for the dive and the stroke. If they have no other lengths in that stroke, it goes by their other strokes or their teammates. An estimate is written as `~46.75`, and never decides a result. A takeover of over 2 s is no part of the pace that it goes by.
 
-A mistake at a change may make only one side odd, because it's small, or because a missed wall lets it pass for a slower or faster swimmer. A time next to it may then be marked instead. The same goes for a mistake just before a missed change or a missed finish. If a marked time turns out to be right, check the recorded times on either side of it.
+A doubtful time is written as `37.20!`, and gets a warning. It's still used as recorded, so a doubtful finish takes its place and can set a record.
 
-One more rule covers a team of three or more legs that's timed at each change and the finish, nowhere else, and has no doubtful wall otherwise. The two legs beside a change are compared with the average of the team's remaining legs, allowing for start and stroke. If one is over 1.2 times slower and the other over 1.2 times faster, that change is doubtful. This can miss a slip, or mark a really uneven team. `31.00 1:02.00 1:43.00 2:04.00` marks only 1:43.00, though the finish could be the wrong time there.
+### What makes a time doubtful
 
-No time is checked against other entries or the record.
+- **The speed is impossible.** It's over 3 m/s or under 0.15 m/s.
+- **A length is odd.** It's over 1.2 times slower or faster than that swimmer's nearby lengths in that stroke. Where there are only teammates or other strokes to go by, the limit is 1.6 times. The lengths on either side of a missed wall are judged together.
+- **Two relay legs are uneven.** One of the legs beside a change is over 1.2 times slower than the average of the team's remaining legs, and the other is over 1.2 times faster, allowing for start and stroke. This only covers a team of three or more legs that's timed at each change and the finish, nowhere else, and has no doubtful wall otherwise.
 
-A recorded length runs from touch to touch, and includes any takeover. So a slow takeover can get the times after it marked, even if they're right. But a takeover of over 2 s is no part of the pace that any estimate goes by.
+A takeover is doubtful if it's over 0.03 s early or over 2 s late.
+
+### Which time is marked
+
+One wrong time makes a length too long and its neighbor too short. When it explains the odd lengths on both sides of it, it's marked alone. That holds at a change of swimmer or stroke too, even if another change was missed.
+
+The finish has no length after it, so the sheet can't always tell whether it or the time before it is wrong. Both are marked in these cases:
+
+- They're that swimmer's only two recorded times in that stroke, and they disagree enough to be doubted. But if one wrong time at the change before them explains that, only the change is marked.
+- Only the last length is odd, and the one before it is off the other way but still believable, as when a slower teammate swam it.
+
+### The limits
+
+If a marked time turns out to be right, check the recorded times on either side of it.
+
+- A mistake at a change may make only one side odd, because it's small, or because a missed wall lets it pass for a slower or faster swimmer. A time next to it may then be marked instead. The same goes for a mistake just before a missed change or a missed finish.
+- Near a missed wall, a change or a finish can be ten seconds out and have no `!`, in the result or in `--legs`.
+- The rule about uneven legs can miss a slip, or mark a really uneven team. With one time to a swimmer in a 4 × 50 m relay, `31.00 1:02.00 1:43.00 2:04.00` marks only 1:43.00. The finish could be the wrong time there, after a slow third swimmer.
+- A recorded length runs from touch to touch, and includes any takeover. So a slow takeover can get the times after it marked, even if they're right.
+- No time is checked against other entries or the record.
 
 ## Disqualified, did not finish, did not start
 
@@ -76,7 +130,7 @@ In the replay, each races in the live standings until its last touch, and rests 
 
 ## Who swam each relay leg fastest
 
-`--legs` writes a row for each swimmer in a relay, leg by leg, between the heading and the legend of `--results`. It's refused with exit code 2 if the sheet isn't a relay, or if `--results` is given too.
+`--legs` writes a row for each swimmer in a relay, leg by leg, between the heading and the legend of `--results`. It's refused with exit code 2 if the sheet isn't a relay, or if `--results` is given too. Its table looks like this:
 
     Leg  Place  Swimmer  Team     Time    Gap
       1      1  Maya     Sharks  31.05
@@ -93,48 +147,23 @@ A leg's time is the team's split at its last wall, less the split at the change 
 
 ## What's proved, and what's tested
 
-The proofs begin once the sheet has been read, and are about runs that don't crash.
+`stet prove --thorough` checks the proofs, and `stet test --thorough --scripts` runs the tests. The proofs begin once the sheet has been read, and are about runs that don't crash.
 
-**Accepting times.** Proved: a sheet is accepted if somebody has a recorded time, and each timed entry and the record leave time for every length and takeover. The exception is a missed finish, or a DNF's missed last wall, which may be refused. That it's refused only when its estimate reaches 24 hours is tested. In an accepted sheet, each wall's time, estimated or not, is proved to come after the one before and after any takeover.
+These rules are proved:
 
-**Motion.** Proved: a swimmer's calculated motion reaches each wall at exactly the recorded time and no sooner, and never goes backward or beyond the last wall reached. The same holds of the positions that the replay moves through, and the curves that join them never turn back. Writing those numbers into the SVG is only tested, as are the surge, turning around, resting at the last wall and drawing the record line at the fingertips.
+- **Motion.** A swimmer's calculated motion reaches each wall at exactly the recorded time. It never goes backward, or beyond the last wall reached.
+- **The result.** Equal finishing times share a place, a faster time gets a better one, and a gap is the exact difference from the winner. A missed finish, a DQ, a DNF or a DNS gets no place or record, and changes nobody else's final place or gap.
+- **Marks.** No recorded time is changed. In an entry that was timed, a wall that was reached has a `~` exactly when it was missed, and a `!` exactly when the program doubts it.
+- **Impossible speeds.** If the swim from the start or a recorded time to any later one is at over 3 m/s or under 0.15 m/s, one of its ends is doubted.
+- **Relay legs.** A placed team's legs add up exactly to its finishing time. A leg's time has a `~` exactly when either end was missed, and a `!` exactly when a wall in it or at either end is doubted. Legs are placed by their times, counting just those with both ends recorded in a team with no DQ, DNF or DNS.
+- **The standings.** At each update, those still swimming are placed by how far they've gone, and a finisher has their place and gap from the result. A live place has a `~` exactly when that swimmer's position rests on a missed wall.
 
-**The result.** Proved:
-- A DQ, DNF or DNS gets no place or record. Everyone else has the place, gap and remark that they'd have if it were deleted from the sheet. A wall that it didn't reach is `-`, and so is a DNF's or DNS's time.
-- Among the others, equal finishing times share a place, and a faster time gets a better place. A final gap is the exact difference from their fastest recorded finish.
-- A missed finish gets no place, changes nobody else's final place or gap, and never breaks or equals the record.
-- The same goes for an entry with no recorded time. No swim is rebuilt for it, each wall that it reached is `?`, and its remark is `not timed` unless it's a DQ, DNF or DNS.
-- The rows for `--results` have each lane once, in order of place, with its own place, time and gap.
+It isn't proved that a mistyped time is marked, or that the right one is. Two narrow cases are, a single wrong change and two last times that disagree, but they have exceptions and take the program's word for what looks odd.
 
-**Relay legs.** Proved:
-- A leg's time is the difference between the splits at its ends, and a placed team's legs add up exactly to its finishing time, even if a change was estimated.
-- A leg that wasn't completed is `-`, and an untimed team's completed leg is `?`. Any other begins with `~` exactly when a wall at either end was missed, and ends with `!` exactly when a wall in it or at either end is doubted. It always has the `!` if the swim between two of its recorded times, counting its start, is at over 3 m/s or under 0.15 m/s.
-- A leg is placed exactly when both its ends were recorded and its team has no DQ, DNF or DNS. Its place is one more than the number of faster such legs, and its gap is the exact difference from the fastest. An unplaced leg changes nobody's place or gap.
-- Each leg's rows have each of its swimmers once, in order of place, with their own team, place, time and gap.
+These are only tested, on fixed and generated sheets:
 
-Putting every leg's rows into one table is only tested, as are the order of tied and unplaced swimmers and the two refusals. The tables of generated sheets are compared with a model that subtracts the splits of `--results`.
-
-**The standings.** Proved, whenever the board is updated:
-- Each lane has one row. A finisher's place and gap read as they do in the result. An untimed entry never has a place or a gap, and is below everyone who has a place. The same goes for a DQ or DNF from its last touch.
-- Those still swimming are placed by how far they've gone, and a gap is how long ago the leader got that far.
-- A live place begins with `~` exactly when that swimmer's position rests on a missed wall. A live gap does when theirs does, or the leader's did at that spot.
-
-How often the board is updated is only tested, as is writing a live gap to a tenth of a second.
-
-**Marks.** Proved:
-- No recorded time is changed. A wall's label begins with `~` exactly when its time was missed, and ends with `!` exactly when it's doubted. Only recorded times are doubted.
-- If the swim from one recorded time (or the start) to any later one is at over 3 m/s or under 0.15 m/s, one of its ends is doubted. That speed is from touch to touch, and includes any takeover.
-- If just one change of swimmer or stroke has an odd timed stretch right beside it on both sides, and correcting its time would make both believable, that time is doubted. The next recorded time isn't, unless it's impossible anyway. This isn't proved where the mistake could as well be in the finish.
-- If the last two times disagree and the sheet can't tell which is wrong, both are doubted, unless an earlier time is.
-
-Those last two take the program's word for what looks odd, what's believable and what the sheet can't tell. So it isn't proved that a mistyped time is marked, or that the right one is. Near a missed wall, a change or a finish can be ten seconds out and have no `!`, in the result or in `--legs`.
-
-The program's judgments are only tested. So are leaving a believable swim unmarked, sparing the time before a wrong change, a wrong change that only shows across a missed one, the rule for a team with one time to a swimmer, several wrong changes in one entry, and when an earlier mistake explains an odd finish.
-
-**Names.** Proved: by the program's own measure, a name fits the room that it's given. It's whole if that fits, and otherwise ends with `…`. That a shortened name keeps its beginning is only tested. So are the measure and the room, in Chromium, with made-up names in several scripts and two fonts.
-
-**Also only tested:** reading the sheet with any line endings, where DQ, DNF and DNS may go, the wording of their remarks, that a DQ's splits and marks are the same without the word, that the others' splits, marks and live standings are the same with or without an untimed entry, the order of the rows that have no place, how good the estimates are, that they set a slow takeover aside, writing a time's digits, doubtful takeovers, the warnings on standard error, and laying the rows and labels out as text or SVG.
-
-Generated sheets of every kind are read, printed and played back from the SVG's text, at any speed in tenths. Chromium plays heats and a relay at two speeds each and a gala at one, and the swimmers are measured at every hundredth of a second. It also measures that a DQ, DNF or DNS and its remark cover no swimmer, name or time.
-
-**Checked on every run:** that each entry has a time or `?` for each wall and a swimmer for each leg, as far as any DNF or DNS, and that each animation's times are in order.
+- The sheet is read correctly, and the warnings, refusals and exit codes are right.
+- Estimates are close, and leave out slow takeovers.
+- Odd lengths, uneven legs and doubtful takeovers are marked, and believable swims aren't.
+- Times and rows are written out correctly, with tied and unplaced entries in the right order.
+- The SVG plays the calculated motion, the record line and the standings, and no name or remark covers a time. Some of those tests measure the replay in Chromium.
