@@ -45,12 +45,12 @@ A stretch is the swim from the start or a recorded time to the next recorded tim
   4. A wall that's odd on one side, beginning with the one whose errors cancel most closely.
   5. The wall between a swimmer's only two stretches in a stroke, however odd they are.
 
-  The first three kinds are blamed if another time there would make both sides believable. Any kind is blamed if the errors on its sides cancel to within half. But if an odd side is one of just two, the wall between those two is preferred, unless correcting this one makes both sides believable and brings their paces closer, and against teammates or other strokes the errors cancel to within a quarter.
+  The first three kinds are blamed if another time there would make both sides believable. Any kind is blamed if the errors on its sides cancel to within half of the larger. But if an odd side is one of its swimmer's only two stretches, the wall between those two is preferred, unless correcting this one makes both sides believable and brings their paces closer, and against teammates or other strokes the errors cancel to within a quarter.
 
   The errors needn't cancel at a change that's odd by one swimmer's own pace and has a missed wall on its other side. It's enough that correcting it makes both sides believable, and brings paces that were over 1.6 times apart within that.
-- **The last two times** are both marked, as rule 8 asks, also when they disagree in an entry that has just two, even if the first is at a change, or when the last swimmer has three and the change before them was missed. If the first of those three looks wrong, that one is marked with the finish. The finish is cleared in two ways:
-  - If only the last stretch is odd, the time before it is blamed alone when its swimmer's own lengths show that the errors cancel to within a quarter.
-  - A wrong last change clears it even when the swimmer before it has only one stretch, if their errors cancel that closely and correcting it evens out the team.
+- **The last two times** are both marked, as rule 8 asks, also when they disagree in an entry that has just two, even if the first is at a change, or when the last swimmer has three and the change before them was missed. If the first of those three looks wrong, that one is marked with the finish.
+  - If only the last stretch is odd, the time before the finish is blamed alone when its swimmer's own lengths show that the errors cancel to within a quarter. If they only cancel to within half, or it's judged by teammates or other strokes, both are marked.
+  - A wrong last change clears the finish even when the swimmer before it has only one stretch, if their errors cancel that closely and correcting it evens out the team.
 - **Uneven legs** are timed from touch to touch, with any takeover, and every change that meets the rule is marked. It also covers a relay record's own splits, and a DNF with three or more legs timed, the last perhaps in part.
 
 ### The result and the replay

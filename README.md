@@ -79,7 +79,7 @@ In the replay, a name, heat or title that's too long for its space is shortened 
 
 ## Estimates and doubts
 
-A missed time is estimated from the swimmer's nearby lengths, allowing for the dive and the stroke. If they have no other lengths in that stroke, it goes by their other strokes or their teammates. An estimate is written as `~46.75`, and never decides a result. A takeover of over 2 s is no part of the pace that it goes by.
+A missed time is estimated from the swimmer's nearby lengths, allowing for the dive and the stroke. If they have none in that stroke, it goes by their other strokes or their teammates. An estimate is written as `~46.75`, and never decides a result. A takeover of over 2 s is no part of the pace that it goes by.
 
 A doubtful time is written as `37.20!`, and gets a warning. It's still used as recorded, so a doubtful finish takes its place and can set a record.
 
@@ -155,15 +155,15 @@ These rules are proved:
 - **The result.** Equal finishing times share a place, a faster time gets a better one, and a gap is the exact difference from the winner. A missed finish, a DQ, a DNF or a DNS gets no place or record, and changes nobody else's final place or gap.
 - **Marks.** No recorded time is changed. In an entry that was timed, a wall that was reached has a `~` exactly when it was missed, and a `!` exactly when the program doubts it.
 - **Impossible speeds.** If the swim from the start or a recorded time to any later one is at over 3 m/s or under 0.15 m/s, one of its ends is doubted.
-- **Relay legs.** A placed team's legs add up exactly to its finishing time. A leg's time has a `~` exactly when either end was missed, and a `!` exactly when a wall in it or at either end is doubted. Legs are placed by their times, counting just those with both ends recorded in a team with no DQ, DNF or DNS.
+- **Relay legs.** A placed team's legs add up exactly to its finishing time. In a team that was timed, a completed leg has a `~` exactly when either end was missed, and a `!` exactly when a wall in it or at either end is doubted. Legs are placed by their times, counting just those with both ends recorded in a team with no DQ, DNF or DNS.
 - **The standings.** At each update, those still swimming are placed by how far they've gone, and a finisher has their place and gap from the result. A live place has a `~` exactly when that swimmer's position rests on a missed wall.
 
-It isn't proved that a mistyped time is marked, or that the right one is. Two narrow cases are, a single wrong change and two last times that disagree, but they have exceptions and take the program's word for what looks odd.
+It isn't proved that a mistyped time is marked, or that the right one is. There are proofs about a single wrong change, and about two last times that disagree. But both have exceptions, and take the program's word for what looks odd.
 
 These are only tested, on fixed and generated sheets:
 
 - The sheet is read correctly, and the warnings, refusals and exit codes are right.
-- Estimates are close, and leave out slow takeovers.
+- Estimates are reasonable, and leave out slow takeovers.
 - Odd lengths, uneven legs and doubtful takeovers are marked, and believable swims aren't.
 - Times and rows are written out correctly, with tied and unplaced entries in the right order.
 - The SVG plays the calculated motion, the record line and the standings, and no name or remark covers a time. Some of those tests measure the replay in Chromium.
