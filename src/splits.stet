@@ -81,7 +81,7 @@ pub fn time_before(splits: [Split], length: Int) -> Time {
 }
 
 pub fn complete(event: Event, entry: Entry) -> List<Split> {
-  claim if succeeds { is_faithful(result, entry.times) }
+  claim if succeeds { result.size > 0 and is_faithful(result, entry.times) }
   claim if succeeds { is_swimmable(result, entry.waits(event), 0) }
 
   // A sound entry is only refused if its last wall was missed, and is estimated off the clock.
